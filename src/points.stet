@@ -1,0 +1,54 @@
+// Exact points. QTI writes them as floats, but in floats 0.1 + 0.7 falls short of 0.8, which would
+// flag a sound question. So they're counted in whole billionths.
+
+pub const one_point = 1_000_000_000
+
+// A number that a file gives, in billionths of a point.
+pub type Points = Int
+
+// A sum of any number of Points, in the same unit.
+pub type Score = i128
+
+pub type NumberError =
+  | not_a_number
+  | not_exact  // It's a valid float, but is too large, too precise or not finite.
+
+type Billionths = Decimal(9)
+
+// Reads a number in the syntax of XML Schema's `double`.
+pub fn parse(text: Str) -> Points {
+  if text is "INF" | "-INF" | "NaN" { fail NumberError.not_exact }
+  if not is_decimal(text) { fail NumberError.not_a_number }
+  number = Billionths.read(text) else fail NumberError.not_exact
+  number.units
+}
+
+// Whether the text is digits with an optional sign, however many there are.
+pub fn is_integer(text: Str) -> Bool { is_digits(without_sign(text)) }
+
+fn is_decimal(text: Str) -> Bool {
+  (mantissa, exponent) = text.cut_in(exponent_marks)
+  if exponent is some(power) and not is_integer(power) { return false }
+  is_digits(without_sign(mantissa).replace_first(".", ""))
+}
+
+const exponent_marks = ascii_set("eE")
+
+fn without_sign(text: Str) -> Str { text.strip_prefix("-") else text.trim_prefix("+") }
+
+fn is_digits(text: Str) -> Bool {
+  not text.is_empty() and text.bytes.all(byte => byte.is_digit())
+}
+
+// Writes a score in full, with no trailing zeros.
+pub fn show(score: Score) -> Text {
+  sign = if score < 0 { "-" } else { "" }
+  size = if score < 0 { -score } else { score }
+  fraction = Int(size % one_point).zero_pad(9)
+  "{sign}{size / one_point}.{fraction}".without_trailing_zeros()
+}
+
+// Writes a score with its unit, as in "1 point" or "2.5 points".
+pub fn show_with_unit(score: Score) -> Text {
+  if score == one_point { "1 point" } else { "{show(score)} points" }
+}
