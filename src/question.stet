@@ -1,0 +1,136 @@
+// What a question means once its XML is out of the way: which answers a student can give, and what
+// each one earns. An answer is a list of values, and is empty if the question is left blank.
+import unicode
+import ./points { Points, Score, one_point }
+
+pub type Cardinality = single | multiple | ordered
+
+// What a text box accepts.
+pub type BoxType = string | integer
+
+// A student picks from `fewest` to `most` different ids.
+pub data Choices { ids: List<Text>, fewest: Size, most: Size }
+  where fewest <= most and 1 <= most <= ids.size and are_distinct(ids)
+
+pub type Input = choices(Choices) | box(BoxType)
+
+pub data Mapping {
+  by_key: Map<Text, Points> = Map(),
+  // The keys that ignore case, each under its case-folded spelling.
+  any_case: Map<Text, Text> = Map(),
+  default: Points = 0,
+  lower: Points? = none,
+  upper: Points? = none,
+}
+
+// QTI's two standard templates for scoring.
+pub type Scoring = match_correct | map_response(Mapping)
+
+pub data Question {
+  cardinality: Cardinality,
+  input: Input,
+  correct: List<Text>,  // This is empty if the file declares no correct answer.
+  scoring: Scoring,
+}
+
+pub fn are_distinct(values: [Text]) -> Bool {
+  claim result == values.all_distinct(value => value)
+
+  Set.of(values).size == values.size
+}
+
+// Returns the one spelling of an integer that answers use, or none if it isn't in QTI's 32 bits.
+pub fn canonical_integer(text: Str) -> Text? {
+  number = try i32.of(try text.to_int())
+  "{number}"
+}
+
+// QTI reads an empty box as no answer at all, and a box holds a single line.
+pub fn BoxType.accepts(self, value: Str) -> Bool {
+  match self {
+    :string => not value.is_empty() and not value.has_controls()
+    :integer => canonical_integer(value) is some(canonical) and canonical == value
+  }
+}
+
+// Returns the points of the entry that covers the value, if one does.
+pub fn Mapping.listed_points(self, value: Str) -> Points? {
+  if @by_key.get(value) is some(points) { return points }
+  key = try @any_case.get(unicode.fold_simple(value))
+  try @by_key.get(key)
+}
+
+pub fn Mapping.points_for(self, value: Str) -> Points { @listed_points(value) else @default }
+
+// Whether a student could submit this answer.
+pub spec fn can_give(question: Question, answer: [Text]) -> Bool {
+  if question.cardinality == :single and answer.size > 1 { return false }
+
+  match question.input {
+    :choices(choices) => choices.fewest <= answer.size <= choices.most
+      and answer.all_distinct(value => value)
+      and every value in answer { choices.ids.has(value) }
+    :box(box) => answer.size <= 1 and every value in answer { box.accepts(value) }
+  }
+}
+
+// What QTI's templates award for an answer that a student could submit.
+pub spec fn earned(question: Question, answer: [Text]) -> Int {
+  if answer.size == 0 { return 0 }
+
+  match question.scoring {
+    :match_correct => {
+      is_right = if question.cardinality == :ordered {
+        answer == question.correct
+      } else {
+        is_permutation(answer, question.correct)
+      }
+
+      if is_right { one_point } else { 0 }
+    }
+    :map_response(mapping) => bounded(mapping, answer.sum(value => mapping.points_for(value)))
+  }
+}
+
+pub spec fn bounded(mapping: Mapping, total: Int) -> Int {
+  raised = if mapping.lower is some(lower) { max(total, lower) } else { total }
+  if mapping.upper is some(upper) { min(raised, upper) } else { raised }
+}
+
+pub fn Question.allows(self, answer: [Text]) -> Bool {
+  claim result == can_give(self, answer)
+
+  if @cardinality == :single and answer.size > 1 { return false }
+
+  match @input {
+    :choices(choices) => {
+      offered = Set.of(choices.ids)
+      choices.fewest <= answer.size <= choices.most
+        and are_distinct(answer)
+        and answer.all(value => offered.has(value))
+    }
+    :box(box) => answer.size <= 1 and answer.all(value => box.accepts(value))
+  }
+}
+
+// Scores an answer that the question allows, and so one in which no value is repeated.
+pub fn Question.score(self, answer: [Text]) -> Score {
+  claim result == earned(self, answer)
+
+  if answer.is_empty() { return 0 }
+
+  match @scoring {
+    :match_correct => if @is_correct(answer) { one_point } else { 0 }
+    :map_response(mapping) => {
+      var total: Score = 0
+      for value in answer { total += mapping.points_for(value) }
+      if mapping.lower is some(lower) and total < lower { total = lower }
+      if mapping.upper is some(upper) and total > upper { total = upper }
+      total
+    }
+  }
+}
+
+fn Question.is_correct(self, answer: [Text]) -> Bool {
+  if @cardinality == :ordered { answer == @correct } else { answer.sorted() == @correct.sorted() }
+}
