@@ -31,6 +31,18 @@ pub data Question {
   input: Input,
   correct: List<Text>,  // This is empty if the file declares no correct answer.
   scoring: Scoring,
+} where can_be_answered(cardinality, input) and has_typable_keys(input, scoring)
+
+// Whether the cardinality has room for as many choices as a student must make.
+pub fn can_be_answered(cardinality: Cardinality, input: Input) -> Bool {
+  not (cardinality == :single and input is :choices(choices) and choices.fewest > 1)
+}
+
+// A key that can't be typed earns nothing, so a text box's mapping leaves it out.
+fn has_typable_keys(input: Input, scoring: Scoring) -> Bool {
+  :box(box) = input else return true
+  :map_response(mapping) = scoring else return true
+  mapping.by_key.all((key, _) => box.accepts(key))
 }
 
 pub fn are_distinct(values: [Text]) -> Bool {
@@ -55,12 +67,27 @@ pub fn BoxType.accepts(self, value: Str) -> Bool {
 
 // Returns the points of the entry that covers the value, if one does.
 pub fn Mapping.listed_points(self, value: Str) -> Points? {
+  claim (result else @default) == worth(self, value)
+
   if @by_key.get(value) is some(points) { return points }
   key = try @any_case.get(unicode.fold_simple(value))
   try @by_key.get(key)
 }
 
-pub fn Mapping.points_for(self, value: Str) -> Points { @listed_points(value) else @default }
+pub fn Mapping.points_for(self, value: Str) -> Points {
+  claim result == worth(self, value)
+
+  @listed_points(value) else @default
+}
+
+// What one value adds to the total.
+pub spec fn worth(mapping: Mapping, value: Str) -> Int {
+  if mapping.by_key.get(value) is some(points) { return points }
+  folded = unicode.folded(value)
+  entry = mapping.any_case.entry_list().first_where(entry => entry.key.bytes == folded)
+    else return mapping.default
+  mapping.by_key.get(entry.value) else mapping.default
+}
 
 // Whether a student could submit this answer.
 pub spec fn can_give(question: Question, answer: [Text]) -> Bool {
@@ -88,7 +115,7 @@ pub spec fn earned(question: Question, answer: [Text]) -> Int {
 
       if is_right { one_point } else { 0 }
     }
-    :map_response(mapping) => bounded(mapping, answer.sum(value => mapping.points_for(value)))
+    :map_response(mapping) => bounded(mapping, answer.sum(value => worth(mapping, value)))
   }
 }
 
