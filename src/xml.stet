@@ -43,6 +43,13 @@ pub fn parse(source: Str) -> Element {
   root
 }
 
+// Returns the encoding that the XML declaration names, if there is one.
+pub fn declared_encoding(source: Str) -> Text? {
+  text = normalize_line_ends(source)
+  var parser = Parser.new(text)
+  parser.read_declaration()
+}
+
 pub fn normalize_line_ends(text: Str) -> Text { text.replace("\r\n", "\n").replace("\r", "\n") }
 
 // Whether the text is a name with no colon, which XML calls an NCName.
