@@ -1,0 +1,38 @@
+// What the checker has to say about one file.
+
+pub type Severity =
+  | error      // The file has a mistake.
+  | unchecked  // The file uses something that the checker can't judge.
+  | warning    // The file is valid, but may not be what its author meant.
+
+pub data Finding { line: Int, severity: Severity, message: Text }
+
+pub data Findings { all: List<Finding> = [] }
+
+pub fn Findings.error(edit self, line: Int, take message: Text) {
+  @all.push(Finding { line, severity: :error, message })
+}
+
+pub fn Findings.unchecked(edit self, line: Int, take message: Text) {
+  @all.push(Finding { line, severity: :unchecked, message })
+}
+
+pub fn Findings.warning(edit self, line: Int, take message: Text) {
+  @all.push(Finding { line, severity: :warning, message })
+}
+
+// Reports something as unchecked, in the usual words.
+pub fn Findings.unsupported(edit self, line: Int, what: Str) {
+  @unchecked(line, "{what} is outside the supported subset")
+}
+
+pub fn Findings.has(self, severity: Severity) -> Bool {
+  @all.any(finding => finding.severity == severity)
+}
+
+// Quotes text from a file, so that its spaces show and it's clear where it ends.
+pub fn quoted(text: Str) -> Text {
+  "\"" + text.replace("\\", "\\\\").replace("\"", "\\\"") + "\""
+}
+
+expect quoted(` a"\`) == `" a\"\\"`

@@ -1,0 +1,157 @@
+// Checks each element, attribute and child of a file against the supported subset.
+import ./findings { Findings, quoted }
+import ./points
+import ./subset { Content, Rule, Slot, ValueType }
+import ./xml { Attribute, Element }
+
+const schema_instance = "http://www.w3.org/2001/XMLSchema-instance"
+
+pub fn check(root: Element, edit found: Findings) {
+  if root.name != "assessmentItem" {
+    found.unchecked(
+      root.line,
+      "the root element is <{root.name}>, and only a QTI 2.1 <assessmentItem> is supported",
+    )
+  } else if root.namespace != subset.namespace {
+    found.unchecked(
+      root.line,
+      "the namespace is {quoted(root.namespace)}, and only QTI 2.1's is supported: {subset.namespace}",
+    )
+  } else {
+    check_element(root, subset.rules[root.name], edit found)
+  }
+}
+
+pub fn parse_boolean(text: Str) -> Bool? {
+  match text.trim() {
+    "true" | "1" => true
+    "false" | "0" => false
+    else => none
+  }
+}
+
+pub fn parse_count(text: Str) -> Size? { Size.of(try i32.of(try text.trim().to_int())) }
+
+fn check_element(element: Element, rule: Rule, edit found: Findings) {
+  for attribute in element.attributes { check_attribute(element, attribute, rule, edit found) }
+  for wanted in rule.attributes {
+    if wanted.is_required and element.attribute(wanted.name) is none {
+      found.error(element.line, "<{element.name}> needs the attribute {wanted.name}")
+    }
+  }
+
+  has_text = element.content.any(node => node is :text(text) and not text.is_blank())
+  if has_text and rule.content is :sequence(_) | :block {
+    found.error(element.line, "<{element.name}> can't hold text directly")
+  }
+
+  var has_unsupported = false
+  for node in element.content {
+    :element(child) = node else continue
+    if child.namespace != subset.namespace {
+      found.unsupported(child.line, "<{child.name}> of the namespace {quoted(child.namespace)}")
+      has_unsupported = true
+    } else if subset.rules.get(child.name) is some(child_rule)
+        and has_place(rule.content, child.name, child_rule) {
+      check_level(element, rule.content, child, child_rule, edit found)
+      check_element(child, child_rule, edit found)
+    } else {
+      found.unsupported(child.line, "<{child.name}> inside <{element.name}>")
+      has_unsupported = true
+    }
+  }
+
+  // An unsupported child, such as an XInclude, may stand for one that seems to be missing.
+  if rule.content is :sequence(slots) and not has_unsupported {
+    check_sequence(element, slots, edit found)
+  }
+}
+
+fn has_place(content: Content, name: Str, rule: Rule) -> Bool {
+  match content {
+    :sequence(slots) => slots.any(slot => slot.names.has(name))
+    :text => false
+    :inline | :block | :flow => rule.level is not none
+  }
+}
+
+fn check_level(
+  parent: Element,
+  content: Content,
+  child: Element,
+  rule: Rule,
+  edit found: Findings,
+) {
+  if content is :inline and rule.level == :block {
+    found.error(child.line, "<{child.name}> is a block, so it can't be inside <{parent.name}>")
+  } else if content is :block and rule.level == :inline {
+    found.error(child.line, "<{child.name}> has to be inside a block, such as <p>")
+  }
+}
+
+// Checks the order and the number of an element's children, which all have a slot.
+fn check_sequence(parent: Element, slots: [Slot], edit found: Findings) {
+  var is_filled = List.filled(slots.size, false), furthest = 0
+  for node in parent.content {
+    :element(child) = node else continue
+    at = slots.find_where(slot => slot.names.has(child.name)) else panic("the child has a slot")
+    if is_filled[at] and not slots[at].occurs.repeats {
+      found.error(child.line, "<{parent.name}> can have only one <{child.name}>")
+    } else if at < furthest {
+      found.error(child.line, "<{child.name}> has to come before <{slots[furthest].names[0]}>")
+    }
+
+    is_filled[at] = true
+    furthest = max(furthest, at)
+  }
+
+  for at, slot in slots {
+    if slot.occurs.is_required and not is_filled[at] {
+      found.error(parent.line, "<{parent.name}> needs at least one <{slot.names.join("> or <")}>")
+    }
+  }
+}
+
+fn check_attribute(element: Element, attribute: Attribute, rule: Rule, edit found: Findings) {
+  name = attribute.name
+  if attribute.namespace == xml.xml_namespace and name is "lang" | "base" { return }
+  if attribute.namespace == schema_instance and name == "schemaLocation" { return }
+
+  if attribute.namespace.is_empty()
+      and rule.attributes.first_where(known => known.name == name) is some(known) {
+    check_value(attribute, known.value, edit found)
+  } else {
+    origin = if attribute.namespace.is_empty() { "" } else { " (from {attribute.namespace})" }
+    found.unsupported(attribute.line, "the attribute {name}{origin} of <{element.name}>")
+  }
+}
+
+fn check_value(attribute: Attribute, wanted: ValueType, edit found: Findings) {
+  value = attribute.value.trim()
+  expected: Text = match wanted {
+    :text => return
+    :number => return check_number(attribute.name, value, attribute.line, edit found)
+    :identifier => if xml.is_plain_name(value) { return } else { "an identifier, such as choice_1" }
+    :boolean => if parse_boolean(value) is not none { return } else { "true or false" }
+    :count => if parse_count(value) is not none {
+      return
+    } else {
+      "a whole number from 0 to 2147483647"
+    }
+    :one_of(words) => if words.has(value) { return } else { "one of {words.join(", ")}" }
+  }
+
+  found.error(attribute.line, "{attribute.name} is {quoted(value)}, but has to be {expected}")
+}
+
+pub fn check_number(name: Str, value: Str, line: Int, edit found: Findings) {
+  _ = points.parse(value) catch problem {
+    match problem {
+      :not_a_number => found.error(line, "{name} is {quoted(value)}, but has to be a number")
+      :not_exact => found.unchecked(
+        line,
+        "{name} is {value}, and only numbers up to 9 billion with up to 9 decimal places are supported",
+      )
+    }
+  }
+}

@@ -1,0 +1,82 @@
+import ./samples { item_xml, listed }
+
+fn in_file(text: Str) -> List<Text> {
+  var found = Findings {}
+  check(xml.parse(text), edit found)
+  listed(found)
+}
+
+fn in_item(lines: [Text]) -> List<Text> { in_file(item_xml(lines)) }
+fn in_body(markup: Str) -> List<Text> { in_item(["<itemBody>{markup}</itemBody>"]) }
+
+fn in_mapping(attributes: Str) -> List<Text> {
+  in_item([
+    "<responseDeclaration identifier='R' cardinality='single'>",
+    "<mapping><mapEntry mapKey='A' {attributes}/></mapping></responseDeclaration>",
+  ])
+}
+
+test "ordinary markup passes" {
+  expect in_body("<p xml:lang='en'>a <b>b</b><br/><img src='x' alt=''/></p><ul><li>c</li></ul>")
+    == []
+  expect in_body("<table><tbody><tr><td>a</td><th><p>b</p></th></tr></tbody></table>") == []
+}
+
+test "a prefix on QTI's own elements makes no difference" {
+  start =
+    "<q:assessmentItem xmlns:q='{subset.namespace}' identifier='q' title='Q' timeDependent='0'>"
+  expect in_file("{start}<q:itemBody/></q:assessmentItem>") == []
+}
+
+test "other kinds of file are unchecked" {
+  text = each(
+    item_xml([]).replace("v2p1", "v2p2"),
+    item_xml([]).replace("assessmentItem", "assessmentTest"),
+    "<assessmentItem/>",
+  )
+  expect in_file(text) is [only] and only.starts_with("1 unchecked: ")
+}
+
+test "an element or an attribute that isn't listed is unchecked, however deep" {
+  expect in_body("<div><p><b><hottext/></b></p></div>")
+    == ["2 unchecked: <hottext> inside <b> is outside the supported subset"]
+  expect in_body("<p xmlns='urn:x'/>")
+    == ["2 unchecked: <p> of the namespace \"urn:x\" is outside the supported subset"]
+  expect in_body("<p><textEntryInteraction responseIdentifier='R'\npatternMask='a'/></p>") == [
+    "3 unchecked: the attribute patternMask of <textEntryInteraction> is outside the supported subset",
+  ]
+  expect in_body("<p xmlns:x='urn:x' x:id='a'/>")
+    == ["2 unchecked: the attribute id (from urn:x) of <p> is outside the supported subset"]
+  expect in_item(["<responseProcessing><responseCondition/></responseProcessing>"]) == [
+    "2 unchecked: <responseCondition> inside <responseProcessing> is outside the supported subset",
+  ]
+}
+
+test "an attribute has to be there, and to fit its type" {
+  expect in_mapping("mappedValue=' 1e0 ' caseSensitive='1'") == []
+  expect in_mapping("") == ["3 error: <mapEntry> needs the attribute mappedValue"]
+  expect in_mapping("mappedValue='1,5' caseSensitive='yes'") == [
+    "3 error: mappedValue is \"1,5\", but has to be a number",
+    "3 error: caseSensitive is \"yes\", but has to be true or false",
+  ]
+  expect in_mapping("mappedValue='0.3333333333'") is [only] and only.starts_with("3 unchecked: ")
+  expect in_item(["<outcomeDeclaration identifier='1st' cardinality='many'/>"]) == [
+    "2 error: identifier is \"1st\", but has to be an identifier, such as choice_1",
+    "2 error: cardinality is \"many\", but has to be one of single, multiple, ordered, record",
+  ]
+  expect parse_count(each("-1", "1.0", "", "2147483648")) is none
+}
+
+test "children have an order, a number and a level" {
+  expect in_item(["<responseProcessing/>", "<itemBody/>", "<itemBody/>"]) == [
+    "3 error: <itemBody> has to come before <responseProcessing>",
+    "4 error: <assessmentItem> can have only one <itemBody>",
+  ]
+  expect in_body("<choiceInteraction responseIdentifier='R'/>")
+    == ["2 error: <choiceInteraction> needs at least one <simpleChoice>"]
+  expect in_body("loose <b/><p><div/></p>") == [
+    "2 error: <itemBody> can't hold text directly",
+    "2 error: <b> has to be inside a block, such as <p>",
+    "2 error: <div> is a block, so it can't be inside <p>",
+  ]
+}
