@@ -1,0 +1,49 @@
+// Reads the attributes and children of elements that `structure` has checked. It has reported any
+// that are missing or invalid, so these just fail.
+import ./points { Points }
+import ./structure
+import ./xml { Element }
+
+// This part of the file can't be given a meaning, and a finding already says why.
+pub data Unusable {}
+
+// Returns a required attribute, without the spaces around it.
+pub fn word(element: Element, name: Str) -> Text {
+  attribute = element.attribute(name) else fail Unusable {}
+  attribute.value.trim()
+}
+
+pub fn number(element: Element, name: Str) -> Points? {
+  attribute = try element.attribute(name)
+  points.parse(attribute.value.trim()) catch _ { fail Unusable {} }
+}
+
+pub fn count(element: Element, name: Str) -> Size? {
+  attribute = try element.attribute(name)
+  structure.parse_count(attribute.value) else fail Unusable {}
+}
+
+pub fn boolean(element: Element, name: Str) -> Bool? {
+  attribute = try element.attribute(name)
+  structure.parse_boolean(attribute.value) else fail Unusable {}
+}
+
+// Returns the line of an attribute, or of its element if it's left out.
+pub fn line_of(element: Element, name: Str) -> Int {
+  element.attribute(name)?.line else element.line
+}
+
+pub fn children(parent: Element, name: Str) -> List<Element> {
+  parent.content.filter_map(node => if node is :element(child) and child.name == name {
+    child
+  } else {
+    none
+  })
+}
+
+// Returns a child that may be left out, but not repeated.
+pub fn child(parent: Element, name: Str) -> Element? {
+  var all = children(parent, name)
+  if all.size > 1 { fail Unusable {} }
+  all.pop()
+}

@@ -1,0 +1,166 @@
+// Works out what a student can enter, from an interaction and the response that it's bound to.
+import ./fields { Unusable }
+import ./findings { Findings }
+import ./question { Cardinality, Choices, Input }
+import ./xml { Element }
+
+pub table Kind  | element: Str              | title: Str {
+  choice        | "choiceInteraction"       | "Choice"
+  order         | "orderInteraction"        | "Ordering"
+  inline_choice | "inlineChoiceInteraction" | "Drop-down choice"
+  text_entry    | "textEntryInteraction"    | "Text entry"
+}
+
+table can_bind(kind: Kind, cardinality: Cardinality) -> Bool {
+  :choice                       | :single or :multiple => true
+  :order                        | :ordered             => true
+  :inline_choice or :text_entry | :single              => true
+  _                             | _                    => false
+}
+
+// `labels` has each choice's wording, under its id.
+pub data Interaction { kind: Kind, cardinality: Cardinality, input: Input, labels: Map<Text, Text> }
+
+// Adds all the interactions inside an element to the list, at any depth.
+pub fn collect(parent: Element, edit all: List<(Kind, Element)>) {
+  for node in parent.content {
+    :element(child) = node else continue
+    if Kind.all.first_where(kind => kind.element == child.name) is some(kind) {
+      all.push((kind, child))
+    }
+
+    collect(child, edit all)
+  }
+}
+
+pub fn parse(kind: Kind, element: Element, response: Element, edit found: Findings) -> Interaction {
+  cardinality = read_cardinality(kind, response, edit found)
+  base_type = read_base_type(kind, response, edit found)
+  if kind == :text_entry {
+    if fields.count(element, "base") is some(base) and base != 10 {
+      found.unsupported(fields.line_of(element, "base"), "a number base other than 10")
+      fail Unusable {}
+    }
+
+    input = Input.box(if base_type == "integer" { :integer } else { :string })
+    return Interaction { kind, cardinality, input, labels: Map() }
+  }
+
+  labels = read_labels(kind, element, edit found)
+  (fewest, most) = match kind {
+    :order => order_limits(element, labels.size, edit found)
+    :choice => choice_limits(element, cardinality, labels.size, edit found)
+    else => (if fields.boolean(element, "required") == true { 1 } else { 0 }, 1)
+  }
+
+  input = Input.choices(Choices { ids: labels.keys(), fewest, most })
+  if not question.can_be_answered(cardinality, input) { fail Unusable {} }
+  Interaction { kind, cardinality, input, labels }
+}
+
+fn read_cardinality(kind: Kind, response: Element, edit found: Findings) -> Cardinality {
+  name = fields.word(response, "cardinality")
+  line = fields.line_of(response, "cardinality")
+  if name == "record" { found.unsupported(line, "record cardinality") }
+  cardinality = Cardinality.from_name(name) else fail Unusable {}
+  if can_bind(kind, cardinality) { return cardinality }
+
+  wanted = Cardinality.all.filter(each => can_bind(kind, each)).map(each => Text(each.name))
+  found.error(line, "cardinality is {name}, but <{kind.element}> needs {wanted.join(" or ")}")
+  fail Unusable {}
+}
+
+fn read_base_type(kind: Kind, response: Element, edit found: Findings) -> Text {
+  name = response.attribute("baseType")?.value.trim() else "missing"
+  line = fields.line_of(response, "baseType")
+  if kind != :text_entry {
+    if name == "identifier" { return name }
+    found.error(line, "baseType is {name}, but <{kind.element}> needs identifier")
+  } else if name is "string" | "integer" {
+    return name
+  } else if name == "float" {
+    found.unsupported(line, "text entry of a float")
+  } else {
+    found.error(line, "baseType is {name}, but <{kind.element}> needs string, integer or float")
+  }
+
+  fail Unusable {}
+}
+
+fn read_labels(kind: Kind, element: Element, edit found: Findings) -> Map<Text, Text> {
+  choices =
+    fields.children(element, if kind == :inline_choice { "inlineChoice" } else { "simpleChoice" })
+  var labels = Map<Text, Text>()
+  for choice in choices {
+    id = fields.word(choice, "identifier")
+    if labels.has(id) {
+      found.error(choice.line, "another choice already has the identifier {id}")
+    }
+
+    labels[id] = choice.text().words().map(word => Text(word)).join(" ")
+  }
+
+  if choices.is_empty() or labels.size < choices.size { fail Unusable {} }
+  labels
+}
+
+// Returns the fewest and the most of the `offered` choices that a student can pick.
+fn choice_limits(
+  element: Element,
+  cardinality: Cardinality,
+  offered: Size,
+  edit found: Findings,
+) -> (Size, Size) {
+  fewest = fields.count(element, "minChoices") else 0
+  limit = fields.count(element, "maxChoices") else 1  // 0 means that there's no limit.
+  if cardinality == :single and limit != 1 {
+    found.error(
+      fields.line_of(element, "maxChoices"),
+      "maxChoices is {limit}, but a response with single cardinality holds only one value",
+    )
+  }
+
+  check_minimum(element, fewest, if limit == 0 { offered } else { limit }, offered, edit found)
+  (fewest, if limit == 0 { offered } else { min(limit, offered) })
+}
+
+fn order_limits(element: Element, offered: Size, edit found: Findings) -> (Size, Size) {
+  most = fields.count(element, "maxChoices") else offered
+  most_line = fields.line_of(element, "maxChoices")
+  fewest = fields.count(element, "minChoices") else {
+    if most != offered {
+      found.warning(
+        most_line,
+        "maxChoices is ignored without minChoices, so every choice has to be ordered",
+      )
+    }
+
+    return (offered, offered)
+  }
+
+  check_minimum(element, fewest, most, offered, edit found)
+  if fewest == 0 {
+    found.error(
+      fields.line_of(element, "minChoices"),
+      "minChoices has to be at least 1 in an ordering",
+    )
+  } else if most > offered {
+    found.error(most_line, "maxChoices is {most}, but there are only {offered} choices")
+  } else {
+    return (fewest, most)
+  }
+
+  fail Unusable {}
+}
+
+fn check_minimum(element: Element, fewest: Size, most: Size, offered: Size, edit found: Findings) {
+  if fewest <= min(most, offered) { return }
+  reason = if fewest > offered {
+    "the number of choices is {offered}"
+  } else {
+    "maxChoices is {most}"
+  }
+
+  found.error(fields.line_of(element, "minChoices"), "minChoices is {fewest}, but {reason}")
+  fail Unusable {}
+}
