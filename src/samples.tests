@@ -12,3 +12,14 @@ pub fn item_xml(lines: [Text]) -> Text {
 pub fn listed(found: Findings) -> List<Text> {
   found.all.map(finding => "{finding.line} {finding.severity.name}: {finding.message}")
 }
+
+pub fn outcome_xml(name: Str, attributes: Str = "", default: Str = "") -> Text {
+  inside = if default.is_empty() {
+    ""
+  } else {
+    "<defaultValue><value>{default}</value></defaultValue>"
+  }
+
+  start = "<outcomeDeclaration identifier='{name}' cardinality='single' baseType='float'"
+  "{start} {attributes}>{inside}</outcomeDeclaration>"
+}

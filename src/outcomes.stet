@@ -1,0 +1,109 @@
+// Reads how an item is scored: its template, its SCORE outcome and its declared maximums.
+import ./fields { Unusable }
+import ./findings { Findings, quoted }
+import ./points { Points }
+import ./structure
+import ./xml { Element }
+
+pub type Template = match_correct | map_response
+
+// `source` is what declares it: normalMaximum or MAXSCORE.
+pub data Maximum { source: Text, points: Points, line: Int }
+
+pub data Outcomes { is_integer: Bool, maximums: List<Maximum> }
+
+const templates_folder = "http://www.imsglobal.org/question/qti_v2p1/rptemplates/"
+
+pub fn template(item: Element, edit found: Findings) -> Template {
+  processing = fields.child(item, "responseProcessing") else {
+    found.unsupported(item.line, "a question without <responseProcessing>")
+    fail Unusable {}
+  }
+
+  written = processing.attribute("template") else {
+    found.unsupported(processing.line, "<responseProcessing> without a template")
+    fail Unusable {}
+  }
+
+  address = written.value.trim()
+  if address.trim_suffix(".xml").strip_prefix(templates_folder) is some(name)
+      and Template.from_name(name) is some(known) {
+    return known
+  }
+
+  found.unsupported(written.line, "the template {quoted(address)}")
+  fail Unusable {}
+}
+
+// Reads the outcomes of an item that uses one of the standard templates.
+pub fn parse(item: Element, edit found: Findings) -> Outcomes {
+  var outcomes = Outcomes { is_integer: false, maximums: [] }, seen = Set<Text>()
+  for declaration in fields.children(item, "outcomeDeclaration") {
+    name = fields.word(declaration, "identifier")
+    if seen.has(name) {
+      found.error(declaration.line, "the outcome {name} is declared twice")
+      fail Unusable {}
+    }
+
+    seen.add(name)
+
+    if name is not "SCORE" | "MAXSCORE" {
+      found.unsupported(declaration.line, "the outcome {name}")
+      continue
+    }
+
+    is_integer = read_is_integer(declaration, name, edit found)
+    default = read_default(declaration, name, is_integer, edit found)
+    if name == "SCORE" { outcomes.is_integer = is_integer }
+    maximum = if name == "SCORE" { read_normal_maximum(declaration, edit found) } else { default }
+    if maximum is some(declared) { outcomes.maximums.push(declared) }
+  }
+
+  if not seen.has("SCORE") {
+    found.error(item.line, "the template sets an outcome named SCORE, but none is declared")
+    fail Unusable {}
+  }
+
+  outcomes
+}
+
+fn read_is_integer(declaration: Element, name: Str, edit found: Findings) -> Bool {
+  base_type = declaration.attribute("baseType")?.value.trim() else ""
+  if fields.word(declaration, "cardinality") == "single" and base_type is "float" | "integer" {
+    return base_type == "integer"
+  }
+
+  found.error(declaration.line, "{name} has to be a single float or integer")
+  fail Unusable {}
+}
+
+fn read_normal_maximum(score: Element, edit found: Findings) -> Maximum? {
+  declared = try fields.number(score, "normalMaximum")
+  line = fields.line_of(score, "normalMaximum")
+  if declared <= 0 { found.error(line, "normalMaximum has to be above 0") }
+  Maximum { source: "normalMaximum", points: declared, line }
+}
+
+// SCORE's default is only checked, since both templates replace it. MAXSCORE's is a maximum.
+fn read_default(
+  declaration: Element,
+  name: Str,
+  is_integer: Bool,
+  edit found: Findings,
+) -> Maximum? {
+  default = try fields.child(declaration, "defaultValue")
+  values = fields.children(default, "value")
+  if values.size > 1 { found.error(values[1].line, "{name} holds only one value") }
+  [value] = values else fail Unusable {}
+
+  written = value.text()
+  text = written.trim()
+  if is_integer and not points.is_integer(text) {
+    found.error(value.line, "{name}'s default is {quoted(text)}, but has to be an integer")
+    fail Unusable {}
+  }
+
+  structure.check_number("{name}'s default", text, value.line, edit found)
+  declared = points.parse(text) catch _ { fail Unusable {} }
+  Maximum { source: name, points: declared, line: value.line }
+}
