@@ -23,3 +23,36 @@ pub fn outcome_xml(name: Str, attributes: Str = "", default: Str = "") -> Text {
   start = "<outcomeDeclaration identifier='{name}' cardinality='single' baseType='float'"
   "{start} {attributes}>{inside}</outcomeDeclaration>"
 }
+
+// The parts of a sound question. Each is on the line that its comment gives.
+pub data Sample {
+  cardinality: Text = "multiple",                                                      // 2
+  base_type: Text = "identifier",                                                      // 2
+  correct: List<Text> = ["A", "B"],                                                    // 3
+  bounds: Text = "",                                                                   // 4
+  entries: List<Text> = ["mapKey='A' mappedValue='1'", "mapKey='B' mappedValue='2'"],  // 4
+  outcomes: Text = outcome_xml("SCORE", "normalMaximum='3'"),                          // 6
+  body: Text = choices_xml("choiceInteraction", "maxChoices='2'"),                     // 7
+  template: Text = "map_response",                                                     // 8
+}
+
+pub fn choices_xml(interaction: Str, attributes: Str, ids: [Text] = ["A", "B", "C"]) -> Text {
+  choices = ids.map(id => "<simpleChoice identifier='{id}'>Option {id}</simpleChoice>").join("")
+  "<{interaction} responseIdentifier='RESPONSE' {attributes}>{choices}</{interaction}>"
+}
+
+pub const text_box = "<p><textEntryInteraction responseIdentifier='RESPONSE'/></p>"
+
+pub fn Sample.xml(self) -> Text {
+  values = @correct.map(value => "<value>{value}</value>").join("")
+  entries = @entries.map(entry => "<mapEntry {entry}/>").join("")
+  item_xml([
+    "<responseDeclaration identifier='RESPONSE' cardinality='{@cardinality}' baseType='{@base_type}'>",
+    if values.is_empty() { "" } else { "<correctResponse>{values}</correctResponse>" },
+    if entries.is_empty() { "" } else { "<mapping {@bounds}>{entries}</mapping>" },
+    "</responseDeclaration>",
+    @outcomes,
+    "<itemBody>{@body}</itemBody>",
+    "<responseProcessing template='http://www.imsglobal.org/question/qti_v2p1/rptemplates/{@template}'/>",
+  ])
+}

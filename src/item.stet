@@ -1,0 +1,185 @@
+// Reads a whole question file, and checks that its parts fit together.
+import ./encoding
+import ./fields { Unusable }
+import ./findings { Findings }
+import ./interaction { Interaction, Kind }
+import ./outcomes { Maximum, Template }
+import ./points { one_point }
+import ./question { Mapping, Question, Scoring }
+import ./response
+import ./structure
+import ./xml { Element }
+
+pub data Item {
+  identifier: Text,
+  title: Text,
+  kind: Kind,
+  labels: Map<Text, Text>,
+  question: Question,
+  maximums: List<Maximum>,
+  correct_line: Int,
+  mapping_line: Int,
+}
+
+// Returns none if the file's scoring isn't certain, and then the findings say why.
+pub fn parse(bytes: [u8], edit found: Findings) -> Item? {
+  root = xml.parse(encoding.decode(bytes)) catch e {
+    match e.kind {
+      :malformed => found.error(e.line, "malformed XML: {e.message}")
+      :unsupported => found.unchecked(e.line, e.message)
+    }
+
+    return none
+  }
+
+  // What's unsupported could change the meaning of the rest, so any more findings might be false.
+  structure.check(root, edit found)
+  if found.has(:unchecked) { return none }
+
+  item = read_item(root, edit found) catch Unusable(_) { return none }
+  if found.has(:unchecked) { none } else { item }
+}
+
+// An interaction, and the response that it's bound to.
+type Response {
+  line: Int,
+  identifier: Text,
+  interaction: Interaction,
+  correct: List<Text>,
+  correct_line: Int,
+  mapping: Mapping?,
+  mapping_line: Int,
+}
+
+fn read_item(root: Element, edit found: Findings) -> Item {
+  // A mistake in the response shouldn't hide one in the outcomes, so both are read before failing.
+  maybe_response: Response? = read_response(root, edit found) catch Unusable(_) { none }
+  template = outcomes.template(root, edit found)
+  declared = outcomes.parse(root, edit found)
+  bound = maybe_response else fail Unusable {}
+
+  scoring = read_scoring(template, bound, edit found)
+  if declared.is_integer and scoring is :map_response(mapping) and has_fractions(mapping) {
+    found.unsupported(bound.mapping_line, "a fraction of a point with an integer SCORE")
+  }
+
+  Item {
+    // A missing identifier or title has been reported, and the key is still of use without it.
+    identifier: root.attribute("identifier")?.value else "",
+    title: root.attribute("title")?.value else "",
+    kind: bound.interaction.kind,
+    labels: bound.interaction.labels,
+    question: Question {
+      cardinality: bound.interaction.cardinality,
+      input: bound.interaction.input,
+      correct: bound.correct,
+      scoring,
+    },
+    maximums: declared.maximums,
+    correct_line: bound.correct_line,
+    mapping_line: bound.mapping_line,
+  }
+}
+
+fn read_response(root: Element, edit found: Findings) -> Response {
+  if fields.boolean(root, "adaptive") == true {
+    found.unsupported(fields.line_of(root, "adaptive"), "an adaptive question")
+    fail Unusable {}
+  }
+
+  (kind, element) = only_interaction(root, edit found)
+  identifier = fields.word(element, "responseIdentifier")
+  declaration = only_declaration(root, identifier, element.line, edit found)
+  asked = interaction.parse(kind, element, declaration, edit found)
+
+  var bound = Response {
+    line: declaration.line,
+    identifier,
+    interaction: asked,
+    correct: [],
+    correct_line: declaration.line,
+    mapping: none,
+    mapping_line: declaration.line,
+  }
+
+  if fields.child(declaration, "correctResponse") is some(correct) {
+    bound.correct = response.correct_values(correct, asked.input, edit found)
+    bound.correct_line = correct.line
+  }
+
+  if fields.child(declaration, "mapping") is some(mapping) {
+    bound.mapping = response.mapping(mapping, asked.input, edit found)
+    bound.mapping_line = mapping.line
+  }
+
+  bound
+}
+
+fn only_interaction(root: Element, edit found: Findings) -> (Kind, Element) {
+  var all = List<(Kind, Element)>()
+  interaction.collect(root, edit all)
+  if all.size == 1 { return all.remove(0) }
+
+  if all.is_empty() {
+    found.unsupported(root.line, "a question with no interaction")
+  } else {
+    found.unsupported(all[1].1.line, "a second interaction")
+  }
+
+  fail Unusable {}
+}
+
+fn only_declaration(root: Element, identifier: Str, used_at: Int, edit found: Findings) -> Element {
+  var wanted: Element? = none
+  for declaration in fields.children(root, "responseDeclaration") {
+    name = fields.word(declaration, "identifier")
+    if name != identifier {
+      found.unsupported(declaration.line, "the response {name}, which no interaction uses,")
+    } else if wanted is none {
+      wanted = declaration
+    } else {
+      found.error(declaration.line, "the response {name} is declared twice")
+      fail Unusable {}
+    }
+  }
+
+  if wanted is some(declaration) { return declaration }
+  found.error(used_at, "the response {identifier} isn't declared")
+  fail Unusable {}
+}
+
+fn read_scoring(template: Template, bound: Response, edit found: Findings) -> Scoring {
+  if bound.identifier != "RESPONSE" {
+    found.error(
+      bound.line,
+      "the template only scores a response named RESPONSE, and not {bound.identifier}",
+    )
+    fail Unusable {}
+  }
+
+  match template {
+    :match_correct => {
+      if bound.correct.is_empty() {
+        found.error(bound.line, "the match_correct template needs a <correctResponse>")
+      }
+
+      if bound.mapping is not none {
+        found.warning(bound.mapping_line, "the match_correct template ignores this mapping")
+      }
+
+      :match_correct
+    }
+    :map_response => {
+      if bound.mapping is some(mapping) { return :map_response(mapping) }
+      found.error(bound.line, "the map_response template needs a <mapping>")
+      fail Unusable {}
+    }
+  }
+}
+
+fn has_fractions(mapping: Mapping) -> Bool {
+  numbers = mapping.by_key.values()
+    + [mapping.default]
+    + [mapping.lower, mapping.upper].filter_map(bound => bound)
+  numbers.any(number => number % one_point != 0)
+}
