@@ -43,8 +43,8 @@ fn best_attempt(question: Question) -> List<Text> {
     // Bounds never turn a larger total into a smaller score, so the largest total is the best.
     :map_response(mapping) => match question.input {
       :choices(choices) => {
-        most = if question.cardinality == :single { 1 } else { choices.most }
-        best_choices(mapping, choices.ids, max(choices.fewest, 1), most)
+        (fewest, most) = question.size_limits()
+        best_choices(mapping, choices.ids, max(fewest, 1), most)
       }
       :box(box) => [best_text(mapping, box)]
     }

@@ -53,6 +53,7 @@ pub fn parse(kind: Kind, element: Element, response: Element, edit found: Findin
     else => (if fields.boolean(element, "required") == true { 1 } else { 0 }, 1)
   }
 
+  // allow(slow-guard): it runs once for a file, and the proofs about the best answer rely on it.
   input = Input.choices(Choices { ids: labels.keys(), fewest, most })
   if not question.can_be_answered(cardinality, input) { fail Unusable {} }
   Interaction { kind, cardinality, input, labels }

@@ -69,6 +69,7 @@ fn read_item(root: Element, edit found: Findings) -> Item {
     title: root.attribute("title")?.value else "",
     kind: bound.interaction.kind,
     labels: bound.interaction.labels,
+    // allow(slow-guard): it runs once for a file, and the proofs about the best answer rely on it.
     question: Question {
       cardinality: bound.interaction.cardinality,
       input: bound.interaction.input,

@@ -124,6 +124,12 @@ pub spec fn bounded(mapping: Mapping, total: Int) -> Int {
   if mapping.upper is some(upper) { min(raised, upper) } else { raised }
 }
 
+// Returns the fewest and the most values that an answer can have.
+pub fn Question.size_limits(self) -> (Size, Size) {
+  :choices(choices) = @input else return (0, 1)
+  (choices.fewest, if @cardinality == :single { 1 } else { choices.most })
+}
+
 pub fn Question.allows(self, answer: [Text]) -> Bool {
   claim result == can_give(self, answer)
 

@@ -1,0 +1,122 @@
+// Judges one file: works out its marking key, and compares that with what the file declares.
+import ./best { Best }
+import ./findings { Findings }
+import ./item { Item }
+import ./outcomes { Maximum }
+import ./points
+import ./question { Question, can_give, earned }
+
+// The report prints a best answer only from one of these.
+pub type Key { pub readonly item: Item, pub readonly best: Best }
+  claim can_give(@item.question, @best.answer)
+  claim @best.score == earned(@item.question, @best.answer)
+  claim every other: List<Text> {
+    if can_give(@item.question, other) { earned(@item.question, other) <= @best.score }
+  }
+
+pub fn Key.new(take marked: Item) -> Key {
+  top = best.find(marked.question)
+  Key { item: marked, best: top }
+}
+
+pub fn Key.is_out_of_reach(self, maximum: Maximum) -> Bool {
+  claim result == every answer: List<Text> {
+    if can_give(@item.question, answer) { earned(@item.question, answer) < maximum.points }
+  }
+
+  @best.score < maximum.points
+}
+
+pub type Verdict = sound | faulty | unchecked
+
+pub data Review { key: Key?, found: Findings }
+
+pub fn Review.verdict(self) -> Verdict {
+  claim (result == :faulty) == any finding in @found.all { finding.severity == :error }
+  claim (result == :sound)
+    == (@key is not none and every finding in @found.all { finding.severity == :warning })
+
+  if @found.has(:error) { return :faulty }
+  if @found.has(:unchecked) or @key is none { :unchecked } else { :sound }
+}
+
+pub fn check(bytes: [u8]) -> Review {
+  // Students are never set a question, passed as sound, on which they can't get full marks.
+  claim if result.verdict() == :sound {
+    result.key is some(key) and every maximum in key.item.maximums {
+      can_give(key.item.question, key.best.answer)
+        and earned(key.item.question, key.best.answer) >= maximum.points
+    }
+  }
+
+  var found = Findings {}
+  parsed = item.parse(bytes, edit found) else return Review { key: none, found }
+  key = Key.new(parsed)
+  check_correct_answer(key, edit found)
+  check_range(key, edit found)
+  check_maximums(key, edit found)
+  Review { key, found }
+}
+
+fn check_maximums(key: Key, edit found: Findings) {
+  // An error is added for each maximum that's out of reach, and for no other.
+  claim found.all.count(finding => finding.severity == :error)
+    == (old found).all.count(finding => finding.severity == :error)
+      + key.item.maximums.count(maximum => key.best.score < maximum.points)
+
+  top = points.show(key.best.score)
+  for maximum in key.item.maximums {
+    declared = "{maximum.source} is {points.show(maximum.points)}"
+    if key.is_out_of_reach(maximum) {
+      found.error(
+        maximum.line,
+        "the declared maximum is out of reach: {declared}, but the best possible score is {top}",
+      )
+    } else if key.best.score > maximum.points {
+      found.warning(
+        maximum.line,
+        "a student can pass the declared maximum: {declared}, but the best possible score is {top}",
+      )
+    }
+  }
+}
+
+// Each value has been checked by itself already, which leaves their number and their score.
+fn check_correct_answer(key: Key, edit found: Findings) {
+  asked = key.item.question
+  size = asked.correct.size
+  if size == 0 { return }
+
+  (fewest, most) = asked.size_limits()
+  has = "the correct answer has {size.with_noun("value", "values")}"
+  if size > most {
+    found.error(key.item.correct_line, "{has}, but a student can give at most {most}")
+  } else if size < fewest {
+    found.error(key.item.correct_line, "{has}, but a student has to give at least {fewest}")
+  } else if asked.allows(asked.correct) and asked.score(asked.correct) < key.best.score {
+    earns = points.show_with_unit(asked.score(asked.correct))
+    found.warning(
+      key.item.correct_line,
+      "the correct answer earns {earns}, but another earns {points.show(key.best.score)}",
+    )
+  }
+}
+
+// With no declared maximum, a mapping's own numbers are the only hint of what was meant.
+fn check_range(key: Key, edit found: Findings) {
+  if not key.item.maximums.is_empty() { return }
+  :map_response(mapping) = key.item.question.scoring else return
+
+  top = points.show(key.best.score)
+  if key.best.score <= 0 {
+    found.warning(
+      key.item.mapping_line,
+      "no answer gains any points: the best possible score is {top}",
+    )
+  } else if mapping.upper is some(upper) and key.best.score < upper {
+    found.warning(
+      key.item.mapping_line,
+      "upperBound is {points.show(upper)}, but the best possible score is {top}",
+    )
+  }
+}

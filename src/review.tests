@@ -1,0 +1,69 @@
+import ./samples { Sample, choices_xml, listed, outcome_xml, text_box }
+
+// Returns the verdict, and then the findings.
+fn judged(sample: Sample) -> List<Text> {
+  review = check(sample.xml())
+  [Text(review.verdict().name)] + listed(review.found)
+}
+
+fn out_of_reach(declared: Str, top: Str) -> Text {
+  "6 error: the declared maximum is out of reach: {declared}, but the best possible score is {top}"
+}
+
+test "a maximum that can be earned is sound" { expect judged(Sample {}) == ["sound"] }
+
+test "a bound, a limit or a forced penalty puts the maximum out of reach" {
+  expect judged(Sample { bounds: "upperBound='2.5'" })
+    == ["faulty", out_of_reach("normalMaximum is 3", "2.5")]
+  expect judged(Sample { correct: [], body: choices_xml("choiceInteraction", "") })
+    == ["faulty", out_of_reach("normalMaximum is 3", "2")]
+  all_three = choices_xml("choiceInteraction", "minChoices='3' maxChoices='3'")
+  expect judged(Sample { correct: [], bounds: "defaultValue='-4'", body: all_three })
+    == ["faulty", out_of_reach("normalMaximum is 3", "-1")]
+}
+
+test "match_correct awards one point, whatever is declared" {
+  expect judged(Sample { entries: [], template: "match_correct" })
+    == ["faulty", out_of_reach("normalMaximum is 3", "1")]
+}
+
+test "each declared maximum is checked" {
+  outcomes = Sample {}.outcomes + outcome_xml("MAXSCORE", default: "3.000000001")
+  expect judged(Sample { outcomes }) == ["faulty", out_of_reach("MAXSCORE is 3.000000001", "3")]
+}
+
+test "a text box holds one answer, so its keys don't add up" {
+  sample = Sample { cardinality: "single", base_type: "string", correct: ["B"], body: text_box }
+  expect judged(sample) == ["faulty", out_of_reach("normalMaximum is 3", "2")]
+}
+
+test "a correct answer has to fit the limits" {
+  expect judged(Sample { correct: ["A", "B", "C"] })
+    == ["faulty", "3 error: the correct answer has 3 values, but a student can give at most 2"]
+  ordering = Sample {
+    cardinality: "ordered",
+    correct: ["A"],
+    body: choices_xml("orderInteraction", ""),
+  }
+
+  expect judged(ordering)
+    == ["faulty", "3 error: the correct answer has 1 value, but a student has to give at least 3"]
+}
+
+test "what's odd but valid is a warning" {
+  expect judged(Sample { correct: ["A"] })
+    == ["sound", "3 warning: the correct answer earns 1 point, but another earns 3"]
+  expect judged(Sample { outcomes: outcome_xml("SCORE", "normalMaximum='2'") }) == [
+    "sound",
+    "6 warning: a student can pass the declared maximum: normalMaximum is 2, but the best possible score is 3",
+  ]
+  expect judged(Sample { outcomes: outcome_xml("SCORE"), bounds: "upperBound='4'" })
+    == ["sound", "4 warning: upperBound is 4, but the best possible score is 3"]
+  expect judged(Sample { outcomes: outcome_xml("SCORE"), bounds: "upperBound='0'" })
+    == ["sound", "4 warning: no answer gains any points: the best possible score is 0"]
+}
+
+test "a mistake outranks what's unchecked" {
+  expect judged(Sample { template: "custom" })[0] == "unchecked"
+  expect judged(Sample { template: "custom", correct: ["Z"] })[0] == "faulty"
+}
