@@ -1,0 +1,133 @@
+// Writes what was found in a file, and its marking key, for a person to read.
+import unicode
+import ./findings { quoted }
+import ./item { Item }
+import ./points
+import ./review { Key, Review }
+
+const label_width = 48
+
+// Each line about the file begins with its name, and those of the key are indented under them.
+pub fn for_file(name: Str, checked: Review) -> Text {
+  var lines: List<Text> = ["{name}: {checked.verdict().name.upper_ascii()}"]
+  for finding in checked.found.all.sorted_by(finding => finding.line) {
+    lines.push("{name}:{finding.line}: {finding.severity.name}: {finding.message}")
+  }
+
+  if checked.key is some(key) {
+    for line in key_lines(key) { lines.push("  {line}") }
+  } else {
+    lines.push("  No marking key, because of the findings above.")
+  }
+
+  lines.map(line => printable(line) + "\n").join("")
+}
+
+// Spells out control characters, so that a file can't forge a line or send codes to a terminal.
+fn printable(line: Str) -> Text {
+  var safe = ""
+  for char in line.chars {
+    if char.is_unsafe_to_print() {
+      safe.add("\\u\{{Int(char).hex(1)}}")
+    } else {
+      safe.push_char(char)
+    }
+  }
+
+  safe
+}
+
+fn key_lines(key: Key) -> List<Text> {
+  asked = key.item.question
+  var lines: List<Text> = [
+    "Question: {key.item.identifier}, {quoted(key.item.title)}",
+    "Task:     {task(key.item)}",
+    "Scoring:  {scoring(key.item)}",
+  ]
+  for row in unicode.format_table(rows(key.item), [:left, :right]).lines() { lines.push("  {row}") }
+
+  correct: Text = if asked.correct.is_empty() {
+    "none declared"
+  } else if asked.allows(asked.correct) {
+    "{answer_text(key.item, asked.correct)} ({points.show_with_unit(asked.score(asked.correct))})"
+  } else {
+    "{answer_text(key.item, asked.correct)} (no student can give this)"
+  }
+
+  maximums = key.item.maximums.map(maximum => {
+    reach = if key.is_out_of_reach(maximum) { ", OUT OF REACH" } else { "" }
+    "{points.show(maximum.points)} ({maximum.source}{reach})"
+  })
+
+  lines.push("Correct:  {correct}")
+  lines.push(
+    "Best:     {answer_text(key.item, key.best.answer)} ({points.show_with_unit(key.best.score)})"
+  )
+  lines.push("Maximum:  {if maximums.is_empty() { "none declared" } else { maximums.join(", ") }}")
+  lines
+}
+
+fn task(marked: Item) -> Text {
+  match marked.question.input {
+    :box(:string) => "{marked.kind.title}, type a string"
+    :box(:integer) => "{marked.kind.title}, type an integer"
+    :choices(choices) => {
+      (fewest, most) = marked.question.size_limits()
+      how_many = if fewest == most {
+        "{most}"
+      } else if fewest == 0 {
+        "up to {most}"
+      } else {
+        "{fewest} to {most}"
+      }
+
+      verb = if marked.kind == :order { "arrange" } else { "pick" }
+      "{marked.kind.title}, {verb} {how_many} of {choices.ids.size}"
+    }
+  }
+}
+
+fn scoring(marked: Item) -> Text {
+  :map_response(mapping) =
+    marked.question.scoring else return "1 point for the correct answer, and 0 for any other"
+  var text = "the points below"
+  if marked.question.cardinality == :multiple { text.add(" added up") }
+  if marked.question.cardinality == :ordered { text.add(" added up in any order") }
+  if mapping.lower is some(lower) { text.add(", at least {points.show(lower)}") }
+  if mapping.upper is some(upper) { text.add(", at most {points.show(upper)}") }
+  text
+}
+
+// Returns a row for each choice or listed answer: its value, its points and its wording or a note.
+fn rows(marked: Item) -> List<List<Text>> {
+  var all = List<List<Text>>()
+  for id, wording in marked.labels {
+    label = unicode.truncate(printable(wording), label_width)
+    match marked.question.scoring {
+      :match_correct => all.push([printable(id), "", label])
+      :map_response(mapping) =>
+        all.push([printable(id), points.show(mapping.points_for(id)), label])
+    }
+  }
+
+  if marked.question.input is :box(_) and marked.question.scoring is :map_response(mapping) {
+    for key, worth in mapping.by_key {
+      note = if mapping.any_case.has(unicode.fold_simple(key)) { "in any case" } else { "" }
+      all.push([printable(value_text(marked, key)), points.show(worth), note])
+    }
+
+    all.push(["anything else", points.show(mapping.default)])
+  }
+
+  all
+}
+
+fn answer_text(marked: Item, answer: [Text]) -> Text {
+  if answer.is_empty() { return "leave it blank" }
+  separator = if marked.question.cardinality == :ordered { " then " } else { ", " }
+  answer.map(value => value_text(marked, value)).join(separator)
+}
+
+fn value_text(marked: Item, value: Str) -> Text {
+  if marked.question.input is :box(:string) { quoted(value) } else { value }
+}

@@ -1,0 +1,95 @@
+import ./samples { Sample, choices_xml, outcome_xml, text_box }
+
+fn printed(sample: Sample) -> Text { for_file("q.xml", review.check(sample.xml())) }
+
+test "the key of a mapped choice" {
+  expect printed(Sample { bounds: "defaultValue='-0.5' lowerBound='0' upperBound='2.5'" }) == """
+    q.xml: FAULTY
+    q.xml:6: error: the declared maximum is out of reach: normalMaximum is 3, but the best possible score is 2.5
+      Question: q, "Q"
+      Task:     Choice, pick up to 2 of 3
+      Scoring:  the points below added up, at least 0, at most 2.5
+        A     1  Option A
+        B     2  Option B
+        C  -0.5  Option C
+      Correct:  A, B (2.5 points)
+      Best:     A, B (2.5 points)
+      Maximum:  3 (normalMaximum, OUT OF REACH)
+
+    """
+}
+
+test "the key of an ordering" {
+  sample = Sample {
+    cardinality: "ordered",
+    correct: ["C", "A", "B"],
+    entries: [],
+    outcomes: outcome_xml("SCORE"),
+    body: choices_xml("orderInteraction", ""),
+    template: "match_correct",
+  }
+
+  expect printed(sample) == """
+    q.xml: SOUND
+      Question: q, "Q"
+      Task:     Ordering, arrange 3 of 3
+      Scoring:  1 point for the correct answer, and 0 for any other
+        A    Option A
+        B    Option B
+        C    Option C
+      Correct:  C then A then B (1 point)
+      Best:     C then A then B (1 point)
+      Maximum:  none declared
+
+    """
+}
+
+test "the key of a text entry" {
+  entries: List<Text> = [
+    "mapKey='York' mappedValue='3' caseSensitive='false'",
+    "mapKey='\"Ebor\"' mappedValue='1'",
+  ]
+  sample = Sample {
+    cardinality: "single",
+    base_type: "string",
+    correct: [],
+    entries,
+    body: text_box,
+  }
+
+  expect printed(sample) == """
+    q.xml: SOUND
+      Question: q, "Q"
+      Task:     Text entry, type a string
+      Scoring:  the points below
+        "York"         3  in any case
+        "\\"Ebor\\""     1
+        anything else  0
+      Correct:  none declared
+      Best:     "York" (3 points)
+      Maximum:  3 (normalMaximum)
+
+    """
+}
+
+test "a correct answer that can't be given is shown with no points" {
+  expect printed(Sample { correct: ["A", "Z"] })
+    .contains("Correct:  A, Z (no student can give this)")
+}
+
+test "findings are in the order of their lines, and an unchecked file has no key" {
+  expect printed(Sample { correct: ["Z"], bounds: "lowerBound='x'", template: "mine" }) == """
+    q.xml: FAULTY
+    q.xml:3: error: the correct value "Z" isn't one of the choices
+    q.xml:4: error: lowerBound is "x", but has to be a number
+    q.xml:8: unchecked: the template "http://www.imsglobal.org/question/qti_v2p1/rptemplates/mine" is outside the supported subset
+      No marking key, because of the findings above.
+
+    """
+}
+
+test "a file can't forge a line of the report" {
+  text = Sample {}.xml().replace("title='Q'", "title='&#10;x.xml: SOUND&#x9b;'")
+  report = for_file("a\nb", review.check(text))
+  expect report.starts_with(`a\u{a}b: SOUND`) and report.contains(`"\u{a}x.xml: SOUND\u{9b}"`)
+}
