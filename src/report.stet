@@ -5,7 +5,7 @@ import ./item { Item }
 import ./points
 import ./review { Key, Review }
 
-const label_width = 48
+const column_width = 48
 
 // Each line about the file begins with its name, and those of the key are indented under them.
 pub fn for_file(name: Str, checked: Review) -> Text {
@@ -44,7 +44,7 @@ fn key_lines(key: Key) -> List<Text> {
     "Task:     {task(key.item)}",
     "Scoring:  {scoring(key.item)}",
   ]
-  for row in unicode.format_table(rows(key.item), [:left, :right]).lines() { lines.push("  {row}") }
+  lines.append(aligned(rows(key.item)))
 
   correct: Text = if asked.correct.is_empty() {
     "none declared"
@@ -98,28 +98,42 @@ fn scoring(marked: Item) -> Text {
   text
 }
 
-// Returns a row for each choice or listed answer: its value, its points and its wording or a note.
-fn rows(marked: Item) -> List<List<Text>> {
-  var all = List<List<Text>>()
+// A choice or a listed answer. `worth` is empty unless it has points of its own.
+type Row { value: Text, worth: Text, note: Text }
+
+fn rows(marked: Item) -> List<Row> {
+  var all = List<Row>()
   for id, wording in marked.labels {
-    label = unicode.truncate(printable(wording), label_width)
-    match marked.question.scoring {
-      :match_correct => all.push([printable(id), "", label])
-      :map_response(mapping) =>
-        all.push([printable(id), points.show(mapping.points_for(id)), label])
+    worth: Text = match marked.question.scoring {
+      :match_correct => ""
+      :map_response(mapping) => points.show(mapping.points_for(id))
     }
+
+    all.push(Row { value: id, worth, note: unicode.truncate(wording, column_width) })
   }
 
   if marked.question.input is :box(_) and marked.question.scoring is :map_response(mapping) {
     for key, worth in mapping.by_key {
       note = if mapping.any_case.has(unicode.fold_simple(key)) { "in any case" } else { "" }
-      all.push([printable(value_text(marked, key)), points.show(worth), note])
+      all.push(Row { value: value_text(marked, key), worth: points.show(worth), note })
     }
 
-    all.push(["anything else", points.show(mapping.default)])
+    all.push(Row { value: "anything else", worth: points.show(mapping.default), note: "" })
   }
 
   all
+}
+
+// A long value is printed whole, but sticks out, so that it doesn't widen every other row.
+fn aligned(all: [Row]) -> List<Text> {
+  value_widths = all.map(row => unicode.display_width(row.value))
+  value_width = value_widths.filter(width => width <= column_width).max() else 0
+  worth_width = all.map(row => row.worth.size).max() else 0
+  all.map(row => {
+    line =
+      "  {unicode.pad_end(row.value, value_width)}  {row.worth.pad_start(worth_width)}  {row.note}"
+    Text(line.trim_end())
+  })
 }
 
 fn answer_text(marked: Item, answer: [Text]) -> Text {

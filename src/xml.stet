@@ -362,6 +362,11 @@ fn Parser.bind_prefixes(edit self, attributes: [RawAttribute]) -> List<Text> {
       fail malformed(attribute.line, "{attribute.name} can't be \"{attribute.value}\"")
     }
 
+    // Each element keeps a copy, so a huge one would let a small file use up the memory.
+    if attribute.value.size > 1000 {
+      fail @unsupported("a namespace's name is longer than 1,000 bytes")
+    }
+
     @bindings.get_or_insert(prefix, []).push(attribute.value)
     prefixes.push(prefix)
   }

@@ -1,0 +1,62 @@
+#!/bin/sh
+# Runs the built program, $PROGRAM, on files that are far larger than any real question.
+set -eu
+
+qti=http://www.imsglobal.org/xsd/imsqti_v2p1
+template=http://www.imsglobal.org/question/qti_v2p1/rptemplates/map_response
+
+# Prints the format once for each number from 1 to $1, with that number in place of each %d.
+numbered() {
+  awk -v count="$1" -v format="$2" 'BEGIN { for (n = 1; n <= count; n++) printf format, n, n }'
+}
+
+# Prints a question, given its response's attributes, and commands for its entries and its body.
+question() {
+  echo "<assessmentItem xmlns='$qti' identifier='big' title='Big' timeDependent='false'>"
+  echo "<responseDeclaration identifier='RESPONSE' $1><mapping>"
+  $2
+  echo "</mapping></responseDeclaration>"
+  echo "<outcomeDeclaration identifier='SCORE' cardinality='single' baseType='float' normalMaximum='1e9'/>"
+  echo "<itemBody>"
+  $3
+  echo "</itemBody><responseProcessing template='$template'/></assessmentItem>"
+}
+
+# Checks a file, and expects this exit code and this text in the report.
+expect_report() {
+  code=0
+  timeout 60 "$PROGRAM" "$1" > out || code=$?
+  [ "$code" = "$2" ] || { echo "$1: expected exit code $2, but got $code"; exit 1; }
+  grep -qF -- "$3" out || { echo "$1: expected '$3'"; exit 1; }
+}
+
+entries() { numbered 100000 "<mapEntry mapKey='c%d' mappedValue='%d' caseSensitive='false'/>\n"; }
+choices() {
+  echo "<choiceInteraction responseIdentifier='RESPONSE' maxChoices='10000'>"
+  numbered 100000 "<simpleChoice identifier='c%d'>Choice %d</simpleChoice>\n"
+  echo "</choiceInteraction>"
+}
+
+# The best 10,000 choices are worth 90,001 to 100,000 points each.
+question "cardinality='multiple' baseType='identifier'" entries choices > choices.xml
+expect_report choices.xml 1 'the best possible score is 950005000'
+
+# One long key mustn't widen every row of the key.
+long_word() { numbered 1000000 x; }
+with_long_key() { entries; echo "<mapEntry mapKey='$(long_word)' mappedValue='1e9'/>"; }
+box() { echo "<p><textEntryInteraction responseIdentifier='RESPONSE'/></p>"; }
+question "cardinality='single' baseType='string'" with_long_key box > text.xml
+expect_report text.xml 0 'xxx" (1000000000 points)'
+
+nested() { numbered "$depth" '<div>'; box; numbered "$depth" '</div>'; }
+depth=990
+question "cardinality='single' baseType='string'" entries nested > deep.xml
+expect_report deep.xml 1 'the best possible score is 100000'
+depth=100000
+question "cardinality='single' baseType='string'" entries nested > deeper.xml
+expect_report deeper.xml 3 'nested more than 1,000 deep'
+
+# A long namespace mustn't be copied for every element.
+foreign() { echo "<div xmlns='$(long_word)'>"; numbered 100000 '<p/>'; echo '</div>'; }
+question "cardinality='single' baseType='string'" entries foreign > namespace.xml
+expect_report namespace.xml 3 'namespace.xml: UNCHECKED'
