@@ -21,9 +21,10 @@ table can_bind(kind: Kind, cardinality: Cardinality) -> Bool {
 // `labels` has each choice's wording, under its id.
 pub data Interaction { kind: Kind, cardinality: Cardinality, input: Input, labels: Map<Text, Text> }
 
-// Adds all the interactions inside an element to the list, at any depth.
+// Adds the interactions inside an element to the list, at any depth, until it has one too many.
 pub fn collect(parent: Element, edit all: List<(Kind, Element)>) {
   for node in parent.content {
+    if all.size > 1 { return }
     :element(child) = node else continue
     if Kind.all.first_where(kind => kind.element == child.name) is some(kind) {
       all.push((kind, child))
@@ -96,6 +97,10 @@ fn read_labels(kind: Kind, element: Element, edit found: Findings) -> Map<Text, 
     id = fields.word(choice, "identifier")
     if labels.has(id) {
       found.error(choice.line, "another choice already has the identifier {id}")
+    }
+
+    if id is "RESPONSE" | "SCORE" | "MAXSCORE" {
+      found.error(choice.line, "{id} names a variable, so it can't also name a choice")
     }
 
     labels[id] = choice.text().words().map(word => Text(word)).join(" ")

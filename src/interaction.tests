@@ -77,3 +77,8 @@ test "two choices can't share an identifier" {
   expect outcome(:choice, "", "single", ids: "A B A")
     == ["4 error: another choice already has the identifier A"]
 }
+
+test "a choice can't have a variable's name" {
+  expect outcome(:choice, "", "single", ids: "A SCORE")
+    == ["3 error: SCORE names a variable, so it can't also name a choice", "0 to 1"]
+}
