@@ -15,3 +15,18 @@ SPEC.md leaves these open, and QTI 2.1 is silent or is read in different ways. E
 4. A question is flagged as out of reach exactly when no student could earn its declared maximum.
 5. A file that has a mistake, or anything outside the supported subset, is never passed as sound.
 6. A mistake is reported with its file and line, and no file, however damaged, crashes the run or hides the other files' reports.
+
+## Other rules
+- A question that declares no maximum can be sound. Its key says "none declared".
+- These are warnings, and leave a file sound: a best score above the declared maximum, a correct answer that another beats, a mapping that `match_correct` ignores, an ordering's `maxChoices` without `minChoices`, and a typed answer that begins or ends with a space.
+- With no declared maximum, it's also a warning if `upperBound` can't be reached, or if no answer gains points.
+- A faulty file still gets a marking key, unless the mistake leaves its scoring in doubt.
+- Once an unsupported element or attribute is found, only the file's structure is checked, since any other finding might be false.
+- An element or an attribute with an unknown name is unchecked, even if it's only misspelled.
+- A map key or a correct value that no student could give is a mistake, and earns nothing. In a text box, that's one that is empty or has a control character.
+- `maxChoices` other than 1 on a single response is a mistake, and the best score counts one choice.
+- Typed strings are compared exactly, with no trimming or normalizing. `caseSensitive="false"` uses Unicode's simple case folding, and applies only to strings.
+- A student can type an answer that isn't listed, and earn the mapping's default. If that's best, the key shows the first unlisted whole number.
+- If the declared correct answer earns the best score, it's the best answer that's printed.
+- A choice can't be named RESPONSE, SCORE or MAXSCORE.
+- Control characters from a file are printed as `\u{1b}`, and a choice's wording is cut at 48 columns.
