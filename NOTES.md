@@ -1,12 +1,7 @@
 # Notes
 
 ## Open questions
-SPEC.md leaves these open, and QTI 2.1 is silent or is read in different ways. Each says what was chosen.
-
-- **What is "the declared maximum"?** Both `normalMaximum` on the SCORE outcome and the default value of a MAXSCORE outcome count, and each is checked. A mapping's `upperBound` is only a cap.
-- **Is a `mapEntry` without `caseSensitive` case-sensitive?** Yes. The standard's own "York" and "york" example needs that, though some copies of the schema default to false.
-- **May a student leave a question blank despite `minChoices`?** No. Only a valid response counts, so a best score can be negative.
-- **Do a mapping's bounds apply to a single value?** Yes. They don't apply to a blank answer, which scores 0, as the standard `map_response` template says.
+None.
 
 ## Rules that must always hold
 1. The best answer that's printed is one that a student could really give.
@@ -17,6 +12,10 @@ SPEC.md leaves these open, and QTI 2.1 is silent or is read in different ways. E
 6. A mistake is reported with its file and line, and no file, however damaged, crashes the run or hides the other files' reports.
 
 ## Other rules
+- Both `normalMaximum` on the SCORE outcome and the default value of a MAXSCORE outcome count as the declared maximum, and each is checked. A mapping's `upperBound` is only a cap.
+- A `mapEntry` without `caseSensitive` is case-sensitive.
+- A student can't leave a question blank despite `minChoices`. Only a valid response counts, so a best score can be negative.
+- A mapping's bounds apply to a single value too. They don't apply to a blank answer, which scores 0.
 - A question that declares no maximum can be sound. Its key says "none declared".
 - These are warnings, and leave a file sound: a best score above the declared maximum, a correct answer that another beats, a mapping that `match_correct` ignores, an ordering's `maxChoices` without `minChoices`, and a typed answer that begins or ends with a space.
 - With no declared maximum, it's also a warning if `upperBound` can't be reached, or if no answer gains points.
