@@ -1,7 +1,14 @@
 // Tests how the marking key words a choice, from the file to the printed report.
+import unicode
+import ./findings { Findings }
+import ./interaction
 import ./report
 import ./review
 import ./samples { Sample }
+import ./subset
+import ./xml
+
+const row_start = "    A  1"
 
 // Returns the sample's report, with this markup in place of the wording of choice A.
 fn report_with(markup: Str, sample: Sample = Sample {}) -> Text {
@@ -10,10 +17,9 @@ fn report_with(markup: Str, sample: Sample = Sample {}) -> Text {
 
 // Returns the wording that the key prints for a choice.
 fn printed(markup: Str) -> Text {
-  start = "    A  1"
   lines = report_with(markup).lines().map(line => Text(line))
-  row = lines.first_where(line => line.starts_with(start)) else panic("there's a key")
-  row.trim_prefix(start).trim_prefix("  ")
+  row = lines.first_where(line => line.starts_with(row_start)) else panic("there's a key")
+  row.trim_prefix(row_start).trim_prefix("  ")
 }
 
 test "raised and lowered text is marked, at any depth" {
@@ -59,4 +65,135 @@ test "the marks count toward the 48 columns, and control characters are spelled 
   expect printed("The area of the square, which we measured as 9 m<sup>2</sup>")
     == "The area of the square, which we measured as 9 …"
   expect printed("<img src='x' alt='a&#10;b&#x9b;'/>") == `[image: a b\u{9b}]`
+}
+
+// Markup that's valid in a choice, in any nesting.
+type Flow =
+  | phrase(Phrase)
+  | rule
+  | paragraph(Paragraph, List<Phrase>)
+  | container(Container, List<Flow>)
+
+type Phrase =
+  | text(Word)
+  | line_break
+  | raised(List<Phrase>)
+  | lowered(List<Phrase>)
+  | styled(Style, List<Phrase>)
+  | image(Word)
+  | object(Word)
+
+type Paragraph = p | pre | address | h1 | h2 | h3 | h4 | h5 | h6
+
+// The markup that leaves text on the same line, and at the same height.
+type Style =
+  | a
+  | abbr
+  | acronym
+  | b
+  | big
+  | cite
+  | code
+  | dfn
+  | em
+  | i
+  | kbd
+  | q
+  | samp
+  | small
+  | span
+  | strong
+  | tt
+
+table Word | text: Str | is_blank: Bool {
+  one      | "1"       | false
+  two      | "2"       | false
+  padded   | " x\n y " | false
+  empty    | ""        | true
+  spaces   | " \t"     | true
+}
+
+table Container | start: Str               | end: Str {
+  div           | "<div>"                  | "</div>"
+  quote         | "<blockquote><div>"      | "</div></blockquote>"
+  item          | "<ol><li>"               | "</li></ol>"
+  definition    | "<dl><dd>"               | "</dd></dl>"
+  cell          | "<table><tbody><tr><td>" | "</td></tr></tbody></table>"
+}
+
+// Some markup, and what a marker should read for it before its white space is tidied.
+data Quote { xml: Text, reads: Text }
+
+fn around(parts: [Quote], tags: (Str, Str), marks: (Str, Str)) -> Quote {
+  Quote {
+    xml: "{tags.0}{parts.map(part => part.xml).join("")}{tags.1}",
+    reads: "{marks.0}{parts.map(part => part.reads).join("")}{marks.1}",
+  }
+}
+
+fn Phrase.quote(self) -> Quote {
+  match self {
+    :text(word) => Quote { xml: word.text, reads: word.text }
+    :line_break => Quote { xml: "<br/>", reads: " " }
+    :raised(parts) => around(parts.map(part => part.quote()), ("<sup>", "</sup>"), ("^(", ")"))
+    :lowered(parts) => around(parts.map(part => part.quote()), ("<sub>", "</sub>"), ("_(", ")"))
+    :styled(style, parts) => {
+      start = if style == :a { "<a href='n.html'>" } else { "<{style.name}>" }
+      around(parts.map(part => part.quote()), (start, "</{style.name}>"), ("", ""))
+    }
+    :image(alt) => Quote {
+      xml: "<img src='f.png' alt='{alt.text}'/>",
+      reads: "[image: {if alt.is_blank { "f.png" } else { alt.text }}]",
+    }
+    :object(own) => Quote {
+      xml: "<object data='f.mp3' type='audio/mpeg'>{own.text}</object>",
+      reads: "[object: {if own.is_blank { "f.mp3" } else { own.text }}]",
+    }
+  }
+}
+
+fn Flow.quote(self) -> Quote {
+  match self {
+    :phrase(phrase) => phrase.quote()
+    :rule => Quote { xml: "<hr/>", reads: " " }
+    :paragraph(tag, parts) =>
+      around(parts.map(part => part.quote()), ("<{tag.name}>", "</{tag.name}>"), (" ", " "))
+    :container(kind, parts) =>
+      around(parts.map(part => part.quote()), (kind.start, kind.end), (" ", " "))
+  }
+}
+
+fn quote(choice: [Flow]) -> Quote { around(choice.map(part => part.quote()), ("", ""), ("", "")) }
+
+test "any markup is printed as a marker should read it" (choice: List<Flow>) {
+  drawn = quote(choice)
+  expected = drawn.reads.words().list().join(" ")
+  expect printed(drawn.xml) == unicode.truncate(expected, 48)
+  expect review.check(Sample {}.xml().replace("Option A", drawn.xml)).key?.item.labels["A"]
+    == expected
+}
+
+test "wording changes nothing in the report but its own row" (choice: List<Flow>, is_capped: Bool) {
+  sample = Sample { bounds: if is_capped { "upperBound='2'" } else { "" } }
+  before = report_with("Option A", sample)
+  after = report_with(quote(choice).xml, sample)
+  expect before.starts_with(if is_capped { "q: FAULTY" } else { "q: SOUND" })
+  expect after.lines().filter(line => not line.starts_with(row_start))
+    == before.lines().filter(line => not line.starts_with(row_start))
+}
+
+fn runs_together(name: Str) -> Bool {
+  choices = xml.parse("<i><simpleChoice identifier='A'>1<{name}>2</{name}>3</simpleChoice></i>")
+  response = xml.parse("<r cardinality='single' baseType='identifier'/>")
+  var found = Findings {}
+  label = interaction.parse(:choice, choices, response, edit found).labels["A"]
+  ["12", "23", "13"].any(pair => label.contains(pair))
+}
+
+// This goes through the subset itself, so it covers an element that's added later, too.
+test "only markup that stays on the line lets text run together" {
+  // A choice that holds an interaction is unchecked, and has no key.
+  names = subset.rules.keys().filter(name => interaction.Kind.all.all(kind => kind.element != name))
+  on_the_line = Style.all.map(style => Text(style.name)) + ["var"]  // var is a reserved word.
+  expect names.filter(name => runs_together(name)).sorted() == on_the_line.sorted()
 }
