@@ -10,6 +10,8 @@ None.
 4. A question is flagged as out of reach exactly when no student could earn its declared maximum.
 5. A file that has a mistake, or anything outside the supported subset, is never passed as sound.
 6. A mistake is reported with its file and line, and no file, however damaged, crashes the run or hides the other files' reports.
+7. The key never runs together text that a student sees on separate lines, in separate cells, or raised or lowered.
+8. A choice's wording never changes a verdict or a score.
 
 ## Other rules
 - Both `normalMaximum` on the SCORE outcome and the default value of a MAXSCORE outcome count as the declared maximum, and each is checked. A mapping's `upperBound` is only a cap.
@@ -28,4 +30,7 @@ None.
 - A student can type an answer that isn't listed, and earn the mapping's default. If that's best, the key shows the first unlisted whole number.
 - If the declared correct answer earns the best score, it's the best answer that's printed.
 - A choice can't be named RESPONSE, SCORE or MAXSCORE.
-- Control characters from a file are printed as `\u{1b}`, and a choice's wording is cut at 48 columns.
+- Control characters from a file are printed as `\u{1b}`.
+- White space just inside a superscript, a subscript or a description shrinks to one space, but isn't trimmed, so `<sup> 3 </sup>` is `^( 3 )`.
+- An `alt` or an object's text is blank if it has only white space, which there includes no-break and zero-width spaces.
+- A mistake in a choice's markup is reported, and the choice is still worded. An image with neither `alt` nor `src` is `[image: ]`.

@@ -31,6 +31,19 @@ For `out/qticheck examples/noble_gases.xml`, it prints:
 
 A file that can't be read, or a wrong command line, gives 2. With several files, 2 outranks 1, and 1 outranks 3.
 
+## How a choice's wording is shown
+The key puts each choice on one line, by these rules, which apply at any depth.
+
+| Markup | Is shown as | Example |
+|-|-|-|
+| a superscript or a subscript | `^(…)` or `_(…)` | `10<sup>3</sup>` is `10^(3)`, and `H<sub>2</sub>O` is `H_(2)O` |
+| a line break, a horizontal rule, or the start or end of a paragraph, heading, list item, table cell, caption or other block | a space | `<p>one</p><p>two</p>` is `one two` |
+| an image | its `alt` text, or its `src` if that's blank or missing | `[image: A cat]` |
+| an object | its own text, or its `data` if that's blank | `[object: wren.mp3]` |
+| other inline markup, such as bold or a link | just its text | `<b>un</b>even` is `uneven` |
+
+Then each run of white space becomes one space, the ends are trimmed, the wording is cut at 48 columns, and control characters are spelled out. Stylesheets aren't read.
+
 ## The supported subset
 Each file is one `assessmentItem` in the QTI 2.1 namespace, with one interaction that's bound to `RESPONSE`.
 
@@ -65,4 +78,4 @@ Proved, for every question once it has been read from its file:
 
 Those rest on the definitions of an answer and its score, `can_give` and `earned` in src/question.stet. What a text box accepts is part of the definition, and is only tested. That the choices are distinct, their limits consistent and a text box's keys typable is checked at run time.
 
-Only tested: reading the XML, finding the mistakes and the unsupported parts, turning the file into a question, printing the report, the exit code, and that no file crashes the run. The tests compare the printed best answer with a model that tries every answer, damage the examples at random, and check a question of 100,000 choices, which takes about a second.
+Only tested: reading the XML, finding the mistakes and the unsupported parts, turning the file into a question, how a choice is worded and that its wording changes no verdict or score, printing the report, the exit code, and that no file crashes the run. The tests compare the printed best answer with a model that tries every answer, check the wording of randomly nested markup, damage the examples at random, and check a question of 100,000 choices, which takes about a second.

@@ -2,6 +2,7 @@
 import ./fields { Unusable }
 import ./findings { Findings }
 import ./question { Cardinality, Choices, Input }
+import ./wording
 import ./xml { Element }
 
 pub table Kind  | element: Str              | title: Str {
@@ -103,7 +104,7 @@ fn read_labels(kind: Kind, element: Element, edit found: Findings) -> Map<Text, 
       found.error(choice.line, "{id} names a variable, so it can't also name a choice")
     }
 
-    labels[id] = choice.text().words().map(word => Text(word)).join(" ")
+    labels[id] = wording.of(choice)
   }
 
   if choices.is_empty() or labels.size < choices.size { fail Unusable {} }

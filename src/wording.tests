@@ -49,6 +49,11 @@ test "an image or an object is described, or else its file is named" {
   expect printed("<object data='wren.mp3' type='audio/mpeg'/>") == "[object: wren.mp3]"
 }
 
+test "white space is tidied last, and any kind of it leaves a description blank" {
+  expect printed("10<sup> 3\n </sup>m") == "10^( 3 )m"
+  expect printed("<img src='dog.png' alt='&#xa0;&#x200b;'/>") == "[image: dog.png]"
+}
+
 test "faulty markup is reported, and still worded" {
   (markup, expected) = each(
     ("<img src='dog.png'/>", "[image: dog.png]"),

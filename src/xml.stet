@@ -68,7 +68,7 @@ pub fn Element.attribute(self, name: Str) -> read Attribute? {
   @attributes.first_where(attribute => attribute.namespace.is_empty() and attribute.name == name)
 }
 
-// Returns all the text inside the element, at any depth.
+// Returns all the text inside the element, at any depth, with nothing to show where its tags were.
 pub fn Element.text(self) -> Text {
   var all = ""
   for node in @content {

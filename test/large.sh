@@ -56,6 +56,18 @@ depth=100000
 question "cardinality='single' baseType='string'" entries nested > deeper.xml
 expect_report deeper.xml 3 'nested more than 1,000 deep'
 
+# A choice is worded however long and deep its markup is.
+raised() {
+  echo "<choiceInteraction responseIdentifier='RESPONSE'><simpleChoice identifier='c1'>"
+  numbered 990 '<sup>'
+  numbered 100000 "<img src='%d.png' alt=''/>x<br/>"
+  numbered 990 '</sup>'
+  echo "</simpleChoice></choiceInteraction>"
+}
+one_entry() { echo "<mapEntry mapKey='c1' mappedValue='1e9'/>"; }
+question "cardinality='single' baseType='identifier'" one_entry raised > raised.xml
+expect_report raised.xml 0 "c1  1000000000  $(numbered 23 '^(')^…"
+
 # A long namespace mustn't be copied for every element.
 foreign() { echo "<div xmlns='$(long_word)'>"; numbered 100000 '<p/>'; echo '</div>'; }
 question "cardinality='single' baseType='string'" entries foreign > namespace.xml
