@@ -40,7 +40,8 @@ fn check_element(element: Element, rule: Rule, edit found: Findings) {
     }
   }
 
-  has_text = element.content.any(node => node is :text(text) and not text.is_blank())
+  // To XML, a no-break or a zero-width space is text, so is_blank would let too much through.
+  has_text = element.content.any(node => node is :text(text) and not text.trim().is_empty())
   if has_text and rule.content is :sequence(_) | :block {
     found.error(element.line, "<{element.name}> can't hold text directly")
   }

@@ -80,3 +80,10 @@ test "children have an order, a number and a level" {
     "2 error: <div> is a block, so it can't be inside <p>",
   ]
 }
+
+test "only XML's own white space may stand between children" {
+  expect in_body(" \t\n&#13;<p/> ") == []
+  space = each("&#xa0;", "\u{a0}", "\u{200b}", "\u{3000}", "\u{feff}")
+  expect in_body("{space}<p/>") == ["2 error: <itemBody> can't hold text directly"]
+  expect in_item([space]) == ["1 error: <assessmentItem> can't hold text directly"]
+}
