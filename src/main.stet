@@ -4,7 +4,7 @@
 import cli
 import io
 import ./report
-import ./review
+import ./review { Verdict }
 
 // Checks QTI 2.1 question files, prints their marking keys, and flags any whose declared maximum
 // score is out of reach. Exits with 0 if every file is sound, 1 if any is faulty, 2 if any can't
@@ -18,6 +18,9 @@ data Tally { sound: Int = 0, faulty: Int = 0, unchecked: Int = 0, unreadable: In
 
 fn Tally.exit_code(self) -> u8 {
   claim (result == 0) == (@faulty <= 0 and @unchecked <= 0 and @unreadable <= 0)
+  claim (result == 2) == (@unreadable > 0)
+  claim (result == 1) == (@faulty > 0 and @unreadable <= 0)
+  claim (result == 3) == (@unchecked > 0 and @faulty <= 0 and @unreadable <= 0)
 
   if @unreadable > 0 { 2 } else if @faulty > 0 { 1 } else if @unchecked > 0 { 3 } else { 0 }
 }
@@ -28,22 +31,76 @@ fn Tally.summary(self) -> Text {
   "{files}: {@sound} sound, {@faulty} faulty, {@unchecked} unchecked{rest}"
 }
 
+// Prints a file's report, and returns its verdict, or none if it can't be read.
+fn check_file(file: cli.File) -> Verdict? {
+  claim (result is none) == (io.read failed _)
+  claim if result is none { io.printed() == "" }
+  claim if result is some(verdict) {
+    any io.read(path, _) returned bytes {
+      path == file.path()
+        and verdict == review.check(bytes).verdict()
+        and io.printed() == report.for_file(file.text(), review.check(bytes)) + "\n"
+    }
+  }
+
+  bytes = io.read(file.path()) catch e {
+    _ = io.report(2, "qticheck: {e}")
+    return none
+  }
+
+  checked = review.check(bytes)
+  Console.print(report.for_file(file.text(), checked))
+  checked.verdict()
+}
+
+// How many files so far have ended this way.
+spec fn files_that_were(outcome: Verdict?) -> Int {
+  check_file.calls.count(call => call.result == some(outcome))
+}
+
+spec fn is_up_to_date(tally: Tally) -> Bool {
+  tally.sound == files_that_were(:sound)
+    and tally.faulty == files_that_were(:faulty)
+    and tally.unchecked == files_that_were(:unchecked)
+    and tally.unreadable == files_that_were(none)
+}
+
 fn main() -> u8 {
+  // Each file that's named is checked once, in order, however the ones before it ended.
+  claim cli.read<Options> called
+  claim before check_file(file) {
+    last cli.read<Options> returned options and options.files.get(check_file.calls.size) == file
+  }
+
+  claim every cli.read<Options> returned options { check_file.calls.size == options.files.size }
+
+  // The summary counts the files' verdicts.
+  claim before Tally.summary(tally) { is_up_to_date(tally) }
+
+  // 2 outranks 1, 1 outranks 3, and 0 means that every file was read and is sound.
+  claim if cli.read<Options> returned _ {
+    result
+      == if files_that_were(none) > 0 {
+        2
+      } else if files_that_were(:faulty) > 0 {
+        1
+      } else if files_that_were(:unchecked) > 0 {
+        3
+      } else {
+        0
+      }
+  }
+
   options = cli.read<Options>("qticheck") catch e { return cli.report(e) }
   var tally = Tally {}
-  for file in options.files {
-    bytes = io.read(file.path()) catch e {
-      _ = io.report(2, "qticheck: {e}")
-      tally.unreadable += 1
-      continue
-    }
+  for at, file in options.files {
+    invariant check_file.calls.size == at and is_up_to_date(tally)
 
-    checked = review.check(bytes)
-    Console.print(report.for_file(file.text(), checked))
-    match checked.verdict() {
-      :sound => tally.sound += 1
-      :faulty => tally.faulty += 1
-      :unchecked => tally.unchecked += 1
+    match check_file(file) {
+      some(:sound) => tally.sound += 1
+      some(:faulty) => tally.faulty += 1
+      some(:unchecked) => tally.unchecked += 1
+      none => tally.unreadable += 1
     }
   }
 

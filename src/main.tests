@@ -22,6 +22,27 @@ test "the exit code is 0 only if every file is sound" with scenarios {
   })
 }
 
+table Kind   | file: Str     | heading: Str? {
+  sound      | "sound.xml"   | "sound.xml: SOUND"
+  faulty     | "capped.xml"  | "capped.xml: FAULTY"
+  unchecked  | "custom.xml"  | "custom.xml: UNCHECKED"
+  unreadable | "missing.xml" | none
+}
+
+test "the reports, the summary and the exit code follow the files, in any order" with scenarios {
+  kinds = [each(Kind.all), each(Kind.all), each(Kind.all)]
+  with_files(() => {
+    result = run_command(kinds.map(kind => Text(kind.file)).join(" "))
+    worst = [Kind.unreadable, :faulty, :unchecked, :sound].find_where(kind => kinds.has(kind))
+    expect result.exit_code == [2, 1, 3, 0][worst else panic("there are files")]
+
+    lines = result.stdout.lines()
+    expect lines.filter(line => line.contains(".xml: ")) == kinds.filter_map(kind => kind.heading)
+    counts = Kind.all.map(kind => "{kinds.count(other => other == kind)} {kind.name}")
+    expect lines.last() == "3 files: {counts.join(", ").trim_suffix(", 0 unreadable")}"
+  })
+}
+
 test "a bad file doesn't hide the ones after it" with scenarios {
   with_files(() => {
     result = run_command("missing.xml broken.xml custom.xml sound.xml")
