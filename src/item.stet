@@ -8,6 +8,7 @@ import ./points { one_point }
 import ./question { Mapping, Question, Scoring }
 import ./response
 import ./structure
+import ./valid { is_supported }
 import ./xml { Element }
 
 pub data Item {
@@ -21,9 +22,15 @@ pub data Item {
   mapping_line: Int,
 }
 
+// Returns the file's root element. The claims about what a file says start from this.
+pub fn read_xml(bytes: [u8]) -> Element { xml.parse(encoding.decode(bytes)) }
+
 // Returns none if the file's scoring isn't certain, and then the findings say why.
 pub fn parse(bytes: [u8], edit found: Findings) -> Item? {
-  root = xml.parse(encoding.decode(bytes)) catch e {
+  claim if result is not none { read_xml(bytes) returns root and is_supported(root) }
+  claim if read_xml(bytes) returns root and not is_supported(root) { found.has(:unchecked) }
+
+  root = read_xml(bytes) catch e {
     match e.kind {
       :malformed => found.error(e.line, "malformed XML: {e.message}")
       :unsupported => found.unchecked(e.line, e.message)

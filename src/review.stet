@@ -5,6 +5,7 @@ import ./item { Item }
 import ./outcomes { Maximum }
 import ./points
 import ./question { Question, can_give, earned }
+import ./valid { is_supported }
 
 // The report prints a best answer only from one of these.
 pub type Key { pub readonly item: Item, pub readonly best: Best }
@@ -47,6 +48,12 @@ pub fn check(bytes: [u8]) -> Review {
       can_give(key.item.question, key.best.answer)
         and earned(key.item.question, key.best.answer) >= maximum.points
     }
+  }
+
+  // Whatever is outside the subset is reported as unchecked, and gets no key and no pass.
+  claim if result.key is not none { item.read_xml(bytes) returns root and is_supported(root) }
+  claim if item.read_xml(bytes) returns root and not is_supported(root) {
+    result.found.has(:unchecked) and result.verdict() != :sound
   }
 
   var found = Findings {}

@@ -1,12 +1,15 @@
 // Checks each element, attribute and child of a file against the supported subset.
 import ./findings { Findings, quoted }
 import ./points
+import ./valid { is_allowed_in, is_in_subset, is_listed, is_supported }
 import ./subset { Content, Rule, Slot, ValueType }
 import ./xml { Attribute, Element }
 
 const schema_instance = "http://www.w3.org/2001/XMLSchema-instance"
 
 pub fn check(root: Element, edit found: Findings) {
+  claim found.has(:unchecked) == ((old found).has(:unchecked) or not is_supported(root))
+
   if root.name != "assessmentItem" {
     found.unchecked(
       root.line,
@@ -33,8 +36,20 @@ pub fn parse_boolean(text: Str) -> Bool? {
 pub fn parse_count(text: Str) -> Size? { Size.of(try i32.of(try text.trim().to_int())) }
 
 fn check_element(element: Element, rule: Rule, edit found: Findings) {
-  for attribute in element.attributes { check_attribute(element, attribute, rule, edit found) }
+  claim found.has(:unchecked) == ((old found).has(:unchecked) or not is_in_subset(element, rule))
+
+  for at, attribute in element.attributes {
+    invariant found.has(:unchecked)
+      == ((old found).has(:unchecked)
+        or any seen in element.attributes[..at] { not is_listed(seen, rule) })
+
+    check_attribute(element, attribute, rule, edit found)
+  }
+
+  spec was_unchecked = found.has(:unchecked)
   for wanted in rule.attributes {
+    invariant found.has(:unchecked) == was_unchecked
+
     if wanted.is_required and element.attribute(wanted.name) is none {
       found.error(element.line, "<{element.name}> needs the attribute {wanted.name}")
     }
@@ -47,7 +62,11 @@ fn check_element(element: Element, rule: Rule, edit found: Findings) {
   }
 
   var has_unsupported = false
-  for node in element.content {
+  for at, node in element.content {
+    invariant found.has(:unchecked)
+      == (was_unchecked
+        or any seen in element.content[..at] { not is_allowed_in(seen, rule.content) })
+
     :element(child) = node else continue
     if child.namespace != subset.namespace {
       found.unsupported(child.line, "<{child.name}> of the namespace {quoted(child.namespace)}")
@@ -92,6 +111,8 @@ fn check_level(
 
 // Checks the order and the number of an element's children, which all have a slot.
 fn check_sequence(parent: Element, slots: [Slot], edit found: Findings) {
+  claim found.has(:unchecked) == (old found).has(:unchecked)
+
   var is_filled = List.filled(slots.size, false), furthest = 0
   for node in parent.content {
     :element(child) = node else continue
@@ -114,6 +135,8 @@ fn check_sequence(parent: Element, slots: [Slot], edit found: Findings) {
 }
 
 fn check_attribute(element: Element, attribute: Attribute, rule: Rule, edit found: Findings) {
+  claim found.has(:unchecked) == ((old found).has(:unchecked) or not is_listed(attribute, rule))
+
   name = attribute.name
   if attribute.namespace == xml.xml_namespace and name is "lang" | "base" { return }
   if attribute.namespace == schema_instance and name == "schemaLocation" { return }

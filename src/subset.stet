@@ -203,3 +203,30 @@ test "every child that a rule names has a rule of its own" {
     expect slots.all(place => place.names.all(name => rules.has(name)))
   }
 }
+
+// The claims take these rules as the definition of the subset, so they'd stay true if one of these
+// were added. Each can change what a student may enter or earn, and no code accounts for it.
+test "what README.md leaves out isn't in the subset" {
+  elements = words("""
+    associateInteraction customInteraction drawingInteraction endAttemptInteraction
+    extendedTextInteraction gapMatchInteraction graphicAssociateInteraction
+    graphicGapMatchInteraction graphicOrderInteraction hotspotInteraction hottextInteraction
+    matchInteraction mediaInteraction positionObjectInteraction selectPointInteraction
+    sliderInteraction uploadInteraction
+    responseCondition responseProcessingFragment setOutcomeValue lookupOutcomeValue exitResponse
+    templateDeclaration templateProcessing templateBlock templateInline printedVariable
+    feedbackBlock feedbackInline modalFeedback rubricBlock infoControl math include
+    areaMapping matchTable interpolationTable
+    """)
+  expect elements.filter(name => rules.has(name)) == []
+
+  attributes = words("patternMask templateIdentifier stringIdentifier fieldIdentifier")
+  for _, each_rule in rules {
+    expect each_rule.attributes.all(known => not attributes.has(known.name))
+  }
+
+  expect rules["responseDeclaration"].content is :sequence(slots)
+    and slots.all(place => not place.names.has("defaultValue"))
+  expect rules["responseProcessing"].content == :sequence([])
+  expect rules["value"].content == :text and rules["value"].attributes == []
+}
