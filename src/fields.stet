@@ -1,5 +1,6 @@
 // Reads the attributes and children of elements that `structure` has checked. It has reported any
 // that are missing or invalid, so these just fail.
+import ./declared
 import ./points { Points }
 import ./structure
 import ./xml { Element }
@@ -9,21 +10,29 @@ pub data Unusable {}
 
 // Returns a required attribute, without the spaces around it.
 pub fn word(element: Element, name: Str) -> Text {
+  claim if succeeds { declared.word(element, name) == result }
+
   attribute = element.attribute(name) else fail Unusable {}
   attribute.value.trim()
 }
 
 pub fn number(element: Element, name: Str) -> Points? {
+  claim if succeeds { result == declared.number(element, name) }
+
   attribute = try element.attribute(name)
   points.parse(attribute.value.trim()) catch _ { fail Unusable {} }
 }
 
 pub fn count(element: Element, name: Str) -> Size? {
+  claim if succeeds { result == declared.count(element, name) }
+
   attribute = try element.attribute(name)
   structure.parse_count(attribute.value) else fail Unusable {}
 }
 
 pub fn boolean(element: Element, name: Str) -> Bool? {
+  claim if succeeds { result == declared.flag(element, name) }
+
   attribute = try element.attribute(name)
   structure.parse_boolean(attribute.value) else fail Unusable {}
 }
@@ -34,6 +43,8 @@ pub fn line_of(element: Element, name: Str) -> Int {
 }
 
 pub fn children(parent: Element, name: Str) -> List<Element> {
+  claim result == declared.children(parent, name)
+
   parent.content.filter_map(node => if node is :element(child) and child.name == name {
     child
   } else {
@@ -43,6 +54,8 @@ pub fn children(parent: Element, name: Str) -> List<Element> {
 
 // Returns a child that may be left out, but not repeated.
 pub fn child(parent: Element, name: Str) -> Element? {
+  claim if succeeds { result == declared.children(parent, name).first() }
+
   var all = children(parent, name)
   if all.size > 1 { fail Unusable {} }
   all.pop()

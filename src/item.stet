@@ -1,4 +1,5 @@
 // Reads a whole question file, and checks that its parts fit together.
+import ./declared
 import ./encoding
 import ./fields { Unusable }
 import ./findings { Findings }
@@ -22,12 +23,20 @@ pub data Item {
   mapping_line: Int,
 }
 
+// Whether the item has all that the file declares, and nothing that it doesn't.
+pub spec fn Item.is_read_from(self, root: Element) -> Bool {
+  @maximums.map(maximum => maximum.points) == declared.maximums(root)
+}
+
 // Returns the file's root element. The claims about what a file says start from this.
 pub fn read_xml(bytes: [u8]) -> Element { xml.parse(encoding.decode(bytes)) }
 
 // Returns none if the file's scoring isn't certain, and then the findings say why.
 pub fn parse(bytes: [u8], edit found: Findings) -> Item? {
-  claim if result is not none { read_xml(bytes) returns root and is_supported(root) }
+  claim if result is some(read) {
+    read_xml(bytes) returns root and is_supported(root) and read.is_read_from(root)
+  }
+
   claim if read_xml(bytes) returns root and not is_supported(root) { found.has(:unchecked) }
 
   root = read_xml(bytes) catch e {
@@ -59,14 +68,16 @@ type Response {
 }
 
 fn read_item(root: Element, edit found: Findings) -> Item {
+  claim if succeeds { result.is_read_from(root) }
+
   // A mistake in the response shouldn't hide one in the outcomes, so both are read before failing.
   maybe_response: Response? = read_response(root, edit found) catch Unusable(_) { none }
   template = outcomes.template(root, edit found)
-  declared = outcomes.parse(root, edit found)
+  scored = outcomes.parse(root, edit found)
   bound = maybe_response else fail Unusable {}
 
   scoring = read_scoring(template, bound, edit found)
-  if declared.is_integer and scoring is :map_response(mapping) and has_fractions(mapping) {
+  if scored.is_integer and scoring is :map_response(mapping) and has_fractions(mapping) {
     found.unsupported(bound.mapping_line, "a fraction of a point with an integer SCORE")
   }
 
@@ -83,7 +94,7 @@ fn read_item(root: Element, edit found: Findings) -> Item {
       correct: bound.correct,
       scoring,
     },
-    maximums: declared.maximums,
+    maximums: scored.maximums,
     correct_line: bound.correct_line,
     mapping_line: bound.mapping_line,
   }

@@ -1,4 +1,5 @@
 // Reads how an item is scored: its template, its SCORE outcome and its declared maximums.
+import ./declared
 import ./fields { Unusable }
 import ./findings { Findings, quoted }
 import ./points { Points }
@@ -37,8 +38,16 @@ pub fn template(item: Element, edit found: Findings) -> Template {
 
 // Reads the outcomes of an item that uses one of the standard templates.
 pub fn parse(item: Element, edit found: Findings) -> Outcomes {
+  claim if succeeds {
+    result.maximums.map(each => each.points) == declared.maximums(item)
+  }
+
   var outcomes = Outcomes { is_integer: false, maximums: [] }, seen = Set<Text>()
-  for declaration in fields.children(item, "outcomeDeclaration") {
+  declarations = fields.children(item, "outcomeDeclaration")
+  for at, declaration in declarations {
+    invariant outcomes.maximums.map(each => each.points)
+      == declarations[..at].filter_map(outcome => declared.maximum(outcome))
+
     name = fields.word(declaration, "identifier")
     if seen.has(name) {
       found.error(declaration.line, "the outcome {name} is declared twice")
@@ -56,7 +65,8 @@ pub fn parse(item: Element, edit found: Findings) -> Outcomes {
     default = read_default(declaration, name, is_integer, edit found)
     if name == "SCORE" { outcomes.is_integer = is_integer }
     maximum = if name == "SCORE" { read_normal_maximum(declaration, edit found) } else { default }
-    if maximum is some(declared) { outcomes.maximums.push(declared) }
+    prove maximum?.points == declared.maximum(declaration)
+    if maximum is some(known) { outcomes.maximums.push(known) }
   }
 
   if not seen.has("SCORE") {
@@ -78,10 +88,10 @@ fn read_is_integer(declaration: Element, name: Str, edit found: Findings) -> Boo
 }
 
 fn read_normal_maximum(score: Element, edit found: Findings) -> Maximum? {
-  declared = try fields.number(score, "normalMaximum")
+  amount = try fields.number(score, "normalMaximum")
   line = fields.line_of(score, "normalMaximum")
-  if declared <= 0 { found.error(line, "normalMaximum has to be above 0") }
-  Maximum { source: "normalMaximum", points: declared, line }
+  if amount <= 0 { found.error(line, "normalMaximum has to be above 0") }
+  Maximum { source: "normalMaximum", points: amount, line }
 }
 
 // SCORE's default is only checked, since both templates replace it. MAXSCORE's is a maximum.
@@ -91,6 +101,8 @@ fn read_default(
   is_integer: Bool,
   edit found: Findings,
 ) -> Maximum? {
+  claim if succeeds { result?.points == declared.default_number(declaration) }
+
   default = try fields.child(declaration, "defaultValue")
   values = fields.children(default, "value")
   if values.size > 1 { found.error(values[1].line, "{name} holds only one value") }
@@ -104,6 +116,6 @@ fn read_default(
   }
 
   structure.check_number("{name}'s default", text, value.line, edit found)
-  declared = points.parse(text) catch _ { fail Unusable {} }
-  Maximum { source: name, points: declared, line: value.line }
+  amount = points.parse(text) catch _ { fail Unusable {} }
+  Maximum { source: name, points: amount, line: value.line }
 }

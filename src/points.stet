@@ -1,5 +1,6 @@
 // Exact points. QTI writes them as floats, but in floats 0.1 + 0.7 falls short of 0.8, which would
 // flag a sound question. So they're counted in whole billionths.
+import decimal
 
 pub const one_point = 1_000_000_000
 
@@ -17,6 +18,8 @@ type Billionths = Decimal(9)
 
 // Reads a number in the syntax of XML Schema's `double`.
 pub fn parse(text: Str) -> Points {
+  claim if succeeds { decimal.read(text, 9) == result }
+
   if text is "INF" | "-INF" | "NaN" { fail NumberError.not_exact }
   if not is_decimal(text) { fail NumberError.not_a_number }
   number = Billionths.read(text) else fail NumberError.not_exact

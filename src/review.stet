@@ -1,5 +1,6 @@
 // Judges one file: works out its marking key, and compares that with what the file declares.
 import ./best { Best }
+import ./declared
 import ./findings { Findings }
 import ./item { Item }
 import ./outcomes { Maximum }
@@ -50,6 +51,18 @@ pub fn check(bytes: [u8]) -> Review {
     }
   }
 
+  // The key is for the question that the file declares.
+  claim if result.key is some(key) {
+    item.read_xml(bytes) returns root and key.item.is_read_from(root)
+  }
+
+  // A file is faulty if it declares a maximum that no answer earns.
+  claim if result.key is some(key) and item.read_xml(bytes) returns root {
+    every maximum in declared.maximums(root) {
+      if key.best.score < maximum { result.verdict() == :faulty }
+    }
+  }
+
   // Whatever is outside the subset is reported as unchecked, and gets no key and no pass.
   claim if result.key is not none { item.read_xml(bytes) returns root and is_supported(root) }
   claim if item.read_xml(bytes) returns root and not is_supported(root) {
@@ -73,16 +86,16 @@ fn check_maximums(key: Key, edit found: Findings) {
 
   top = points.show(key.best.score)
   for maximum in key.item.maximums {
-    declared = "{maximum.source} is {points.show(maximum.points)}"
+    stated = "{maximum.source} is {points.show(maximum.points)}"
     if key.is_out_of_reach(maximum) {
       found.error(
         maximum.line,
-        "the declared maximum is out of reach: {declared}, but the best possible score is {top}",
+        "the declared maximum is out of reach: {stated}, but the best possible score is {top}",
       )
     } else if key.best.score > maximum.points {
       found.warning(
         maximum.line,
-        "a student can pass the declared maximum: {declared}, but the best possible score is {top}",
+        "a student can pass the declared maximum: {stated}, but the best possible score is {top}",
       )
     }
   }
