@@ -30,6 +30,12 @@ pub fn Findings.has(self, severity: Severity) -> Bool {
   @all.any(finding => finding.severity == severity)
 }
 
+// Whether nothing that had been found before has been lost or changed.
+pub spec fn Findings.keeps(self, before: Findings) -> Bool { before.all.is_prefix_of(@all) }
+
+// Whether there's nothing but warnings.
+pub spec fn Findings.is_clean(self) -> Bool { not @has(:error) and not @has(:unchecked) }
+
 // Quotes text from a file, so that its spaces show and it's clear where it ends.
 pub fn quoted(text: Str) -> Text {
   "\"" + text.replace("\\", "\\\\").replace("\"", "\\\"") + "\""

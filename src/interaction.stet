@@ -36,6 +36,8 @@ pub fn collect(parent: Element, edit all: List<(Kind, Element)>) {
 }
 
 pub fn parse(kind: Kind, element: Element, response: Element, edit found: Findings) -> Interaction {
+  claim found.keeps(old found)
+
   cardinality = read_cardinality(kind, response, edit found)
   base_type = read_base_type(kind, response, edit found)
   if kind == :text_entry {

@@ -9,7 +9,7 @@ import ./points { one_point }
 import ./question { Mapping, Question, Scoring }
 import ./response
 import ./structure
-import ./valid { is_supported }
+import ./valid { is_supported, is_valid }
 import ./xml { Element }
 
 pub data Item {
@@ -33,10 +33,12 @@ pub fn read_xml(bytes: [u8]) -> Element { xml.parse(encoding.decode(bytes)) }
 
 // Returns none if the file's scoring isn't certain, and then the findings say why.
 pub fn parse(bytes: [u8], edit found: Findings) -> Item? {
+  claim found.keeps(old found)
   claim if result is some(read) {
     read_xml(bytes) returns root and is_supported(root) and read.is_read_from(root)
   }
 
+  claim if found.is_clean() { read_xml(bytes) returns root and is_valid(root) }
   claim if read_xml(bytes) returns root and not is_supported(root) { found.has(:unchecked) }
 
   root = read_xml(bytes) catch e {
@@ -68,6 +70,7 @@ type Response {
 }
 
 fn read_item(root: Element, edit found: Findings) -> Item {
+  claim found.keeps(old found)
   claim if succeeds { result.is_read_from(root) }
 
   // A mistake in the response shouldn't hide one in the outcomes, so both are read before failing.
@@ -101,6 +104,8 @@ fn read_item(root: Element, edit found: Findings) -> Item {
 }
 
 fn read_response(root: Element, edit found: Findings) -> Response {
+  claim found.keeps(old found)
+
   if fields.boolean(root, "adaptive") == true {
     found.unsupported(fields.line_of(root, "adaptive"), "an adaptive question")
     fail Unusable {}

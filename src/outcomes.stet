@@ -38,6 +38,7 @@ pub fn template(item: Element, edit found: Findings) -> Template {
 
 // Reads the outcomes of an item that uses one of the standard templates.
 pub fn parse(item: Element, edit found: Findings) -> Outcomes {
+  claim found.keeps(old found)
   claim if succeeds {
     result.maximums.map(each => each.points) == declared.maximums(item)
   }

@@ -8,6 +8,8 @@ import ./xml { Element }
 
 // Returns the values as they're declared, even those that no student could give.
 pub fn correct_values(correct: Element, input: Input, edit found: Findings) -> List<Text> {
+  claim found.keeps(old found)
+
   elements = fields.children(correct, "value")
   if elements.is_empty() { fail Unusable {} }
 
@@ -34,6 +36,8 @@ type Entry { key: Text, points: Points, ignores_case: Bool, line: Int }
 
 // Returns the mapping without the keys that no student could give.
 pub fn mapping(element: Element, input: Input, edit found: Findings) -> Mapping {
+  claim found.keeps(old found)
+
   entries = read_entries(element, input, edit found)
   var result = Mapping {
     default: fields.number(element, "defaultValue") else 0,

@@ -6,7 +6,7 @@ import ./item { Item }
 import ./outcomes { Maximum }
 import ./points
 import ./question { Question, can_give, earned }
-import ./valid { is_supported }
+import ./valid { is_supported, is_valid }
 
 // The report prints a best answer only from one of these.
 pub type Key { pub readonly item: Item, pub readonly best: Best }
@@ -62,6 +62,9 @@ pub fn check(bytes: [u8]) -> Review {
       if key.best.score < maximum { result.verdict() == :faulty }
     }
   }
+
+  // A sound file has no mistake in its elements, their attributes or their nesting.
+  claim if result.verdict() == :sound { item.read_xml(bytes) returns root and is_valid(root) }
 
   // Whatever is outside the subset is reported as unchecked, and gets no key and no pass.
   claim if result.key is not none { item.read_xml(bytes) returns root and is_supported(root) }

@@ -8,7 +8,9 @@ import ./xml { Attribute, Element }
 const schema_instance = "http://www.w3.org/2001/XMLSchema-instance"
 
 pub fn check(root: Element, edit found: Findings) {
+  claim found.keeps(old found)
   claim found.has(:unchecked) == ((old found).has(:unchecked) or not is_supported(root))
+  claim if found.is_clean() { valid.is_valid(root) }
 
   if root.name != "assessmentItem" {
     found.unchecked(
@@ -36,19 +38,28 @@ pub fn parse_boolean(text: Str) -> Bool? {
 pub fn parse_count(text: Str) -> Size? { Size.of(try i32.of(try text.trim().to_int())) }
 
 fn check_element(element: Element, rule: Rule, edit found: Findings) {
+  claim found.keeps(old found)
   claim found.has(:unchecked) == ((old found).has(:unchecked) or not is_in_subset(element, rule))
+  claim if found.is_clean() { valid.is_well_made(element, rule) }
 
   for at, attribute in element.attributes {
     invariant found.has(:unchecked)
       == ((old found).has(:unchecked)
         or any seen in element.attributes[..at] { not is_listed(seen, rule) })
+    invariant if found.is_clean() {
+      every seen in element.attributes[..at] { valid.has_valid_value(seen, rule) }
+    }
 
     check_attribute(element, attribute, rule, edit found)
   }
 
   spec was_unchecked = found.has(:unchecked)
-  for wanted in rule.attributes {
-    invariant found.has(:unchecked) == was_unchecked
+  spec after_values = found
+  for at, wanted in rule.attributes {
+    invariant found.has(:unchecked) == was_unchecked and found.keeps(after_values)
+    invariant if found.is_clean() {
+      every seen in rule.attributes[..at] { valid.is_there_if_required(element, seen) }
+    }
 
     if wanted.is_required and element.attribute(wanted.name) is none {
       found.error(element.line, "<{element.name}> needs the attribute {wanted.name}")
@@ -61,11 +72,17 @@ fn check_element(element: Element, rule: Rule, edit found: Findings) {
     found.error(element.line, "<{element.name}> can't hold text directly")
   }
 
+  spec after_text = found
   var has_unsupported = false
   for at, node in element.content {
     invariant found.has(:unchecked)
       == (was_unchecked
         or any seen in element.content[..at] { not is_allowed_in(seen, rule.content) })
+    invariant found.keeps(after_text)
+    invariant if found.is_clean() {
+      not has_unsupported
+        and every seen in element.content[..at] { valid.is_well_placed(seen, rule.content) }
+    }
 
     :element(child) = node else continue
     if child.namespace != subset.namespace {
@@ -111,10 +128,19 @@ fn check_level(
 
 // Checks the order and the number of an element's children, which all have a slot.
 fn check_sequence(parent: Element, slots: [Slot], edit found: Findings) {
+  claim found.keeps(old found)
   claim found.has(:unchecked) == (old found).has(:unchecked)
+  claim if found.is_clean() { valid.fills(parent.content, slots) }
 
   var is_filled = List.filled(slots.size, false), furthest = 0
-  for node in parent.content {
+  for done, node in parent.content {
+    spec taken = valid.places(parent.content[..done], slots)
+
+    invariant is_filled.size == slots.size
+    invariant every place, filled in is_filled { filled == taken.has(place) }
+    invariant every place in taken { place <= furthest }
+    invariant if found.is_clean() { valid.is_in_order(taken, slots) }
+
     :element(child) = node else continue
     at = slots.find_where(slot => slot.names.has(child.name)) else panic("the child has a slot")
     if is_filled[at] and not slots[at].occurs.repeats {
@@ -127,7 +153,13 @@ fn check_sequence(parent: Element, slots: [Slot], edit found: Findings) {
     furthest = max(furthest, at)
   }
 
+  spec after_order = found
   for at, slot in slots {
+    invariant found.keeps(after_order)
+    invariant if found.is_clean() {
+      every place in 0..at { is_filled[place] or not slots[place].occurs.is_required }
+    }
+
     if slot.occurs.is_required and not is_filled[at] {
       found.error(parent.line, "<{parent.name}> needs at least one <{slot.names.join("> or <")}>")
     }
@@ -136,6 +168,8 @@ fn check_sequence(parent: Element, slots: [Slot], edit found: Findings) {
 
 fn check_attribute(element: Element, attribute: Attribute, rule: Rule, edit found: Findings) {
   claim found.has(:unchecked) == ((old found).has(:unchecked) or not is_listed(attribute, rule))
+  claim if found.is_clean() { valid.has_valid_value(attribute, rule) }
+  claim found.keeps(old found)
 
   name = attribute.name
   if attribute.namespace == xml.xml_namespace and name is "lang" | "base" { return }

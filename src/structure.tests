@@ -64,6 +64,8 @@ test "an attribute has to be there, and to fit its type" {
     "2 error: identifier is \"1st\", but has to be an identifier, such as choice_1",
     "2 error: cardinality is \"many\", but has to be one of single, multiple, ordered, record",
   ]
+  expect in_body("<p><textEntryInteraction responseIdentifier='R' base='-2'/></p>")
+    == ["2 error: base is \"-2\", but has to be a whole number from 0 to 2147483647"]
   expect parse_count(each("-1", "1.0", "", "2147483648")) is none
 }
 

@@ -1,7 +1,9 @@
 // What it means for a file's tree to keep to the rules in subset.stet. Only claims use this, and
 // it calls nothing of structure.stet's, so that one slip can't change both.
+import decimal
+import ./declared
 import ./points
-import ./subset { Content, Rule }
+import ./subset { AttributeRule, Content, Rule, Slot }
 import ./xml { Attribute, Element, Node }
 
 // Whether the whole file, at every depth, has only what the subset lists.
@@ -42,4 +44,71 @@ spec fn may_hold(content: Content, name: Str, own: Rule) -> Bool {
     :text => false
     :inline | :block | :flow => own.level is not none
   }
+}
+
+// Whether an element and all that's inside it have the attributes and the children that their rules
+// ask for. It says nothing of what's outside the subset.
+pub spec fn is_well_made(element: Element, rule: Rule) -> Bool {
+  (every attribute in element.attributes { has_valid_value(attribute, rule) })
+    and (every wanted in rule.attributes { is_there_if_required(element, wanted) })
+    and (every node in element.content { is_well_placed(node, rule.content) })
+    and if rule.content is :sequence(slots) { fills(element.content, slots) } else { true }
+}
+
+pub spec fn is_there_if_required(element: Element, wanted: AttributeRule) -> Bool {
+  not wanted.is_required or declared.attribute(element, wanted.name) is not none
+}
+
+pub spec fn has_valid_value(attribute: Attribute, rule: Rule) -> Bool {
+  if attribute.namespace != "" { return true }
+  known = rule.attributes.first_where(each => each.name == attribute.name) else return true
+  value = attribute.value.trim()
+  match known.value {
+    :text => true
+    :number => decimal.read(value, 9) is not none
+    :identifier => xml.is_plain_name(value)
+    :boolean => value is "true" | "false" | "1" | "0"
+    :count => parsed_int(value) is some(count) and 0 <= count <= 2_147_483_647
+    :one_of(words) => any word in words { word == value }
+  }
+}
+
+pub spec fn is_well_placed(node: Node, content: Content) -> Bool {
+  match node {
+    :text(text) => content is :text | :inline | :flow or text.trim() == ""
+    :element(child) => {
+      own = subset.rules.get(child.name) else return true
+      not (content is :inline and own.level == :block)
+        and not (content is :block and own.level == :inline)
+        and is_well_made(child, own)
+    }
+  }
+}
+
+// Returns the place in the sequence of each child that's an element.
+pub spec fn places(nodes: [Node], slots: [Slot]) -> List<Int> {
+  nodes.filter_map(node => if node is :element(child) {
+    slots.find_where(slot => slot.names.has(child.name))
+  } else {
+    none
+  })
+}
+
+// Whether the children are in their slots' order, with as many in each as it takes.
+pub spec fn fills(nodes: [Node], slots: [Slot]) -> Bool {
+  taken = places(nodes, slots)
+  is_in_order(taken, slots)
+    and every at, slot in slots { taken.has(at) or not slot.occurs.is_required }
+}
+
+pub spec fn is_in_order(taken: [Int], slots: [Slot]) -> Bool {
+  every j in 0..taken.size {
+    every i in 0..j {
+      taken[i] < taken[j] or (taken[i] == taken[j] and slots.get(taken[j])?.occurs.repeats == true)
+    }
+  }
+}
+
+pub spec fn is_valid(root: Element) -> Bool {
+  is_supported(root) and subset.rules.get(root.name) is some(rule) and is_well_made(root, rule)
 }
