@@ -1,4 +1,5 @@
 // Works out what a student can enter, from an interaction and the response that it's bound to.
+import ./declared
 import ./fields { Unusable }
 import ./findings { Findings }
 import ./question { Cardinality, Choices, Input }
@@ -24,7 +25,22 @@ pub data Interaction { kind: Kind, cardinality: Cardinality, input: Input, label
 
 // Adds the interactions inside an element to the list, at any depth, until it has one too many.
 pub fn collect(parent: Element, edit all: List<(Kind, Element)>) {
-  for node in parent.content {
+  claim (old all).is_prefix_of(all)
+  claim every (kind, element) in all[(old all).size..] { kind.element == element.name }
+  claim if all.size <= 1 {
+    all.map(pair => pair.1) == (old all).map(pair => pair.1) + declared.interactions(parent)
+  }
+
+  for at, node in parent.content {
+    invariant (old all).size <= all.size
+    invariant every (kind, element) in all[(old all).size..] { kind.element == element.name }
+    invariant (old all).is_prefix_of(all)
+    invariant if all.size <= 1 {
+      all.map(pair => pair.1)
+        == (old all).map(pair => pair.1)
+          + parent.content[..at].flat_map(seen => declared.interactions_at(seen))
+    }
+
     if all.size > 1 { return }
     :element(child) = node else continue
     if Kind.all.first_where(kind => kind.element == child.name) is some(kind) {
@@ -37,6 +53,10 @@ pub fn collect(parent: Element, edit all: List<(Kind, Element)>) {
 
 pub fn parse(kind: Kind, element: Element, response: Element, edit found: Findings) -> Interaction {
   claim found.keeps(old found)
+  claim if succeeds and element.name == kind.element {
+    declared.is_cardinality(result.cardinality, response)
+      and declared.is_input(result.input, element, response)
+  }
 
   cardinality = read_cardinality(kind, response, edit found)
   base_type = read_base_type(kind, response, edit found)
@@ -93,10 +113,18 @@ fn read_base_type(kind: Kind, response: Element, edit found: Findings) -> Text {
 }
 
 fn read_labels(kind: Kind, element: Element, edit found: Findings) -> Map<Text, Text> {
+  claim found.keeps(old found)
+  claim if succeeds and element.name == kind.element {
+    declared.are_ids(result.keys(), declared.choices(element))
+  }
+
   choices =
     fields.children(element, if kind == :inline_choice { "inlineChoice" } else { "simpleChoice" })
   var labels = Map<Text, Text>()
-  for choice in choices {
+  for at, choice in choices {
+    invariant labels.size <= at
+    invariant if labels.size == at { declared.are_ids(labels.keys(), choices[..at]) }
+
     id = fields.word(choice, "identifier")
     if labels.has(id) {
       found.error(choice.line, "another choice already has the identifier {id}")

@@ -25,7 +25,14 @@ pub data Item {
 
 // Whether the item has all that the file declares, and nothing that it doesn't.
 pub spec fn Item.is_read_from(self, root: Element) -> Bool {
+  [asking] = declared.interactions(root) else return false
+  [declaration] = declared.children(root, "responseDeclaration") else return false
   @maximums.map(maximum => maximum.points) == declared.maximums(root)
+    and declared.flag(root, "adaptive") != true
+    and declared.word(asking, "responseIdentifier") == "RESPONSE"
+    and declared.word(declaration, "identifier") == "RESPONSE"
+    and declared.is_cardinality(@question.cardinality, declaration)
+    and declared.is_input(@question.input, asking, declaration)
 }
 
 // Returns the file's root element. The claims about what a file says start from this.
@@ -69,9 +76,19 @@ type Response {
   mapping_line: Int,
 }
 
+spec fn Response.is_read_from(self, root: Element) -> Bool {
+  [asking] = declared.interactions(root) else return false
+  [declaration] = declared.children(root, "responseDeclaration") else return false
+  declared.flag(root, "adaptive") != true
+    and declared.word(asking, "responseIdentifier") == @identifier
+    and declared.word(declaration, "identifier") == @identifier
+    and declared.is_cardinality(@interaction.cardinality, declaration)
+    and declared.is_input(@interaction.input, asking, declaration)
+}
+
 fn read_item(root: Element, edit found: Findings) -> Item {
   claim found.keeps(old found)
-  claim if succeeds { result.is_read_from(root) }
+  claim if succeeds and not found.has(:unchecked) { result.is_read_from(root) }
 
   // A mistake in the response shouldn't hide one in the outcomes, so both are read before failing.
   maybe_response: Response? = read_response(root, edit found) catch Unusable(_) { none }
@@ -105,6 +122,7 @@ fn read_item(root: Element, edit found: Findings) -> Item {
 
 fn read_response(root: Element, edit found: Findings) -> Response {
   claim found.keeps(old found)
+  claim if succeeds and not found.has(:unchecked) { result.is_read_from(root) }
 
   if fields.boolean(root, "adaptive") == true {
     found.unsupported(fields.line_of(root, "adaptive"), "an adaptive question")
@@ -140,6 +158,10 @@ fn read_response(root: Element, edit found: Findings) -> Response {
 }
 
 fn only_interaction(root: Element, edit found: Findings) -> (Kind, Element) {
+  claim if succeeds {
+    declared.interactions(root) == [result.1] and result.1.name == result.0.element
+  }
+
   var all = List<(Kind, Element)>()
   interaction.collect(root, edit all)
   if all.size == 1 { return all.remove(0) }
@@ -154,8 +176,19 @@ fn only_interaction(root: Element, edit found: Findings) -> (Kind, Element) {
 }
 
 fn only_declaration(root: Element, identifier: Str, used_at: Int, edit found: Findings) -> Element {
+  claim found.keeps(old found)
+  claim if succeeds { declared.word(result, "identifier") == identifier }
+  claim if succeeds and not found.has(:unchecked) {
+    declared.children(root, "responseDeclaration") == [result]
+  }
+
   var wanted: Element? = none
-  for declaration in fields.children(root, "responseDeclaration") {
+  declarations = fields.children(root, "responseDeclaration")
+  for at, declaration in declarations {
+    invariant if not found.has(:unchecked) {
+      if wanted is some(first) { at == 1 and first == declarations[0] } else { at == 0 }
+    }
+
     name = fields.word(declaration, "identifier")
     if name != identifier {
       found.unsupported(declaration.line, "the response {name}, which no interaction uses,")
