@@ -1,7 +1,8 @@
 // What a file's tree declares, by QTI's rules and those in README.md. Only claims use this, and it
 // calls nothing of the code that reads a question, so that one slip can't change both.
 import decimal
-import ./question { Cardinality, Input }
+import unicode
+import ./question { Cardinality, Input, Mapping, worth }
 import ./xml { Attribute, Element, Node }
 
 pub spec fn attribute(element: Element, name: Str) -> Attribute? {
@@ -109,4 +110,61 @@ pub spec fn is_input(input: Input, interaction: Element, response: Element) -> B
 
 pub spec fn are_ids(ids: [Text], elements: [Element]) -> Bool {
   ids.size == elements.size and every at, id in ids { word(elements[at], "identifier") == id }
+}
+
+// Returns a written value as an answer spells it.
+pub spec fn spelled(written: Str, input: Input) -> Text {
+  match input {
+    :choices(_) => written.trim()
+    :box(:string) => written
+    :box(:integer) => if parsed_int(written.trim()) is some(n) and -(1 << 31) <= n < 1 << 31 {
+      signed_decimal(n)
+    } else {
+      written
+    }
+  }
+}
+
+pub spec fn can_enter(input: Input, value: Str) -> Bool {
+  match input {
+    :choices(offered) => offered.ids.has(value)
+    :box(box) => box.accepts(value)
+  }
+}
+
+// Returns the key of a <mapEntry>, unless no student could give it.
+pub spec fn key(entry: Element, input: Input) -> Text? {
+  value = spelled((try attribute(entry, "mapKey")).value, input)
+  if can_enter(input, value) { value } else { none }
+}
+
+pub spec fn ignores_case(entry: Element, input: Input) -> Bool {
+  input is :box(:string) and flag(entry, "caseSensitive") == false
+}
+
+pub spec fn covers(entry: Element, input: Input, value: Str) -> Bool {
+  own = key(entry, input) else return false
+  own == value or (ignores_case(entry, input) and unicode.folded(own) == unicode.folded(value))
+}
+
+// Whether a value is worth the points of every entry that covers it, or else the default.
+pub spec fn is_worth(mapping: Mapping, entries: [Element], input: Input, value: Str) -> Bool {
+  (every entry in entries {
+    if covers(entry, input, value) { number(entry, "mappedValue") == worth(mapping, value) }
+  })
+    and (worth(mapping, value) == mapping.default
+      or any entry in entries { covers(entry, input, value) })
+}
+
+pub spec fn is_mapping(mapping: Mapping, element: Element, input: Input) -> Bool {
+  mapping.default == (number(element, "defaultValue") else 0)
+    and mapping.lower == number(element, "lowerBound")
+    and mapping.upper == number(element, "upperBound")
+    and every value: Text {
+      is_worth(mapping, children(element, "mapEntry"), input, value)
+    }
+}
+
+pub spec fn has_mapping(response: Element, mapping: Mapping, input: Input) -> Bool {
+  children(response, "mapping") is [element] and is_mapping(mapping, element, input)
 }

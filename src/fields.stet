@@ -55,6 +55,7 @@ pub fn children(parent: Element, name: Str) -> List<Element> {
 // Returns a child that may be left out, but not repeated.
 pub fn child(parent: Element, name: Str) -> Element? {
   claim if succeeds { result == declared.children(parent, name).first() }
+  claim succeeds == (declared.children(parent, name).size <= 1)
 
   var all = children(parent, name)
   if all.size > 1 { fail Unusable {} }

@@ -33,6 +33,11 @@ pub spec fn Item.is_read_from(self, root: Element) -> Bool {
     and declared.word(declaration, "identifier") == "RESPONSE"
     and declared.is_cardinality(@question.cardinality, declaration)
     and declared.is_input(@question.input, asking, declaration)
+    and if @question.scoring is :map_response(mapping) {
+      declared.has_mapping(declaration, mapping, @question.input)
+    } else {
+      true
+    }
 }
 
 // Returns the file's root element. The claims about what a file says start from this.
@@ -84,6 +89,11 @@ spec fn Response.is_read_from(self, root: Element) -> Bool {
     and declared.word(declaration, "identifier") == @identifier
     and declared.is_cardinality(@interaction.cardinality, declaration)
     and declared.is_input(@interaction.input, asking, declaration)
+    and if @mapping is some(mapping) {
+      declared.has_mapping(declaration, mapping, @interaction.input)
+    } else {
+      true
+    }
 }
 
 fn read_item(root: Element, edit found: Findings) -> Item {

@@ -1,5 +1,6 @@
 // Reads the correct answer and the mapping of a response declaration.
 import unicode
+import ./declared
 import ./fields { Unusable }
 import ./findings { Findings, quoted }
 import ./points { Points }
@@ -34,19 +35,72 @@ pub fn correct_values(correct: Element, input: Input, edit found: Findings) -> L
 
 type Entry { key: Text, points: Points, ignores_case: Bool, line: Int }
 
+spec fn Entry.is_read_from(self, element: Element, input: Input) -> Bool {
+  declared.key(element, input) == @key
+    and declared.number(element, "mappedValue") == @points
+    and declared.ignores_case(element, input) == @ignores_case
+}
+
+// Whether there's an entry for each element whose key a student could give, and for no other.
+spec fn are_read_from(entries: [Entry], elements: [Element], input: Input) -> Bool {
+  (every entry in entries {
+    any element in elements { entry.is_read_from(element, input) }
+  })
+    and every element in elements {
+      declared.key(element, input) is none
+        or any entry in entries { entry.is_read_from(element, input) }
+    }
+}
+
+// Whether the mapping's two tables have these entries, and no others.
+spec fn has_entries(built: Mapping, entries: [Entry]) -> Bool {
+  (every entry in entries {
+    built.by_key.get(entry.key) == entry.points
+      and (not entry.ignores_case
+        or any folded, _ in built.any_case { folded == unicode.folded(entry.key) })
+  })
+    and (every key, _ in built.by_key {
+      any entry in entries { entry.key == key }
+    })
+    and every folded, key in built.any_case {
+      folded == unicode.folded(key)
+        and any entry in entries { entry.key == key and entry.ignores_case }
+    }
+}
+
+// Whether the entry has the same points as a key that ignores case and matches it too.
+spec fn Entry.agrees_with(self, built: Mapping) -> Bool {
+  every folded, key in built.any_case {
+    if folded == unicode.folded(@key) { built.by_key.get(key) == @points }
+  }
+}
+
+proof fn entries_give_worth(
+  built: Mapping,
+  entries: [Entry],
+  elements: [Element],
+  input: Input,
+  value: Text,
+) {
+  require are_read_from(entries, elements, input) and has_entries(built, entries)
+  require every entry in entries { entry.agrees_with(built) }
+  claim declared.is_worth(built, elements, input, value)
+}
+
 // Returns the mapping without the keys that no student could give.
 pub fn mapping(element: Element, input: Input, edit found: Findings) -> Mapping {
   claim found.keeps(old found)
+  claim if succeeds and not found.has(:unchecked) { declared.is_mapping(result, element, input) }
 
   entries = read_entries(element, input, edit found)
-  var result = Mapping {
+  var built = Mapping {
     default: fields.number(element, "defaultValue") else 0,
     lower: fields.number(element, "lowerBound"),
     upper: fields.number(element, "upperBound"),
   }
 
   var is_ambiguous = false
-  if result.lower is some(lower) and result.upper is some(upper) and lower > upper {
+  if built.lower is some(lower) and built.upper is some(upper) and lower > upper {
     found.error(
       fields.line_of(element, "lowerBound"),
       "lowerBound is {points.show(lower)}, which is above upperBound, {points.show(upper)}",
@@ -54,28 +108,49 @@ pub fn mapping(element: Element, input: Input, edit found: Findings) -> Mapping 
     is_ambiguous = true
   }
 
-  for entry in entries {
-    if result.by_key.has(entry.key) {
+  spec bounds = built
+  for at, entry in entries {
+    invariant built.default == bounds.default
+      and built.lower == bounds.lower
+      and built.upper == bounds.upper
+    invariant is_ambiguous or has_entries(built, entries[..at])
+
+    if built.by_key.has(entry.key) {
       found.error(entry.line, "the key {quoted(entry.key)} is mapped twice")
       is_ambiguous = true
     }
 
-    result.by_key[entry.key] = entry.points
+    built.by_key[entry.key] = entry.points
     if entry.ignores_case {
-      _ = result.any_case.get_or_insert(unicode.fold_simple(entry.key), entry.key)
+      _ = built.any_case.get_or_insert(unicode.fold_simple(entry.key), entry.key)
     }
   }
 
   if is_ambiguous { fail Unusable {} }
 
-  check_overlaps(entries, result, edit found)
-  result
+  check_overlaps(entries, built, edit found)
+  spec elements = declared.children(element, "mapEntry")
+  prove every value: Text {
+    if not found.has(:unchecked) { declared.is_worth(built, elements, input, value) }
+  } by {
+    entries_give_worth(built, entries, elements, input, value)
+  }
+
+  built
 }
 
 fn read_entries(mapping: Element, input: Input, edit found: Findings) -> List<Entry> {
+  claim found.keeps(old found)
+  claim if succeeds {
+    are_read_from(result, declared.children(mapping, "mapEntry"), input)
+  }
+
   offered = offered_ids(input)
   var entries = List<Entry>()
-  for element in fields.children(mapping, "mapEntry") {
+  elements = fields.children(mapping, "mapEntry")
+  for at, element in elements {
+    invariant are_read_from(entries, elements[..at], input)
+
     written = element.attribute("mapKey") else fail Unusable {}
     key = spelled_as_answer(written.value, input)
     worth = fields.number(element, "mappedValue") else fail Unusable {}
@@ -93,6 +168,11 @@ fn read_entries(mapping: Element, input: Input, edit found: Findings) -> List<En
 
 // QTI doesn't say which entry wins when two match one answer.
 fn check_overlaps(entries: [Entry], mapping: Mapping, edit found: Findings) {
+  claim found.keeps(old found)
+  claim if not found.has(:unchecked) {
+    every entry in entries { entry.agrees_with(mapping) }
+  }
+
   for entry in entries {
     other = mapping.any_case.get(unicode.fold_simple(entry.key)) else continue
     if mapping.by_key[other] != entry.points {
@@ -106,6 +186,8 @@ fn check_overlaps(entries: [Entry], mapping: Mapping, edit found: Findings) {
 
 // A string is taken exactly as it's written, but an identifier or an integer has other spellings.
 fn spelled_as_answer(written: Str, input: Input) -> Text {
+  claim result == declared.spelled(written, input)
+
   match input {
     :box(:string) => written
     :box(:integer) => question.canonical_integer(written.trim()) else written
