@@ -2,7 +2,7 @@
 // calls nothing of the code that reads a question, so that one slip can't change both.
 import decimal
 import unicode
-import ./question { Cardinality, Input, Mapping, worth }
+import ./question { Cardinality, Input, Mapping, Question, worth }
 import ./xml { Attribute, Element, Node }
 
 pub spec fn attribute(element: Element, name: Str) -> Attribute? {
@@ -167,4 +167,50 @@ pub spec fn is_mapping(mapping: Mapping, element: Element, input: Input) -> Bool
 
 pub spec fn has_mapping(response: Element, mapping: Mapping, input: Input) -> Bool {
   children(response, "mapping") is [element] and is_mapping(mapping, element, input)
+}
+
+pub spec fn are_values(values: [Text], elements: [Element], input: Input) -> Bool {
+  values.size == elements.size
+    and every at, value in values { value == spelled(elements[at].text(), input) }
+}
+
+pub spec fn has_correct_answer(response: Element, correct: [Text], input: Input) -> Bool {
+  match children(response, "correctResponse") {
+    [] => correct.is_empty()
+    [element] => are_values(correct, children(element, "value"), input)
+    else => false
+  }
+}
+
+// Whether the item is scored by the standard template that has this name.
+pub spec fn has_template(root: Element, name: Str) -> Bool {
+  address = "http://www.imsglobal.org/question/qti_v2p1/rptemplates/{name}"
+  children(root, "responseProcessing") is [processing]
+    and word(processing, "template") is some(written)
+    and (written == address or written == address + ".xml")
+}
+
+// Another outcome might be meant as the maximum.
+pub spec fn is_known_outcome(outcome: Element) -> Bool {
+  word(outcome, "identifier") == "SCORE" or word(outcome, "identifier") == "MAXSCORE"
+}
+
+// Whether the question has all that the file declares about it, and nothing that it doesn't.
+pub spec fn is_question(question: Question, root: Element) -> Bool {
+  [interaction] = interactions(root) else return false
+  [response] = children(root, "responseDeclaration") else return false
+  is_scored_as_declared = match question.scoring {
+    :match_correct => has_template(root, "match_correct")
+    :map_response(mapping) =>
+      has_template(root, "map_response") and has_mapping(response, mapping, question.input)
+  }
+
+  flag(root, "adaptive") != true
+    and word(interaction, "responseIdentifier") == "RESPONSE"
+    and word(response, "identifier") == "RESPONSE"
+    and is_cardinality(question.cardinality, response)
+    and is_input(question.input, interaction, response)
+    and has_correct_answer(response, question.correct, question.input)
+    and is_scored_as_declared
+    and every outcome in children(root, "outcomeDeclaration") { is_known_outcome(outcome) }
 }

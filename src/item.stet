@@ -25,19 +25,8 @@ pub data Item {
 
 // Whether the item has all that the file declares, and nothing that it doesn't.
 pub spec fn Item.is_read_from(self, root: Element) -> Bool {
-  [asking] = declared.interactions(root) else return false
-  [declaration] = declared.children(root, "responseDeclaration") else return false
-  @maximums.map(maximum => maximum.points) == declared.maximums(root)
-    and declared.flag(root, "adaptive") != true
-    and declared.word(asking, "responseIdentifier") == "RESPONSE"
-    and declared.word(declaration, "identifier") == "RESPONSE"
-    and declared.is_cardinality(@question.cardinality, declaration)
-    and declared.is_input(@question.input, asking, declaration)
-    and if @question.scoring is :map_response(mapping) {
-      declared.has_mapping(declaration, mapping, @question.input)
-    } else {
-      true
-    }
+  declared.is_question(@question, root)
+    and @maximums.map(maximum => maximum.points) == declared.maximums(root)
 }
 
 // Returns the file's root element. The claims about what a file says start from this.
@@ -89,6 +78,7 @@ spec fn Response.is_read_from(self, root: Element) -> Bool {
     and declared.word(declaration, "identifier") == @identifier
     and declared.is_cardinality(@interaction.cardinality, declaration)
     and declared.is_input(@interaction.input, asking, declaration)
+    and declared.has_correct_answer(declaration, @correct, @interaction.input)
     and if @mapping is some(mapping) {
       declared.has_mapping(declaration, mapping, @interaction.input)
     } else {

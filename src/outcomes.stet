@@ -16,6 +16,8 @@ pub data Outcomes { is_integer: Bool, maximums: List<Maximum> }
 const templates_folder = "http://www.imsglobal.org/question/qti_v2p1/rptemplates/"
 
 pub fn template(item: Element, edit found: Findings) -> Template {
+  claim if succeeds { declared.has_template(item, result.name) }
+
   processing = fields.child(item, "responseProcessing") else {
     found.unsupported(item.line, "a question without <responseProcessing>")
     fail Unusable {}
@@ -39,6 +41,12 @@ pub fn template(item: Element, edit found: Findings) -> Template {
 // Reads the outcomes of an item that uses one of the standard templates.
 pub fn parse(item: Element, edit found: Findings) -> Outcomes {
   claim found.keeps(old found)
+  claim if succeeds and not found.has(:unchecked) {
+    every outcome in declared.children(item, "outcomeDeclaration") {
+      declared.is_known_outcome(outcome)
+    }
+  }
+
   claim if succeeds {
     result.maximums.map(each => each.points) == declared.maximums(item)
   }

@@ -10,6 +10,9 @@ import ./xml { Element }
 // Returns the values as they're declared, even those that no student could give.
 pub fn correct_values(correct: Element, input: Input, edit found: Findings) -> List<Text> {
   claim found.keeps(old found)
+  claim if succeeds {
+    declared.are_values(result, declared.children(correct, "value"), input)
+  }
 
   elements = fields.children(correct, "value")
   if elements.is_empty() { fail Unusable {} }
