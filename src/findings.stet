@@ -36,9 +36,48 @@ pub spec fn Findings.keeps(self, before: Findings) -> Bool { before.all.is_prefi
 // Whether there's nothing but warnings.
 pub spec fn Findings.is_clean(self) -> Bool { not @has(:error) and not @has(:unchecked) }
 
+pub spec fn in_quotes(text: [u8]) -> [u8] {
+  "\"" + text.flat_map(byte => if byte is '"' | '\\' { ['\\', byte] } else { [byte] }) + "\""
+}
+
 // Quotes text from a file, so that its spaces show and it's clear where it ends.
 pub fn quoted(text: Str) -> Text {
+  claim result == in_quotes(text) by {
+    replaces_each(text, '\\')
+    replaces_each(text.replace("\\", "\\\\"), '"')
+    escapes_both(text)
+  }
+
   "\"" + text.replace("\\", "\\\\").replace("\"", "\\\"") + "\""
+}
+
+spec fn escaped(text: [u8], mark: u8) -> [u8] {
+  text.flat_map(byte => if byte == mark { ['\\', byte] } else { [byte] })
+}
+
+proof fn replaces_each(text: [u8], mark: u8) {
+  claim text.replace([mark], ['\\', mark]) == escaped(text, mark)
+  decreases text.size
+
+  if text.find_bytes([mark]) is some(at) {
+    replaces_each(text[at + 1..], mark)
+    prove text == text[..at] + [mark] + text[at + 1..]
+    prove not text[..at].has(mark)
+    nothing_to_escape(text[..at], mark)
+  } else {
+    prove not text.has(mark)
+    nothing_to_escape(text, mark)
+  }
+}
+
+proof fn nothing_to_escape(text: [u8], mark: u8) {
+  require not text.has(mark)
+  claim escaped(text, mark) == text
+}
+
+proof fn escapes_both(text: [u8]) {
+  claim escaped(escaped(text, '\\'), '"')
+    == text.flat_map(byte => if byte is '"' | '\\' { ['\\', byte] } else { [byte] })
 }
 
 expect quoted(` a"\`) == `" a\"\\"`

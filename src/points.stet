@@ -43,15 +43,29 @@ fn is_digits(text: Str) -> Bool {
   not text.is_empty() and text.bytes.all(byte => byte.is_digit())
 }
 
+// A score with all nine of its decimal places, less the zeros and any point that it ends with.
+pub spec fn in_decimal(score: Int) -> [u8] {
+  trimmed = fixed_point_text(score, 9).trim_end_chars("0")
+  if trimmed.ends_with(".") { trimmed[..trimmed.size - 1] } else { trimmed }
+}
+
+pub spec fn with_unit(score: Int) -> [u8] {
+  if score == 1_000_000_000 { "1 point" } else { in_decimal(score) + " points" }
+}
+
 // Writes a score in full, with no trailing zeros.
 pub fn show(score: Score) -> Text {
+  claim result == in_decimal(score)
+
   sign = if score < 0 { "-" } else { "" }
   size = if score < 0 { -score } else { score }
   fraction = Int(size % one_point).zero_pad(9)
-  "{sign}{size / one_point}.{fraction}".without_trailing_zeros()
+  "{sign}{size / one_point}.{fraction}".trim_end_chars("0").trim_suffix(".")
 }
 
 // Writes a score with its unit, as in "1 point" or "2.5 points".
 pub fn show_with_unit(score: Score) -> Text {
+  claim result == with_unit(score)
+
   if score == one_point { "1 point" } else { "{show(score)} points" }
 }

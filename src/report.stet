@@ -1,14 +1,85 @@
 // Writes what was found in a file, and its marking key, for a person to read.
 import unicode
-import ./findings { quoted }
+import ./findings { Finding, in_quotes, quoted }
 import ./item { Item }
-import ./points
+import ./outcomes { Maximum }
+import ./points { in_decimal, with_unit }
+import ./question { Question }
 import ./review { Key, Review }
 
 const column_width = 48
 
-// Each line about the file begins with its name, and those of the key are indented under them.
+// A value as the key writes it. Only a typed string is quoted, since only it can have spaces.
+spec fn written_value(asked: Question, value: [u8]) -> [u8] {
+  if asked.input is :box(:string) { in_quotes(value) } else { value }
+}
+
+spec fn written_answer(asked: Question, answer: [Text]) -> [u8] {
+  if answer.size == 0 { return "leave it blank" }
+  answer
+    .map(value => written_value(asked, value))
+    .join(if asked.cardinality == :ordered { " then " } else { ", " })
+}
+
+spec fn best_line(key: Key) -> [u8] {
+  "Best:     "
+    + written_answer(key.item.question, key.best.answer)
+    + " ("
+    + with_unit(key.best.score)
+    + ")"
+}
+
+spec fn written_maximum(maximum: Maximum, best: Int) -> [u8] {
+  in_decimal(maximum.points)
+    + " ("
+    + maximum.source
+    + if best < maximum.points { ", OUT OF REACH)" } else { ")" }
+}
+
+spec fn maximum_line(key: Key) -> [u8] {
+  written = key.item.maximums.map(maximum => written_maximum(maximum, key.best.score))
+  "Maximum:  " + if written.size == 0 { "none declared" } else { written.join(", ") }
+}
+
+spec fn finding_line(name: Str, finding: Finding) -> [u8] {
+  "{name}:{finding.line}: {finding.severity.name}: {finding.message}"
+}
+
+spec fn spelled_out(line: Str) -> [u8] {
+  line.chars.remaining().flat_map(char => written_char(char))
+}
+
+spec fn written_char(char: Char) -> [u8] {
+  if char.is_unsafe_to_print() { "\\u\{{Int(char).hex(1)}}" } else { "{char}" }
+}
+
 pub fn for_file(name: Str, checked: Review) -> Text {
+  claim result == all_lines(name, checked).map(line => spelled_out(line) + "\n").join("")
+
+  all_lines(name, checked).map(line => printable(line) + "\n").join("")
+}
+
+// Each line about the file begins with its name, and those of the key are indented under them.
+fn all_lines(name: Str, checked: Review) -> List<Text> {
+  // It begins with the verdict, and has each finding with its file and line.
+  claim result.first()
+    == name + match checked.verdict() {
+      :sound => ": SOUND"
+      :faulty => ": FAULTY"
+      :unchecked => ": UNCHECKED"
+    }
+
+  claim every finding in checked.found.all {
+    any line in result { line == finding_line(name, finding) }
+  }
+
+  // It ends with the proved best answer and score, and then the maximums that are out of reach.
+  claim if checked.key is some(key) {
+    result.size >= 2
+      and result[result.size - 2] == "  " + best_line(key)
+      and result[result.size - 1] == "  " + maximum_line(key)
+  }
+
   var lines: List<Text> = ["{name}: {checked.verdict().name.upper_ascii()}"]
   for finding in checked.found.all.sorted_by(finding => finding.line) {
     lines.push("{name}:{finding.line}: {finding.severity.name}: {finding.message}")
@@ -20,13 +91,17 @@ pub fn for_file(name: Str, checked: Review) -> Text {
     lines.push("  No marking key, because of the findings above.")
   }
 
-  lines.map(line => printable(line) + "\n").join("")
+  lines
 }
 
 // Spells out control characters, so that a file can't forge a line or send codes to a terminal.
 fn printable(line: Str) -> Text {
+  claim result == spelled_out(line)
+
   var safe = ""
   for char in line.chars {
+    invariant safe + spelled_out(_rest) == spelled_out(line)
+
     if char.is_unsafe_to_print() {
       safe.add("\\u\{{Int(char).hex(1)}}")
     } else {
@@ -38,6 +113,9 @@ fn printable(line: Str) -> Text {
 }
 
 fn key_lines(key: Key) -> List<Text> {
+  claim result.size >= 2 and result[result.size - 2] == best_line(key)
+  claim result.size >= 2 and result[result.size - 1] == maximum_line(key)
+
   asked = key.item.question
   var lines: List<Text> = [
     "Question: {key.item.identifier}, {quoted(key.item.title)}",
@@ -137,6 +215,8 @@ fn aligned(all: [Row]) -> List<Text> {
 }
 
 fn answer_text(marked: Item, answer: [Text]) -> Text {
+  claim result == written_answer(marked.question, answer)
+
   if answer.is_empty() { return "leave it blank" }
   separator = if marked.question.cardinality == :ordered { " then " } else { ", " }
   answer.map(value => value_text(marked, value)).join(separator)

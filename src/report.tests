@@ -73,6 +73,19 @@ test "the key of a text entry" {
     """
 }
 
+test "the best answer is quoted so that it can be typed back" {
+  entries: List<Text> = [`mapKey='a\" (9 points)' mappedValue='3'`]
+  sample = Sample {
+    cardinality: "single",
+    base_type: "string",
+    correct: [],
+    entries,
+    body: text_box,
+  }
+
+  expect printed(sample).contains(`  Best:     "a\\\" (9 points)" (3 points)`)
+}
+
 test "a correct answer that can't be given is shown with no points" {
   expect printed(Sample { correct: ["A", "Z"] })
     .contains("Correct:  A, Z (no student can give this)")
