@@ -53,6 +53,7 @@ pub fn collect(parent: Element, edit all: List<(Kind, Element)>) {
 
 pub fn parse(kind: Kind, element: Element, response: Element, edit found: Findings) -> Interaction {
   claim found.keeps(old found)
+  claim if succeeds { question.can_be_answered(result.cardinality, result.input) }
   claim if succeeds and element.name == kind.element {
     declared.is_cardinality(result.cardinality, response)
       and declared.is_input(result.input, element, response)

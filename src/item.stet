@@ -122,6 +122,14 @@ fn read_item(root: Element, edit found: Findings) -> Item {
 
 fn read_response(root: Element, edit found: Findings) -> Response {
   claim found.keeps(old found)
+  claim if succeeds {
+    question.can_be_answered(result.interaction.cardinality, result.interaction.input)
+  }
+
+  claim if succeeds and result.mapping is some(mapping) {
+    every key, _ in mapping.by_key { declared.can_enter(result.interaction.input, key) }
+  }
+
   claim if succeeds and not found.has(:unchecked) { result.is_read_from(root) }
 
   if fields.boolean(root, "adaptive") == true {

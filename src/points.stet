@@ -58,9 +58,9 @@ pub fn show(score: Score) -> Text {
   claim result == in_decimal(score)
 
   sign = if score < 0 { "-" } else { "" }
-  size = if score < 0 { -score } else { score }
-  fraction = Int(size % one_point).zero_pad(9)
-  "{sign}{size / one_point}.{fraction}".trim_end_chars("0").trim_suffix(".")
+  whole = if score < 0 { -(score / one_point) } else { score / one_point }
+  fraction = Int(score % one_point).abs().zero_pad(9)
+  "{sign}{whole}.{fraction}".trim_end_chars("0").trim_suffix(".")
 }
 
 // Writes a score with its unit, as in "1 point" or "2.5 points".

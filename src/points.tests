@@ -20,6 +20,7 @@ test "shows a score" {
   expect show(10 * one_point) == "10"
   expect show(-one_point / 4) == "-0.25"
   expect show(Score(Int.max_value()) * 10) == "92233720368.54775807"
+  expect show(Score.min_value()) == "-170141183460469231731687303715.884105728"
   expect show(1) == "0.000000001" and show(100 * one_point + 10) == "100.00000001"
   expect show_with_unit(one_point) == "1 point"
   expect show_with_unit(one_point / 2) == "0.5 points"

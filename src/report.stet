@@ -54,6 +54,7 @@ spec fn written_char(char: Char) -> [u8] {
 }
 
 pub fn for_file(name: Str, checked: Review) -> Text {
+  claim never panics
   claim result == all_lines(name, checked).map(line => spelled_out(line) + "\n").join("")
 
   all_lines(name, checked).map(line => printable(line) + "\n").join("")

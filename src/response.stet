@@ -93,6 +93,10 @@ proof fn entries_give_worth(
 // Returns the mapping without the keys that no student could give.
 pub fn mapping(element: Element, input: Input, edit found: Findings) -> Mapping {
   claim found.keeps(old found)
+  claim if succeeds {
+    every key, _ in result.by_key { declared.can_enter(input, key) }
+  }
+
   claim if succeeds and not found.has(:unchecked) { declared.is_mapping(result, element, input) }
 
   entries = read_entries(element, input, edit found)

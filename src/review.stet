@@ -43,6 +43,10 @@ pub fn Review.verdict(self) -> Verdict {
 }
 
 pub fn check(bytes: [u8]) -> Review {
+  // No file crashes the run, apart from these two ways that are only tested. Nesting is limited to
+  // 1,000 deep, and the search for an unlisted number can only overflow if a file lists them all.
+  claim never panics except ["deep recursion", best.unlisted_text]
+
   // Students are never set a question, passed as sound, on which they can't get full marks.
   claim if result.verdict() == :sound {
     result.key is some(key) and every maximum in key.item.maximums {

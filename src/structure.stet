@@ -3,7 +3,7 @@ import ./findings { Findings, quoted }
 import ./points
 import ./valid { is_allowed_in, is_in_subset, is_listed, is_supported }
 import ./subset { Content, Rule, Slot, ValueType }
-import ./xml { Attribute, Element }
+import ./xml { Attribute, Element, Node }
 
 const schema_instance = "http://www.w3.org/2001/XMLSchema-instance"
 
@@ -79,6 +79,10 @@ fn check_element(element: Element, rule: Rule, edit found: Findings) {
       == (was_unchecked
         or any seen in element.content[..at] { not is_allowed_in(seen, rule.content) })
     invariant found.keeps(after_text)
+    invariant if rule.content is :sequence(slots) and not has_unsupported {
+      every seen in element.content[..at] { has_slot(seen, slots) }
+    }
+
     invariant if found.is_clean() {
       not has_unsupported
         and every seen in element.content[..at] { valid.is_well_placed(seen, rule.content) }
@@ -126,8 +130,14 @@ fn check_level(
   }
 }
 
+spec fn has_slot(node: Node, slots: [Slot]) -> Bool {
+  :element(child) = node else return true
+  any slot in slots { slot.names.has(child.name) }
+}
+
 // Checks the order and the number of an element's children, which all have a slot.
 fn check_sequence(parent: Element, slots: [Slot], edit found: Findings) {
+  proved require every node in parent.content { has_slot(node, slots) }
   claim found.keeps(old found)
   claim found.has(:unchecked) == (old found).has(:unchecked)
   claim if found.is_clean() { valid.fills(parent.content, slots) }
@@ -137,6 +147,7 @@ fn check_sequence(parent: Element, slots: [Slot], edit found: Findings) {
     spec taken = valid.places(parent.content[..done], slots)
 
     invariant is_filled.size == slots.size
+    invariant furthest == 0 or (furthest < slots.size and slots[furthest].names.size > 0)
     invariant every place, filled in is_filled { filled == taken.has(place) }
     invariant every place in taken { place <= furthest }
     invariant if found.is_clean() { valid.is_in_order(taken, slots) }

@@ -219,6 +219,7 @@ fn Parser.read_name(edit self) -> Text {
 
 // Reads an element whose < has just been read.
 fn Parser.read_element(edit self) -> Element {
+  claim every prefix, _ in old @bindings { @bindings.has(prefix) }
   max_depth 1000  // This keeps every walk of the tree well within the stack.
 
   line = @line()
@@ -232,6 +233,8 @@ fn Parser.read_element(edit self) -> Element {
   if not @input.eat("/>") {
     if not @input.eat(">") { fail @error("expected > to end the tag <{tag}>") }
     loop {
+      invariant every prefix in prefixes { @bindings.has(prefix) }
+
       text = @read_text()
       if not text.is_empty() { content.push(:text(text)) }
       if @input.eat("</") { break }
@@ -248,7 +251,12 @@ fn Parser.read_element(edit self) -> Element {
     if not @input.eat(">") { fail @error("expected > to end the tag </{tag}>") }
   }
 
-  for prefix in prefixes { _ = @bindings[prefix].pop() }
+  for prefix in prefixes {
+    invariant every bound in prefixes { @bindings.has(bound) }
+
+    _ = @bindings[prefix].pop()
+  }
+
   Element { namespace, name, line, attributes, content }
 }
 
@@ -352,6 +360,11 @@ fn RawAttribute.declared_prefix(self) -> Str? {
 
 // Brings a tag's namespace declarations into scope, and returns their prefixes.
 fn Parser.bind_prefixes(edit self, attributes: [RawAttribute]) -> List<Text> {
+  claim every prefix, _ in old @bindings { @bindings.has(prefix) }
+  claim if succeeds {
+    every prefix in result { @bindings.has(prefix) }
+  }
+
   var prefixes = List<Text>()
   for attribute in attributes {
     prefix = attribute.declared_prefix() else continue
