@@ -104,14 +104,18 @@ fn best_text(mapping: Mapping, box: BoxType) -> Text {
   claim box.accepts(result)
   claim every other: Text { worth(mapping, other) <= worth(mapping, result) }
 
-  var best = unlisted_text(mapping, box)
+  // Looking up the best key's points each time would take too long if that key is huge.
+  var best = unlisted_text(mapping, box), top = mapping.default
   for key, points in mapping.by_key {
-    invariant box.accepts(best) and worth(mapping, best) >= mapping.default
+    invariant box.accepts(best) and worth(mapping, best) == top and top >= mapping.default
     invariant every seen, earns in mapping.by_key {
       _rest.has(seen) or earns <= worth(mapping, best)
     }
 
-    if points > mapping.points_for(best) { best = key }
+    if points > top {
+      best = key
+      top = points
+    }
   }
 
   best

@@ -48,6 +48,14 @@ box() { echo "<p><textEntryInteraction responseIdentifier='RESPONSE'/></p>"; }
 question "cardinality='single' baseType='string'" with_long_key box > text.xml
 expect_report text.xml 0 'xxx" (1000000000 points)'
 
+# Nor may it be read again for each key that comes after it, which would take minutes.
+long_key_first() {
+  echo "<mapEntry mapKey='$(numbered 1000000 xxxxxxxxxx)' mappedValue='1e9'/>"
+  entries
+}
+question "cardinality='single' baseType='string'" long_key_first box > first.xml
+expect_report first.xml 0 'xxx" (1000000000 points)'
+
 nested() { numbered "$depth" '<div>'; box; numbered "$depth" '</div>'; }
 depth=990
 question "cardinality='single' baseType='string'" entries nested > deep.xml
