@@ -31,6 +31,7 @@ None.
 - A student can type an answer that isn't listed, and earn the mapping's default. If that's best, the key shows the first unlisted whole number.
 - If the declared correct answer earns the best score, it's the best answer that's printed.
 - A choice can't be named RESPONSE, SCORE or MAXSCORE.
+- A finding about an element or an attribute from another namespace shows only the first 100 bytes of that namespace's name.
 - Control characters from a file are printed as `\u{1b}`.
 - White space just inside a superscript, a subscript or a description shrinks to one space, but isn't trimmed, so `<sup> 3 </sup>` is `^( 3 )`.
 - An `alt` or an object's text is blank if it has only white space, which there includes no-break and zero-width spaces.

@@ -17,7 +17,7 @@ pub fn check(root: Element, edit found: Findings) {
       root.line,
       "the root element is <{root.name}>, and only a QTI 2.1 <assessmentItem> is supported",
     )
-  } else if root.namespace != subset.namespace {
+  } else if root.namespace.value != subset.namespace {
     found.unchecked(
       root.line,
       "the namespace is {quoted(root.namespace)}, and only QTI 2.1's is supported: {subset.namespace}",
@@ -89,8 +89,11 @@ fn check_element(element: Element, rule: Rule, edit found: Findings) {
     }
 
     :element(child) = node else continue
-    if child.namespace != subset.namespace {
-      found.unsupported(child.line, "<{child.name}> of the namespace {quoted(child.namespace)}")
+    if child.namespace.value != subset.namespace {
+      found.unsupported(
+        child.line,
+        "<{child.name}> of the namespace {quoted(shortened(child.namespace))}",
+      )
       has_unsupported = true
     } else if subset.rules.get(child.name) is some(child_rule)
         and has_place(rule.content, child.name, child_rule) {
@@ -106,6 +109,11 @@ fn check_element(element: Element, rule: Rule, edit found: Findings) {
   if rule.content is :sequence(slots) and not has_unsupported {
     check_sequence(element, slots, edit found)
   }
+}
+
+// A namespace is written once, but is named in a finding for each of its uses.
+fn shortened(namespace: Str) -> Text {
+  if namespace.size <= 100 { namespace } else { "{namespace.first_bytes(100)}…" }
 }
 
 fn has_place(content: Content, name: Str, rule: Rule) -> Bool {
@@ -183,14 +191,19 @@ fn check_attribute(element: Element, attribute: Attribute, rule: Rule, edit foun
   claim found.keeps(old found)
 
   name = attribute.name
-  if attribute.namespace == xml.xml_namespace and name is "lang" | "base" { return }
-  if attribute.namespace == schema_instance and name == "schemaLocation" { return }
+  if attribute.namespace.value == xml.xml_namespace and name is "lang" | "base" { return }
+  if attribute.namespace.value == schema_instance and name == "schemaLocation" { return }
 
   if attribute.namespace.is_empty()
       and rule.attributes.first_where(known => known.name == name) is some(known) {
     check_value(attribute, known.value, edit found)
   } else {
-    origin = if attribute.namespace.is_empty() { "" } else { " (from {attribute.namespace})" }
+    origin = if attribute.namespace.is_empty() {
+      ""
+    } else {
+      " (from {shortened(attribute.namespace)})"
+    }
+
     found.unsupported(attribute.line, "the attribute {name}{origin} of <{element.name}>")
   }
 }

@@ -52,6 +52,16 @@ test "an element or an attribute that isn't listed is unchecked, however deep" {
   ]
 }
 
+test "a long namespace is cut short in a finding" {
+  start = "n".repeat(100)
+  (namespace, shown) =
+    each((start, start), ("{start}é", "{start}…"), (start.repeat(10), "{start}…"))
+  expect in_body("<p xmlns:x='{namespace}' x:id='a'><x:b/></p>") == [
+    "2 unchecked: the attribute id (from {shown}) of <p> is outside the supported subset",
+    "2 unchecked: <b> of the namespace \"{shown}\" is outside the supported subset",
+  ]
+}
+
 test "an attribute has to be there, and to fit its type" {
   expect in_mapping("mappedValue=' 1e0 ' caseSensitive='1'") == []
   expect in_mapping("") == ["3 error: <mapEntry> needs the attribute mappedValue"]

@@ -3,16 +3,19 @@ import scan
 
 pub const xml_namespace = "http://www.w3.org/XML/1998/namespace"
 
+// Shared, since a copy in each element would let a small file use up the memory.
+pub type Namespace = Frozen<Text>
+
 // `name` has no prefix, and `namespace` is empty if there's none.
 pub data Element {
-  namespace: Text,
+  namespace: Namespace,
   name: Text,
   line: Int,
   attributes: List<Attribute>,
   content: List<Node>,
 }
 
-pub data Attribute { namespace: Text, name: Text, value: Text, line: Int }
+pub data Attribute { namespace: Namespace, name: Text, value: Text, line: Int }
 pub type Node = element(Element) | text(Text)
 
 pub type ErrorKind =
@@ -120,17 +123,19 @@ type Parser {
   input: scan.Scanner,
   lines: scan.LineIndex,
   // Each prefix's namespaces, with the innermost last. The default namespace's prefix is empty.
-  bindings: Map<Text, List<Text>>,
+  bindings: Map<Text, List<Namespace>>,
+  no_namespace: Namespace,
 }
 
 // An attribute as it's written, with its prefix still in its name.
 type RawAttribute { name: Text, value: Text, line: Int }
 
 fn Parser.new(text: Str) -> Parser {
-  var bindings = Map<Text, List<Text>>()
-  bindings[""] = [""]
-  bindings["xml"] = [xml_namespace]
-  Parser { input: scan.new(text), lines: scan.LineIndex.new(text), bindings }
+  no_namespace = Frozen.of(Text(""))
+  var bindings = Map<Text, List<Namespace>>()
+  bindings[""] = [no_namespace]
+  bindings["xml"] = [Frozen.of(Text(xml_namespace))]
+  Parser { input: scan.new(text), lines: scan.LineIndex.new(text), bindings, no_namespace }
 }
 
 fn Parser.line(self) -> Int { @lines.line_at(@input.offset()) }
@@ -375,12 +380,12 @@ fn Parser.bind_prefixes(edit self, attributes: [RawAttribute]) -> List<Text> {
       fail malformed(attribute.line, "{attribute.name} can't be \"{attribute.value}\"")
     }
 
-    // Each element keeps a copy, so a huge one would let a small file use up the memory.
+    // It's compared for each attribute that uses it, so a huge one would make a small file slow.
     if attribute.value.size > 1000 {
       fail @unsupported("a namespace's name is longer than 1,000 bytes")
     }
 
-    @bindings.get_or_insert(prefix, []).push(attribute.value)
+    @bindings.get_or_insert(prefix, []).push(Frozen.of(attribute.value))
     prefixes.push(prefix)
   }
 
@@ -388,7 +393,7 @@ fn Parser.bind_prefixes(edit self, attributes: [RawAttribute]) -> List<Text> {
 }
 
 // Returns an element's or a prefixed attribute's namespace, and its name without the prefix.
-fn Parser.resolve(self, written: Str, line: Int) -> (Text, Text) {
+fn Parser.resolve(self, written: Str, line: Int) -> (Namespace, Text) {
   (prefix, name) = if written.cut(':') is (before, some(after)) {
     (before, after)
   } else {
@@ -406,14 +411,21 @@ fn Parser.resolve_attributes(self, written: [RawAttribute]) -> List<Attribute> {
   var attributes = List<Attribute>(), qualified = Set<(Text, Text)>()
   for raw in written {
     if raw.declared_prefix() is not none { continue }
-    var attribute = Attribute { namespace: "", name: raw.name, value: raw.value, line: raw.line }
+    var attribute = Attribute {
+      namespace: @no_namespace,
+      name: raw.name,
+      value: raw.value,
+      line: raw.line,
+    }
+
     if raw.name.has(':') {
       resolved = @resolve(raw.name, raw.line)
-      if qualified.has(resolved) {
+      expanded = (resolved.0.value, resolved.1)
+      if qualified.has(expanded) {
         fail malformed(raw.line, "{raw.name} repeats another attribute")
       }
 
-      qualified.add(resolved)
+      qualified.add(expanded)
       attribute.namespace = resolved.0
       attribute.name = resolved.1
     }

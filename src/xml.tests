@@ -15,7 +15,7 @@ test "elements and attributes know their lines, whatever ends a line" {
     ["<?xml version='1.0'?>", "<!-- c -->", "<a", " x = '1'><b/>", "<c></c ></a>", ""].join(end)
   )
   expect root.name == "a" and root.line == 3
-  expect root.attributes == [Attribute { namespace: "", name: "x", value: "1", line: 4 }]
+  expect root.attributes == [Attribute { namespace: Frozen.of(""), name: "x", value: "1", line: 4 }]
   expect child(root, 0).line == 4 and child(root, 2).line == 5
 }
 
@@ -31,9 +31,9 @@ test "an attribute's own line breaks become spaces" {
 
 test "a prefix lasts as long as its element" {
   root = parse(`<a xmlns="d" xmlns:p="1"><p:b xmlns:p="2" p:x="" x=""/><p:b/><c xmlns=""/></a>`)
-  expect root.namespace == "d" and root.attributes.is_empty()
-  expect child(root, 0).attributes.map(attribute => attribute.namespace) == ["2", ""]
-  expect [0, 1, 2].map(index => child(root, index).namespace) == ["2", "1", ""]
+  expect root.namespace.value == "d" and root.attributes.is_empty()
+  expect child(root, 0).attributes.map(attribute => attribute.namespace.value) == ["2", ""]
+  expect [0, 1, 2].map(index => child(root, index).namespace.value) == ["2", "1", ""]
   expect problem(`<a><b xmlns:p="1"/><p:c/></a>`) == "1 malformed: the prefix p isn't declared"
 }
 

@@ -80,3 +80,9 @@ expect_report raised.xml 0 "c1  1000000000  $(numbered 23 '^(')^…"
 foreign() { echo "<div xmlns='$(long_word)'>"; numbered 100000 '<p/>'; echo '</div>'; }
 question "cardinality='single' baseType='string'" entries foreign > namespace.xml
 expect_report namespace.xml 3 'namespace.xml: UNCHECKED'
+
+# Nor may one that's just short enough to be read be printed whole for every element.
+strangers() { echo "<div xmlns:x='$(numbered 1000 x)'>"; numbered 100000 '<x:p/>'; echo '</div>'; }
+question "cardinality='single' baseType='string'" one_entry strangers > strangers.xml
+expect_report strangers.xml 3 'strangers.xml: UNCHECKED'
+[ "$(wc -c < out)" -lt 25000000 ] || { echo "strangers.xml: the report is too long"; exit 1; }
