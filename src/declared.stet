@@ -132,6 +132,10 @@ pub spec fn can_enter(input: Input, value: Str) -> Bool {
   }
 }
 
+pub spec fn can_enter_all(input: Input, values: [Text]) -> Bool {
+  values.all_distinct(value => value) and every value in values { can_enter(input, value) }
+}
+
 // Returns the key of a <mapEntry>, unless no student could give it.
 pub spec fn key(entry: Element, input: Input) -> Text? {
   value = spelled((try attribute(entry, "mapKey")).value, input)
@@ -213,4 +217,13 @@ pub spec fn is_question(question: Question, root: Element) -> Bool {
     and has_correct_answer(response, question.correct, question.input)
     and is_scored_as_declared
     and every outcome in children(root, "outcomeDeclaration") { is_known_outcome(outcome) }
+}
+
+// Whether a student could give each key of each mapping, even one that the template ignores.
+pub spec fn has_usable_keys(root: Element, input: Input) -> Bool {
+  every response in children(root, "responseDeclaration") {
+    every mapping in children(response, "mapping") {
+      every entry in children(mapping, "mapEntry") { key(entry, input) is not none }
+    }
+  }
 }

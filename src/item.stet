@@ -29,12 +29,23 @@ pub spec fn Item.is_read_from(self, root: Element) -> Bool {
     and @maximums.map(maximum => maximum.points) == declared.maximums(root)
 }
 
+// Whether a student could give each correct value and each key, and there's a way to score.
+pub spec fn Item.has_usable_values(self, root: Element) -> Bool {
+  declared.can_enter_all(@question.input, @question.correct)
+    and declared.has_usable_keys(root, @question.input)
+    and (@question.correct.size > 0 or @question.scoring is :map_response(_))
+}
+
 // Returns the file's root element. The claims about what a file says start from this.
 pub fn read_xml(bytes: [u8]) -> Element { xml.parse(encoding.decode(bytes)) }
 
 // Returns none if the file's scoring isn't certain, and then the findings say why.
 pub fn parse(bytes: [u8], edit found: Findings) -> Item? {
   claim found.keeps(old found)
+  claim if result is some(read) and found.is_clean() {
+    read_xml(bytes) returns root and read.has_usable_values(root)
+  }
+
   claim if result is some(read) {
     read_xml(bytes) returns root and is_supported(root) and read.is_read_from(root)
   }
@@ -88,6 +99,7 @@ spec fn Response.is_read_from(self, root: Element) -> Bool {
 
 fn read_item(root: Element, edit found: Findings) -> Item {
   claim found.keeps(old found)
+  claim if succeeds and found.is_clean() { result.has_usable_values(root) }
   claim if succeeds and not found.has(:unchecked) { result.is_read_from(root) }
 
   // A mistake in the response shouldn't hide one in the outcomes, so both are read before failing.
@@ -122,6 +134,11 @@ fn read_item(root: Element, edit found: Findings) -> Item {
 
 fn read_response(root: Element, edit found: Findings) -> Response {
   claim found.keeps(old found)
+  claim if succeeds and found.is_clean() {
+    declared.can_enter_all(result.interaction.input, result.correct)
+      and declared.has_usable_keys(root, result.interaction.input)
+  }
+
   claim if succeeds {
     question.can_be_answered(result.interaction.cardinality, result.interaction.input)
   }

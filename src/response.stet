@@ -10,6 +10,10 @@ import ./xml { Element }
 // Returns the values as they're declared, even those that no student could give.
 pub fn correct_values(correct: Element, input: Input, edit found: Findings) -> List<Text> {
   claim found.keeps(old found)
+  claim if succeeds and found.is_clean() {
+    result.size > 0 and declared.can_enter_all(input, result)
+  }
+
   claim if succeeds {
     declared.are_values(result, declared.children(correct, "value"), input)
   }
@@ -20,6 +24,9 @@ pub fn correct_values(correct: Element, input: Input, edit found: Findings) -> L
   offered = offered_ids(input)
   var values = List<Text>(), seen = Set<Text>()
   for element in elements {
+    invariant every value in values { seen.has(value) }
+    invariant if found.is_clean() { declared.can_enter_all(input, values) }
+
     value = spelled_as_answer(element.text(), input)
     if obstacle(value, input, offered) is some(reason) {
       found.error(element.line, "the correct value {quoted(value)} {reason}")
@@ -93,6 +100,10 @@ proof fn entries_give_worth(
 // Returns the mapping without the keys that no student could give.
 pub fn mapping(element: Element, input: Input, edit found: Findings) -> Mapping {
   claim found.keeps(old found)
+  claim if succeeds and found.is_clean() {
+    every entry in declared.children(element, "mapEntry") { declared.key(entry, input) is not none }
+  }
+
   claim if succeeds {
     every key, _ in result.by_key { declared.can_enter(input, key) }
   }
@@ -148,6 +159,10 @@ pub fn mapping(element: Element, input: Input, edit found: Findings) -> Mapping 
 
 fn read_entries(mapping: Element, input: Input, edit found: Findings) -> List<Entry> {
   claim found.keeps(old found)
+  claim if succeeds and found.is_clean() {
+    every entry in declared.children(mapping, "mapEntry") { declared.key(entry, input) is not none }
+  }
+
   claim if succeeds {
     are_read_from(result, declared.children(mapping, "mapEntry"), input)
   }
@@ -157,6 +172,9 @@ fn read_entries(mapping: Element, input: Input, edit found: Findings) -> List<En
   elements = fields.children(mapping, "mapEntry")
   for at, element in elements {
     invariant are_read_from(entries, elements[..at], input)
+    invariant if found.is_clean() {
+      every seen in elements[..at] { declared.key(seen, input) is not none }
+    }
 
     written = element.attribute("mapKey") else fail Unusable {}
     key = spelled_as_answer(written.value, input)

@@ -70,6 +70,15 @@ pub fn check(bytes: [u8]) -> Review {
   // A sound file has no mistake in its elements, their attributes or their nesting.
   claim if result.verdict() == :sound { item.read_xml(bytes) returns root and is_valid(root) }
 
+  // In a sound file, a student can give the correct answer, and each key of the mapping.
+  claim if result.verdict() == :sound {
+    result.key is some(key)
+      and (key.item.question.correct.is_empty()
+        or can_give(key.item.question, key.item.question.correct))
+      and item.read_xml(bytes) returns root
+      and key.item.has_usable_values(root)
+  }
+
   // Whatever is outside the subset is reported as unchecked, and gets no key and no pass.
   claim if result.key is not none { item.read_xml(bytes) returns root and is_supported(root) }
   claim if item.read_xml(bytes) returns root and not is_supported(root) {
