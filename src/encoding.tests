@@ -16,7 +16,7 @@ test "reads UTF-8, with or without its mark" {
 }
 
 test "reads UTF-16 in both byte orders" {
-  text = "{declaring("UTF-16")}<a>é😀\u{fffd}</a>"
+  text = "{each(declaring("UTF-16"), "")}<a>é😀\u{fffd}</a>"
   expect decode(utf16(text, each(true, false))) == text
 }
 

@@ -81,3 +81,97 @@ test "what this reader can't judge isn't called malformed" {
   expect parse(text) fails Error { kind: :unsupported, .. }
   expect problem("<a>".repeat(1000) + "</a>".repeat(1000)) == "ok"
 }
+
+test "the declaration and end tags are read strictly" {
+  expect problem("<?xml version='1.0' standalone='{each("yes", "no")}'?><a/>") == "ok"
+  expect problem("<?xml version='1.0' standalone='maybe'?><a/>")
+    == "1 malformed: standalone has to be yes or no"
+  expect problem("<a></a x>") == "1 malformed: expected > to end the tag </a>"
+}
+
+test "a namespace's name may have 1,000 bytes" {
+  expect problem("<a xmlns='{"n".repeat(1000)}'/>") == "ok"
+  expect problem("<a xmlns='{"n".repeat(1001)}'/>").starts_with("1 unsupported")
+}
+
+// The claims about a file start from its tree, so they wouldn't notice if this reader dropped or
+// changed a part. So draw a tree, write it in any of XML's spellings, and read it back.
+table Piece | written: Str   | in_text: Str | in_value: Str {
+  letter    | "é"            | "é"          | "é"
+  number    | "-1.5"         | "-1.5"       | "-1.5"
+  space     | " "            | " "          | " "
+  tab       | "\t"           | "\t"         | " "
+  line_feed | "\n"           | "\n"         | " "
+  line_end  | "\r\n"         | "\n"         | " "
+  brackets  | "&lt;&gt;"     | "<>"         | "<>"
+  quotes    | "&quot;&apos;" | "\"'"        | "\"'"
+  ampersand | "&amp;lt;"     | "&lt;"       | "&lt;"
+  numbered  | "&#10;&#x41;"  | "\nA"        | "\nA"
+}
+
+// The outer element binds p, and a tag may bind it again, or bind the default namespace.
+table Tag   | name: Str | binding: Str {
+  plain     | "a"       | ""
+  prefixed  | "p:a"     | ""
+  rebound   | "p:a"     | " xmlns:p='inner'"
+  defaulted | "a"       | " xmlns='default'"
+}
+
+data Setting { value: List<Piece>, is_prefixed: Bool, is_on_new_line: Bool, is_double_quoted: Bool }
+
+type Drawn = tag(Tag, List<Setting>, List<Drawn>) | text(Piece) | cdata(Piece) | comment
+
+// A file as it's written, and an outline of the tree that it should be read as.
+data Draft { xml: Text = "", outline: Text = "" }
+
+fn Draft.line(self) -> Int { @xml.count("\n") + 1 }
+
+fn Draft.add(edit self, drawn: Drawn, default: Str, bound: Str) {
+  match drawn {
+    :text(piece) => @write(piece.written, piece.in_text)
+    :cdata(piece) => @write("<![CDATA[<{piece.written}]]>", "<" + piece.written.replace("\r", ""))
+    :comment => @write("<!-- <a x='1'>\n--><?pi <a/>?>", "")
+    :tag(tag, settings, inside) => {
+      own_default = if tag == :defaulted { "default" } else { default }
+      own_bound = if tag == :rebound { "inner" } else { bound }
+      namespace = if tag is :prefixed | :rebound { own_bound } else { own_default }
+      @write("<{tag.name}{tag.binding}", "({@line()} {namespace}:a")
+      for at, setting in settings { @add_setting("x{at}", setting, own_bound) }
+      @write(if inside.is_empty() { "/>" } else { ">" }, ";")
+      for part in inside { @add(part, own_default, own_bound) }
+      @write(if inside.is_empty() { "" } else { "</{tag.name}>" }, ")")
+    }
+  }
+}
+
+fn Draft.add_setting(edit self, name: Str, setting: Setting, bound: Str) {
+  @write(if setting.is_on_new_line { "\n" } else { " " }, " ")
+  (prefix, namespace) = if setting.is_prefixed { ("p:", bound) } else { ("", "") }
+  quote = if setting.is_double_quoted { "\"" } else { "'" }
+  @write("{prefix}{name}={quote}", "{@line()} {namespace}:{name}=[")
+  for piece in setting.value { @write(piece.written, piece.in_value) }
+  @write(quote, "]")
+}
+
+fn Draft.write(edit self, written: Str, read: Str) {
+  @xml.add(written)
+  @outline.add(read)
+}
+
+fn outline(element: Element) -> Text {
+  settings =
+    element.attributes.map(each => " {each.line} {each.namespace.value}:{each.name}=[{each.value}]")
+  inside = element.content.map(node => match node {
+    :text(text) => Text(text)
+    :element(inner) => outline(inner)
+  })
+
+  "({element.line} {element.namespace.value}:{element.name}{settings.join("")};{inside.join("")})"
+}
+
+test "any tree reads back with all its parts and their lines" (parts: List<Drawn>) {
+  var draft = Draft { xml: "<r xmlns:p='outer'>", outline: "(1 :r;" }
+  for part in parts { draft.add(part, "", "outer") }
+  draft.write("</r>", ")")
+  expect outline(parse(draft.xml)) == draft.outline
+}
