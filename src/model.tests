@@ -160,3 +160,71 @@ test "text entry agrees with trying every answer" (
 
   expect_agreement(sample, scores, marking.maximum)
 }
+
+test "an integer box agrees with trying every answer" (worth: [Halves?; 3], marking: Marking) {
+  var sample = Sample {
+    ..marking.sample(),
+    cardinality: "single",
+    base_type: "integer",
+    body: text_box,
+  }
+
+  sample.entries.push("mapKey='2147483648' mappedValue='50'")
+  var scores =
+    Map<Text, Int>.of_pairs([("leave it blank", 0), ("2", marking.bound(marking.default))])
+  for at, (key, typed) in [("-0", "0"), (" +01", "1"), ("-2147483648", "-2147483648")] {
+    scores[typed] = marking.bound(worth[at] else marking.default)
+    if worth[at] is some(halves) {
+      sample.entries.push("mapKey='{key}' mappedValue='{decimal(halves)}'")
+    }
+  }
+
+  expect_agreement(sample, scores, marking.maximum)
+}
+
+test "a drop-down agrees with trying every answer, and MAXSCORE is its maximum" (
+  worth: [Halves; 2],
+  is_required: Bool,
+  marking: Marking,
+) {
+  choices = "<inlineChoice identifier='a'/><inlineChoice identifier='b'/>"
+  sample = Sample {
+    ..marking.sample(),
+    cardinality: "single",
+    entries: [
+      "mapKey='a' mappedValue='{decimal(worth[0])}'",
+      "mapKey='b' mappedValue='{decimal(worth[1])}'",
+    ],
+    outcomes: outcome_xml("SCORE") + outcome_xml("MAXSCORE", default: decimal(marking.maximum)),
+    body: "<p><inlineChoiceInteraction responseIdentifier='RESPONSE' required='{is_required}'>{choices}</inlineChoiceInteraction></p>",
+  }
+
+  var scores =
+    Map<Text, Int>.of_pairs([("a", marking.bound(worth[0])), ("b", marking.bound(worth[1]))])
+  if not is_required { scores["leave it blank"] = 0 }
+  expect_agreement(sample, scores, marking.maximum)
+}
+
+test "a typed correct answer earns its point only if it can be typed" (marking: Marking) {
+  (base_type, correct, typed, earns) = each(
+    ("string", "York", `"York"`, 2),
+    ("string", "", `"0"`, 0),
+    ("string", "two\nlines", `"0"`, 0),
+    ("integer", "+07", "7", 2),
+    ("integer", "1.5", "0", 0),
+  )
+  sample = Sample {
+    ..marking.sample(),
+    cardinality: "single",
+    base_type,
+    correct: [correct],
+    body: text_box,
+    template: "match_correct",
+  }
+
+  expect_agreement(
+    sample,
+    Map<Text, Int>.of_pairs([("leave it blank", 0), (typed, earns)]),
+    marking.maximum,
+  )
+}

@@ -73,6 +73,30 @@ test "the key of a text entry" {
     """
 }
 
+test "the key of an integer entry" {
+  entries: List<Text> = ["mapKey='+042' mappedValue='3'"]
+  sample = Sample {
+    cardinality: "single",
+    base_type: "integer",
+    correct: ["42"],
+    entries,
+    body: text_box,
+  }
+
+  expect printed(sample) == """
+    q.xml: SOUND
+      Question: q, "Q"
+      Task:     Text entry, type an integer
+      Scoring:  the points below
+        42             3
+        anything else  0
+      Correct:  42 (3 points)
+      Best:     42 (3 points)
+      Maximum:  3 (normalMaximum)
+
+    """
+}
+
 test "the best answer is quoted so that it can be typed back" {
   entries: List<Text> = [`mapKey='a\" (9 points)' mappedValue='3'`]
   sample = Sample {

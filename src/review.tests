@@ -67,3 +67,40 @@ test "a mistake outranks what's unchecked" {
   expect judged(Sample { template: "custom" })[0] == "unchecked"
   expect judged(Sample { template: "custom", correct: ["Z"] })[0] == "faulty"
 }
+
+// The reader gives up silently on these, and relies on the structure check to have said why.
+test "a part that's missing, repeated or unreadable is reported at its line" {
+  (written, damaged, line) = each(
+    ("<responseDeclaration identifier='RESPONSE'", "<responseDeclaration", 2),
+    (" cardinality='multiple'", "", 2),
+    ("'multiple'", "'many'", 2),
+    (" baseType='identifier'", "", 2),
+    ("<value>A</value><value>B</value>", "", 3),
+    (
+      "</correctResponse>",
+      "</correctResponse><correctResponse><value>C</value></correctResponse>",
+      3,
+    ),
+    ("</mapping>", "</mapping><mapping><mapEntry mapKey='C' mappedValue='9'/></mapping>", 4),
+    ("mapKey='B'", "", 4),
+    ("mappedValue='2'", "", 4),
+    ("mappedValue='2'", "mappedValue='2' caseSensitive='no'", 4),
+    ("<mapping ", "<mapping upperBound=''", 4),
+    (" identifier='SCORE'", "", 6),
+    (" baseType='float'", "", 6),
+    ("normalMaximum='3'", "normalMaximum='three'", 6),
+    ("</outcomeDeclaration>", "<defaultValue/></outcomeDeclaration>", 6),
+    (" responseIdentifier='RESPONSE'", "", 7),
+    ("maxChoices='2'", "maxChoices='-1'", 7),
+    (" identifier='C'", "", 7),
+    ("</itemBody>", "</itemBody><responseProcessing/>", 8),
+  )
+  review = check(Sample {}.xml().replace(written, damaged))
+  expect review.key is none and review.verdict() == :faulty
+  expect review.found.all.map(finding => finding.line) == [line]
+}
+
+test "markup inside a value is unchecked, and not read as its text" {
+  expect judged(Sample { correct: ["<b>A</b>"] })
+    == ["unchecked", "3 unchecked: <b> inside <value> is outside the supported subset"]
+}
