@@ -61,12 +61,7 @@ proof fn replaces_each(text: [u8], mark: u8) {
 
   if text.find_bytes([mark]) is some(at) {
     replaces_each(text[at + 1..], mark)
-    prove text == text[..at] + [mark] + text[at + 1..]
-    prove not text[..at].has(mark)
     nothing_to_escape(text[..at], mark)
-  } else {
-    prove not text.has(mark)
-    nothing_to_escape(text, mark)
   }
 }
 

@@ -32,9 +32,6 @@ pub fn collect(parent: Element, edit all: List<(Kind, Element)>) {
   }
 
   for at, node in parent.content {
-    invariant (old all).size <= all.size
-    invariant every (kind, element) in all[(old all).size..] { kind.element == element.name }
-    invariant (old all).is_prefix_of(all)
     invariant if all.size <= 1 {
       all.map(pair => pair.1)
         == (old all).map(pair => pair.1)

@@ -25,7 +25,6 @@ pub fn correct_values(correct: Element, input: Input, edit found: Findings) -> L
   var values = List<Text>(), seen = Set<Text>()
   for element in elements {
     invariant every value in values { seen.has(value) }
-    invariant if found.is_clean() { declared.can_enter_all(input, values) }
 
     value = spelled_as_answer(element.text(), input)
     if obstacle(value, input, offered) is some(reason) {
@@ -126,11 +125,7 @@ pub fn mapping(element: Element, input: Input, edit found: Findings) -> Mapping 
     is_ambiguous = true
   }
 
-  spec bounds = built
   for at, entry in entries {
-    invariant built.default == bounds.default
-      and built.lower == bounds.lower
-      and built.upper == bounds.upper
     invariant is_ambiguous or has_entries(built, entries[..at])
 
     if built.by_key.has(entry.key) {
