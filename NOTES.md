@@ -1,7 +1,7 @@
 # Notes
 
 ## Open questions
-None.
+- How large may a file be? The spec sets no limit, but rule 6 needs one, since running out of memory ends the whole run. A file of over 100,000,000 bytes is refused as unreadable. One that's made of nothing but tiny elements can still take some 170 times its size in memory, so a lower limit would be safer, if no real question embeds large media.
 
 ## Rules that must always hold
 1. The best answer that's printed is one that a student could really give.

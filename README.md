@@ -29,7 +29,7 @@ For `out/qticheck examples/noble_gases.xml`, it prints:
 | FAULTY | It has a mistake, or its maximum is out of reach. | 1 |
 | UNCHECKED | No mistake was found, but it uses something outside the subset. | 3 |
 
-A file that can't be read, or a wrong command line, gives 2. With several files, 2 outranks 1, and 1 outranks 3.
+A file that can't be read or is over 100 MB, or a wrong command line, gives 2. With several files, 2 outranks 1, and 1 outranks 3.
 
 ## How a choice's wording is shown
 The key puts each choice on one line, by these rules, which apply at any depth.

@@ -13,6 +13,9 @@ data Options { files: List<cli.File> } where files.size > 0, "name at least one 
 
 Options is cli.Cli { files as "FILE" }
 
+// No question is this large. Reading a file of any size could use up the memory, and end the run.
+const max_file_bytes = 100_000_000
+
 // How many files ended each way.
 data Tally { sound: Int = 0, faulty: Int = 0, unchecked: Int = 0, unreadable: Int = 0 }
 
@@ -43,7 +46,7 @@ fn check_file(file: cli.File) -> Verdict? {
     }
   }
 
-  bytes = io.read(file.path()) catch e {
+  bytes = io.read(file.path(), max_file_bytes) catch e {
     _ = io.report(2, "qticheck: {e}")
     return none
   }

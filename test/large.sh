@@ -86,3 +86,12 @@ strangers() { echo "<div xmlns:x='$(numbered 1000 x)'>"; numbered 100000 '<x:p/>
 question "cardinality='single' baseType='string'" one_entry strangers > strangers.xml
 expect_report strangers.xml 3 'strangers.xml: UNCHECKED'
 [ "$(wc -c < out)" -lt 25000000 ] || { echo "strangers.xml: the report is too long"; exit 1; }
+
+# A file of over 100 MB isn't read, and the files after it are still checked.
+head -c 100000000 /dev/zero > video.xml
+expect_report video.xml 3 'video.xml: UNCHECKED'
+printf x >> video.xml
+code=0
+"$PROGRAM" video.xml deep.xml > out 2> err || code=$?
+[ "$code" = 2 ] || { echo "video.xml: expected exit code 2, but got $code"; exit 1; }
+grep -qF 'video.xml' err && grep -qF 'deep.xml: FAULTY' out || { cat err; exit 1; }
