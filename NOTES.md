@@ -15,6 +15,7 @@
 
 ## Other rules
 - Both `normalMaximum` on the SCORE outcome and the default value of a MAXSCORE outcome count as the declared maximum, and each is checked. A mapping's `upperBound` is only a cap.
+- `normalMinimum`, `masteryValue` and a `normalMaximum` on MAXSCORE only have to be numbers. They aren't compared with any score.
 - A `mapEntry` without `caseSensitive` is case-sensitive.
 - A student can't leave a question blank despite `minChoices`. Only a valid response counts, so a best score can be negative.
 - A mapping's bounds apply to a single value too. They don't apply to a blank answer, which scores 0.

@@ -70,12 +70,40 @@ Each file is one `assessmentItem` in the QTI 2.1 namespace, with one interaction
 - a DOCTYPE, nesting over 1,000 deep, and a namespace's name of over 1,000 bytes
 
 ## What's proved, and what's tested
-Proved, for every question once it has been read from its file:
-- The best answer is one that a student can give, and it earns exactly the best score.
+The proofs start from the tree of elements that the XML reader returns, and end at the text that's printed and the exit code.
+
+**What the file declares**
+- A file's key is for the question that the file declares. It has the file's choices, limits, cardinality, template, correct answer, default points, bounds and maximums, with none dropped and none added.
+- Each value is worth the points of every map entry that covers it, or else the default. A key that no student could give covers nothing.
+- A file with a key has just one interaction and one response, isn't adaptive, and has no outcome but SCORE and MAXSCORE.
+
+**The best answer**
+- It's one that a student can give, and it earns exactly the best score.
 - No answer that a student can give earns more.
-- A declared maximum counts as out of reach exactly when every such answer earns less, and then the file isn't sound.
+- The key's `Best:` line has that answer and that score.
+- Its `Maximum:` line marks a declared maximum as out of reach exactly when every such answer earns less, and then the file is faulty.
+
+**The verdict**
+- An element or an attribute that src/subset.stet doesn't allow where it stands, at any depth, gets the file an unchecked finding, no key and no sound verdict.
 - A file is sound only if it has a marking key, and nothing was reported as an error or as unchecked.
+- In a sound file, each element has its required attributes, each attribute's value fits its type in src/subset.stet, and children have the right order, number and nesting, with no stray text. A student can give its correct answer, and each key of its mapping.
+- The report begins with the verdict, and prints each finding with the file's name and the finding's line.
 
-Those rest on the definitions of an answer and its score, `can_give` and `earned` in src/question.stet. What a text box accepts is part of the definition, and is only tested. That the choices are distinct, their limits consistent and a text box's keys typable is checked at run time.
+**The run**
+- Each file that's named is checked once, in order, and gets its own report if it can be read.
+- The counts that the summary is written from follow the files' verdicts. The exit code is 2 if any file can't be read, or else 1 if any is faulty, or else 3 if any is unchecked, or else 0.
+- Checking a file and writing its report don't panic, apart from running out of stack, and an overflow in the search for an unlisted number, which would take billions of keys. So the run-time checks that the choices are distinct, their limits consistent and a text box's keys typable never fail.
 
-Only tested: reading the XML, finding the mistakes and the unsupported parts, turning the file into a question, how a choice is worded and that its wording changes no verdict or score, printing the report, the exit code, and that no file crashes the run. The tests compare the printed best answer with a model that tries every answer, check the wording of randomly nested markup, damage the examples at random, and check a question of 100,000 choices, which takes about a second.
+Those rest on definitions, which a reader has to judge: `can_give` and `earned` in src/question.stet for an answer and its score, src/declared.stet for what a file declares, and src/valid.stet and src/subset.stet for the subset. The definitions share four helpers with the code, which are only tested: what a text box accepts, what an identifier is, which numbers are too large or too precise, and the text inside a `<value>`.
+
+**Only tested**
+- Decoding a file and reading its XML. The tests write random trees in XML's various spellings, and read them back.
+- That a valid file is passed as sound, and that a faulty one still gets its key. A checker that refused every file would meet the claims about what a file declares.
+- That src/subset.stet leaves out what this page says it does.
+- The mistakes and unsupported parts that aren't named above, such as bounds that cross, a key that's mapped twice, a bad declaration of an outcome, or a fraction of a point with an integer SCORE.
+- The warnings, each finding's words, that its line is the right one, and that a file without a key has a finding that says why.
+- The key's other lines, the summary's words, and the exit code for a wrong command line.
+- How a choice is worded, and that its wording changes no verdict or score. The tests draw nested markup.
+- That a run ends, and its time, memory and stack. The tests damage the examples at random, and run files with 100,000 choices, keys of 10 MB and markup 990 deep.
+
+The tests also compare the printed best answer with a model that tries every answer, for each kind of interaction.

@@ -199,7 +199,7 @@ pub spec fn is_known_outcome(outcome: Element) -> Bool {
   word(outcome, "identifier") == "SCORE" or word(outcome, "identifier") == "MAXSCORE"
 }
 
-// Whether the question has all that the file declares about it, and nothing that it doesn't.
+// Whether this is the file's only question, with the file's input, correct answer and scoring.
 pub spec fn is_question(question: Question, root: Element) -> Bool {
   [interaction] = interactions(root) else return false
   [response] = children(root, "responseDeclaration") else return false

@@ -23,7 +23,7 @@ pub data Item {
   mapping_line: Int,
 }
 
-// Whether the item has all that the file declares, and nothing that it doesn't.
+// Whether the item has the question and the maximums that the file declares.
 pub spec fn Item.is_read_from(self, root: Element) -> Bool {
   declared.is_question(@question, root)
     and @maximums.map(maximum => maximum.points) == declared.maximums(root)

@@ -74,7 +74,7 @@ fn all_lines(name: Str, checked: Review) -> List<Text> {
     any line in result { line == finding_line(name, finding) }
   }
 
-  // It ends with the proved best answer and score, and then the maximums that are out of reach.
+  // It ends with the proved best answer and score, and then the maximums, marked if out of reach.
   claim if checked.key is some(key) {
     result.size >= 2
       and result[result.size - 2] == "  " + best_line(key)
