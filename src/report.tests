@@ -110,6 +110,30 @@ test "the best answer is quoted so that it can be typed back" {
   expect printed(sample).contains(`  Best:     "a\\\" (9 points)" (3 points)`)
 }
 
+// A text box whose only key earns the maximum.
+fn typing(key: Str) -> Sample {
+  Sample {
+    cardinality: "single",
+    base_type: "string",
+    correct: [],
+    entries: ["mapKey='{key}' mappedValue='3'"],
+    body: text_box,
+  }
+}
+
+test "a character that can't be seen is spelled out in an answer" {
+  expect printed(typing("York\u{200b}")).contains(`Best:     "York\u{200b}" (3 points)`)
+  expect printed(typing("10\u{a0}km")).contains(`Best:     "10\u{a0}km" (3 points)`)
+  expect printed(Sample { correct: ["A\u{ad}"] })
+    .contains(`the correct value "A\u{ad}" isn't one of the choices`)
+}
+
+test "a typed answer that isn't what it looks like gets a warning" {
+  expect printed(typing("York\u{200b}"))
+    .contains(`q.xml:4: warning: "York\u{200b}" has an invisible character or an unusual space`)
+  expect printed(typing("Bogota\u{301}")).contains("q.xml:4: warning: \"Bogota\u{301}\" isn't in")
+}
+
 test "a correct answer that can't be given is shown with no points" {
   expect printed(Sample { correct: ["A", "Z"] })
     .contains("Correct:  A, Z (no student can give this)")
