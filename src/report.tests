@@ -1,5 +1,7 @@
 import tasks
+import unicode
 import ./samples { Sample, choices_xml, outcome_xml, text_box }
+import ./xml
 
 fn printed(sample: Sample) -> Text { for_file("q.xml", review.check(sample.xml())) }
 
@@ -132,6 +134,66 @@ test "a typed answer that isn't what it looks like gets a warning" {
   expect printed(typing("York\u{200b}"))
     .contains(`q.xml:4: warning: "York\u{200b}" has an invisible character or an unusual space`)
   expect printed(typing("Bogota\u{301}")).contains("q.xml:4: warning: \"Bogota\u{301}\" isn't in")
+}
+
+fn chars_that_are(property: Str) -> List<Char> {
+  var chars = List<Char>()
+  for range in (unicode.property_ranges(property) else panic("it's a property")).chunks(2) {
+    for code in range[0]..=range[1] { chars.push(Char.of(u32(code)) else panic("it's a Char")) }
+  }
+
+  chars
+}
+
+// What a reader sees of some text: any space looks like any other, and some characters don't show.
+fn as_seen(text: Str) -> Text {
+  var seen = ""
+  for char in text.chars {
+    if unicode.category(char).label == "Zs" {
+      seen.push(' ')
+    } else if not unicode.is_default_ignorable(char) {
+      seen.push_char(char)
+    }
+  }
+
+  seen
+}
+
+// Returns the value that a reader takes from the key's Best line.
+fn read_off(report: Str) -> Text {
+  seen = as_seen(report)
+  (_, some(line)) = seen.cut_text("Best:     ") else panic("there's a key")
+  var rest = line.cut_text(" (3 points)").0.trim_chars("\""), value = ""
+  while rest.cut_text(`\u{`) is (before, some(escape)) {
+    (hex, some(after)) = escape.cut('}') else panic("the escape ends")
+    code = hex.parse_digits(16) else panic("it's a number")
+    value.add("{before}{Char.of(u32(code)) else panic("it's a Char")}")
+    rest = after
+  }
+
+  value + rest
+}
+
+test "the best answer earns its score as a reader sees it, whatever is hidden in it" {
+  for char in chars_that_are(each("Default_Ignorable_Code_Point", "Zs", "Cf")) {
+    value = "B{char}b"
+    expect read_off(printed(typing(value))) == value
+    if not xml.is_plain_name(value) { continue }
+
+    body = choices_xml("choiceInteraction", "", ["Bb", value])
+    picking = Sample { ..typing(value), base_type: "identifier", body }
+    expect read_off(printed(picking)) == value
+  }
+}
+
+test "a typed answer gets a warning exactly when typing what it looks like wouldn't match" {
+  for char in chars_that_are(each("Default_Ignorable_Code_Point", "Zs", "Mn", "Greek", "Sc")) {
+    value = "e{char}e"
+    is_as_it_looks = unicode.nfc(as_seen(value)) == value
+    as_correct = Sample { ..typing(value), correct: [value] }
+    warned = review.check(as_correct.xml()).found.all.map(finding => finding.line)
+    expect warned == if is_as_it_looks { List<Int>() } else { [3, 4] }
+  }
 }
 
 test "a correct answer that can't be given is shown with no points" {
