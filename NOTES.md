@@ -20,7 +20,7 @@
 - A student can't leave a question blank despite `minChoices`. Only a valid response counts, so a best score can be negative.
 - A mapping's bounds apply to a single value too. They don't apply to a blank answer, which scores 0.
 - A question that declares no maximum can be sound. Its key says "none declared".
-- These are warnings, and leave a file sound: a best score above the declared maximum, a correct answer that another beats, a mapping that `match_correct` ignores, an ordering's `maxChoices` without `minChoices`, and a typed answer that begins or ends with a space.
+- These are warnings, and leave a file sound: a best score above the declared maximum, a correct answer that another beats, a mapping that `match_correct` ignores, an ordering's `maxChoices` without `minChoices`, and a typed answer that isn't what it looks like: it begins or ends with a space, has an invisible character or an unusual space, or isn't in Unicode's form NFC.
 - With no declared maximum, it's also a warning if `upperBound` can't be reached, or if no answer gains points.
 - A faulty file still gets a marking key, unless the mistake leaves its scoring in doubt.
 - Once an unsupported element or attribute is found, only the file's structure is checked, since any other finding might be false.
@@ -33,7 +33,7 @@
 - If the declared correct answer earns the best score, it's the best answer that's printed.
 - A choice can't be named RESPONSE, SCORE or MAXSCORE.
 - A finding about an element or an attribute from another namespace shows only the first 100 bytes of that namespace's name.
-- Control characters from a file are printed as `\u{1b}`.
+- Control characters from a file are printed as `\u{1b}`. In an answer or a finding, so are invisible characters and every space but the ordinary one.
 - White space just inside a superscript, a subscript or a description shrinks to one space, but isn't trimmed, so `<sup> 3 </sup>` is `^( 3 )`.
 - An `alt` or an object's text is blank if it has only white space, which there includes no-break and zero-width spaces.
 - A mistake in a choice's markup is reported, and the choice is still worded. An image with neither `alt` nor `src` is `[image: ]`.

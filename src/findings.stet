@@ -1,4 +1,5 @@
 // What the checker has to say about one file.
+import unicode
 
 pub type Severity =
   | error      // The file has a mistake.
@@ -35,6 +36,11 @@ pub spec fn Findings.keeps(self, before: Findings) -> Bool { before.all.is_prefi
 
 // Whether there's nothing but warnings.
 pub spec fn Findings.is_clean(self) -> Bool { not @has(:error) and not @has(:unchecked) }
+
+// Whether a reader would miss the character, or take it for an ordinary space.
+pub fn is_hidden(char: Char) -> Bool {
+  unicode.is_default_ignorable(char) or (char.is_space() and char != ' ')
+}
 
 pub spec fn in_quotes(text: [u8]) -> [u8] {
   "\"" + text.flat_map(byte => if byte is '"' | '\\' { ['\\', byte] } else { [byte] }) + "\""

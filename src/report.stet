@@ -1,6 +1,6 @@
 // Writes what was found in a file, and its marking key, for a person to read.
 import unicode
-import ./findings { Finding, in_quotes, quoted }
+import ./findings { Finding, is_hidden, quoted }
 import ./item { Item }
 import ./outcomes { Maximum }
 import ./points { in_decimal, with_unit }
@@ -9,9 +9,14 @@ import ./review { Key, Review }
 
 const column_width = 48
 
+// Which characters are spelled out. Those that are unsafe to print always are.
+type Spelling =
+  | prose  // A title or a choice's wording may need joiners and no-break spaces to read well.
+  | exact  // In a value or a finding, a hidden character would mislead.
+
 // A value as the key writes it. Only a typed string is quoted, since only it can have spaces.
-spec fn written_value(asked: Question, value: [u8]) -> [u8] {
-  if asked.input is :box(:string) { in_quotes(value) } else { value }
+spec fn written_value(asked: Question, value: Str) -> [u8] {
+  spelled_out(if asked.input is :box(:string) { quoted(value) } else { value }, :exact)
 }
 
 spec fn written_answer(asked: Question, answer: [Text]) -> [u8] {
@@ -42,22 +47,23 @@ spec fn maximum_line(key: Key) -> [u8] {
 }
 
 spec fn finding_line(name: Str, finding: Finding) -> [u8] {
-  "{name}:{finding.line}: {finding.severity.name}: {finding.message}"
+  "{name}:{finding.line}: {finding.severity.name}: " + spelled_out(finding.message, :exact)
 }
 
-spec fn spelled_out(line: Str) -> [u8] {
-  line.chars.remaining().flat_map(char => written_char(char))
+spec fn spelled_out(line: Str, spelling: Spelling) -> [u8] {
+  line.chars.remaining().flat_map(char => written_char(char, spelling))
 }
 
-spec fn written_char(char: Char) -> [u8] {
-  if char.is_unsafe_to_print() { "\\u\{{Int(char).hex(1)}}" } else { "{char}" }
+spec fn written_char(char: Char, spelling: Spelling) -> [u8] {
+  is_plain = not char.is_unsafe_to_print() and (spelling == :prose or not is_hidden(char))
+  if is_plain { "{char}" } else { "\\u\{{Int(char).hex(1)}}" }
 }
 
 pub fn for_file(name: Str, checked: Review) -> Text {
   claim never panics
-  claim result == all_lines(name, checked).map(line => spelled_out(line) + "\n").join("")
+  claim result == all_lines(name, checked).map(line => spelled_out(line, :prose) + "\n").join("")
 
-  all_lines(name, checked).map(line => printable(line) + "\n").join("")
+  all_lines(name, checked).map(line => printable(line, :prose) + "\n").join("")
 }
 
 // Each line about the file begins with its name, and those of the key are indented under them.
@@ -83,7 +89,8 @@ fn all_lines(name: Str, checked: Review) -> List<Text> {
 
   var lines: List<Text> = ["{name}: {checked.verdict().name.upper_ascii()}"]
   for finding in checked.found.all.sorted_by(finding => finding.line) {
-    lines.push("{name}:{finding.line}: {finding.severity.name}: {finding.message}")
+    message = printable(finding.message, :exact)
+    lines.push("{name}:{finding.line}: {finding.severity.name}: {message}")
   }
 
   if checked.key is some(key) {
@@ -96,14 +103,14 @@ fn all_lines(name: Str, checked: Review) -> List<Text> {
 }
 
 // Spells out control characters, so that a file can't forge a line or send codes to a terminal.
-fn printable(line: Str) -> Text {
-  claim result == spelled_out(line)
+fn printable(line: Str, spelling: Spelling) -> Text {
+  claim result == spelled_out(line, spelling)
 
   var safe = ""
   for char in line.chars {
-    invariant safe + spelled_out(_rest) == spelled_out(line)
+    invariant safe + spelled_out(_rest, spelling) == spelled_out(line, spelling)
 
-    if char.is_unsafe_to_print() {
+    if char.is_unsafe_to_print() or (spelling == :exact and is_hidden(char)) {
       safe.add("\\u\{{Int(char).hex(1)}}")
     } else {
       safe.push_char(char)
@@ -224,5 +231,5 @@ fn answer_text(marked: Item, answer: [Text]) -> Text {
 }
 
 fn value_text(marked: Item, value: Str) -> Text {
-  if marked.question.input is :box(:string) { quoted(value) } else { value }
+  printable(if marked.question.input is :box(:string) { quoted(value) } else { value }, :exact)
 }

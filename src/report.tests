@@ -136,6 +136,12 @@ test "a typed answer that isn't what it looks like gets a warning" {
   expect printed(typing("Bogota\u{301}")).contains("q.xml:4: warning: \"Bogota\u{301}\" isn't in")
 }
 
+test "a title and a choice's wording keep the characters that they need to read well" {
+  prose = "a\u{200c}b\u{a0}?"
+  text = Sample {}.xml().replace("Option A", prose).replace("title='Q'", "title='{prose}'")
+  expect for_file("q", review.check(text)).count(prose) == 2
+}
+
 fn chars_that_are(property: Str) -> List<Char> {
   var chars = List<Char>()
   for range in (unicode.property_ranges(property) else panic("it's a property")).chunks(2) {

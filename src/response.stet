@@ -2,7 +2,7 @@
 import unicode
 import ./declared
 import ./fields { Unusable }
-import ./findings { Findings, quoted }
+import ./findings { Findings, is_hidden, quoted }
 import ./points { Points }
 import ./question { Input, Mapping }
 import ./xml { Element }
@@ -32,7 +32,7 @@ pub fn correct_values(correct: Element, input: Input, edit found: Findings) -> L
     } else if seen.has(value) {
       found.error(element.line, "the correct answer has {quoted(value)} twice")
     } else {
-      check_spaces(value, element.line, edit found)
+      check_looks(value, input, element.line, edit found)
     }
 
     seen.add(value)
@@ -178,7 +178,7 @@ fn read_entries(mapping: Element, input: Input, edit found: Findings) -> List<En
     if obstacle(key, input, offered) is some(reason) {
       found.error(written.line, "the key {quoted(key)} {reason}")
     } else {
-      check_spaces(key, written.line, edit found)
+      check_looks(key, input, written.line, edit found)
       entries.push(Entry { key, points: worth, ignores_case, line: written.line })
     }
   }
@@ -230,11 +230,19 @@ fn obstacle(value: Str, input: Input, offered: Set<Text>) -> Text? {
   }
 }
 
-fn check_spaces(value: Str, line: Int, edit found: Findings) {
-  if value != unicode.trim(value) {
-    found.warning(
-      line,
-      "{quoted(value)} begins or ends with a space, which a student has to type too",
-    )
+// A string is compared exactly, so warn if typing what it looks like wouldn't match it.
+fn check_looks(value: Str, input: Input, line: Int, edit found: Findings) {
+  if input is not :box(:string) { return }
+
+  problem: Str = if value != unicode.trim(value) {
+    "begins or ends with a space, which a student has to type too"
+  } else if value.chars.any(char => is_hidden(char)) {
+    "has an invisible character or an unusual space, which a student has to type too"
+  } else if value != unicode.nfc(value) {
+    "isn't in Unicode's usual form, NFC, so the same letters may not match when they're typed"
+  } else {
+    return
   }
+
+  found.warning(line, "{quoted(value)} {problem}")
 }
