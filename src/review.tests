@@ -37,6 +37,23 @@ test "a text box holds one answer, so its keys don't add up" {
   expect judged(sample) == ["faulty", out_of_reach("normalMaximum is 3", "2")]
 }
 
+test "a key with a line separator can't be typed, so its points are out of reach" {
+  key = "New{each("\u{2028}", "\u{2029}")}York"
+  sample = Sample {
+    cardinality: "single",
+    base_type: "string",
+    correct: [],
+    entries: ["mapKey='{key}' mappedValue='3'"],
+    body: text_box,
+  }
+
+  expect judged(sample) == [
+    "faulty",
+    "4 error: the key \"{key}\" has a line break or another control character, which can't be typed",
+    out_of_reach("normalMaximum is 3", "0"),
+  ]
+}
+
 test "a correct answer has to fit the limits" {
   expect judged(Sample { correct: ["A", "B", "C"] })
     == ["faulty", "3 error: the correct answer has 3 values, but a student can give at most 2"]
