@@ -59,6 +59,17 @@ pub fn canonical_integer(text: Str) -> Text? {
 
 // QTI reads an empty box as no answer at all, and a box holds a single line.
 pub fn BoxType.accepts(self, value: Str) -> Bool {
+  // No answer runs over two lines, by any of the characters that Unicode says must end one.
+  claim if self == :string and result {
+    every code in utf8_chars(value) { code is not 0x0A..=0x0D | 0x85 | 0x2028 | 0x2029 }
+  }
+
+  // Any other text can be typed, so long as it has no control character.
+  claim if self == :string and not result {
+    value.size == 0
+      or any code in utf8_chars(value) { code is 0..=0x1F | 0x7F..=0x9F | 0x2028 | 0x2029 }
+  }
+
   match self {
     :string => not value.is_empty() and not value.has_controls()
     :integer => canonical_integer(value) is some(canonical) and canonical == value
