@@ -26,7 +26,7 @@
 - Once an unsupported element or attribute is found, only the file's structure is checked, since any other finding might be false.
 - An element or an attribute with an unknown name is unchecked, even if it's only misspelled.
 - Where an element can't hold text, only spaces, tabs and line ends may stand between its children. A no-break or a zero-width space there is a mistake.
-- A map key or a correct value that no student could give is a mistake, and earns nothing. In a text box, that's one that is empty or has a control character.
+- A map key or a correct value that no student could give is a mistake, and earns nothing. In a text box, that's one that is empty, or has a control character or a line or paragraph separator.
 - `maxChoices` other than 1 on a single response is a mistake, and the best score counts one choice.
 - Typed strings are compared exactly, with no trimming or normalizing. `caseSensitive="false"` uses Unicode's simple case folding, and applies only to strings.
 - A student can type an answer that isn't listed, and earn the mapping's default. If that's best, the key shows the first unlisted whole number.

@@ -61,20 +61,24 @@ pub fn canonical_integer(text: Str) -> Text? {
 pub fn BoxType.accepts(self, value: Str) -> Bool {
   // No answer runs over two lines, by any of the characters that Unicode says must end one.
   claim if self == :string and result {
-    every code in utf8_chars(value) { code is not 0x0A..=0x0D | 0x85 | 0x2028 | 0x2029 }
+    every char in value.chars.remaining() { Int(char) is not 0x0A..=0x0D | 0x85 | 0x2028 | 0x2029 }
   }
 
   // Any other text can be typed, so long as it has no control character.
   claim if self == :string and not result {
-    value.size == 0
-      or any code in utf8_chars(value) { code is 0..=0x1F | 0x7F..=0x9F | 0x2028 | 0x2029 }
+    value.size == 0 or any char in value.chars.remaining() {
+      Int(char) is 0..=0x1F | 0x7F..=0x9F | 0x2028 | 0x2029
+    }
   }
 
   match self {
-    :string => not value.is_empty() and not value.has_controls()
+    :string => not value.is_empty() and value.chars.all(char => can_type(char))
     :integer => canonical_integer(value) is some(canonical) and canonical == value
   }
 }
+
+// Whether it's neither a control character, nor the line or the paragraph separator.
+fn can_type(char: Char) -> Bool { Int(char) is 0x20..=0x7E | 0xA0..=0x2027 | 0x202A..=0x10FFFF }
 
 // Returns the points of the entry that covers the value, if one does.
 pub fn Mapping.listed_points(self, value: Str) -> Points? {
