@@ -32,3 +32,31 @@ strangers() {
 }
 planets_with strangers.xml '<itemBody>' strangers
 expect_refusal strangers.xml
+
+# Whichever stage needs the memory, the outcome is the same. This one needs it for the XML's tree.
+planets_with tree.xml '<orderInteraction' repeated 15000000 '<x/>.'
+expect_refusal tree.xml
+
+# This one needs it for the attributes' namespaces.
+attributes() {
+  echo "<p xmlns:x='$(repeated 1000 n)'"
+  awk 'BEGIN { for (n = 0; n < 2000000; n++) print "x:a" n "=\"\"" }'
+  echo '/>'
+}
+planets_with attributes.xml '<itemBody>' attributes
+expect_refusal attributes.xml
+
+# This one needs it to read a choice.
+markup() { echo "<simpleChoice identifier='x'>$(repeated 4000000 '<b/>.')</simpleChoice>"; }
+planets_with choice.xml '<prompt>' markup
+expect_refusal choice.xml
+
+# This one has few parts, and needs it to write the report.
+controls() { echo "<value>$(repeated 900000 "$(repeated 100 '\177')")</value>"; }
+planets_with report.xml '<correctResponse>' controls
+expect_refusal report.xml
+
+# The largest honest question, which embeds 99 MB of media, is still checked.
+picture() { echo "<p><img alt='' src='data:,$(repeated 990000 "$(repeated 100 A)")'/></p>"; }
+planets_with picture.xml '<itemBody>' picture
+"$PROGRAM" picture.xml > out
