@@ -1,7 +1,7 @@
 # Notes
 
 ## Open questions
-- How large may a file be? The spec sets no limit, but rule 6 needs one, since running out of memory ends the whole run. A file of over 100,000,000 bytes is refused as unreadable. One that's made of nothing but tiny elements can still take some 170 times its size in memory, so a lower limit would be safer, if no real question embeds large media.
+- How large may a file be? The spec sets no limit, but rule 6 needs one, since running out of memory ends the whole run. A file is refused as unreadable if it has over 100,000,000 bytes, or if checking it takes over 1 GB. A question with 99 MB of embedded media fits. The limit on memory is a loose one, so lower both for a machine with under 3 GB.
 
 ## Rules that must always hold
 1. The best answer that's printed is one that a student could really give.

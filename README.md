@@ -29,7 +29,7 @@ For `out/qticheck examples/noble_gases.xml`, it prints:
 | FAULTY | It has a mistake, or its maximum is out of reach. | 1 |
 | UNCHECKED | No mistake was found, but it uses something outside the subset. | 3 |
 
-A file that can't be read or is over 100 MB, or a wrong command line, gives 2. With several files, 2 outranks 1, and 1 outranks 3.
+A file counts as unreadable if it can't be read, is over 100 MB or takes over 1 GB of memory to check. That gives 2, as does a wrong command line. With several files, 2 outranks 1, and 1 outranks 3.
 
 ## How a choice's wording is shown
 The key puts each choice on one line, by these rules, which apply at any depth.
@@ -90,8 +90,8 @@ The proofs start from the tree of elements that the XML reader returns, and end 
 - The report begins with the verdict, and prints each finding with the file's name and the finding's line.
 
 **The run**
-- Each file that's named is checked once, in order, and gets its own report if it can be read.
-- The counts that the summary is written from follow the files' verdicts. The exit code is 2 if any file can't be read, or else 1 if any is faulty, or else 3 if any is unchecked, or else 0.
+- Each file that's named is checked once, in order, and gets its own report unless reading it fails or its check is stopped. That only the limit on memory stops a check is tested.
+- The counts that the summary is written from follow the files' verdicts. The exit code is 2 if any file is unreadable, or else 1 if any is faulty, or else 3 if any is unchecked, or else 0.
 - Checking a file and writing its report don't panic, apart from running out of stack, and an overflow in the search for an unlisted number, which would take billions of keys. So the run-time checks that the choices are distinct, their limits consistent and a text box's keys typable never fail.
 
 Those rest on definitions, which a reader has to judge: `can_give` and `earned` in src/question.stet for an answer and its score, src/declared.stet for what a file declares, and src/valid.stet and src/subset.stet for the subset. The definitions share four helpers with the code, which are only tested: what a text box accepts, what an identifier is, which numbers are too large or too precise, and the text inside a `<value>`.

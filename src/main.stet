@@ -3,18 +3,24 @@
 // Checks QTI 2.1 question files, and prints each one's findings and marking key.
 import cli
 import io
+import system
+import tasks
 import ./report
 import ./review { Verdict }
 
 // Checks QTI 2.1 question files, prints their marking keys, and flags any whose declared maximum
 // score is out of reach. Exits with 0 if every file is sound, 1 if any is faulty, 2 if any can't
-// be read, and 3 if none is faulty but some are unchecked.
+// be read or is too large to check, and 3 if none is faulty but some are unchecked.
 data Options { files: List<cli.File> } where files.size > 0, "name at least one FILE"
 
 Options is cli.Cli { files as "FILE" }
 
 // No question is this large. Reading a file of any size could use up the memory, and end the run.
 const max_file_bytes = 100_000_000
+
+// A file of tiny elements can take hundreds of times its size to check, so that has a limit too.
+// The largest file that's mostly embedded media needs about half of this.
+const max_memory_bytes = 1_000_000_000
 
 // How many files ended each way.
 data Tally { sound: Int = 0, faulty: Int = 0, unchecked: Int = 0, unreadable: Int = 0 }
@@ -34,9 +40,23 @@ fn Tally.summary(self) -> Text {
   "{files}: {@sound} sound, {@faulty} faulty, {@unchecked} unchecked{rest}"
 }
 
-// Prints a file's report, and returns its verdict, or none if it can't be read.
+// Returns a file's verdict and report. If they take too much memory, this fails, and the run goes
+// on.
+fn judge(name: Str, bytes: [u8]) -> (Verdict, Text) {
+  claim if succeeds {
+    result.0 == review.check(bytes).verdict()
+      and result.1 == report.for_file(name, review.check(bytes))
+  }
+
+  tasks.isolated(limits: tasks.Limits { memory: max_memory_bytes }, () => {
+    checked = review.check(bytes)
+    (checked.verdict(), report.for_file(name, checked))
+  })
+}
+
+// Prints a file's report, and returns its verdict, or none if it can't be read or checked.
 fn check_file(file: cli.File) -> Verdict? {
-  claim (result is none) == (io.read failed _)
+  claim (result is none) == (io.read failed _ or judge failed _)
   claim if result is none { io.printed() == "" }
   claim if result is some(verdict) {
     any io.read(path, _) returned bytes {
@@ -51,9 +71,16 @@ fn check_file(file: cli.File) -> Verdict? {
     return none
   }
 
-  checked = review.check(bytes)
-  Console.print(report.for_file(file.text(), checked))
-  checked.verdict()
+  (verdict, text) = judge(file.text(), bytes) catch tasks.StopReport(stop) {
+    _ = io.report(
+      2,
+      "qticheck: {file.text()}: it wasn't checked, because {system.unquoted_line(stop.text())}",
+    )
+    return none
+  }
+
+  Console.print(text)
+  verdict
 }
 
 // How many files so far have ended this way.
