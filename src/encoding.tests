@@ -28,6 +28,7 @@ test "reads Latin-1 and ASCII when they're declared" {
 test "a bad byte is reported at its line" {
   expect decode(concat(["<a>\r\n\r", [0xE9]])) fails xml.Error { kind: :malformed, line: 3, .. }
   expect decode(concat([utf16("<a>\n", true), [0xD8, 0]])) fails xml.Error { line: 2, .. }
+  expect decode("{declaring("US-ASCII")}<a>\r\né") fails xml.Error { line: 3, .. }
   expect decode(concat([utf16("<a>\n", true), [0]])) fails xml.Error { line: 2, .. }
 }
 

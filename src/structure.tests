@@ -97,5 +97,12 @@ test "only XML's own white space may stand between children" {
   expect in_body(" \t\n&#13;<p/> ") == []
   space = each("&#xa0;", "\u{a0}", "\u{200b}", "\u{3000}", "\u{feff}")
   expect in_body("{space}<p/>") == ["2 error: <itemBody> can't hold text directly"]
-  expect in_item([space]) == ["1 error: <assessmentItem> can't hold text directly"]
+  expect in_item([space]) == ["2 error: <assessmentItem> can't hold text directly"]
+}
+
+test "stray text is reported where it is, each time" {
+  expect in_item(["<itemBody>", "<p/>", "", "\u{a0}", "<p/>", "oops", "</itemBody>"]) == [
+    "5 error: <itemBody> can't hold text directly",
+    "7 error: <itemBody> can't hold text directly",
+  ]
 }
