@@ -254,3 +254,35 @@ test "a damaged file gets a report that says why it isn't sound" (pick: u8, dama
   last_line = bytes.count(byte => byte is '\n' | '\r') + 1
   expect checked.found.all.all(finding => 1 <= finding.line <= last_line)
 }
+
+// Each of these is wrong wherever it stands between the tags of a question.
+table Slip     | written: Str {
+  text         | "oops"
+  space        | "\u{a0}"
+  reference    | "&#xa0;"
+  cdata        | "<![CDATA[oops]]>"
+  element      | "<unknown/>"
+  foreign      | "<p xmlns='urn:x'/>"
+  prefix       | "<x:p/>"
+  end_tag      | "</unknown>"
+  ampersand    | "R & D"
+  entity       | "&nbsp;"
+  cdata_end    | "]]>"
+  control      | "\u{1b}"
+  open_comment | "<!--"
+  open_cdata   | "<![CDATA["
+}
+
+test "a slip on any line is reported at that line, whatever comes before it" {
+  encoding = each("UTF-8", "US-ASCII")
+  line_end = each("\n", "\r\n", "\r")
+  lead = each("", "\n\n  ", "<!--\n-->\n", "&#10;&#10;", "<![CDATA[\n]]>", "<?pi\n?>")
+  lines = Sample {}.xml().replace("><", ">\n<").lines().map(line => Text(line))
+  for at in 1..lines.size {
+    before = "<?xml version='1.0' encoding='{encoding}'?>\n{lines[..at].join("\n")}\n{lead}"
+    for slip in Slip.all {
+      text = "{before}{slip.written}\n{lines[at..].join("\n")}".replace("\n", line_end)
+      expect review.check(text).found.all.map(finding => finding.line) == [before.count("\n") + 1]
+    }
+  }
+}
