@@ -21,7 +21,7 @@ pub fn decode(bytes: [u8]) -> Text {
     _ if unmarked is not none => fail mismatch(declared)
     "UTF-16" => fail mismatch(declared)
     "ISO-8859-1" => Text.from_latin1(body)
-    "US-ASCII" => if body.is_ascii() { from_utf8(body) } else { fail mismatch(declared) }
+    "US-ASCII" => from_ascii(body)
     else => fail unsupported("the encoding {declared}")
   }
 }
@@ -30,6 +30,14 @@ fn from_utf8(bytes: [u8]) -> Text {
   if bytes.utf8() is some(text) { return text }
   at = bytes.find_invalid_utf8() else panic("the bytes aren't UTF-8")
   fail xml.malformed(last_line(bytes[..at].utf8_lossy()), "this line isn't valid UTF-8")
+}
+
+fn from_ascii(bytes: [u8]) -> Text {
+  at = bytes.find_where(byte => byte > 0x7F) else return from_utf8(bytes)
+  fail xml.malformed(
+    last_line(bytes[..at].utf8_lossy()),
+    "the file says that it's in US-ASCII, but this line isn't",
+  )
 }
 
 fn from_utf16(bytes: [u8], is_big_endian: Bool) -> Text {

@@ -66,11 +66,7 @@ fn check_element(element: Element, rule: Rule, edit found: Findings) {
     }
   }
 
-  // To XML, a no-break or a zero-width space is text, so is_blank would let too much through.
-  has_text = element.content.any(node => node is :text(text) and not text.trim().is_empty())
-  if has_text and rule.content is :sequence(_) | :block {
-    found.error(element.line, "<{element.name}> can't hold text directly")
-  }
+  if rule.content is :sequence(_) | :block { check_no_text(element, edit found) }
 
   spec after_text = found
   var has_unsupported = false
@@ -108,6 +104,23 @@ fn check_element(element: Element, rule: Rule, edit found: Findings) {
   // An unsupported child, such as an XInclude, may stand for one that seems to be missing.
   if rule.content is :sequence(slots) and not has_unsupported {
     check_sequence(element, slots, edit found)
+  }
+}
+
+fn check_no_text(element: Element, edit found: Findings) {
+  claim found.keeps(old found)
+  claim found.has(:unchecked) == (old found).has(:unchecked)
+  claim if found.is_clean() {
+    every node in element.content {
+      if node is :text(text, _) { text.trim() == "" } else { true }
+    }
+  }
+
+  for node in element.content {
+    // To XML, a no-break or a zero-width space is text, so is_blank would let too much through.
+    if node is :text(text, line) and not text.trim().is_empty() {
+      found.error(line, "<{element.name}> can't hold text directly")
+    }
   }
 }
 

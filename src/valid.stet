@@ -75,7 +75,7 @@ pub spec fn has_valid_value(attribute: Attribute, rule: Rule) -> Bool {
 
 pub spec fn is_well_placed(node: Node, content: Content) -> Bool {
   match node {
-    :text(text) => content is :text | :inline | :flow or text.trim() == ""
+    :text(text, _) => content is :text | :inline | :flow or text.trim() == ""
     :element(child) => {
       own = subset.rules.get(child.name) else return true
       not (content is :inline and own.level == :block)

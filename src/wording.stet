@@ -12,7 +12,7 @@ pub fn of(choice: Element) -> Text {
 fn add_content(parent: Element, edit line: Text) {
   for node in parent.content {
     match node {
-      :text(text) => line.add(text)
+      :text(text, _) => line.add(text)
       :element(child) => add_element(child, edit line)
     }
   }

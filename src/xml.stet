@@ -16,7 +16,10 @@ pub data Element {
 }
 
 pub data Attribute { namespace: Namespace, name: Text, value: Text, line: Int }
-pub type Node = element(Element) | text(Text)
+
+pub type Node =
+  | element(Element)
+  | text(text: Text, line: Int)  // This is the line of its first character that isn't white space.
 
 pub type ErrorKind =
   | malformed
@@ -76,7 +79,7 @@ pub fn Element.text(self) -> Text {
   var all = ""
   for node in @content {
     match node {
-      :text(text) => all.add(text)
+      :text(text, _) => all.add(text)
       :element(child) => all.add(child.text())
     }
   }
@@ -240,8 +243,7 @@ fn Parser.read_element(edit self) -> Element {
     loop {
       invariant every prefix in prefixes { @bindings.has(prefix) }
 
-      text = @read_text()
-      if not text.is_empty() { content.push(:text(text)) }
+      if @read_text() is some(text) { content.push(text) }
       if @input.eat("</") { break }
       if not @input.eat("<") { fail malformed(line, "<{tag}> is never closed") }
       content.push(:element(@read_element()))
@@ -308,26 +310,36 @@ fn Parser.read_value(edit self, name: Str) -> Text {
   }
 }
 
-// Reads text up to the next tag, or to the end of the file.
-fn Parser.read_text(edit self) -> Text {
-  var text = ""
+// Reads any text up to the next tag, or to the end of the file.
+fn Parser.read_text(edit self) -> Node? {
+  var text = "", line: Int? = none
   loop {
     start = @input.offset()
-    run = @input.eat_until_one_of(text_ends)
-    if run.find_bytes("]]>") is some(at) {
-      fail malformed(@lines.line_at(start + at), "]]> has to be written as ]]&gt;")
+    piece = @read_piece() else break
+    if line is none and not piece.trim().is_empty() {
+      indent = piece[..piece.size - piece.trim_start().size]
+      line = @lines.line_at(start) + indent.count("\n")
     }
 
-    text.add(run)
-
-    if @input.eat("&") {
-      text.push_char(@read_reference())
-    } else if @input.eat("<![CDATA[") {
-      text.add(@read_until("]]>", "a CDATA section"))
-    } else if not @skip_comment_or_instruction() {
-      return text
-    }
+    text.add(piece)
   }
+
+  if text.is_empty() { none } else { :text(text, line else @line()) }
+}
+
+// Reads some plain text, a reference, a CDATA section, or something that adds no text.
+fn Parser.read_piece(edit self) -> Text? {
+  if @input.eat("&") { return "{@read_reference()}" }
+  if @input.eat("<![CDATA[") { return @read_until("]]>", "a CDATA section") }
+  if @skip_comment_or_instruction() { return "" }
+
+  start = @input.offset()
+  run = @input.eat_until_one_of(text_ends)
+  if run.find_bytes("]]>") is some(at) {
+    fail malformed(@lines.line_at(start + at), "]]> has to be written as ]]&gt;")
+  }
+
+  if run.is_empty() { none } else { run }
 }
 
 // Reads a reference whose & has just been read.

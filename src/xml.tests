@@ -162,7 +162,7 @@ fn outline(element: Element) -> Text {
   settings =
     element.attributes.map(each => " {each.line} {each.namespace.value}:{each.name}=[{each.value}]")
   inside = element.content.map(node => match node {
-    :text(text) => Text(text)
+    :text(text, _) => Text(text)
     :element(inner) => outline(inner)
   })
 
