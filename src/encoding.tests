@@ -44,3 +44,12 @@ test "other encodings are unsupported" {
   expect decode(['<', 0, 'a', 0]) fails xml.Error { kind: :unsupported, .. }
   expect decode([0xFF, 0xFE, 0, 0, '<', 0, 0, 0]) fails xml.Error { kind: :unsupported, .. }
 }
+
+test "another name for a file's true encoding isn't called a mistake" {
+  expect decode(utf16(declaring("ISO-10646-UCS-2"), true)) fails xml.Error {
+    kind: :unsupported,
+    ..,
+  }
+
+  expect decode("\u{feff}{declaring("UTF8")}") fails xml.Error { kind: :unsupported, .. }
+}
