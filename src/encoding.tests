@@ -53,3 +53,33 @@ test "another name for a file's true encoding isn't called a mistake" {
 
   expect decode("\u{feff}{declaring("UTF8")}") fails xml.Error { kind: :unsupported, .. }
 }
+
+// How a file's bytes are written, and the supported names that are true of them.
+table Form  | names: Str {
+  plain     | "UTF-8 ISO-8859-1 US-ASCII"
+  marked    | "UTF-8"
+  big_end   | "UTF-16 UTF-16BE"
+  small_end | "UTF-16 UTF-16LE"
+}
+
+test "in any form, a true name is read, a false one is a mistake, and any other is unsupported" {
+  form = each(Form.all)
+  name = each(
+    Form.all.flat_map(any_form => any_form.names.words().map(word => Text(word)))
+      + ["UTF8", "UCS-2", "unicode", "latin1", "windows-1252", "UTF-32"]
+  )
+  text = declaring(each(name, name.lower_ascii()))
+  bytes = match form {
+    :plain => copy text.bytes
+    :marked => copy "\u{feff}{text}".bytes
+    :big_end | :small_end => utf16(text, form == :big_end)
+  }
+
+  if form.names.words().has(name) {
+    expect decode(bytes) == text
+  } else if Form.all.any(other => other.names.words().has(name)) {
+    expect decode(bytes) fails xml.Error { kind: :malformed, .. }
+  } else {
+    expect decode(bytes) fails xml.Error { kind: :unsupported, .. }
+  }
+}
