@@ -18,11 +18,10 @@ pub fn decode(bytes: [u8]) -> Text {
   declared = xml.declared_encoding(body.utf8_lossy()) else "UTF-8"
   match declared.upper_ascii() {
     "UTF-8" => from_utf8(body)
-    _ if unmarked is not none => fail mismatch(declared)
-    "UTF-16" => fail mismatch(declared)
+    _ if unmarked is not none => fail refusal(declared)
     "ISO-8859-1" => Text.from_latin1(body)
     "US-ASCII" => from_ascii(body)
-    else => fail unsupported("the encoding {declared}")
+    else => fail refusal(declared)
   }
 }
 
@@ -56,7 +55,7 @@ fn from_utf16(bytes: [u8], is_big_endian: Bool) -> Text {
 
   own_name = if is_big_endian { "UTF-16BE" } else { "UTF-16LE" }
   declared = xml.declared_encoding(text) else return text
-  if not ["UTF-16", own_name].has(declared.upper_ascii()) { fail mismatch(declared) }
+  if not ["UTF-16", own_name].has(declared.upper_ascii()) { fail refusal(declared) }
   text
 }
 
@@ -66,8 +65,13 @@ fn invalid_utf16(before: [u16]) -> xml.Error {
 
 fn last_line(text: Str) -> Int { xml.normalize_line_ends(text).count("\n") + 1 }
 
-fn mismatch(declared: Str) -> xml.Error {
-  xml.malformed(1, "the file says that it's in {declared}, but it isn't")
+// Says why a file can't be read as it's declared. An unknown name might be true of it.
+fn refusal(declared: Str) -> xml.Error {
+  match declared.upper_ascii() {
+    "UTF-8" | "UTF-16" | "UTF-16BE" | "UTF-16LE" | "ISO-8859-1" | "US-ASCII" =>
+      xml.malformed(1, "the file says that it's in {declared}, but it isn't")
+    else => unsupported("the encoding {declared}")
+  }
 }
 
 fn unsupported(encoding: Str) -> xml.Error {
