@@ -1,13 +1,17 @@
 # Notes
 
 ## Open questions
+- Should a typed answer with an invisible character be a mistake? If only `York\u{200b}` earns the maximum, the file is sound with a warning, though hardly anyone could type that. It isn't faulty because some keyboards do type joiners, no-break spaces and separate accents. A letter that looks like another, such as a Cyrillic `о` in `York`, gets no warning.
+- Should an outcome's other numbers be checked? A question whose best score is 1 is sound with `masteryValue="5"`, which nobody can reach, or with `normalMinimum="5"`. It's also sound with `normalMaximum="5"` on a MAXSCORE that has no default, and its key says that no maximum is declared. Each could be a mistake, or unchecked.
+- Should a maximum that a student can pass, but never earn exactly, be a mistake? With a maximum of 2 and scores of only 0 and 3, the file is sound with a warning.
+- Should an integer SCORE or MAXSCORE be held to QTI's 32 bits, as a typed integer is? A question that's worth 5,000,000,000 points is sound.
 - How large may a file be? The spec sets no limit, but rule 6 needs one, since running out of memory ends the whole run. A file is refused as unreadable if it has over 100,000,000 bytes, or if checking it takes over 1 GB. A question with 99 MB of embedded media fits. The limit on memory is a loose one, so lower both for a machine with under 3 GB.
 
 ## Rules that must always hold
 1. The best answer that's printed is one that a student could really give.
 2. That answer earns exactly the best score that's printed.
 3. No answer that a student could give earns more.
-4. A question is flagged as out of reach exactly when no student could earn its declared maximum.
+4. A question is flagged as out of reach exactly when no student could earn as much as its declared maximum.
 5. A file that has a mistake, or anything outside the supported subset, is never passed as sound.
 6. A mistake is reported with its file and line, and no file, however damaged, crashes the run or hides the other files' reports.
 7. The key never runs together text that a student sees on separate lines, in separate cells, or raised or lowered.
@@ -25,7 +29,7 @@
 - A faulty file still gets a marking key, unless the mistake leaves its scoring in doubt.
 - Once an unsupported element or attribute is found, only the file's structure is checked, since any other finding might be false.
 - An element or an attribute with an unknown name is unchecked, even if it's only misspelled.
-- Where an element can't hold text, only spaces, tabs and line ends may stand between its children. A no-break or a zero-width space there is a mistake.
+- Where an element can't hold text, only spaces, tabs and line ends may stand between its children. A no-break or a zero-width space there is a mistake. Each run of stray text is reported at the line where it starts.
 - A map key or a correct value that no student could give is a mistake, and earns nothing. In a text box, that's one that is empty, or has a control character or a line or paragraph separator.
 - `maxChoices` other than 1 on a single response is a mistake, and the best score counts one choice.
 - Typed strings are compared exactly, with no trimming or normalizing. `caseSensitive="false"` uses Unicode's simple case folding, and applies only to strings.
@@ -34,6 +38,9 @@
 - A choice can't be named RESPONSE, SCORE or MAXSCORE.
 - A finding about an element or an attribute from another namespace shows only the first 100 bytes of that namespace's name.
 - Control characters from a file are printed as `\u{1b}`. In an answer or a finding, so are invisible characters and every space but the ordinary one.
+- A file that's stopped for its memory gets a message on standard error, after a few lines that say where the check had got to.
+- An encoding's name that the checker doesn't know is unchecked, even if the file has a byte-order mark.
+- A choice's wording keeps its no-break spaces, which aren't trimmed or merged.
 - White space just inside a superscript, a subscript or a description shrinks to one space, but isn't trimmed, so `<sup> 3 </sup>` is `^( 3 )`.
 - An `alt` or an object's text is blank if it has only white space, which there includes no-break and zero-width spaces.
 - A mistake in a choice's markup is reported, and the choice is still worded. An image with neither `alt` nor `src` is `[image: ]`.

@@ -31,6 +31,8 @@ For `out/qticheck examples/noble_gases.xml`, it prints:
 
 A file counts as unreadable if it can't be read, is over 100 MB or takes over 1 GB of memory to check. That gives 2, as does a wrong command line. With several files, 2 outranks 1, and 1 outranks 3.
 
+An answer is printed with any invisible character or unusual space spelled out, as in `"York\u{200b}"`.
+
 ## How a choice's wording is shown
 The key puts each choice on one line, by these rules, which apply at any depth.
 
@@ -57,7 +59,7 @@ Each file is one `assessmentItem` in the QTI 2.1 namespace, with one interaction
 - **Scoring:** the standard `match_correct` and `map_response` templates. A `mapping` may have `defaultValue`, `lowerBound`, `upperBound`, negative points and `caseSensitive` keys.
 - **The declared maximum:** `normalMaximum` on `SCORE`, or the default value of `MAXSCORE`.
 - **Numbers:** up to 9 billion either way, with up to 9 decimal places. They're added exactly, so 0.333 three times doesn't reach 1.
-- **The body:** QTI's XHTML for text, lists, tables, links, images and objects. Its nesting and its attributes' names are checked, but not those attributes' values, and linked files aren't opened. src/subset.stet lists every element and attribute.
+- **The body:** QTI's XHTML for text, lists, tables, links, images and objects. Each element's children and its attributes' names are checked, but not those attributes' values, so a link inside a link or a repeated `id` passes. Linked files aren't opened. src/subset.stet lists every element and attribute.
 - **XML:** version 1.0 with namespaces, in UTF-8, UTF-16, ISO-8859-1 or US-ASCII.
 
 **Everything else is reported as unchecked,** and gets no marking key. That includes:
@@ -79,7 +81,7 @@ The proofs start from the tree of elements that the XML reader returns, and end 
 
 **The best answer**
 - It's one that a student can give, and it earns exactly the best score.
-- No answer that a student can give earns more.
+- No answer that a student can give earns more. A box for a string takes any text that isn't empty and has no line break or control character.
 - The key's `Best:` line has that answer and that score.
 - Its `Maximum:` line marks a declared maximum as out of reach exactly when every such answer earns less, and then the file is faulty.
 
@@ -94,16 +96,16 @@ The proofs start from the tree of elements that the XML reader returns, and end 
 - The counts that the summary is written from follow the files' verdicts. The exit code is 2 if any file is unreadable, or else 1 if any is faulty, or else 3 if any is unchecked, or else 0.
 - Checking a file and writing its report don't panic, apart from running out of stack, and an overflow in the search for an unlisted number, which would take billions of keys. So the run-time checks that the choices are distinct, their limits consistent and a text box's keys typable never fail.
 
-Those rest on definitions, which a reader has to judge: `can_give` and `earned` in src/question.stet for an answer and its score, src/declared.stet for what a file declares, and src/valid.stet and src/subset.stet for the subset. The definitions share four helpers with the code, which are only tested: what a text box accepts, what an identifier is, which numbers are too large or too precise, and the text inside a `<value>`.
+Those rest on definitions, which a reader has to judge: `can_give` and `earned` in src/question.stet for an answer and its score, src/declared.stet for what a file declares, and src/valid.stet and src/subset.stet for the subset. The definitions share five helpers with the code, which are only tested: what a box for an integer accepts, what an identifier is, which numbers are too large or too precise, the text inside a `<value>`, and which characters are too hard to see to be printed as they are.
 
 **Only tested**
 - Decoding a file and reading its XML. The tests write random trees in XML's various spellings, and read them back.
 - That a valid file is passed as sound, and that a faulty one still gets its key. A checker that refused every file would meet the claims about what a file declares.
 - That src/subset.stet leaves out what this page says it does.
 - The mistakes and unsupported parts that aren't named above, such as bounds that cross, a key that's mapped twice, a bad declaration of an outcome, or a fraction of a point with an integer SCORE.
-- The warnings, each finding's words, that its line is the right one, and that a file without a key has a finding that says why.
+- The warnings, each finding's words, that its line is the right one, and that a file without a key has a finding that says why. The tests put each of 14 slips on each line of a question.
 - The key's other lines, the summary's words, and the exit code for a wrong command line.
 - How a choice is worded, and that its wording changes no verdict or score. The tests draw nested markup.
-- That a run ends, and its time, memory and stack. The tests damage the examples at random, and run files with 100,000 choices, keys of 10 MB and markup 990 deep.
+- That a run ends, and its time, memory and stack. The tests damage the examples at random, and run files with 100,000 choices, keys of 10 MB and markup 990 deep, and files that would take gigabytes.
 
 The tests also compare the printed best answer with a model that tries every answer, for each kind of interaction.
