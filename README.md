@@ -59,7 +59,7 @@ Each file is one `assessmentItem` in the QTI 2.1 namespace, with one interaction
 - **Scoring:** the standard `match_correct` and `map_response` templates. A `mapping` may have `defaultValue`, `lowerBound`, `upperBound`, negative points and `caseSensitive` keys.
 - **The declared maximum:** `normalMaximum` on `SCORE`, or the default value of `MAXSCORE`.
 - **Numbers:** up to 9 billion either way, with up to 9 decimal places. They're added exactly, so 0.333 three times doesn't reach 1.
-- **The body:** QTI's XHTML for text, lists, tables, links, images and objects. Each element's children and its attributes' names are checked, but not those attributes' values, so a link inside a link or a repeated `id` passes. Linked files aren't opened. src/subset.stet lists every element and attribute.
+- **The body:** QTI's XHTML for text, lists, tables, links, images and objects. Which kinds of element go inside which is checked, though a link inside a link passes. Its attributes' names are checked, but not their values, and linked files aren't opened. src/subset.stet lists every element and attribute.
 - **XML:** version 1.0 with namespaces, in UTF-8, UTF-16, ISO-8859-1 or US-ASCII.
 
 **Everything else is reported as unchecked,** and gets no marking key. That includes:
@@ -81,7 +81,7 @@ The proofs start from the tree of elements that the XML reader returns, and end 
 
 **The best answer**
 - It's one that a student can give, and it earns exactly the best score.
-- No answer that a student can give earns more. A box for a string takes any text that isn't empty and has no line break or control character.
+- No answer that a student can give earns more. A box for a string takes any text, unless it's empty or has a line break or a control character.
 - The key's `Best:` line has that answer and that score.
 - Its `Maximum:` line marks a declared maximum as out of reach exactly when every such answer earns less, and then the file is faulty.
 

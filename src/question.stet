@@ -64,11 +64,12 @@ pub fn BoxType.accepts(self, value: Str) -> Bool {
     every char in value.chars.remaining() { Int(char) is not 0x0A..=0x0D | 0x85 | 0x2028 | 0x2029 }
   }
 
-  // Any other text can be typed, so long as it has no control character.
-  claim if self == :string and not result {
-    value.size == 0 or any char in value.chars.remaining() {
-      Int(char) is 0..=0x1F | 0x7F..=0x9F | 0x2028 | 0x2029
-    }
+  // Any other text can be typed, unless it's empty or has a control character.
+  claim if self == :string {
+    result
+      == (value.size > 0 and every char in value.chars.remaining() {
+        Int(char) is not 0..=0x1F | 0x7F..=0x9F | 0x2028 | 0x2029
+      })
   }
 
   match self {
