@@ -50,6 +50,17 @@ pub spec fn maximums(root: Element) -> List<Int> {
   children(root, "outcomeDeclaration").filter_map(outcome => maximum(outcome))
 }
 
+// Returns the scores that an <outcomeDeclaration> expects a student to be able to reach, apart from
+// its maximum.
+pub spec fn own_thresholds(outcome: Element) -> List<Int> {
+  if word(outcome, "identifier") != "SCORE" { return [] }
+  [number(outcome, "masteryValue"), number(outcome, "normalMinimum")].filter_map(each => each)
+}
+
+pub spec fn thresholds(root: Element) -> List<Int> {
+  children(root, "outcomeDeclaration").flat_map(outcome => own_thresholds(outcome))
+}
+
 const interaction_names: List<Text> = [
   "choiceInteraction",
   "orderInteraction",

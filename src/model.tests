@@ -7,10 +7,18 @@ import ./samples { Sample, choices_xml, outcome_xml, text_box }
 type Halves = Int where -6 <= it <= 6  // The model counts in half points.
 type Limit = Int where 0 <= it <= 4
 type Maximum = Int where 1 <= it <= 12
+type Threshold = Int where -12 <= it <= 12
 
 fn decimal(halves: Int) -> Text { "{F64(halves) / 2.0}" }
 
-data Marking { default: Halves, lower: Halves?, headroom: Limit?, maximum: Maximum }
+data Marking {
+  default: Halves,
+  lower: Halves?,
+  headroom: Limit?,
+  maximum: Maximum,
+  pass_mark: Threshold?,
+  minimum: Threshold?,
+}
 
 // This is never below the lower bound, which would be a mistake.
 fn Marking.upper(self) -> Int? { @headroom.map(room => (@lower else 1) + room) }
@@ -18,6 +26,14 @@ fn Marking.upper(self) -> Int? { @headroom.map(room => (@lower else 1) + room) }
 fn Marking.bound(self, total: Int) -> Int {
   if @lower is some(lower) and total < lower { return lower }
   if @upper() is some(upper) and total > upper { upper } else { total }
+}
+
+// Returns SCORE's attributes for the pass mark and the minimum.
+fn Marking.thresholds(self) -> Text {
+  var written = ""
+  if @minimum is some(halves) { written.add(" normalMinimum='{decimal(halves)}'") }
+  if @pass_mark is some(halves) { written.add(" masteryValue='{decimal(halves)}'") }
+  written
 }
 
 fn Marking.sample(self) -> Sample {
@@ -33,8 +49,9 @@ fn Marking.sample(self) -> Sample {
 }
 
 // `scores` has every answer that can be given, written as the report would write it.
-fn expect_agreement(sample: Sample, scores: Map<Text, Int>, maximum: Int) {
-  printed = report.for_file("q", review.check(sample.xml()))
+fn expect_agreement(sample: Sample, scores: Map<Text, Int>, marking: Marking) {
+  text = sample.xml().replace("identifier='SCORE'", "identifier='SCORE'{marking.thresholds()}")
+  printed = report.for_file("q", review.check(text))
   top = scores.values().max() else {
     expect printed.starts_with("q: FAULTY") and not printed.contains("Best:")
     return
@@ -45,8 +62,20 @@ fn expect_agreement(sample: Sample, scores: Map<Text, Int>, maximum: Int) {
   (answer, score) = line.trim_prefix("  Best:").trim().cut_text(" (")
   expect (score else "").cut(' ').0 == decimal(top)
   expect scores.get(answer) == top
-  expect printed.contains("error: the declared maximum is out of reach") == (top < maximum)
-  if top < maximum { expect printed.starts_with("q: FAULTY") }
+  expect printed.contains("error: the declared maximum is out of reach") == (top < marking.maximum)
+  if top < marking.maximum { expect printed.starts_with("q: FAULTY") }
+
+  nobody_passes = marking.pass_mark is some(mark) and top < mark
+  all_fall_short = marking.minimum is some(least) and top < least
+  expect printed.contains("error: the pass mark is out of reach") == nobody_passes
+  expect printed.contains("error: the declared minimum is out of reach") == all_fall_short
+
+  // Apart from those findings and the verdict, the two numbers change nothing.
+  without = report.for_file("q", review.check(sample.xml())).lines()
+  rest = printed.lines()
+    .filter(each => not each.contains("masteryValue") and not each.contains("normalMinimum"))
+  expect rest[0] == if nobody_passes or all_fall_short { "q: FAULTY" } else { without[0] }
+  expect rest[1..] == without[1..]
 }
 
 type Id = a | b | c | d
@@ -121,7 +150,7 @@ test "choices and orderings agree with trying every answer" (
     scores[written] = if is_mapped { marking.bound(total) } else if is_right { 2 } else { 0 }
   }
 
-  expect_agreement(sample, scores, marking.maximum)
+  expect_agreement(sample, scores, marking)
 }
 
 const keys: List<Text> = ["York", "leeds", "0", ""]
@@ -158,7 +187,7 @@ test "text entry agrees with trying every answer" (
     scores["\"{typed}\""] = marking.bound(total)
   }
 
-  expect_agreement(sample, scores, marking.maximum)
+  expect_agreement(sample, scores, marking)
 }
 
 test "an integer box agrees with trying every answer" (worth: [Halves?; 3], marking: Marking) {
@@ -179,7 +208,7 @@ test "an integer box agrees with trying every answer" (worth: [Halves?; 3], mark
     }
   }
 
-  expect_agreement(sample, scores, marking.maximum)
+  expect_agreement(sample, scores, marking)
 }
 
 test "a drop-down agrees with trying every answer, and MAXSCORE is its maximum" (
@@ -202,7 +231,7 @@ test "a drop-down agrees with trying every answer, and MAXSCORE is its maximum" 
   var scores =
     Map<Text, Int>.of_pairs([("a", marking.bound(worth[0])), ("b", marking.bound(worth[1]))])
   if not is_required { scores["leave it blank"] = 0 }
-  expect_agreement(sample, scores, marking.maximum)
+  expect_agreement(sample, scores, marking)
 }
 
 test "a typed correct answer earns its point only if it can be typed" (marking: Marking) {
@@ -225,6 +254,6 @@ test "a typed correct answer earns its point only if it can be typed" (marking: 
   expect_agreement(
     sample,
     Map<Text, Int>.of_pairs([("leave it blank", 0), (typed, earns)]),
-    marking.maximum,
+    marking,
   )
 }

@@ -67,6 +67,23 @@ pub fn check(bytes: [u8]) -> Review {
     }
   }
 
+  // Students are never set a question, passed as sound, that all of them must fail.
+  claim if result.verdict() == :sound {
+    result.key is some(key)
+      and item.read_xml(bytes) returns root
+      and can_give(key.item.question, key.best.answer)
+      and every threshold in declared.thresholds(root) {
+        earned(key.item.question, key.best.answer) >= threshold
+      }
+  }
+
+  // A file is faulty if it declares a pass mark or a minimum that no answer earns.
+  claim if result.key is some(key) and item.read_xml(bytes) returns root {
+    every threshold in declared.thresholds(root) {
+      if key.best.score < threshold { result.verdict() == :faulty }
+    }
+  }
+
   // A sound file has no mistake in its elements, their attributes or their nesting.
   claim if result.verdict() == :sound { item.read_xml(bytes) returns root and is_valid(root) }
 
