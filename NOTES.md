@@ -2,7 +2,7 @@
 
 ## Open questions
 - Should a typed answer with an invisible character be a mistake? If only `York\u{200b}` earns the maximum, the file is sound with a warning, though hardly anyone could type that. It isn't faulty because some keyboards do type joiners, no-break spaces and separate accents. A letter that looks like another, such as a Cyrillic `о` in `York`, gets no warning.
-- Should an outcome's other numbers be checked? A question whose best score is 1 is sound with `masteryValue="5"`, which nobody can reach, or with `normalMinimum="5"`. It's also sound with `normalMaximum="5"` on a MAXSCORE that has no default, and its key says that no maximum is declared. Each could be a mistake, or unchecked.
+- Should MAXSCORE's other numbers be checked? A question whose best score is 1 is sound with `normalMaximum="5"` on a MAXSCORE that has no default, and its key says that no maximum is declared. Each could be a mistake, or unchecked.
 - Should a maximum that a student can pass, but never earn exactly, be a mistake? With a maximum of 2 and scores of only 0 and 3, the file is sound with a warning.
 - Should an integer SCORE or MAXSCORE be held to QTI's 32 bits, as a typed integer is? A question that's worth 5,000,000,000 points is sound.
 - How large may a file be? The spec sets no limit, but rule 6 needs one, since running out of memory ends the whole run. A file is refused as unreadable if it has over 100,000,000 bytes, or if checking it takes over 1 GB. A question with 99 MB of embedded media fits. The limit on memory is a loose one, so lower both for a machine with under 3 GB.
@@ -16,10 +16,13 @@
 6. A mistake is reported with its file and line, and no file, however damaged, crashes the run or hides the other files' reports.
 7. The key never runs together text that a student sees on separate lines, in separate cells, or raised or lowered.
 8. A choice's wording never changes a verdict or a score.
+9. A pass mark or a declared minimum is flagged exactly when no student could earn as much.
+10. Neither ever changes the best answer or its score.
 
 ## Other rules
 - Both `normalMaximum` on the SCORE outcome and the default value of a MAXSCORE outcome count as the declared maximum, and each is checked. A mapping's `upperBound` is only a cap.
-- `normalMinimum`, `masteryValue` and a `normalMaximum` on MAXSCORE only have to be numbers. They aren't compared with any score.
+- On one line, a finding about a maximum comes first, then the pass mark's, and then the minimum's.
+- A pass mark or a minimum on SCORE that isn't a number is a mistake, but the file keeps its key.
 - A `mapEntry` without `caseSensitive` is case-sensitive.
 - A student can't leave a question blank despite `minChoices`. Only a valid response counts, so a best score can be negative.
 - A mapping's bounds apply to a single value too. They don't apply to a blank answer, which scores 0.

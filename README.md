@@ -1,6 +1,6 @@
 # qticheck
 
-Checks QTI 2.1 question files. It reports mistakes by file and line, prints each question's marking key, and flags a declared maximum score that no student could reach.
+Checks QTI 2.1 question files. It reports mistakes by file and line, prints each question's marking key, and flags a declared maximum score, pass mark or minimum that no student could reach.
 
     stet release -o out/qticheck    # builds it
     out/qticheck examples/*.xml
@@ -26,7 +26,7 @@ For `out/qticheck examples/noble_gases.xml`, it prints:
 | Verdict | Meaning | Exit code |
 |-|-|-|
 | SOUND | It's all in the subset below, and has no mistake. It may have warnings. | 0 |
-| FAULTY | It has a mistake, or its maximum is out of reach. | 1 |
+| FAULTY | It has a mistake, or its maximum, pass mark or minimum is out of reach. | 1 |
 | UNCHECKED | No mistake was found, but it uses something outside the subset. | 3 |
 
 A file counts as unreadable if it can't be read, is over 100 MB or takes over 1 GB of memory to check. That gives 2, as does a wrong command line. With several files, 2 outranks 1, and 1 outranks 3.
@@ -58,6 +58,7 @@ Each file is one `assessmentItem` in the QTI 2.1 namespace, with one interaction
 
 - **Scoring:** the standard `match_correct` and `map_response` templates. A `mapping` may have `defaultValue`, `lowerBound`, `upperBound`, negative points and `caseSensitive` keys.
 - **The declared maximum:** `normalMaximum` on `SCORE`, or the default value of `MAXSCORE`.
+- **The pass mark and the declared minimum:** `masteryValue` and `normalMinimum` on `SCORE`. Each is an error, at its own line, if it's above the best score. It's no mistake that a student can score under either one. Neither counts as a declared maximum or changes the marking key.
 - **Numbers:** up to 9 billion either way, with up to 9 decimal places. They're added exactly, so 0.333 three times doesn't reach 1.
 - **The body:** QTI's XHTML for text, lists, tables, links, images and objects. Which kinds of element go inside which is checked, though a link inside a link passes. Its attributes' names are checked, but not their values, and linked files aren't opened. src/subset.stet lists every element and attribute.
 - **XML:** version 1.0 with namespaces, in UTF-8, UTF-16, ISO-8859-1 or US-ASCII.
@@ -75,7 +76,7 @@ Each file is one `assessmentItem` in the QTI 2.1 namespace, with one interaction
 The proofs start from the tree of elements that the XML reader returns, and end at the text that's printed and the exit code.
 
 **What the file declares**
-- A file's key is for the question that the file declares. It has the file's choices, limits, cardinality, template, correct answer, default points, bounds and maximums, with none dropped and none added.
+- A file's key is for the question that the file declares. It has the file's choices, limits, cardinality, template, correct answer, default points, bounds, maximums, pass mark and minimum, with none dropped and none added.
 - Each value is worth the points of every map entry that covers it, or else the default. A key that no student could give covers nothing.
 - A file with a key has just one interaction and one response, isn't adaptive, and has no outcome but SCORE and MAXSCORE.
 
@@ -84,6 +85,7 @@ The proofs start from the tree of elements that the XML reader returns, and end 
 - No answer that a student can give earns more. A box for a string takes any text, unless it's empty or has a line break or a control character.
 - The key's `Best:` line has that answer and that score.
 - Its `Maximum:` line marks a declared maximum as out of reach exactly when every such answer earns less, and then the file is faulty.
+- In a file with a key, a pass mark or a declared minimum gets an error exactly when every such answer earns less, and then the file is faulty. So in a sound file, the best answer reaches both.
 
 **The verdict**
 - An element or an attribute that src/subset.stet doesn't allow where it stands, at any depth, gets the file an unchecked finding, no key and no sound verdict.
@@ -104,6 +106,7 @@ Those rest on definitions, which a reader has to judge: `can_give` and `earned` 
 - That src/subset.stet leaves out what this page says it does.
 - The mistakes and unsupported parts that aren't named above, such as bounds that cross, a key that's mapped twice, a bad declaration of an outcome, or a fraction of a point with an integer SCORE.
 - The warnings, each finding's words, that its line is the right one, and that a file without a key has a finding that says why. The tests put each of 14 slips on each line of a question.
+- That a pass mark or a minimum changes nothing else in the report, and the order of findings that share a line.
 - The key's other lines, the summary's words, and the exit code for a wrong command line.
 - How a choice is worded, and that its wording changes no verdict or score. The tests draw nested markup.
 - That a run ends, and its time, memory and stack. The tests damage the examples at random, and run files with 100,000 choices, keys of 10 MB and markup 990 deep, and files that would take gigabytes.

@@ -4,7 +4,7 @@ import ./encoding
 import ./fields { Unusable }
 import ./findings { Findings }
 import ./interaction { Interaction, Kind }
-import ./outcomes { Maximum, Template }
+import ./outcomes { Maximum, Template, Threshold }
 import ./points { one_point }
 import ./question { Mapping, Question, Scoring }
 import ./response
@@ -19,14 +19,16 @@ pub data Item {
   labels: Map<Text, Text>,
   question: Question,
   maximums: List<Maximum>,
+  thresholds: List<Threshold>,
   correct_line: Int,
   mapping_line: Int,
 }
 
-// Whether the item has the question and the maximums that the file declares.
+// Whether the item has the question, the maximums and the thresholds that the file declares.
 pub spec fn Item.is_read_from(self, root: Element) -> Bool {
   declared.is_question(@question, root)
     and @maximums.map(maximum => maximum.points) == declared.maximums(root)
+    and @thresholds.map(threshold => threshold.points) == declared.thresholds(root)
 }
 
 // Whether a student could give each correct value and each key, and there's a way to score.
@@ -127,6 +129,7 @@ fn read_item(root: Element, edit found: Findings) -> Item {
       scoring,
     },
     maximums: scored.maximums,
+    thresholds: scored.thresholds,
     correct_line: bound.correct_line,
     mapping_line: bound.mapping_line,
   }

@@ -1,4 +1,4 @@
-// Reads how an item is scored: its template, its SCORE outcome and its declared maximums.
+// Reads how an item is scored: its template, its SCORE outcome and the scores it declares.
 import ./declared
 import ./fields { Unusable }
 import ./findings { Findings, quoted }
@@ -11,7 +11,15 @@ pub type Template = match_correct | map_response
 // `source` is what declares it: normalMaximum or MAXSCORE.
 pub data Maximum { source: Text, points: Points, line: Int }
 
-pub data Outcomes { is_integer: Bool, maximums: List<Maximum> }
+// A score other than the maximum that some student has to be able to reach.
+pub data Threshold { kind: ThresholdKind, points: Points, line: Int }
+
+pub table ThresholdKind | attribute: Str  | title: Str {
+  pass_mark             | "masteryValue"  | "the pass mark"
+  minimum               | "normalMinimum" | "the declared minimum"
+}
+
+pub data Outcomes { is_integer: Bool, maximums: List<Maximum>, thresholds: List<Threshold> }
 
 const templates_folder = "http://www.imsglobal.org/question/qti_v2p1/rptemplates/"
 
@@ -51,11 +59,17 @@ pub fn parse(item: Element, edit found: Findings) -> Outcomes {
     result.maximums.map(each => each.points) == declared.maximums(item)
   }
 
-  var outcomes = Outcomes { is_integer: false, maximums: [] }, seen = Set<Text>()
+  claim if succeeds {
+    result.thresholds.map(each => each.points) == declared.thresholds(item)
+  }
+
+  var outcomes = Outcomes { is_integer: false, maximums: [], thresholds: [] }, seen = Set<Text>()
   declarations = fields.children(item, "outcomeDeclaration")
   for at, declaration in declarations {
     invariant outcomes.maximums.map(each => each.points)
       == declarations[..at].filter_map(outcome => declared.maximum(outcome))
+    invariant outcomes.thresholds.map(each => each.points)
+      == declarations[..at].flat_map(outcome => declared.own_thresholds(outcome))
 
     name = fields.word(declaration, "identifier")
     if seen.has(name) {
@@ -72,7 +86,11 @@ pub fn parse(item: Element, edit found: Findings) -> Outcomes {
 
     is_integer = read_is_integer(declaration, name, edit found)
     default = read_default(declaration, name, is_integer, edit found)
-    if name == "SCORE" { outcomes.is_integer = is_integer }
+    if name == "SCORE" {
+      outcomes.is_integer = is_integer
+      outcomes.thresholds.append(read_thresholds(declaration))
+    }
+
     maximum = if name == "SCORE" { read_normal_maximum(declaration, edit found) } else { default }
     prove maximum?.points == declared.maximum(declaration)
     if maximum is some(known) { outcomes.maximums.push(known) }
@@ -101,6 +119,19 @@ fn read_normal_maximum(score: Element, edit found: Findings) -> Maximum? {
   line = fields.line_of(score, "normalMaximum")
   if amount <= 0 { found.error(line, "normalMaximum has to be above 0") }
   Maximum { source: "normalMaximum", points: amount, line }
+}
+
+fn read_thresholds(score: Element) -> List<Threshold> {
+  [read_threshold(score, :pass_mark), read_threshold(score, :minimum)].filter_map(each => each)
+}
+
+// One that isn't a number has been reported. The key doesn't depend on it, so reading goes on.
+fn read_threshold(score: Element, kind: ThresholdKind) -> Threshold? {
+  claim result?.points == declared.number(score, kind.attribute)
+
+  written = try score.attribute(kind.attribute)
+  amount = points.parse(written.value.trim()) catch _ { return none }
+  Threshold { kind, points: amount, line: written.line }
 }
 
 // SCORE's default is only checked, since both templates replace it. MAXSCORE's is a maximum.

@@ -19,11 +19,11 @@ type Billionths = Decimal(9)
 // Reads a number in the syntax of XML Schema's `double`.
 pub fn parse(text: Str) -> Points {
   claim if succeeds { decimal.read(text, 9) == result }
+  claim if fails { decimal.read(text, 9) is none }
 
-  if text is "INF" | "-INF" | "NaN" { fail NumberError.not_exact }
-  if not is_decimal(text) { fail NumberError.not_a_number }
-  number = Billionths.read(text) else fail NumberError.not_exact
-  number.units
+  if Billionths.read(text) is some(number) { return number.units }
+  if text is "INF" | "-INF" | "NaN" or is_decimal(text) { fail NumberError.not_exact }
+  fail NumberError.not_a_number
 }
 
 // Whether the text is digits with an optional sign, however many there are.

@@ -9,6 +9,18 @@ test "refuses what isn't a number" {
   expect parse(text) fails :not_a_number
 }
 
+test "reads no spelling that XML Schema doesn't have" {
+  marks: List<Text> = ["", "0", "1", ".", "+", "-", "e", "E", " ", "_"]
+  var texts = marks
+  for _ in 0..4 {
+    texts = texts.flat_map(start => marks.map(mark => start + mark))
+  }
+
+  for text in texts {
+    if not is_decimal(text) { expect parse(text) fails :not_a_number }
+  }
+}
+
 test "never rounds" {
   expect parse(each("0.3333333333", "1e-10", "1e10", "1e9999", "INF", "NaN")) fails :not_exact
 }

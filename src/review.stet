@@ -108,14 +108,20 @@ pub fn check(bytes: [u8]) -> Review {
   check_correct_answer(key, edit found)
   check_range(key, edit found)
   check_maximums(key, edit found)
+  check_thresholds(key, edit found)
   Review { key, found }
 }
 
 fn check_maximums(key: Key, edit found: Findings) {
+  claim found.keeps(old found)
+
   // An error is added for each maximum that's out of reach, and for no other.
   claim found.all.count(finding => finding.severity == :error)
     == (old found).all.count(finding => finding.severity == :error)
       + key.item.maximums.count(maximum => key.best.score < maximum.points)
+  claim every maximum in key.item.maximums {
+    if key.best.score < maximum.points { found.has(:error) }
+  }
 
   top = points.show(key.best.score)
   for maximum in key.item.maximums {
@@ -134,8 +140,37 @@ fn check_maximums(key: Key, edit found: Findings) {
   }
 }
 
+fn check_thresholds(key: Key, edit found: Findings) {
+  claim found.keeps(old found)
+
+  // An error is added for each threshold that's out of reach, and for no other.
+  claim found.all.count(finding => finding.severity == :error)
+    == (old found).all.count(finding => finding.severity == :error)
+      + key.item.thresholds.count(threshold => key.best.score < threshold.points)
+  claim every threshold in key.item.thresholds {
+    if key.best.score < threshold.points { found.has(:error) }
+  }
+
+  top = points.show(key.best.score)
+  for threshold in key.item.thresholds {
+    if key.best.score < threshold.points {
+      stated = "{threshold.kind.attribute} is {points.show(threshold.points)}"
+      found.error(
+        threshold.line,
+        "{threshold.kind.title} is out of reach: {stated}, but the best possible score is {top}",
+      )
+    }
+  }
+}
+
 // Each value has been checked by itself already, which leaves their number and their score.
 fn check_correct_answer(key: Key, edit found: Findings) {
+  claim found.keeps(old found)
+  claim if not found.has(:error) and not key.item.question.correct.is_empty() {
+    (fewest, most) = key.item.question.size_limits()
+    fewest <= key.item.question.correct.size <= most
+  }
+
   asked = key.item.question
   size = asked.correct.size
   if size == 0 { return }
@@ -157,6 +192,8 @@ fn check_correct_answer(key: Key, edit found: Findings) {
 
 // With no declared maximum, a mapping's own numbers are the only hint of what was meant.
 fn check_range(key: Key, edit found: Findings) {
+  claim found.keeps(old found)
+
   if not key.item.maximums.is_empty() { return }
   :map_response(mapping) = key.item.question.scoring else return
 
