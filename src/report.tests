@@ -318,6 +318,51 @@ test "a pass mark that isn't a number hides neither the key nor the minimum" {
   ]
 }
 
+test "a normalMaximum on MAXSCORE is unchecked, and there's no key" {
+  outcomes = outcome_xml("SCORE") + outcome_xml("MAXSCORE", "normalMaximum='5'")
+  expect printed(one_pointer(outcomes)) == """
+    q.xml: UNCHECKED
+    q.xml:6: unchecked: normalMaximum on MAXSCORE is outside the supported subset
+      No marking key, because of the findings above.
+
+    """
+}
+
+fn on_maxscore(line: Int, attribute: Str) -> Text {
+  "q.xml:{line}: unchecked: {attribute} on MAXSCORE is outside the supported subset"
+}
+
+test "each number on MAXSCORE is reported at its own line, and in a set order on one line" {
+  score = outcome_xml("SCORE", "normalMaximum='1'")
+  default = each("", "1")
+  two = outcome_xml("MAXSCORE", "\nnormalMinimum='0' masteryValue='1'", default)
+  expect headlines(one_pointer(score + two))
+    == ["q.xml: UNCHECKED", on_maxscore(7, "masteryValue"), on_maxscore(7, "normalMinimum")]
+
+  three = outcome_xml("MAXSCORE", "normalMinimum='0'\nmasteryValue='1' normalMaximum='1'", default)
+  expect headlines(one_pointer(three + score)) == [
+    "q.xml: UNCHECKED",
+    on_maxscore(6, "normalMinimum"),
+    on_maxscore(7, "normalMaximum"),
+    on_maxscore(7, "masteryValue"),
+  ]
+}
+
+test "a number on MAXSCORE is reported beside another finding" {
+  score = outcome_xml("SCORE")
+  maxscore = outcome_xml("MAXSCORE", "masteryValue='1'")
+  (sample, verdict) = each(
+    (Sample { outcomes: score + maxscore, correct: ["Z"] }, "FAULTY"),
+    (Sample { outcomes: score + maxscore.replace("'1'", "'one'") }, "FAULTY"),
+    (Sample { outcomes: score + maxscore.replace("float", "string") }, "FAULTY"),
+    (Sample { outcomes: score.replace("float", "string") + maxscore }, "FAULTY"),
+    (Sample { outcomes: score + maxscore, template: "custom" }, "UNCHECKED"),
+  )
+  lines = headlines(sample)
+  expect lines.size == 3 and lines[0] == "q.xml: {verdict}"
+  expect lines.has(on_maxscore(6, "masteryValue"))
+}
+
 test "a file can't forge a line of the report" {
   text = Sample {}.xml().replace("title='Q'", "title='&#10;x.xml: SOUND&#x9b;'")
   report = for_file("a\nb", review.check(text))
