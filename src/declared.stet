@@ -210,6 +210,18 @@ pub spec fn is_known_outcome(outcome: Element) -> Bool {
   word(outcome, "identifier") == "SCORE" or word(outcome, "identifier") == "MAXSCORE"
 }
 
+// The file can't settle what one of these numbers means for the question.
+pub spec fn is_maxscore_with_number(outcome: Element) -> Bool {
+  word(outcome, "identifier") == "MAXSCORE"
+    and (attribute(outcome, "normalMaximum") is not none
+      or attribute(outcome, "masteryValue") is not none
+      or attribute(outcome, "normalMinimum") is not none)
+}
+
+pub spec fn has_number_on_maxscore(root: Element) -> Bool {
+  any outcome in children(root, "outcomeDeclaration") { is_maxscore_with_number(outcome) }
+}
+
 // Whether this is the file's only question, with the file's input, correct answer and scoring.
 pub spec fn is_question(question: Question, root: Element) -> Bool {
   [interaction] = interactions(root) else return false

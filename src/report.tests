@@ -1,6 +1,7 @@
 import tasks
 import unicode
 import ./samples { Sample, choices_xml, outcome_xml, text_box }
+import ./subset
 import ./xml
 
 fn printed(sample: Sample) -> Text { for_file("q.xml", review.check(sample.xml())) }
@@ -361,6 +362,33 @@ test "a number on MAXSCORE is reported beside another finding" {
   lines = headlines(sample)
   expect lines.size == 3 and lines[0] == "q.xml: {verdict}"
   expect lines.has(on_maxscore(6, "masteryValue"))
+}
+
+test "no number that the subset lists is ignored, wherever it stands" {
+  sample = Sample {
+    correct: [],
+    entries: ["mapKey='A' mappedValue='1'"],
+    outcomes: outcome_xml("SCORE") + outcome_xml("MAXSCORE"),
+  }
+
+  lines = sample.xml().replace("><", ">\n<").lines().map(line => Text(line))
+  for element, rule in subset.rules {
+    for number in rule.attributes.filter(attribute => attribute.value is :number) {
+      tag = "<{element} "
+      expect lines.any(line => line.starts_with(tag))
+      for at, line in lines {
+        if not line.starts_with(tag) { continue }
+
+        rest = line.trim_prefix(tag).replace("{number.name}='1'", "")
+        reports = ["0.5", "50"].map(value => {
+          changed = lines[..at] + ["{tag}{number.name}='{value}' {rest}"] + lines[at + 1..]
+          for_file("q", review.check(changed.join("\n")))
+        })
+
+        expect reports[0] != reports[1] or reports[0].starts_with("q: UNCHECKED")
+      }
+    }
+  }
 }
 
 test "a file can't forge a line of the report" {

@@ -102,6 +102,11 @@ pub fn check(bytes: [u8]) -> Review {
     result.found.has(:unchecked) and result.verdict() != :sound
   }
 
+  // So is a maximum, a pass mark or a minimum on MAXSCORE.
+  claim if item.read_xml(bytes) returns root and declared.has_number_on_maxscore(root) {
+    result.found.has(:unchecked) and result.key is none and result.verdict() != :sound
+  }
+
   var found = Findings {}
   parsed = item.parse(bytes, edit found) else return Review { key: none, found }
   key = Key.new(parsed)
