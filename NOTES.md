@@ -2,7 +2,6 @@
 
 ## Open questions
 - Should a typed answer with an invisible character be a mistake? If only `York\u{200b}` earns the maximum, the file is sound with a warning, though hardly anyone could type that. It isn't faulty because some keyboards do type joiners, no-break spaces and separate accents. A letter that looks like another, such as a Cyrillic `о` in `York`, gets no warning.
-- Should MAXSCORE's other numbers be checked? A question whose best score is 1 is sound with `normalMaximum="5"` on a MAXSCORE that has no default, and its key says that no maximum is declared. Each could be a mistake, or unchecked.
 - Should a maximum that a student can pass, but never earn exactly, be a mistake? With a maximum of 2 and scores of only 0 and 3, the file is sound with a warning.
 - Should an integer SCORE or MAXSCORE be held to QTI's 32 bits, as a typed integer is? A question that's worth 5,000,000,000 points is sound.
 - How large may a file be? The spec sets no limit, but rule 6 needs one, since running out of memory ends the whole run. A file is refused as unreadable if it has over 100,000,000 bytes, or if checking it takes over 1 GB. A question with 99 MB of embedded media fits. The limit on memory is a loose one, so lower both for a machine with under 3 GB.
@@ -18,10 +17,11 @@
 8. A choice's wording never changes a verdict or a score.
 9. A pass mark or a declared minimum is flagged exactly when no student could earn as much.
 10. Neither ever changes the best answer or its score.
+11. A file with `normalMaximum`, `masteryValue` or `normalMinimum` on MAXSCORE is never passed as sound.
 
 ## Other rules
 - Both `normalMaximum` on the SCORE outcome and the default value of a MAXSCORE outcome count as the declared maximum, and each is checked. A mapping's `upperBound` is only a cap.
-- On one line, a finding about a maximum comes first, then the pass mark's, and then the minimum's.
+- On one line, a finding about a maximum comes first, then the pass mark's, and then the minimum's. The three numbers on MAXSCORE are each reported at their own line, and in that order too.
 - A pass mark or a minimum on SCORE that isn't a number is a mistake, but the file keeps its key.
 - A `mapEntry` without `caseSensitive` is case-sensitive.
 - A student can't leave a question blank despite `minChoices`. Only a valid response counts, so a best score can be negative.
@@ -30,7 +30,7 @@
 - These are warnings, and leave a file sound: a best score above the declared maximum, a correct answer that another beats, a mapping that `match_correct` ignores, an ordering's `maxChoices` without `minChoices`, and a typed answer that isn't what it looks like: it begins or ends with a space, has an invisible character or an unusual space, or isn't in Unicode's form NFC.
 - With no declared maximum, it's also a warning if `upperBound` can't be reached, or if no answer gains points.
 - A faulty file still gets a marking key, unless the mistake leaves its scoring in doubt.
-- Once an unsupported element or attribute is found, only the file's structure is checked, since any other finding might be false.
+- Once an unsupported element or attribute is found, only the file's structure is checked, since any other finding might be false. A number on MAXSCORE doesn't stop the rest from being read, but with no key, nothing is compared with the best score.
 - An element or an attribute with an unknown name is unchecked, even if it's only misspelled.
 - Where an element can't hold text, only spaces, tabs and line ends may stand between its children. A no-break or a zero-width space there is a mistake. Each run of stray text is reported at the line where it starts.
 - A map key or a correct value that no student could give is a mistake, and earns nothing. In a text box, that's one that is empty, or has a control character or a line or paragraph separator.

@@ -68,6 +68,7 @@ Each file is one `assessmentItem` in the QTI 2.1 namespace, with one interaction
 - response rules that are written out, other templates, and questions marked by hand
 - adaptive items, template variables, feedback, rubrics, MathML and XInclude
 - record cardinality, float entry, `patternMask`, a response's default value, area mappings, lookup tables and other outcomes
+- `normalMaximum`, `masteryValue` or `normalMinimum` on `MAXSCORE`, with or without a default, since the file can't settle what they mean for the question
 - two keys with different points that match the same text because one ignores case
 - tests, manifests and other versions of QTI
 - a DOCTYPE, nesting over 1,000 deep, and a namespace's name of over 1,000 bytes
@@ -89,6 +90,7 @@ The proofs start from the tree of elements that the XML reader returns, and end 
 
 **The verdict**
 - An element or an attribute that src/subset.stet doesn't allow where it stands, at any depth, gets the file an unchecked finding, no key and no sound verdict.
+- So does `normalMaximum`, `masteryValue` or `normalMinimum` on MAXSCORE.
 - A file is sound only if it has a marking key, and nothing was reported as an error or as unchecked.
 - In a sound file, each element has its required attributes, each attribute's value fits its type in src/subset.stet, and children have the right order, number and nesting, with no stray text. A student can give its correct answer, and each key of its mapping.
 - The report begins with the verdict, and prints each finding with the file's name and the finding's line.
@@ -103,7 +105,7 @@ Those rest on definitions, which a reader has to judge: `can_give` and `earned` 
 **Only tested**
 - Decoding a file and reading its XML. The tests write random trees in XML's various spellings, and read them back.
 - That a valid file is passed as sound, and that a faulty one still gets its key. A checker that refused every file would meet the claims about what a file declares.
-- That src/subset.stet leaves out what this page says it does.
+- That src/subset.stet leaves out what this page says it does, and that no number which it lists is ignored.
 - The mistakes and unsupported parts that aren't named above, such as bounds that cross, a key that's mapped twice, a bad declaration of an outcome, or a fraction of a point with an integer SCORE.
 - The warnings, each finding's words, that its line is the right one, and that a file without a key has a finding that says why. The tests put each of 14 slips on each line of a question.
 - That a pass mark or a minimum changes nothing else in the report, and the order of findings that share a line.

@@ -54,6 +54,9 @@ pub fn parse(bytes: [u8], edit found: Findings) -> Item? {
 
   claim if found.is_clean() { read_xml(bytes) returns root and is_valid(root) }
   claim if read_xml(bytes) returns root and not is_supported(root) { found.has(:unchecked) }
+  claim if read_xml(bytes) returns root and declared.has_number_on_maxscore(root) {
+    found.has(:unchecked) and result is none
+  }
 
   root = read_xml(bytes) catch e {
     match e.kind {
@@ -103,9 +106,11 @@ fn read_item(root: Element, edit found: Findings) -> Item {
   claim found.keeps(old found)
   claim if succeeds and found.is_clean() { result.has_usable_values(root) }
   claim if succeeds and not found.has(:unchecked) { result.is_read_from(root) }
+  claim if declared.has_number_on_maxscore(root) { found.has(:unchecked) }
 
   // A mistake in the response shouldn't hide one in the outcomes, so both are read before failing.
   maybe_response: Response? = read_response(root, edit found) catch Unusable(_) { none }
+  outcomes.check_maxscore(root, edit found)
   template = outcomes.template(root, edit found)
   scored = outcomes.parse(root, edit found)
   bound = maybe_response else fail Unusable {}

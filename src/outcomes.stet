@@ -46,6 +46,30 @@ pub fn template(item: Element, edit found: Findings) -> Template {
   fail Unusable {}
 }
 
+// The file can't settle what these numbers mean on MAXSCORE, however the item is scored.
+pub fn check_maxscore(item: Element, edit found: Findings) {
+  claim found.keeps(old found)
+  claim found.has(:unchecked)
+    == ((old found).has(:unchecked) or declared.has_number_on_maxscore(item))
+
+  declarations = fields.children(item, "outcomeDeclaration")
+  for at, declaration in declarations {
+    invariant found.has(:unchecked)
+      == ((old found).has(:unchecked)
+        or any seen in declarations[..at] { declared.is_maxscore_with_number(seen) })
+
+    if declaration.attribute("identifier")?.value.trim() != "MAXSCORE" { continue }
+    report_on_maxscore(declaration, "normalMaximum", edit found)
+    report_on_maxscore(declaration, "masteryValue", edit found)
+    report_on_maxscore(declaration, "normalMinimum", edit found)
+  }
+}
+
+fn report_on_maxscore(maxscore: Element, name: Str, edit found: Findings) {
+  written = maxscore.attribute(name) else return
+  found.unsupported(written.line, "{name} on MAXSCORE")
+}
+
 // Reads the outcomes of an item that uses one of the standard templates.
 pub fn parse(item: Element, edit found: Findings) -> Outcomes {
   claim found.keeps(old found)
