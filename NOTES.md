@@ -1,10 +1,7 @@
 # Notes
 
 ## Open questions
-- Should a typed answer with an invisible character be a mistake? If only `York\u{200b}` earns the maximum, the file is sound with a warning, though hardly anyone could type that. It isn't faulty because some keyboards do type joiners, no-break spaces and separate accents. A letter that looks like another, such as a Cyrillic `о` in `York`, gets no warning.
-- Should a maximum that a student can pass, but never earn exactly, be a mistake? With a maximum of 2 and scores of only 0 and 3, the file is sound with a warning.
-- Should an integer SCORE or MAXSCORE be held to QTI's 32 bits, as a typed integer is? A question that's worth 5,000,000,000 points is sound.
-- How large may a file be? The spec sets no limit, but rule 6 needs one, since running out of memory ends the whole run. A file is refused as unreadable if it has over 100,000,000 bytes, or if checking it takes over 1 GB. A question with 99 MB of embedded media fits. The limit on memory is a loose one, so lower both for a machine with under 3 GB.
+None.
 
 ## Rules that must always hold
 1. The best answer that's printed is one that a student could really give.
@@ -27,7 +24,9 @@
 - A student can't leave a question blank despite `minChoices`. Only a valid response counts, so a best score can be negative.
 - A mapping's bounds apply to a single value too. They don't apply to a blank answer, which scores 0.
 - A question that declares no maximum can be sound. Its key says "none declared".
-- These are warnings, and leave a file sound: a best score above the declared maximum, a correct answer that another beats, a mapping that `match_correct` ignores, an ordering's `maxChoices` without `minChoices`, and a typed answer that isn't what it looks like: it begins or ends with a space, has an invisible character or an unusual space, or isn't in Unicode's form NFC.
+- These are warnings, and leave a file sound: a best score above the declared maximum, even if no answer earns that maximum exactly, a correct answer that another beats, a mapping that `match_correct` ignores, an ordering's `maxChoices` without `minChoices`, and a typed answer that isn't what it looks like: it begins or ends with a space, has an invisible character or an unusual space, or isn't in Unicode's form NFC.
+- An integer SCORE or MAXSCORE isn't held to QTI's 32 bits, as a typed integer is.
+- The limits on a file are 100,000,000 bytes, and 1 GB of memory to check it. They're that high because questions can embed media. The limit on memory is a loose one, so a machine needs about 3 GB.
 - With no declared maximum, it's also a warning if `upperBound` can't be reached, or if no answer gains points.
 - A faulty file still gets a marking key, unless the mistake leaves its scoring in doubt.
 - Once an unsupported element or attribute is found, only the file's structure is checked, since any other finding might be false. A number on MAXSCORE doesn't stop the rest from being read, but with no key, nothing is compared with the best score.

@@ -31,7 +31,7 @@ For `out/qticheck examples/noble_gases.xml`, it prints:
 
 A file counts as unreadable if it can't be read, is over 100 MB or takes over 1 GB of memory to check. That gives 2, as does a wrong command line. With several files, 2 outranks 1, and 1 outranks 3.
 
-An answer is printed with any invisible character or unusual space spelled out, as in `"York\u{200b}"`.
+An answer is printed with any invisible character or unusual space spelled out, as in `"York\u{200b}"`. A typed answer that has one gets a warning. Letters that look like others, such as a Cyrillic `о` in `York`, aren't looked for.
 
 ## How a choice's wording is shown
 The key puts each choice on one line, by these rules, which apply at any depth.

@@ -80,6 +80,20 @@ test "what's odd but valid is a warning" {
     == ["sound", "4 warning: no answer gains any points: the best possible score is 0"]
 }
 
+test "a maximum that can be passed, but never earned exactly, is only a warning" {
+  entries: List<Text> = ["mapKey='A' mappedValue='3'"]
+  expect judged(Sample { entries, outcomes: outcome_xml("SCORE", "normalMaximum='2'") }) == [
+    "sound",
+    "6 warning: a student can pass the declared maximum: normalMaximum is 2, but the best possible score is 3",
+  ]
+}
+
+test "an integer SCORE or MAXSCORE isn't held to 32 bits" {
+  outcomes = outcome_xml("SCORE") + outcome_xml("MAXSCORE", default: "5000000000")
+  entries: List<Text> = ["mapKey='A' mappedValue='5000000000'"]
+  expect judged(Sample { entries, outcomes: outcomes.replace("float", "integer") }) == ["sound"]
+}
+
 test "a mistake outranks what's unchecked" {
   expect judged(Sample { template: "custom" })[0] == "unchecked"
   expect judged(Sample { template: "custom", correct: ["Z"] })[0] == "faulty"
