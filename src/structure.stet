@@ -54,9 +54,7 @@ fn check_element(element: Element, rule: Rule, edit found: Findings) {
   }
 
   spec was_unchecked = found.has(:unchecked)
-  spec after_values = found
   for at, wanted in rule.attributes {
-    invariant found.has(:unchecked) == was_unchecked and found.keeps(after_values)
     invariant if found.is_clean() {
       every seen in rule.attributes[..at] { valid.is_there_if_required(element, seen) }
     }
@@ -68,13 +66,11 @@ fn check_element(element: Element, rule: Rule, edit found: Findings) {
 
   if rule.content is :sequence(_) | :block { check_no_text(element, edit found) }
 
-  spec after_text = found
   var has_unsupported = false
   for at, node in element.content {
     invariant found.has(:unchecked)
       == (was_unchecked
         or any seen in element.content[..at] { not is_allowed_in(seen, rule.content) })
-    invariant found.keeps(after_text)
     invariant if rule.content is :sequence(slots) and not has_unsupported {
       every seen in element.content[..at] { has_slot(seen, slots) }
     }
