@@ -86,7 +86,7 @@ The proofs start from the tree of elements that the XML reader returns, and end 
 - No answer that a student can give earns more. A box for a string takes any text, unless it's empty or has a line break or a control character.
 - The key's `Best:` line has that answer and that score.
 - Its `Maximum:` line marks a declared maximum as out of reach exactly when every such answer earns less, and then the file is faulty.
-- In a file with a key, a pass mark or a declared minimum gets an error exactly when every such answer earns less, and then the file is faulty. So in a sound file, the best answer reaches both.
+- A file with a key is faulty if every such answer earns less than its pass mark or its declared minimum. Checking those two adds one error for each that's out of reach, and no other. In a sound file, the best answer reaches both.
 
 **The verdict**
 - An element or an attribute that src/subset.stet doesn't allow where it stands, at any depth, gets the file an unchecked finding, no key and no sound verdict.
