@@ -15,6 +15,9 @@ None.
 9. A pass mark or a declared minimum is flagged exactly when no student could earn as much.
 10. Neither ever changes the best answer or its score.
 11. A file with `normalMaximum`, `masteryValue` or `normalMinimum` on MAXSCORE is never passed as sound.
+12. The parts' best answers can be given together, and with the start they earn exactly the printed total. No student earns more. In a question with rules, that total is the best score.
+13. A file is never passed as sound if any rule, or any piece of one, is outside the two forms.
+14. Support for rules changes nothing in the report of a file that has a template and no rules.
 
 ## Other rules
 - Both `normalMaximum` on the SCORE outcome and the default value of a MAXSCORE outcome count as the declared maximum, and each is checked. A mapping's `upperBound` is only a cap.
@@ -25,11 +28,16 @@ None.
 - A mapping's bounds apply to a single value too. They don't apply to a blank answer, which scores 0.
 - A question that declares no maximum can be sound. Its key says "none declared".
 - These are warnings, and leave a file sound: a best score above the declared maximum, even if no answer earns that maximum exactly, a correct answer that another beats, a mapping that `match_correct` ignores, an ordering's `maxChoices` without `minChoices`, and a typed answer that isn't what it looks like: it begins or ends with a space, has an invisible character or an unusual space, or isn't in Unicode's form NFC.
-- An integer SCORE or MAXSCORE isn't held to QTI's 32 bits, as a typed integer is.
+- An integer SCORE, MAXSCORE or `baseValue` isn't held to QTI's 32 bits, as a typed integer is.
 - The limits on a file are 100,000,000 bytes, and 1 GB of memory to check it. They're that high because questions can embed media. The limit on memory is a loose one, so a machine needs about 3 GB.
-- With no declared maximum, it's also a warning if `upperBound` can't be reached, or if no answer gains points.
+- With no declared maximum, it's also a warning if a mapping's `upperBound` can't be reached, or if no answer gains points from it. Each part is judged by its own best score.
 - A faulty file still gets a marking key, unless the mistake leaves its scoring in doubt.
-- Once an unsupported element or attribute is found, only the file's structure is checked, since any other finding might be false. A number on MAXSCORE doesn't stop the rest from being read, but with no key, nothing is compared with the best score.
+- Once an unsupported element or attribute is found, only the file's structure and the form of its rules are checked, since any other finding might be false. The same goes for rules beside a template. A number on MAXSCORE, an unchecked `responseCondition` or an unusable part doesn't stop the rest from being read. But with no key, nothing is compared with a best score, and no correct answer with its limits.
+- Whatever is wrong inside a `responseCondition`, it gets just the one unchecked finding. That includes stray text, a missing attribute, an extra one such as `xml:lang`, and a `baseValue` that doesn't fit its type or can't be held exactly.
+- Only a rule in one of the two forms counts as a response's first.
+- A `templateLocation` beside rules counts as a template.
+- A fraction of a point with an integer SCORE is reported at its `baseValue` or its mapping. A float such as 2.0 is no fraction. The rule itself isn't unchecked, so a part that no rule scores still gets its warning.
+- A part that no rule scores needs no correct answer, and its mapping is checked but not used.
 - An element or an attribute with an unknown name is unchecked, even if it's only misspelled.
 - Where an element can't hold text, only spaces, tabs and line ends may stand between its children. A no-break or a zero-width space there is a mistake. Each run of stray text is reported at the line where it starts.
 - A map key or a correct value that no student could give is a mistake, and earns nothing. In a text box, that's one that is empty, or has a control character or a line or paragraph separator.
@@ -37,7 +45,7 @@ None.
 - Typed strings are compared exactly, with no trimming or normalizing. `caseSensitive="false"` uses Unicode's simple case folding, and applies only to strings.
 - A student can type an answer that isn't listed, and earn the mapping's default. If that's best, the key shows the first unlisted whole number.
 - If the declared correct answer earns the best score, it's the best answer that's printed.
-- A choice can't be named RESPONSE, SCORE or MAXSCORE.
+- A choice can't be named SCORE or MAXSCORE, or like a response or an earlier part's choice. In a question with rules, RESPONSE is a name like any other.
 - A finding about an element or an attribute from another namespace shows only the first 100 bytes of that namespace's name.
 - Control characters from a file are printed as `\u{1b}`. In an answer or a finding, so are invisible characters and every space but the ordinary one.
 - A file that's stopped for its memory gets a message on standard error, after a few lines that say where the check had got to.
