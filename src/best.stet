@@ -37,7 +37,7 @@ fn best_attempt(question: Question) -> List<Text> {
   }
 
   match question.scoring {
-    :match_correct => {
+    :match_correct(_) | :unscored => {
       if question.allows(question.correct) { question.correct } else { any_attempt(question) }
     }
     // Bounds never turn a larger total into a smaller score, so the largest total is the best.

@@ -45,7 +45,7 @@ test "a text box earns its best key, or the default for anything else" {
 }
 
 test "a correct answer that can't be given earns nothing" {
-  question = Question { ..pick(:multiple, 0, 2, Mapping {}), scoring: :match_correct }
+  question = Question { ..pick(:multiple, 0, 2, Mapping {}), scoring: :match_correct(one_point) }
   expect find(Question { ..question, correct: ["D", "B"] })
     == Best { answer: ["D", "B"], score: one_point }
   expect find(Question { ..question, correct: ["A", "B", "C"] }).score == 0
@@ -56,6 +56,12 @@ test "a correct answer that can't be given earns nothing" {
 test "the author's answer wins a tie" {
   question = pick(:single, 0, 1, mapped([("A", 1), ("C", 1)]))
   expect find(Question { ..question, correct: ["C"] }).answer == ["C"]
+}
+
+test "an unscored question's best answer is its correct one, if that can be given" {
+  question = Question { ..pick(:single, 1, 1, Mapping {}), scoring: :unscored }
+  expect find(Question { ..question, correct: ["C"] }) == Best { answer: ["C"], score: 0 }
+  expect find(Question { ..question, correct: ["Z"] }) == Best { answer: ["A"], score: 0 }
 }
 
 test "the largest points don't overflow" {

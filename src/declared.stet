@@ -227,9 +227,10 @@ pub spec fn is_question(question: Question, root: Element) -> Bool {
   [interaction] = interactions(root) else return false
   [response] = children(root, "responseDeclaration") else return false
   is_scored_as_declared = match question.scoring {
-    :match_correct => has_template(root, "match_correct")
+    :match_correct(points) => has_template(root, "match_correct") and points == 1_000_000_000
     :map_response(mapping) =>
       has_template(root, "map_response") and has_mapping(response, mapping, question.input)
+    :unscored => false
   }
 
   flag(root, "adaptive") != true

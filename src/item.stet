@@ -257,7 +257,7 @@ fn read_scoring(template: Template, bound: Response, edit found: Findings) -> Sc
         found.warning(bound.mapping_line, "the match_correct template ignores this mapping")
       }
 
-      :match_correct
+      :match_correct(one_point)
     }
     :map_response => {
       if bound.mapping is some(mapping) { return :map_response(mapping) }

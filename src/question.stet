@@ -1,7 +1,7 @@
 // What a question means once its XML is out of the way: which answers a student can give, and what
 // each one earns. An answer is a list of values, and is empty if the question is left blank.
 import unicode
-import ./points { Points, Score, one_point }
+import ./points { Points, Score }
 
 pub type Cardinality = single | multiple | ordered
 
@@ -23,8 +23,11 @@ pub data Mapping {
   upper: Points? = none,
 }
 
-// QTI's two standard templates for scoring.
-pub type Scoring = match_correct | map_response(Mapping)
+// The points for a correct answer.
+pub type Award = Points where it > 0
+
+// How a response is scored. The first two are named for QTI's standard templates.
+pub type Scoring = match_correct(Award) | map_response(Mapping) | unscored
 
 pub data Question {
   cardinality: Cardinality,
@@ -117,21 +120,22 @@ pub spec fn can_give(question: Question, answer: [Text]) -> Bool {
   }
 }
 
-// What QTI's templates award for an answer that a student could submit.
+// What's awarded for an answer that a student could submit.
 pub spec fn earned(question: Question, answer: [Text]) -> Int {
   if answer.size == 0 { return 0 }
 
   match question.scoring {
-    :match_correct => {
+    :match_correct(points) => {
       is_right = if question.cardinality == :ordered {
         answer == question.correct
       } else {
         is_permutation(answer, question.correct)
       }
 
-      if is_right { one_point } else { 0 }
+      if is_right { points } else { 0 }
     }
     :map_response(mapping) => bounded(mapping, answer.sum(value => worth(mapping, value)))
+    :unscored => 0
   }
 }
 
@@ -169,7 +173,7 @@ pub fn Question.score(self, answer: [Text]) -> Score {
   if answer.is_empty() { return 0 }
 
   match @scoring {
-    :match_correct => if @is_correct(answer) { one_point } else { 0 }
+    :match_correct(points) => if @is_correct(answer) { points } else { 0 }
     :map_response(mapping) => {
       var total: Score = 0
       for value in answer { total += mapping.points_for(value) }
@@ -177,6 +181,7 @@ pub fn Question.score(self, answer: [Text]) -> Score {
       if mapping.upper is some(upper) and total > upper { total = upper }
       total
     }
+    :unscored => 0
   }
 }
 

@@ -1,10 +1,12 @@
+import ./points { one_point }
+
 fn pick(cardinality: Cardinality, fewest: Size, most: Size, take scoring: Scoring) -> Question {
   choices = Choices { ids: ["A", "B", "C"], fewest, most }
   Question { cardinality, input: :choices(choices), correct: ["A", "B"], scoring }
 }
 
 test "an answer has to keep to the choices and their limits" {
-  question = pick(:multiple, 1, 2, :match_correct)
+  question = pick(:multiple, 1, 2, :match_correct(one_point))
   expect question.allows(["C"]) and question.allows(["B", "A"])
   expect not question.allows([])
   expect not question.allows(["A", "B", "C"])
@@ -13,7 +15,7 @@ test "an answer has to keep to the choices and their limits" {
 }
 
 test "single cardinality holds one value, whatever the limit on choices" {
-  question = pick(:single, 0, 3, :match_correct)
+  question = pick(:single, 0, 3, :match_correct(one_point))
   expect question.allows([]) and question.allows(["A"])
   expect not question.allows(["A", "B"])
 }
@@ -27,10 +29,16 @@ test "a box takes one line of text, or a 32-bit integer" {
 }
 
 test "order matters only to an ordered response" {
-  expect pick(:multiple, 0, 3, :match_correct).score(["B", "A"]) == one_point
-  expect pick(:ordered, 0, 3, :match_correct).score(["B", "A"]) == 0
-  expect pick(:ordered, 0, 3, :match_correct).score(["A", "B"]) == one_point
-  expect pick(:multiple, 0, 3, :match_correct).score(["A"]) == 0
+  expect pick(:multiple, 0, 3, :match_correct(one_point)).score(["B", "A"]) == one_point
+  expect pick(:ordered, 0, 3, :match_correct(one_point)).score(["B", "A"]) == 0
+  expect pick(:ordered, 0, 3, :match_correct(one_point)).score(["A", "B"]) == one_point
+  expect pick(:multiple, 0, 3, :match_correct(one_point)).score(["A"]) == 0
+}
+
+test "a correct answer earns the points that it's given, or none if it's unscored" {
+  expect pick(:multiple, 0, 3, :match_correct(25)).score(["B", "A"]) == 25
+  expect pick(:multiple, 0, 3, :match_correct(25)).score(["B"]) == 0
+  expect pick(:multiple, 0, 3, :unscored).score(["B", "A"]) == 0
 }
 
 test "a mapping adds up points and defaults, and then applies its bounds" {

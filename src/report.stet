@@ -4,7 +4,7 @@ import ./findings { Finding, is_hidden, quoted }
 import ./item { Item }
 import ./outcomes { Maximum }
 import ./points { in_decimal, with_unit }
-import ./question { Question }
+import ./question { Cardinality, Mapping, Question }
 import ./review { Key, Review }
 
 const column_width = 48
@@ -174,11 +174,18 @@ fn task(marked: Item) -> Text {
 }
 
 fn scoring(marked: Item) -> Text {
-  :map_response(mapping) =
-    marked.question.scoring else return "1 point for the correct answer, and 0 for any other"
+  match marked.question.scoring {
+    :match_correct(award) =>
+      "{points.show_with_unit(award)} for the correct answer, and 0 for any other"
+    :map_response(mapping) => mapped_scoring(marked.question.cardinality, mapping)
+    :unscored => "none, since no rule scores it"
+  }
+}
+
+fn mapped_scoring(cardinality: Cardinality, mapping: Mapping) -> Text {
   var text = "the points below"
-  if marked.question.cardinality == :multiple { text.add(" added up") }
-  if marked.question.cardinality == :ordered { text.add(" added up in any order") }
+  if cardinality == :multiple { text.add(" added up") }
+  if cardinality == :ordered { text.add(" added up in any order") }
   if mapping.lower is some(lower) { text.add(", at least {points.show(lower)}") }
   if mapping.upper is some(upper) { text.add(", at most {points.show(upper)}") }
   text
@@ -191,7 +198,7 @@ fn rows(marked: Item) -> List<Row> {
   var all = List<Row>()
   for id, wording in marked.labels {
     worth: Text = match marked.question.scoring {
-      :match_correct => ""
+      :match_correct(_) | :unscored => ""
       :map_response(mapping) => points.show(mapping.points_for(id))
     }
 
