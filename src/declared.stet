@@ -243,11 +243,9 @@ pub spec fn is_question(question: Question, root: Element) -> Bool {
     and every outcome in children(root, "outcomeDeclaration") { is_known_outcome(outcome) }
 }
 
-// Whether a student could give each key of each mapping, even one that the template ignores.
-pub spec fn has_usable_keys(root: Element, input: Input) -> Bool {
-  every response in children(root, "responseDeclaration") {
-    every mapping in children(response, "mapping") {
-      every entry in children(mapping, "mapEntry") { key(entry, input) is not none }
-    }
+// Whether a student could give each key of the response's mapping, even if it's ignored.
+pub spec fn has_usable_keys(response: Element, input: Input) -> Bool {
+  every mapping in children(response, "mapping") {
+    every entry in children(mapping, "mapEntry") { key(entry, input) is not none }
   }
 }

@@ -3,11 +3,11 @@ import ./declared
 import ./encoding
 import ./fields { Unusable }
 import ./findings { Findings }
-import ./interaction { Interaction, Kind }
+import ./interaction { Kind }
 import ./outcomes { Maximum, Template, Threshold }
+import ./part { Part, Response }
 import ./points { one_point }
-import ./question { Mapping, Question, Scoring }
-import ./response
+import ./question { Scoring }
 import ./structure
 import ./valid { is_supported, is_valid }
 import ./xml { Element }
@@ -15,27 +15,40 @@ import ./xml { Element }
 pub data Item {
   identifier: Text,
   title: Text,
-  kind: Kind,
-  labels: Map<Text, Text>,
-  question: Question,
+  parts: List<Part>,
   maximums: List<Maximum>,
   thresholds: List<Threshold>,
-  correct_line: Int,
-  mapping_line: Int,
+}
+
+// Whether a student could submit these answers together, one for each part.
+pub spec fn Item.can_give(self, answers: [List<Text>]) -> Bool {
+  answers.size == @parts.size
+    and every at, each in @parts { question.can_give(each.question, answers[at]) }
+}
+
+// What those answers earn in all.
+pub spec fn Item.earned(self, answers: [List<Text>]) -> Int {
+  range_list(0, min(@parts.size, answers.size))
+    .sum(at => question.earned(@parts[at].question, answers[at]))
 }
 
 // Whether the item has the question, the maximums and the thresholds that the file declares.
 pub spec fn Item.is_read_from(self, root: Element) -> Bool {
-  declared.is_question(@question, root)
+  @parts is [only]
+    and declared.is_question(only.question, root)
     and @maximums.map(maximum => maximum.points) == declared.maximums(root)
     and @thresholds.map(threshold => threshold.points) == declared.thresholds(root)
 }
 
 // Whether a student could give each correct value and each key, and there's a way to score.
 pub spec fn Item.has_usable_values(self, root: Element) -> Bool {
-  declared.can_enter_all(@question.input, @question.correct)
-    and declared.has_usable_keys(root, @question.input)
-    and (@question.correct.size > 0 or @question.scoring is :map_response(_))
+  every each in @parts {
+    every declaration in declared.children(root, "responseDeclaration") {
+      if declared.word(declaration, "identifier") == each.response {
+        each.has_usable_values(declaration)
+      }
+    }
+  }
 }
 
 // Returns the file's root element. The claims about what a file says start from this.
@@ -75,33 +88,6 @@ pub fn parse(bytes: [u8], edit found: Findings) -> Item? {
   if found.has(:unchecked) { none } else { item }
 }
 
-// An interaction, and the response that it's bound to.
-type Response {
-  line: Int,
-  identifier: Text,
-  interaction: Interaction,
-  correct: List<Text>,
-  correct_line: Int,
-  mapping: Mapping?,
-  mapping_line: Int,
-}
-
-spec fn Response.is_read_from(self, root: Element) -> Bool {
-  [asking] = declared.interactions(root) else return false
-  [declaration] = declared.children(root, "responseDeclaration") else return false
-  declared.flag(root, "adaptive") != true
-    and declared.word(asking, "responseIdentifier") == @identifier
-    and declared.word(declaration, "identifier") == @identifier
-    and declared.is_cardinality(@interaction.cardinality, declaration)
-    and declared.is_input(@interaction.input, asking, declaration)
-    and declared.has_correct_answer(declaration, @correct, @interaction.input)
-    and if @mapping is some(mapping) {
-      declared.has_mapping(declaration, mapping, @interaction.input)
-    } else {
-      true
-    }
-}
-
 fn read_item(root: Element, edit found: Findings) -> Item {
   claim found.keeps(old found)
   claim if succeeds and found.is_clean() { result.has_usable_values(root) }
@@ -116,46 +102,34 @@ fn read_item(root: Element, edit found: Findings) -> Item {
   bound = maybe_response else fail Unusable {}
 
   scoring = read_scoring(template, bound, edit found)
-  if scored.is_integer and scoring is :map_response(mapping) and has_fractions(mapping) {
-    found.unsupported(bound.mapping_line, "a fraction of a point with an integer SCORE")
-  }
+  only = Part.new(bound, scoring)
+  if scored.is_integer { only.check_whole_points(edit found) }
 
   Item {
     // A missing identifier or title has been reported, and the key is still of use without it.
     identifier: root.attribute("identifier")?.value else "",
     title: root.attribute("title")?.value else "",
-    kind: bound.interaction.kind,
-    labels: bound.interaction.labels,
-    // allow(slow-guard): it runs once for a file, and the proofs about the best answer rely on it.
-    question: Question {
-      cardinality: bound.interaction.cardinality,
-      input: bound.interaction.input,
-      correct: bound.correct,
-      scoring,
-    },
+    parts: [only],
     maximums: scored.maximums,
     thresholds: scored.thresholds,
-    correct_line: bound.correct_line,
-    mapping_line: bound.mapping_line,
   }
 }
 
 fn read_response(root: Element, edit found: Findings) -> Response {
   claim found.keeps(old found)
+  claim if succeeds { result.is_consistent() }
   claim if succeeds and found.is_clean() {
-    declared.can_enter_all(result.interaction.input, result.correct)
-      and declared.has_usable_keys(root, result.interaction.input)
+    declared.children(root, "responseDeclaration") is [declaration]
+      and result.has_usable_values(declaration)
   }
 
-  claim if succeeds {
-    question.can_be_answered(result.interaction.cardinality, result.interaction.input)
+  claim if succeeds and not found.has(:unchecked) {
+    declared.flag(root, "adaptive") != true
+      and declared.interactions(root) is [asking]
+      and declared.children(root, "responseDeclaration") is [declaration]
+      and declared.word(asking, "responseIdentifier") == result.identifier
+      and result.is_read_from(asking, declaration)
   }
-
-  claim if succeeds and result.mapping is some(mapping) {
-    every key, _ in mapping.by_key { declared.can_enter(result.interaction.input, key) }
-  }
-
-  claim if succeeds and not found.has(:unchecked) { result.is_read_from(root) }
 
   if fields.boolean(root, "adaptive") == true {
     found.unsupported(fields.line_of(root, "adaptive"), "an adaptive question")
@@ -165,29 +139,7 @@ fn read_response(root: Element, edit found: Findings) -> Response {
   (kind, element) = only_interaction(root, edit found)
   identifier = fields.word(element, "responseIdentifier")
   declaration = only_declaration(root, identifier, element.line, edit found)
-  asked = interaction.parse(kind, element, declaration, edit found)
-
-  var bound = Response {
-    line: declaration.line,
-    identifier,
-    interaction: asked,
-    correct: [],
-    correct_line: declaration.line,
-    mapping: none,
-    mapping_line: declaration.line,
-  }
-
-  if fields.child(declaration, "correctResponse") is some(correct) {
-    bound.correct = response.correct_values(correct, asked.input, edit found)
-    bound.correct_line = correct.line
-  }
-
-  if fields.child(declaration, "mapping") is some(mapping) {
-    bound.mapping = response.mapping(mapping, asked.input, edit found)
-    bound.mapping_line = mapping.line
-  }
-
-  bound
+  part.bind(kind, element, declaration, edit found)
 }
 
 fn only_interaction(root: Element, edit found: Findings) -> (Kind, Element) {
@@ -265,11 +217,4 @@ fn read_scoring(template: Template, bound: Response, edit found: Findings) -> Sc
       fail Unusable {}
     }
   }
-}
-
-fn has_fractions(mapping: Mapping) -> Bool {
-  numbers = mapping.by_key.values()
-    + [mapping.default]
-    + [mapping.lower, mapping.upper].filter_map(bound => bound)
-  numbers.any(number => number % one_point != 0)
 }

@@ -1,4 +1,4 @@
-import ./question { Choices }
+import ./question { Choices, Mapping, Question }
 import ./samples { Sample, listed, outcome_xml, text_box }
 
 // Returns the findings, and then "read" if there's an item.
@@ -12,9 +12,10 @@ test "reads a whole question" {
   var found = Findings {}
   item = parse(Sample {}.xml(), edit found) else panic("the sample is sound")
   expect found.all == []
-  expect item.labels["C"] == "Option C"
+  [only] = item.parts else panic("a template scores one part")
+  expect only.labels["C"] == "Option C"
   expect item.maximums == [Maximum { source: "normalMaximum", points: 3 * one_point, line: 6 }]
-  expect item.question == Question {
+  expect only.question == Question {
     cardinality: :multiple,
     input: :choices(Choices { ids: ["A", "B", "C"], fewest: 0, most: 2 }),
     correct: ["A", "B"],

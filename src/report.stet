@@ -1,8 +1,9 @@
 // Writes what was found in a file, and its marking key, for a person to read.
 import unicode
+import ./best { Best }
 import ./findings { Finding, is_hidden, quoted }
-import ./item { Item }
 import ./outcomes { Maximum }
+import ./part { Part }
 import ./points { in_decimal, with_unit }
 import ./question { Cardinality, Mapping, Question }
 import ./review { Key, Review }
@@ -26,12 +27,8 @@ spec fn written_answer(asked: Question, answer: [Text]) -> [u8] {
     .join(if asked.cardinality == :ordered { " then " } else { ", " })
 }
 
-spec fn best_line(key: Key) -> [u8] {
-  "Best:     "
-    + written_answer(key.item.question, key.best.answer)
-    + " ("
-    + with_unit(key.best.score)
-    + ")"
+spec fn best_line(marked: Part, top: Best) -> [u8] {
+  "Best:     " + written_answer(marked.question, top.answer) + " (" + with_unit(top.score) + ")"
 }
 
 spec fn written_maximum(maximum: Maximum, best: Int) -> [u8] {
@@ -42,7 +39,7 @@ spec fn written_maximum(maximum: Maximum, best: Int) -> [u8] {
 }
 
 spec fn maximum_line(key: Key) -> [u8] {
-  written = key.item.maximums.map(maximum => written_maximum(maximum, key.best.score))
+  written = key.item.maximums.map(maximum => written_maximum(maximum, key.total))
   "Maximum:  " + if written.size == 0 { "none declared" } else { written.join(", ") }
 }
 
@@ -83,7 +80,8 @@ fn all_lines(name: Str, checked: Review) -> List<Text> {
   // It ends with the proved best answer and score, and then the maximums, marked if out of reach.
   claim if checked.key is some(key) {
     result.size >= 2
-      and result[result.size - 2] == "  " + best_line(key)
+      and (key.item.parts.size != 1
+        or result[result.size - 2] == "  " + best_line(key.item.parts[0], key.bests[0]))
       and result[result.size - 1] == "  " + maximum_line(key)
   }
 
@@ -121,39 +119,44 @@ fn printable(line: Str, spelling: Spelling) -> Text {
 }
 
 fn key_lines(key: Key) -> List<Text> {
-  claim result.size >= 2 and result[result.size - 2] == best_line(key)
-  claim result.size >= 2 and result[result.size - 1] == maximum_line(key)
-
-  asked = key.item.question
-  var lines: List<Text> = [
-    "Question: {key.item.identifier}, {quoted(key.item.title)}",
-    "Task:     {task(key.item)}",
-    "Scoring:  {scoring(key.item)}",
-  ]
-  lines.append(aligned(rows(key.item)))
-
-  correct: Text = if asked.correct.is_empty() {
-    "none declared"
-  } else if asked.allows(asked.correct) {
-    "{answer_text(key.item, asked.correct)} ({points.show_with_unit(asked.score(asked.correct))})"
-  } else {
-    "{answer_text(key.item, asked.correct)} (no student can give this)"
+  claim result.last() == maximum_line(key)
+  claim if key.item.parts is [only] {
+    result.size >= 2 and result[result.size - 2] == best_line(only, key.bests[0])
   }
+
+  var lines: List<Text> = ["Question: {key.item.identifier}, {quoted(key.item.title)}"]
+  for at, each in key.item.parts { lines.append(part_lines(each, key.bests[at])) }
 
   maximums = key.item.maximums.map(maximum => {
     reach = if key.is_out_of_reach(maximum) { ", OUT OF REACH" } else { "" }
     "{points.show(maximum.points)} ({maximum.source}{reach})"
   })
 
-  lines.push("Correct:  {correct}")
-  lines.push(
-    "Best:     {answer_text(key.item, key.best.answer)} ({points.show_with_unit(key.best.score)})"
-  )
   lines.push("Maximum:  {if maximums.is_empty() { "none declared" } else { maximums.join(", ") }}")
   lines
 }
 
-fn task(marked: Item) -> Text {
+fn part_lines(marked: Part, top: Best) -> List<Text> {
+  claim result.last() == best_line(marked, top)
+
+  asked = marked.question
+  var lines: List<Text> = ["Task:     {task(marked)}", "Scoring:  {scoring(marked)}"]
+  lines.append(aligned(rows(marked)))
+
+  correct: Text = if asked.correct.is_empty() {
+    "none declared"
+  } else if asked.allows(asked.correct) {
+    "{answer_text(marked, asked.correct)} ({points.show_with_unit(asked.score(asked.correct))})"
+  } else {
+    "{answer_text(marked, asked.correct)} (no student can give this)"
+  }
+
+  lines.push("Correct:  {correct}")
+  lines.push("Best:     {answer_text(marked, top.answer)} ({points.show_with_unit(top.score)})")
+  lines
+}
+
+fn task(marked: Part) -> Text {
   match marked.question.input {
     :box(:string) => "{marked.kind.title}, type a string"
     :box(:integer) => "{marked.kind.title}, type an integer"
@@ -173,7 +176,7 @@ fn task(marked: Item) -> Text {
   }
 }
 
-fn scoring(marked: Item) -> Text {
+fn scoring(marked: Part) -> Text {
   match marked.question.scoring {
     :match_correct(award) =>
       "{points.show_with_unit(award)} for the correct answer, and 0 for any other"
@@ -194,7 +197,7 @@ fn mapped_scoring(cardinality: Cardinality, mapping: Mapping) -> Text {
 // A choice or a listed answer. `worth` is empty unless it has points of its own.
 type Row { value: Text, worth: Text, note: Text }
 
-fn rows(marked: Item) -> List<Row> {
+fn rows(marked: Part) -> List<Row> {
   var all = List<Row>()
   for id, wording in marked.labels {
     worth: Text = match marked.question.scoring {
@@ -229,7 +232,7 @@ fn aligned(all: [Row]) -> List<Text> {
   })
 }
 
-fn answer_text(marked: Item, answer: [Text]) -> Text {
+fn answer_text(marked: Part, answer: [Text]) -> Text {
   claim result == written_answer(marked.question, answer)
 
   if answer.is_empty() { return "leave it blank" }
@@ -237,6 +240,6 @@ fn answer_text(marked: Item, answer: [Text]) -> Text {
   answer.map(value => value_text(marked, value)).join(separator)
 }
 
-fn value_text(marked: Item, value: Str) -> Text {
+fn value_text(marked: Part, value: Str) -> Text {
   printable(if marked.question.input is :box(:string) { quoted(value) } else { value }, :exact)
 }

@@ -4,29 +4,49 @@ import ./declared
 import ./findings { Findings }
 import ./item { Item }
 import ./outcomes { Maximum }
-import ./points
+import ./part { Part }
+import ./points { Score }
 import ./question { Question, can_give, earned }
 import ./valid { is_supported, is_valid }
 
-// The report prints a best answer only from one of these.
-pub type Key { pub readonly item: Item, pub readonly best: Best }
-  claim can_give(@item.question, @best.answer)
-  claim @best.score == earned(@item.question, @best.answer)
-  claim every other: List<Text> {
-    if can_give(@item.question, other) { earned(@item.question, other) <= @best.score }
+// The report prints best answers only from one of these. `bests` has one for each part.
+pub type Key { pub readonly item: Item, pub readonly bests: List<Best>, pub readonly total: Score }
+  claim @bests.size == @item.parts.size
+  claim every at, each in @item.parts { is_best(@bests[at], each.question) }
+  claim @item.can_give(answers_of(@bests))
+  claim @total == @item.earned(answers_of(@bests))
+  claim every other: List<List<Text>> {
+    if @item.can_give(other) { @item.earned(other) <= @total }
   }
 
+spec fn is_best(top: Best, asked: Question) -> Bool {
+  can_give(asked, top.answer)
+    and top.score == earned(asked, top.answer)
+    and every other: List<Text> {
+      if can_give(asked, other) { earned(asked, other) <= top.score }
+    }
+}
+
+spec fn answers_of(bests: [Best]) -> List<List<Text>> { bests.map(top => top.answer) }
+
+// No answer limits another part's, so the best total comes from each part's own best.
 pub fn Key.new(take marked: Item) -> Key {
-  top = best.find(marked.question)
-  Key { item: marked, best: top }
+  var bests = List<Best>(), total: Score = 0
+  for each in marked.parts {
+    top = best.find(each.question)
+    total += top.score
+    bests.push(top)
+  }
+
+  Key { item: marked, bests, total }
 }
 
 pub fn Key.is_out_of_reach(self, maximum: Maximum) -> Bool {
-  claim result == every answer: List<Text> {
-    if can_give(@item.question, answer) { earned(@item.question, answer) < maximum.points }
+  claim result == every answers: List<List<Text>> {
+    if @item.can_give(answers) { @item.earned(answers) < maximum.points }
   }
 
-  @best.score < maximum.points
+  @total < maximum.points
 }
 
 pub type Verdict = sound | faulty | unchecked
@@ -50,8 +70,8 @@ pub fn check(bytes: [u8]) -> Review {
   // Students are never set a question, passed as sound, on which they can't get full marks.
   claim if result.verdict() == :sound {
     result.key is some(key) and every maximum in key.item.maximums {
-      can_give(key.item.question, key.best.answer)
-        and earned(key.item.question, key.best.answer) >= maximum.points
+      key.item.can_give(answers_of(key.bests))
+        and key.item.earned(answers_of(key.bests)) >= maximum.points
     }
   }
 
@@ -63,7 +83,7 @@ pub fn check(bytes: [u8]) -> Review {
   // A file is faulty if it declares a maximum that no answer earns.
   claim if result.key is some(key) and item.read_xml(bytes) returns root {
     every maximum in declared.maximums(root) {
-      if key.best.score < maximum { result.verdict() == :faulty }
+      if key.total < maximum { result.verdict() == :faulty }
     }
   }
 
@@ -71,27 +91,28 @@ pub fn check(bytes: [u8]) -> Review {
   claim if result.verdict() == :sound {
     result.key is some(key)
       and item.read_xml(bytes) returns root
-      and can_give(key.item.question, key.best.answer)
+      and key.item.can_give(answers_of(key.bests))
       and every threshold in declared.thresholds(root) {
-        earned(key.item.question, key.best.answer) >= threshold
+        key.item.earned(answers_of(key.bests)) >= threshold
       }
   }
 
   // A file is faulty if it declares a pass mark or a minimum that no answer earns.
   claim if result.key is some(key) and item.read_xml(bytes) returns root {
     every threshold in declared.thresholds(root) {
-      if key.best.score < threshold { result.verdict() == :faulty }
+      if key.total < threshold { result.verdict() == :faulty }
     }
   }
 
   // A sound file has no mistake in its elements, their attributes or their nesting.
   claim if result.verdict() == :sound { item.read_xml(bytes) returns root and is_valid(root) }
 
-  // In a sound file, a student can give the correct answer, and each key of the mapping.
+  // In a sound file, a student can give each correct answer, and each key of each mapping.
   claim if result.verdict() == :sound {
     result.key is some(key)
-      and (key.item.question.correct.is_empty()
-        or can_give(key.item.question, key.item.question.correct))
+      and (every each in key.item.parts {
+        each.question.correct.is_empty() or can_give(each.question, each.question.correct)
+      })
       and item.read_xml(bytes) returns root
       and key.item.has_usable_values(root)
   }
@@ -110,8 +131,7 @@ pub fn check(bytes: [u8]) -> Review {
   var found = Findings {}
   parsed = item.parse(bytes, edit found) else return Review { key: none, found }
   key = Key.new(parsed)
-  check_correct_answer(key, edit found)
-  check_range(key, edit found)
+  check_parts(key, edit found)
   check_maximums(key, edit found)
   check_thresholds(key, edit found)
   Review { key, found }
@@ -123,12 +143,12 @@ fn check_maximums(key: Key, edit found: Findings) {
   // An error is added for each maximum that's out of reach, and for no other.
   claim found.all.count(finding => finding.severity == :error)
     == (old found).all.count(finding => finding.severity == :error)
-      + key.item.maximums.count(maximum => key.best.score < maximum.points)
+      + key.item.maximums.count(maximum => key.total < maximum.points)
   claim every maximum in key.item.maximums {
-    if key.best.score < maximum.points { found.has(:error) }
+    if key.total < maximum.points { found.has(:error) }
   }
 
-  top = points.show(key.best.score)
+  top = points.show(key.total)
   for maximum in key.item.maximums {
     stated = "{maximum.source} is {points.show(maximum.points)}"
     if key.is_out_of_reach(maximum) {
@@ -136,7 +156,7 @@ fn check_maximums(key: Key, edit found: Findings) {
         maximum.line,
         "the declared maximum is out of reach: {stated}, but the best possible score is {top}",
       )
-    } else if key.best.score > maximum.points {
+    } else if key.total > maximum.points {
       found.warning(
         maximum.line,
         "a student can pass the declared maximum: {stated}, but the best possible score is {top}",
@@ -151,14 +171,14 @@ fn check_thresholds(key: Key, edit found: Findings) {
   // An error is added for each threshold that's out of reach, and for no other.
   claim found.all.count(finding => finding.severity == :error)
     == (old found).all.count(finding => finding.severity == :error)
-      + key.item.thresholds.count(threshold => key.best.score < threshold.points)
+      + key.item.thresholds.count(threshold => key.total < threshold.points)
   claim every threshold in key.item.thresholds {
-    if key.best.score < threshold.points { found.has(:error) }
+    if key.total < threshold.points { found.has(:error) }
   }
 
-  top = points.show(key.best.score)
+  top = points.show(key.total)
   for threshold in key.item.thresholds {
-    if key.best.score < threshold.points {
+    if key.total < threshold.points {
       stated = "{threshold.kind.attribute} is {points.show(threshold.points)}"
       found.error(
         threshold.line,
@@ -168,49 +188,63 @@ fn check_thresholds(key: Key, edit found: Findings) {
   }
 }
 
-// Each value has been checked by itself already, which leaves their number and their score.
-fn check_correct_answer(key: Key, edit found: Findings) {
+fn check_parts(key: Key, edit found: Findings) {
   claim found.keeps(old found)
-  claim if not found.has(:error) and not key.item.question.correct.is_empty() {
-    (fewest, most) = key.item.question.size_limits()
-    fewest <= key.item.question.correct.size <= most
+  claim if not found.has(:error) {
+    every each in key.item.parts { fits_limits(each.question) }
   }
 
-  asked = key.item.question
+  for at, each in key.item.parts {
+    check_correct_answer(each, key.bests[at].score, edit found)
+    if key.item.maximums.is_empty() { check_range(each, key.bests[at].score, edit found) }
+  }
+}
+
+// Whether any correct answer has as many values as a student can give.
+spec fn fits_limits(asked: Question) -> Bool {
+  (fewest, most) = asked.size_limits()
+  asked.correct.is_empty() or fewest <= asked.correct.size <= most
+}
+
+// Each value has been checked by itself already, which leaves their number and their score.
+fn check_correct_answer(checked: Part, best_score: Score, edit found: Findings) {
+  claim found.keeps(old found)
+  claim if not found.has(:error) { fits_limits(checked.question) }
+
+  asked = checked.question
   size = asked.correct.size
   if size == 0 { return }
 
   (fewest, most) = asked.size_limits()
   has = "the correct answer has {size.with_noun("value", "values")}"
   if size > most {
-    found.error(key.item.correct_line, "{has}, but a student can give at most {most}")
+    found.error(checked.correct_line, "{has}, but a student can give at most {most}")
   } else if size < fewest {
-    found.error(key.item.correct_line, "{has}, but a student has to give at least {fewest}")
-  } else if asked.allows(asked.correct) and asked.score(asked.correct) < key.best.score {
+    found.error(checked.correct_line, "{has}, but a student has to give at least {fewest}")
+  } else if asked.allows(asked.correct) and asked.score(asked.correct) < best_score {
     earns = points.show_with_unit(asked.score(asked.correct))
     found.warning(
-      key.item.correct_line,
-      "the correct answer earns {earns}, but another earns {points.show(key.best.score)}",
+      checked.correct_line,
+      "the correct answer earns {earns}, but another earns {points.show(best_score)}",
     )
   }
 }
 
 // With no declared maximum, a mapping's own numbers are the only hint of what was meant.
-fn check_range(key: Key, edit found: Findings) {
+fn check_range(checked: Part, best_score: Score, edit found: Findings) {
   claim found.keeps(old found)
 
-  if not key.item.maximums.is_empty() { return }
-  :map_response(mapping) = key.item.question.scoring else return
+  :map_response(mapping) = checked.question.scoring else return
 
-  top = points.show(key.best.score)
-  if key.best.score <= 0 {
+  top = points.show(best_score)
+  if best_score <= 0 {
     found.warning(
-      key.item.mapping_line,
+      checked.mapping_line,
       "no answer gains any points: the best possible score is {top}",
     )
-  } else if mapping.upper is some(upper) and key.best.score < upper {
+  } else if mapping.upper is some(upper) and best_score < upper {
     found.warning(
-      key.item.mapping_line,
+      checked.mapping_line,
       "upperBound is {points.show(upper)}, but the best possible score is {top}",
     )
   }

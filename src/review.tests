@@ -135,3 +135,12 @@ test "markup inside a value is unchecked, and not read as its text" {
   expect judged(Sample { correct: ["<b>A</b>"] })
     == ["unchecked", "3 unchecked: <b> inside <value> is outside the supported subset"]
 }
+
+test "the total adds up each part's best score, however large" {
+  sample = Sample { correct: [], entries: ["mapKey='B' mappedValue='9e9'"] }
+  large = check(sample.xml()).key?.item else panic("the sample has a key")
+  small = check(Sample {}.xml()).key?.item else panic("the sample has a key")
+  key = Key.new(Item { ..small, parts: large.parts + small.parts + large.parts })
+  expect key.bests.map(top => top.answer.join(" ")) == ["B", "A B", "B"]
+  expect points.show(key.total) == "18000000003"
+}

@@ -174,7 +174,7 @@ test "any markup is printed as a marker should read it" (choice: List<Flow>) {
   drawn = quote(choice)
   expected = drawn.reads.words().list().join(" ")
   expect printed(drawn.xml) == unicode.truncate(expected, 48)
-  expect review.check(Sample {}.xml().replace("Option A", drawn.xml)).key?.item.labels["A"]
+  expect review.check(Sample {}.xml().replace("Option A", drawn.xml)).key?.item.parts[0].labels["A"]
     == expected
 }
 

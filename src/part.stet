@@ -1,0 +1,126 @@
+// Reads one part of a question, which is an interaction and the response that it's bound to.
+import ./declared
+import ./fields
+import ./findings { Findings }
+import ./interaction { Interaction, Kind }
+import ./points { one_point }
+import ./question { Mapping, Question, Scoring }
+import ./response
+import ./xml { Element }
+
+pub data Part {
+  response: Text,
+  kind: Kind,
+  labels: Map<Text, Text>,
+  question: Question,
+  correct_line: Int,
+  mapping_line: Int,
+}
+
+// Whether a student could give each correct value and each key, and there's a way to score.
+pub spec fn Part.has_usable_values(self, declaration: Element) -> Bool {
+  declared.can_enter_all(@question.input, @question.correct)
+    and declared.has_usable_keys(declaration, @question.input)
+    and (@question.correct.size > 0 or @question.scoring is not :match_correct(_))
+}
+
+// A part whose scoring isn't known yet.
+pub data Response {
+  line: Int,
+  identifier: Text,
+  interaction: Interaction,
+  correct: List<Text>,
+  correct_line: Int,
+  mapping: Mapping?,
+  mapping_line: Int,
+}
+
+pub spec fn Response.is_read_from(self, asking: Element, declaration: Element) -> Bool {
+  declared.word(declaration, "identifier") == @identifier
+    and declared.is_cardinality(@interaction.cardinality, declaration)
+    and declared.is_input(@interaction.input, asking, declaration)
+    and declared.has_correct_answer(declaration, @correct, @interaction.input)
+    and if @mapping is some(mapping) {
+      declared.has_mapping(declaration, mapping, @interaction.input)
+    } else {
+      true
+    }
+}
+
+pub spec fn Response.has_usable_values(self, declaration: Element) -> Bool {
+  declared.can_enter_all(@interaction.input, @correct)
+    and declared.has_usable_keys(declaration, @interaction.input)
+}
+
+// Whether it meets the conditions on a Question.
+pub spec fn Response.is_consistent(self) -> Bool {
+  question.can_be_answered(@interaction.cardinality, @interaction.input)
+    and if @mapping is some(mapping) {
+      every key, _ in mapping.by_key { declared.can_enter(@interaction.input, key) }
+    } else {
+      true
+    }
+}
+
+pub fn bind(kind: Kind, asking: Element, declaration: Element, edit found: Findings) -> Response {
+  claim found.keeps(old found)
+  claim if succeeds { result.is_consistent() }
+  claim if succeeds and found.is_clean() { result.has_usable_values(declaration) }
+  claim if succeeds and asking.name == kind.element and not found.has(:unchecked) {
+    result.is_read_from(asking, declaration)
+  }
+
+  asked = interaction.parse(kind, asking, declaration, edit found)
+  var bound = Response {
+    line: declaration.line,
+    identifier: fields.word(declaration, "identifier"),
+    interaction: asked,
+    correct: [],
+    correct_line: declaration.line,
+    mapping: none,
+    mapping_line: declaration.line,
+  }
+
+  if fields.child(declaration, "correctResponse") is some(correct) {
+    bound.correct = response.correct_values(correct, asked.input, edit found)
+    bound.correct_line = correct.line
+  }
+
+  if fields.child(declaration, "mapping") is some(mapping) {
+    bound.mapping = response.mapping(mapping, asked.input, edit found)
+    bound.mapping_line = mapping.line
+  }
+
+  bound
+}
+
+pub fn Part.new(take bound: Response, take scoring: Scoring) -> Part {
+  Part {
+    response: bound.identifier,
+    kind: bound.interaction.kind,
+    labels: bound.interaction.labels,
+    // allow(slow-guard): it runs once for a part, and the proofs about the best answer rely on it.
+    question: Question {
+      cardinality: bound.interaction.cardinality,
+      input: bound.interaction.input,
+      correct: bound.correct,
+      scoring,
+    },
+    correct_line: bound.correct_line,
+    mapping_line: bound.mapping_line,
+  }
+}
+
+// Reports a mapping whose points an integer SCORE couldn't hold.
+pub fn Part.check_whole_points(self, edit found: Findings) {
+  if @question.scoring is :map_response(mapping) and has_fractions(mapping) {
+    found.unsupported(@mapping_line, "a fraction of a point with an integer SCORE")
+  }
+}
+
+fn has_fractions(mapping: Mapping) -> Bool {
+  numbers = mapping.by_key.values()
+    + [mapping.default]
+    + [mapping.lower, mapping.upper].filter_map(bound => bound)
+  numbers.any(number => number % one_point != 0)
+}
