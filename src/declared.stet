@@ -2,6 +2,7 @@
 // calls nothing of the code that reads a question, so that one slip can't change both.
 import decimal
 import unicode
+import ./points
 import ./question { Cardinality, Input, Mapping, Question, worth }
 import ./xml { Attribute, Element, Node }
 
@@ -205,6 +206,106 @@ pub spec fn has_template(root: Element, name: Str) -> Bool {
     and (written == address or written == address + ".xml")
 }
 
+pub spec fn elements(parent: Element) -> List<Element> {
+  parent.content.filter_map(node => if node is :element(child) { child } else { none })
+}
+
+const qti = "http://www.imsglobal.org/xsd/imsqti_v2p1"
+
+// Returns the item's <responseCondition> elements.
+pub spec fn rules(root: Element) -> List<Element> {
+  elements(root)
+    .filter(child => child.name == "responseProcessing")
+    .flat_map(processing => elements(processing))
+    .filter(child => child.name == "responseCondition" and child.namespace == qti)
+}
+
+// Whether it's this element of QTI's, with this many attributes and no text of its own.
+spec fn is_piece(piece: Element, name: Str, attributes: Int) -> Bool {
+  piece.namespace == qti
+    and piece.name == name
+    and piece.attributes.size == attributes
+    and every node in piece.content {
+      if node is :text(text, _) { text.trim() == "" } else { true }
+    }
+}
+
+spec fn is_reference(piece: Element, name: Str, identifier: [u8]) -> Bool {
+  is_piece(piece, name, 1)
+    and elements(piece).is_empty()
+    and word(piece, "identifier") == identifier
+}
+
+// Returns a rule's test and what it adds, if all that it does is to add one thing to SCORE.
+spec fn test_and_addend(rule: Element) -> (Element, Element)? {
+  [branch] = elements(rule) else return none
+  [asked, action] = elements(branch) else return none
+  [sum] = elements(action) else return none
+  [left, right] = elements(sum) else return none
+  is_sum = is_piece(rule, "responseCondition", 0)
+    and is_piece(branch, "responseIf", 0)
+    and is_piece(action, "setOutcomeValue", 1)
+    and word(action, "identifier") == "SCORE"
+    and is_piece(sum, "sum", 0)
+  if is_sum and is_reference(left, "variable", "SCORE") { return (asked, right) }
+  if is_sum and is_reference(right, "variable", "SCORE") { (asked, left) } else { none }
+}
+
+// Returns the response that a rule in one of the two forms is for.
+pub spec fn subject(rule: Element) -> [u8]? {
+  (asked, added) = try test_and_addend(rule)
+  word(if added.name == "mapResponse" { added } else { try elements(asked).first() }, "identifier")
+}
+
+// The first form adds these points if a response matches its correct answer.
+pub spec fn adds_if_correct(rule: Element, award: Int) -> Bool {
+  (asked, added) = test_and_addend(rule) else return false
+  response = subject(rule) else return false
+  [left, right] = elements(asked) else return false
+  is_piece(asked, "match", 0)
+    and ((is_reference(left, "variable", response) and is_reference(right, "correct", response))
+      or (is_reference(left, "correct", response) and is_reference(right, "variable", response)))
+    and added.namespace == qti
+    and added.name == "baseValue"
+    and added.attributes.size == 1
+    and elements(added).is_empty()
+    and (word(added, "baseType") == "float"
+      or (word(added, "baseType") == "integer" and points.is_integer(added.text().trim())))
+    and decimal.read(added.text().trim(), 9) == award
+    and award > 0
+}
+
+// The second form adds what a response's mapping gives it, unless it's blank.
+pub spec fn adds_mapped(rule: Element) -> Bool {
+  (asked, added) = test_and_addend(rule) else return false
+  response = subject(rule) else return false
+  [is_null] = elements(asked) else return false
+  [variable] = elements(is_null) else return false
+  is_piece(asked, "not", 0)
+    and is_piece(is_null, "isNull", 0)
+    and is_reference(variable, "variable", response)
+    and is_reference(added, "mapResponse", response)
+}
+
+// Whether each rule is in one of the two forms, and no two are for the same response.
+pub spec fn are_supported_rules(conditions: [Element]) -> Bool {
+  conditions.all_distinct(rule => subject(rule)) and every rule in conditions {
+    adds_mapped(rule) or any award: Int { adds_if_correct(rule, award) }
+  }
+}
+
+// Whether the item names a template, or says where to find one.
+pub spec fn names_template(root: Element) -> Bool {
+  any processing in children(root, "responseProcessing") {
+    attribute(processing, "template") is not none
+      or attribute(processing, "templateLocation") is not none
+  }
+}
+
+pub spec fn has_supported_rules(root: Element) -> Bool {
+  are_supported_rules(rules(root)) and (rules(root).is_empty() or not names_template(root))
+}
+
 // Another outcome might be meant as the maximum.
 pub spec fn is_known_outcome(outcome: Element) -> Bool {
   word(outcome, "identifier") == "SCORE" or word(outcome, "identifier") == "MAXSCORE"
@@ -227,7 +328,7 @@ pub spec fn is_question(question: Question, root: Element) -> Bool {
   [interaction] = interactions(root) else return false
   [response] = children(root, "responseDeclaration") else return false
   is_scored_as_declared = match question.scoring {
-    :match_correct(points) => has_template(root, "match_correct") and points == 1_000_000_000
+    :match_correct(award) => has_template(root, "match_correct") and award == 1_000_000_000
     :map_response(mapping) =>
       has_template(root, "map_response") and has_mapping(response, mapping, question.input)
     :unscored => false

@@ -8,6 +8,7 @@ import ./outcomes { Maximum, Template, Threshold }
 import ./part { Part, Response }
 import ./points { one_point }
 import ./question { Scoring }
+import ./rules
 import ./structure
 import ./valid { is_supported, is_valid }
 import ./xml { Element }
@@ -71,6 +72,10 @@ pub fn parse(bytes: [u8], edit found: Findings) -> Item? {
     found.has(:unchecked) and result is none
   }
 
+  claim if read_xml(bytes) returns root and not declared.has_supported_rules(root) {
+    found.has(:unchecked) and result is none
+  }
+
   root = read_xml(bytes) catch e {
     match e.kind {
       :malformed => found.error(e.line, "malformed XML: {e.message}")
@@ -82,7 +87,13 @@ pub fn parse(bytes: [u8], edit found: Findings) -> Item? {
 
   // What's unsupported could change the meaning of the rest, so any more findings might be false.
   structure.check(root, edit found)
-  if found.has(:unchecked) { return none }
+  conditions = rules.conditions_of(root)
+  if not conditions.is_empty() { rules.check_no_template(root, edit found) }
+  is_readable = not found.has(:unchecked)
+
+  // A rule's form doesn't depend on the rest of the file, so it's judged either way.
+  _ = rules.parse(conditions, edit found)
+  if not is_readable { return none }
 
   item = read_item(root, edit found) catch Unusable(_) { return none }
   if found.has(:unchecked) { none } else { item }

@@ -1,5 +1,5 @@
 import ./question { Choices, Mapping, Question }
-import ./samples { Sample, listed, outcome_xml, text_box }
+import ./samples { Sample, listed, mapping_rule, outcome_xml, text_box }
 
 // Returns the findings, and then "read" if there's an item.
 fn outcome(text: Str) -> List<Text> {
@@ -82,4 +82,18 @@ test "nothing is read from a question that's partly unsupported" {
     Sample { template: "custom" }.xml(),
   )
   expect outcome(text) is [only] and only.contains(" unchecked: ")
+}
+
+test "rules beside a template are unchecked, and then only their form is checked" {
+  named = each("template", "templateLocation")
+  text = Sample { correct: ["Z"] }.xml()
+    .replace("template=", "{named}=")
+    .replace(
+      "map_response'/>",
+      "map_response'>{mapping_rule("RESPONSE")}\n<responseCondition/></responseProcessing>",
+    )
+  expect outcome(text) == [
+    "8 unchecked: a template beside response rules is outside the supported subset",
+    "9 unchecked: this response rule is outside the supported subset",
+  ]
 }

@@ -128,6 +128,11 @@ pub fn check(bytes: [u8]) -> Review {
     result.found.has(:unchecked) and result.key is none and result.verdict() != :sound
   }
 
+  // So is a rule outside the two forms, a second rule for a response, or a rule beside a template.
+  claim if item.read_xml(bytes) returns root and not declared.has_supported_rules(root) {
+    result.found.has(:unchecked) and result.key is none and result.verdict() != :sound
+  }
+
   var found = Findings {}
   parsed = item.parse(bytes, edit found) else return Review { key: none, found }
   key = Key.new(parsed)

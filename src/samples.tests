@@ -56,3 +56,23 @@ pub fn Sample.xml(self) -> Text {
     "<responseProcessing template='http://www.imsglobal.org/question/qti_v2p1/rptemplates/{@template}'/>",
   ])
 }
+
+fn rule_xml(condition: Str, added: Str) -> Text {
+  sum = "<sum><variable identifier='SCORE'/>{added}</sum>"
+  action = "<setOutcomeValue identifier='SCORE'>{sum}</setOutcomeValue>"
+  "<responseCondition><responseIf>{condition}{action}</responseIf></responseCondition>"
+}
+
+pub fn match_rule(response: Str, points: Str = "1") -> Text {
+  rule_xml(
+    "<match><variable identifier='{response}'/><correct identifier='{response}'/></match>",
+    "<baseValue baseType='float'>{points}</baseValue>",
+  )
+}
+
+pub fn mapping_rule(response: Str) -> Text {
+  rule_xml(
+    "<not><isNull><variable identifier='{response}'/></isNull></not>",
+    "<mapResponse identifier='{response}'/>",
+  )
+}

@@ -42,6 +42,8 @@ fn check_element(element: Element, rule: Rule, edit found: Findings) {
   claim found.has(:unchecked) == ((old found).has(:unchecked) or not is_in_subset(element, rule))
   claim if found.is_clean() { valid.is_well_made(element, rule) }
 
+  if rule.content is :logic { return }
+
   for at, attribute in element.attributes {
     invariant found.has(:unchecked)
       == ((old found).has(:unchecked)
@@ -128,7 +130,7 @@ fn shortened(namespace: Str) -> Text {
 fn has_place(content: Content, name: Str, rule: Rule) -> Bool {
   match content {
     :sequence(slots) => slots.any(slot => slot.names.has(name))
-    :text => false
+    :text | :logic => false
     :inline | :block | :flow => rule.level is not none
   }
 }

@@ -47,9 +47,10 @@ test "an element or an attribute that isn't listed is unchecked, however deep" {
   ]
   expect in_body("<p xmlns:x='urn:x' x:id='a'/>")
     == ["2 unchecked: the attribute id (from urn:x) of <p> is outside the supported subset"]
-  expect in_item(["<responseProcessing><responseCondition/></responseProcessing>"]) == [
-    "2 unchecked: <responseCondition> inside <responseProcessing> is outside the supported subset",
-  ]
+  expect in_item(["<responseProcessing><exitResponse/></responseProcessing>"])
+    == ["2 unchecked: <exitResponse> inside <responseProcessing> is outside the supported subset"]
+  expect in_body("<div><responseCondition/></div>")
+    == ["2 unchecked: <responseCondition> inside <div> is outside the supported subset"]
 }
 
 test "a long namespace is cut short in a finding" {

@@ -22,6 +22,7 @@ pub type Content =
   | inline  // text and inline elements
   | block   // block elements alone
   | flow    // text, and both kinds of element
+  | logic   // a response rule, which rules.stet judges as a whole, along with its attributes
 
 // Where an element goes in the body of a question.
 pub type Level = inline | block
@@ -116,7 +117,10 @@ fn item_rules() -> List<(Text, Rule)> {
     rule("defaultValue", texts("interpretation"), [slot("value", :at_least_once)]),
     ("value", Rule { attributes: [], content: :text }),
     rule("stylesheet", texts("media title") + [required("href"), required("type")], []),
-    rule("responseProcessing", texts("template templateLocation"), []),
+    rule("responseProcessing", texts("template templateLocation"), [
+      slot("responseCondition", :any_number),
+    ]),
+    ("responseCondition", Rule { attributes: [], content: :logic }),
   ]
 }
 
@@ -213,7 +217,7 @@ test "what README.md leaves out isn't in the subset" {
     graphicGapMatchInteraction graphicOrderInteraction hotspotInteraction hottextInteraction
     matchInteraction mediaInteraction positionObjectInteraction selectPointInteraction
     sliderInteraction uploadInteraction
-    responseCondition responseProcessingFragment setOutcomeValue lookupOutcomeValue exitResponse
+    responseProcessingFragment setOutcomeValue lookupOutcomeValue exitResponse
     templateDeclaration templateProcessing templateBlock templateInline printedVariable
     feedbackBlock feedbackInline modalFeedback rubricBlock infoControl math include
     areaMapping matchTable interpolationTable
@@ -227,6 +231,7 @@ test "what README.md leaves out isn't in the subset" {
 
   expect rules["responseDeclaration"].content is :sequence(slots)
     and slots.all(place => not place.names.has("defaultValue"))
-  expect rules["responseProcessing"].content == :sequence([])
+  expect rules["responseProcessing"].content == :sequence([slot("responseCondition", :any_number)])
+  expect rules.filter((_, each_rule) => each_rule.content == :logic).keys() == ["responseCondition"]
   expect rules["value"].content == :text and rules["value"].attributes == []
 }

@@ -6,7 +6,8 @@ import ./points
 import ./subset { AttributeRule, Content, Rule, Slot }
 import ./xml { Attribute, Element, Node }
 
-// Whether the whole file, at every depth, has only what the subset lists.
+// Whether the whole file, at every depth, has only what the subset lists. What's inside a response
+// rule is left to `declared.are_supported_rules`.
 pub spec fn is_supported(root: Element) -> Bool {
   root.namespace == subset.namespace
     and root.name == "assessmentItem"
@@ -15,6 +16,7 @@ pub spec fn is_supported(root: Element) -> Bool {
 }
 
 pub spec fn is_in_subset(element: Element, rule: Rule) -> Bool {
+  if rule.content is :logic { return true }
   (every attribute in element.attributes { is_listed(attribute, rule) })
     and every node in element.content { is_allowed_in(node, rule.content) }
 }
@@ -41,7 +43,7 @@ pub spec fn is_listed(attribute: Attribute, rule: Rule) -> Bool {
 spec fn may_hold(content: Content, name: Str, own: Rule) -> Bool {
   match content {
     :sequence(slots) => any slot in slots { slot.names.has(name) }
-    :text => false
+    :text | :logic => false
     :inline | :block | :flow => own.level is not none
   }
 }
@@ -49,6 +51,7 @@ spec fn may_hold(content: Content, name: Str, own: Rule) -> Bool {
 // Whether an element and all that's inside it have the attributes and the children that their rules
 // ask for. It says nothing of what's outside the subset.
 pub spec fn is_well_made(element: Element, rule: Rule) -> Bool {
+  if rule.content is :logic { return true }
   (every attribute in element.attributes { has_valid_value(attribute, rule) })
     and (every wanted in rule.attributes { is_there_if_required(element, wanted) })
     and (every node in element.content { is_well_placed(node, rule.content) })
