@@ -6,7 +6,7 @@ import ./findings { Findings }
 import ./interaction { Kind }
 import ./outcomes { Maximum, Template, Threshold }
 import ./part { Part, Response }
-import ./points { one_point }
+import ./points { Points, one_point }
 import ./question { Scoring }
 import ./rules
 import ./structure
@@ -16,10 +16,12 @@ import ./xml { Element }
 pub data Item {
   identifier: Text,
   title: Text,
+  has_rules: Bool,  // If not, a template scores its only part.
   parts: List<Part>,
+  start: Points,  // This is what the parts' points are added to.
   maximums: List<Maximum>,
   thresholds: List<Threshold>,
-}
+} where has_rules or parts.size == 1
 
 // Whether a student could submit these answers together, one for each part.
 pub spec fn Item.can_give(self, answers: [List<Text>]) -> Bool {
@@ -29,13 +31,15 @@ pub spec fn Item.can_give(self, answers: [List<Text>]) -> Bool {
 
 // What those answers earn in all.
 pub spec fn Item.earned(self, answers: [List<Text>]) -> Int {
-  range_list(0, min(@parts.size, answers.size))
+  @start + range_list(0, min(@parts.size, answers.size))
     .sum(at => question.earned(@parts[at].question, answers[at]))
 }
 
 // Whether the item has the question, the maximums and the thresholds that the file declares.
 pub spec fn Item.is_read_from(self, root: Element) -> Bool {
-  @parts is [only]
+  not @has_rules
+    and @start == 0
+    and @parts is [only]
     and declared.is_question(only.question, root)
     and @maximums.map(maximum => maximum.points) == declared.maximums(root)
     and @thresholds.map(threshold => threshold.points) == declared.thresholds(root)
@@ -120,7 +124,9 @@ fn read_item(root: Element, edit found: Findings) -> Item {
     // A missing identifier or title has been reported, and the key is still of use without it.
     identifier: root.attribute("identifier")?.value else "",
     title: root.attribute("title")?.value else "",
+    has_rules: false,
     parts: [only],
+    start: 0,
     maximums: scored.maximums,
     thresholds: scored.thresholds,
   }

@@ -31,6 +31,8 @@ spec fn best_line(marked: Part, top: Best) -> [u8] {
   "Best:     " + written_answer(marked.question, top.answer) + " (" + with_unit(top.score) + ")"
 }
 
+spec fn total_line(key: Key) -> [u8] { "Total:    " + with_unit(key.total) }
+
 spec fn written_maximum(maximum: Maximum, best: Int) -> [u8] {
   in_decimal(maximum.points)
     + " ("
@@ -77,12 +79,21 @@ fn all_lines(name: Str, checked: Review) -> List<Text> {
     any line in result { line == finding_line(name, finding) }
   }
 
-  // It ends with the proved best answer and score, and then the maximums, marked if out of reach.
-  claim if checked.key is some(key) {
+  // It ends with the maximums, marked if out of reach.
+  claim if checked.key is some(key) { result.last() == "  " + maximum_line(key) }
+
+  // With a template, the proved best answer and score come just before them.
+  claim if checked.key is some(key) and not key.item.has_rules and key.item.parts is [only] {
+    result.size >= 2 and result[result.size - 2] == "  " + best_line(only, key.bests[0])
+  }
+
+  // With rules, the proved total does, and each part has its best answer and score.
+  claim if checked.key is some(key) and key.item.has_rules {
     result.size >= 2
-      and (key.item.parts.size != 1
-        or result[result.size - 2] == "  " + best_line(key.item.parts[0], key.bests[0]))
-      and result[result.size - 1] == "  " + maximum_line(key)
+      and result[result.size - 2] == "  " + total_line(key)
+      and every at, each in key.item.parts {
+        any line in result { line == "    " + best_line(each, key.bests[at]) }
+      }
   }
 
   var lines: List<Text> = ["{name}: {checked.verdict().name.upper_ascii()}"]
@@ -120,12 +131,33 @@ fn printable(line: Str, spelling: Spelling) -> Text {
 
 fn key_lines(key: Key) -> List<Text> {
   claim result.last() == maximum_line(key)
-  claim if key.item.parts is [only] {
+  claim if not key.item.has_rules and key.item.parts is [only] {
     result.size >= 2 and result[result.size - 2] == best_line(only, key.bests[0])
   }
 
+  claim if key.item.has_rules {
+    result.size >= 2
+      and result[result.size - 2] == total_line(key)
+      and every at, each in key.item.parts {
+        any line in result { line == "  " + best_line(each, key.bests[at]) }
+      }
+  }
+
   var lines: List<Text> = ["Question: {key.item.identifier}, {quoted(key.item.title)}"]
-  for at, each in key.item.parts { lines.append(part_lines(each, key.bests[at])) }
+  if key.item.has_rules {
+    for at, each in key.item.parts {
+      lines.push("{"Part {at + 1}:".pad_end(9)} {printable(each.response, :exact)}")
+      lines.append(part_lines(each, key.bests[at]).map(line => "  {line}"))
+    }
+
+    if key.item.start != 0 {
+      lines.push("Start:    {points.show_with_unit(key.item.start)}")
+    }
+
+    lines.push("Total:    {points.show_with_unit(key.total)}")
+  } else {
+    lines.append(part_lines(key.item.parts[0], key.bests[0]))
+  }
 
   maximums = key.item.maximums.map(maximum => {
     reach = if key.is_out_of_reach(maximum) { ", OUT OF REACH" } else { "" }

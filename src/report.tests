@@ -1,5 +1,8 @@
 import tasks
 import unicode
+import ./findings { Findings }
+import ./item { Item }
+import ./points { Points }
 import ./samples { Sample, choices_xml, outcome_xml, text_box }
 import ./subset
 import ./xml
@@ -98,6 +101,36 @@ test "the key of an integer entry" {
       Maximum:  3 (normalMaximum)
 
     """
+}
+
+// Returns the report's lines for a question that has the same part several times.
+fn with_parts(count: Size, start: Points) -> List<Text> {
+  read = review.check(typing("a").xml()).key?.item else panic("the sample has a key")
+  marked = Item { ..read, has_rules: true, parts: List.filled(count, read.parts[0]), start }
+  for_file("q", Review { key: Key.new(marked), found: Findings {} }).lines().map(line => Text(line))
+}
+
+test "with rules, the key numbers each part, and adds them to any start" {
+  expect with_parts(1, -points.one_point / 2)[2..] == [
+    "  Part 1:   RESPONSE",
+    "    Task:     Text entry, type a string",
+    "    Scoring:  the points below",
+    "      \"a\"            3",
+    "      anything else  0",
+    "    Correct:  none declared",
+    "    Best:     \"a\" (3 points)",
+    "  Start:    -0.5 points",
+    "  Total:    2.5 points",
+    "  Maximum:  3 (normalMaximum, OUT OF REACH)",
+  ]
+
+  many = with_parts(1000, 0)
+  expect many.has(each("  Part 10:  RESPONSE", "  Part 100: RESPONSE", "  Part 1000: RESPONSE"))
+  expect many.last_items(3) == [
+    "    Best:     \"a\" (3 points)",
+    "  Total:    3000 points",
+    "  Maximum:  3 (normalMaximum)",
+  ]
 }
 
 test "the best answer is quoted so that it can be typed back" {

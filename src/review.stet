@@ -31,7 +31,7 @@ spec fn answers_of(bests: [Best]) -> List<List<Text>> { bests.map(top => top.ans
 
 // No answer limits another part's, so the best total comes from each part's own best.
 pub fn Key.new(take marked: Item) -> Key {
-  var bests = List<Best>(), total: Score = 0
+  var bests = List<Best>(), total: Score = marked.start
   for each in marked.parts {
     top = best.find(each.question)
     total += top.score

@@ -140,7 +140,7 @@ test "the total adds up each part's best score, however large" {
   sample = Sample { correct: [], entries: ["mapKey='B' mappedValue='9e9'"] }
   large = check(sample.xml()).key?.item else panic("the sample has a key")
   small = check(Sample {}.xml()).key?.item else panic("the sample has a key")
-  key = Key.new(Item { ..small, parts: large.parts + small.parts + large.parts })
+  key = Key.new(Item { ..small, has_rules: true, parts: large.parts + small.parts + large.parts })
   expect key.bests.map(top => top.answer.join(" ")) == ["B", "A B", "B"]
   expect points.show(key.total) == "18000000003"
 }
