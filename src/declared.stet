@@ -51,6 +51,15 @@ pub spec fn maximums(root: Element) -> List<Int> {
   children(root, "outcomeDeclaration").filter_map(outcome => maximum(outcome))
 }
 
+// Whether SCORE is declared, and has this default, which is 0 if it's left out.
+pub spec fn starts_at(root: Element, start: Int) -> Bool {
+  declarations = children(root, "outcomeDeclaration")
+  (any outcome in declarations { word(outcome, "identifier") == "SCORE" })
+    and every outcome in declarations {
+      if word(outcome, "identifier") == "SCORE" { (default_number(outcome) else 0) == start }
+    }
+}
+
 // Returns the scores that an <outcomeDeclaration> expects a student to be able to reach, apart from
 // its maximum.
 pub spec fn own_thresholds(outcome: Element) -> List<Int> {
@@ -69,13 +78,14 @@ const interaction_names: List<Text> = [
   "textEntryInteraction",
 ]
 
-// Returns the interactions inside an element, at any depth.
+// Returns the interactions inside an element, at any depth. A supported rule has none.
 pub spec fn interactions(parent: Element) -> List<Element> {
   parent.content.flat_map(node => interactions_at(node))
 }
 
 pub spec fn interactions_at(node: Node) -> List<Element> {
   :element(child) = node else return []
+  if child.name == "responseCondition" { return [] }
   (if interaction_names.has(child.name) { [child] } else { [] }) + interactions(child)
 }
 
@@ -334,14 +344,60 @@ pub spec fn is_question(question: Question, root: Element) -> Bool {
     :unscored => false
   }
 
-  flag(root, "adaptive") != true
-    and word(interaction, "responseIdentifier") == "RESPONSE"
+  word(interaction, "responseIdentifier") == "RESPONSE"
     and word(response, "identifier") == "RESPONSE"
     and is_cardinality(question.cardinality, response)
     and is_input(question.input, interaction, response)
     and has_correct_answer(response, question.correct, question.input)
     and is_scored_as_declared
-    and every outcome in children(root, "outcomeDeclaration") { is_known_outcome(outcome) }
+}
+
+// Whether this is the interaction's question, and is scored as its response's rule says, if any.
+pub spec fn is_part(
+  question: Question,
+  interaction: Element,
+  response: Element,
+  conditions: [Element],
+) -> Bool {
+  name = word(response, "identifier") else return false
+  is_scored_as_declared = match question.scoring {
+    :match_correct(award) => any rule in conditions {
+      subject(rule) == name and adds_if_correct(rule, award)
+    }
+    :map_response(mapping) => has_mapping(response, mapping, question.input)
+      and any rule in conditions { subject(rule) == name and adds_mapped(rule) }
+    :unscored => every rule in conditions { subject(rule) != name }
+  }
+
+  word(interaction, "responseIdentifier") == name
+    and is_cardinality(question.cardinality, response)
+    and is_input(question.input, interaction, response)
+    and has_correct_answer(response, question.correct, question.input)
+    and is_scored_as_declared
+}
+
+// Whether each interaction stands apart and has a response of its own, so that a student can answer
+// each one freely, and there's no other response, nor a rule for one.
+pub spec fn has_separate_parts(root: Element) -> Bool {
+  asked = interactions(root)
+  responses = children(root, "responseDeclaration")
+  asked.size > 0
+    and (every each in asked { interactions(each).is_empty() })
+    and asked.all_distinct(each => word(each, "responseIdentifier"))
+    and responses.all_distinct(each => word(each, "identifier"))
+    and (every response in responses {
+      word(response, "identifier") is some(name)
+        and name != "SCORE"
+        and name != "MAXSCORE"
+        and is_asked_for(name, asked)
+    })
+    and every rule in rules(root) {
+      any response in responses { word(response, "identifier") == subject(rule) }
+    }
+}
+
+pub spec fn is_asked_for(name: [u8], asked: [Element]) -> Bool {
+  any each in asked { word(each, "responseIdentifier") == name }
 }
 
 // Whether a student could give each key of the response's mapping, even if it's ignored.

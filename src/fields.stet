@@ -42,6 +42,18 @@ pub fn line_of(element: Element, name: Str) -> Int {
   element.attribute(name)?.line else element.line
 }
 
+// Returns all the children. They're borrowed, since a copy at each level could use up the memory.
+pub fn elements(parent: Element) -> List<read Element> {
+  claim result == declared.elements(parent)
+
+  var all = List<read Element>()
+  for node in parent.content {
+    if node is :element(child) { all.push(child) }
+  }
+
+  all
+}
+
 pub fn children(parent: Element, name: Str) -> List<Element> {
   claim result == declared.children(parent, name)
 

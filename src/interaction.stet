@@ -23,23 +23,48 @@ table can_bind(kind: Kind, cardinality: Cardinality) -> Bool {
 // `labels` has each choice's wording, under its id.
 pub data Interaction { kind: Kind, cardinality: Cardinality, input: Input, labels: Map<Text, Text> }
 
-// Adds the interactions inside an element to the list, at any depth, until it has one too many.
-pub fn collect(parent: Element, edit all: List<(Kind, Element)>) {
+// Returns the item's interactions, of which it has to have at least one.
+pub fn all_in(item: Element, edit found: Findings) -> List<(Kind, read Element)> {
+  from item
+  claim found.keeps(old found)
+  claim if succeeds { result.size > 0 and are_interactions(result, item) }
+
+  all = inside(item)
+  if not all.is_empty() { return all }
+  found.unsupported(item.line, "a question with no interaction")
+  fail Unusable {}
+}
+
+// Returns the interactions inside an element, at any depth.
+pub fn inside(parent: Element) -> List<(Kind, read Element)> {
+  claim are_interactions(result, parent)
+
+  var all = List<(Kind, read Element)>()
+  collect(parent, edit all)
+  all
+}
+
+pub spec fn are_interactions(all: [(Kind, read Element)], parent: Element) -> Bool {
+  all.map(pair => pair.1) == declared.interactions(parent)
+    and every (kind, element) in all { kind.element == element.name }
+}
+
+fn collect(parent: Element, edit all: List<(Kind, read Element)>) {
+  from parent
+
   claim (old all).is_prefix_of(all)
   claim every (kind, element) in all[(old all).size..] { kind.element == element.name }
-  claim if all.size <= 1 {
-    all.map(pair => pair.1) == (old all).map(pair => pair.1) + declared.interactions(parent)
-  }
+  claim all.map(pair => pair.1) == (old all).map(pair => pair.1) + declared.interactions(parent)
 
   for at, node in parent.content {
-    invariant if all.size <= 1 {
-      all.map(pair => pair.1)
-        == (old all).map(pair => pair.1)
-          + parent.content[..at].flat_map(seen => declared.interactions_at(seen))
-    }
+    invariant all.map(pair => pair.1)
+      == (old all).map(pair => pair.1)
+        + parent.content[..at].flat_map(seen => declared.interactions_at(seen))
 
-    if all.size > 1 { return }
     :element(child) = node else continue
+
+    // A rule that holds an interaction has its one finding already.
+    if child.name == "responseCondition" { continue }
     if Kind.all.first_where(kind => kind.element == child.name) is some(kind) {
       all.push((kind, child))
     }

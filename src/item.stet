@@ -4,11 +4,12 @@ import ./encoding
 import ./fields { Unusable }
 import ./findings { Findings }
 import ./interaction { Kind }
-import ./outcomes { Maximum, Template, Threshold }
+import ./multipart
+import ./outcomes { Maximum, Outcomes, Template, Threshold }
 import ./part { Part, Response }
 import ./points { Points, one_point }
 import ./question { Scoring }
-import ./rules
+import ./rules { Rules }
 import ./structure
 import ./valid { is_supported, is_valid }
 import ./xml { Element }
@@ -35,25 +36,23 @@ pub spec fn Item.earned(self, answers: [List<Text>]) -> Int {
     .sum(at => question.earned(@parts[at].question, answers[at]))
 }
 
-// Whether the item has the question, the maximums and the thresholds that the file declares.
+// Whether the item has the parts, the start, the maximums and the thresholds that the file
+// declares.
 pub spec fn Item.is_read_from(self, root: Element) -> Bool {
-  not @has_rules
-    and @start == 0
-    and @parts is [only]
-    and declared.is_question(only.question, root)
+  has_declared_parts = if @has_rules {
+    multipart.are_read_from(@parts, root) and declared.starts_at(root, @start)
+  } else {
+    @parts is [only] and declared.is_question(only.question, root) and @start == 0
+  }
+
+  has_declared_parts
+    and @has_rules == (declared.rules(root).size > 0)
+    and declared.flag(root, "adaptive") != true
+    and (every outcome in declared.children(root, "outcomeDeclaration") {
+      declared.is_known_outcome(outcome)
+    })
     and @maximums.map(maximum => maximum.points) == declared.maximums(root)
     and @thresholds.map(threshold => threshold.points) == declared.thresholds(root)
-}
-
-// Whether a student could give each correct value and each key, and there's a way to score.
-pub spec fn Item.has_usable_values(self, root: Element) -> Bool {
-  every each in @parts {
-    every declaration in declared.children(root, "responseDeclaration") {
-      if declared.word(declaration, "identifier") == each.response {
-        each.has_usable_values(declaration)
-      }
-    }
-  }
 }
 
 // Returns the file's root element. The claims about what a file says start from this.
@@ -63,7 +62,7 @@ pub fn read_xml(bytes: [u8]) -> Element { xml.parse(encoding.decode(bytes)) }
 pub fn parse(bytes: [u8], edit found: Findings) -> Item? {
   claim found.keeps(old found)
   claim if result is some(read) and found.is_clean() {
-    read_xml(bytes) returns root and read.has_usable_values(root)
+    read_xml(bytes) returns root and part.have_usable_values(read.parts, root)
   }
 
   claim if result is some(read) {
@@ -96,16 +95,26 @@ pub fn parse(bytes: [u8], edit found: Findings) -> Item? {
   is_readable = not found.has(:unchecked)
 
   // A rule's form doesn't depend on the rest of the file, so it's judged either way.
-  _ = rules.parse(conditions, edit found)
+  written = rules.parse(conditions, edit found)
   if not is_readable { return none }
 
-  item = read_item(root, edit found) catch Unusable(_) { return none }
+  item = {
+    if conditions.is_empty() {
+      read_with_template(root, edit found)
+    } else {
+      read_with_rules(root, written, edit found)
+    }
+  } catch Unusable(_) {
+    return none
+  }
+
   if found.has(:unchecked) { none } else { item }
 }
 
-fn read_item(root: Element, edit found: Findings) -> Item {
+fn read_with_template(root: Element, edit found: Findings) -> Item {
+  proved require declared.rules(root).is_empty()
   claim found.keeps(old found)
-  claim if succeeds and found.is_clean() { result.has_usable_values(root) }
+  claim if succeeds and found.is_clean() { part.have_usable_values(result.parts, root) }
   claim if succeeds and not found.has(:unchecked) { result.is_read_from(root) }
   claim if declared.has_number_on_maxscore(root) { found.has(:unchecked) }
 
@@ -120,15 +129,59 @@ fn read_item(root: Element, edit found: Findings) -> Item {
   only = Part.new(bound, scoring)
   if scored.is_integer { only.check_whole_points(edit found) }
 
+  Item.new(root, false, [only], scored)
+}
+
+fn read_with_rules(root: Element, written: Rules, edit found: Findings) -> Item {
+  proved require declared.rules(root).size > 0
+  proved require found.has(:unchecked)
+    or rules.are_read_from(written.by_response, declared.rules(root))
+  claim found.keeps(old found)
+  claim if succeeds and found.is_clean() { part.have_usable_values(result.parts, root) }
+  claim if succeeds and not found.has(:unchecked) { result.is_read_from(root) }
+  claim if declared.has_number_on_maxscore(root) { found.has(:unchecked) }
+
+  maybe_parts: List<Part>? = {
+    check_not_adaptive(root, edit found)
+    multipart.parts(root, written, edit found)
+  } catch Unusable(_) {
+    none
+  }
+
+  outcomes.check_maxscore(root, edit found)
+  scored = outcomes.parse(root, edit found, has_rules: true)
+  parts = maybe_parts else fail Unusable {}
+
+  // `structure` has reported a second one, whose rules a player might not run.
+  if fields.elements(root).count(child => child.name == "responseProcessing") > 1 {
+    fail Unusable {}
+  }
+
+  if scored.is_integer {
+    for each in parts { each.check_whole_points(edit found) }
+    written.check_whole_points(edit found)
+  }
+
+  Item.new(root, true, parts, scored)
+}
+
+fn Item.new(root: Element, has_rules: Bool, take parts: List<Part>, take scored: Outcomes) -> Item {
   Item {
     // A missing identifier or title has been reported, and the key is still of use without it.
     identifier: root.attribute("identifier")?.value else "",
     title: root.attribute("title")?.value else "",
-    has_rules: false,
-    parts: [only],
-    start: 0,
+    has_rules,
+    parts,
+    start: if has_rules { scored.start } else { 0 },
     maximums: scored.maximums,
     thresholds: scored.thresholds,
+  }
+}
+
+fn check_not_adaptive(root: Element, edit found: Findings) {
+  if fields.boolean(root, "adaptive") == true {
+    found.unsupported(fields.line_of(root, "adaptive"), "an adaptive question")
+    fail Unusable {}
   }
 }
 
@@ -148,32 +201,22 @@ fn read_response(root: Element, edit found: Findings) -> Response {
       and result.is_read_from(asking, declaration)
   }
 
-  if fields.boolean(root, "adaptive") == true {
-    found.unsupported(fields.line_of(root, "adaptive"), "an adaptive question")
-    fail Unusable {}
-  }
-
+  check_not_adaptive(root, edit found)
   (kind, element) = only_interaction(root, edit found)
   identifier = fields.word(element, "responseIdentifier")
   declaration = only_declaration(root, identifier, element.line, edit found)
   part.bind(kind, element, declaration, edit found)
 }
 
-fn only_interaction(root: Element, edit found: Findings) -> (Kind, Element) {
+fn only_interaction(root: Element, edit found: Findings) -> (Kind, read Element) {
+  from root
   claim if succeeds {
     declared.interactions(root) == [result.1] and result.1.name == result.0.element
   }
 
-  var all = List<(Kind, Element)>()
-  interaction.collect(root, edit all)
-  if all.size == 1 { return all.remove(0) }
-
-  if all.is_empty() {
-    found.unsupported(root.line, "a question with no interaction")
-  } else {
-    found.unsupported(all[1].1.line, "a second interaction")
-  }
-
+  all = interaction.all_in(root, edit found)
+  if all.size == 1 { return all[0] }
+  found.unsupported(all[1].1.line, "a second interaction")
   fail Unusable {}
 }
 
@@ -193,17 +236,17 @@ fn only_declaration(root: Element, identifier: Str, used_at: Int, edit found: Fi
 
     name = fields.word(declaration, "identifier")
     if name != identifier {
-      found.unsupported(declaration.line, "the response {name}, which no interaction uses,")
+      part.report_unused(name, declaration.line, edit found)
     } else if wanted is none {
       wanted = declaration
     } else {
-      found.error(declaration.line, "the response {name} is declared twice")
+      part.report_declared_twice(name, declaration.line, edit found)
       fail Unusable {}
     }
   }
 
   if wanted is some(declaration) { return declaration }
-  found.error(used_at, "the response {identifier} isn't declared")
+  part.report_undeclared(identifier, used_at, edit found)
   fail Unusable {}
 }
 
@@ -216,22 +259,9 @@ fn read_scoring(template: Template, bound: Response, edit found: Findings) -> Sc
     fail Unusable {}
   }
 
+  scorer = "the {template.name} template"
   match template {
-    :match_correct => {
-      if bound.correct.is_empty() {
-        found.error(bound.line, "the match_correct template needs a <correctResponse>")
-      }
-
-      if bound.mapping is not none {
-        found.warning(bound.mapping_line, "the match_correct template ignores this mapping")
-      }
-
-      :match_correct(one_point)
-    }
-    :map_response => {
-      if bound.mapping is some(mapping) { return :map_response(mapping) }
-      found.error(bound.line, "the map_response template needs a <mapping>")
-      fail Unusable {}
-    }
+    :match_correct => bound.matched(one_point, scorer, edit found)
+    :map_response => bound.mapped(scorer, edit found)
   }
 }

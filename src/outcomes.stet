@@ -19,7 +19,12 @@ pub table ThresholdKind | attribute: Str  | title: Str {
   minimum               | "normalMinimum" | "the declared minimum"
 }
 
-pub data Outcomes { is_integer: Bool, maximums: List<Maximum>, thresholds: List<Threshold> }
+pub data Outcomes {
+  is_integer: Bool = false,
+  start: Points = 0,  // This is SCORE's default. Rules add to it, but both templates replace it.
+  maximums: List<Maximum> = [],
+  thresholds: List<Threshold> = [],
+}
 
 const templates_folder = "http://www.imsglobal.org/question/qti_v2p1/rptemplates/"
 
@@ -70,9 +75,10 @@ fn report_on_maxscore(maxscore: Element, name: Str, edit found: Findings) {
   found.unsupported(written.line, "{name} on MAXSCORE")
 }
 
-// Reads the outcomes of an item that uses one of the standard templates.
-pub fn parse(item: Element, edit found: Findings) -> Outcomes {
+// Reads the outcomes of an item that uses one of the standard templates, or else has rules.
+pub fn parse(item: Element, edit found: Findings, has_rules: Bool = false) -> Outcomes {
   claim found.keeps(old found)
+  claim if succeeds { declared.starts_at(item, result.start) }
   claim if succeeds and not found.has(:unchecked) {
     every outcome in declared.children(item, "outcomeDeclaration") {
       declared.is_known_outcome(outcome)
@@ -87,7 +93,7 @@ pub fn parse(item: Element, edit found: Findings) -> Outcomes {
     result.thresholds.map(each => each.points) == declared.thresholds(item)
   }
 
-  var outcomes = Outcomes { is_integer: false, maximums: [], thresholds: [] }, seen = Set<Text>()
+  var outcomes = Outcomes {}, seen = Set<Text>()
   declarations = fields.children(item, "outcomeDeclaration")
   for at, declaration in declarations {
     invariant outcomes.maximums.map(each => each.points)
@@ -112,6 +118,7 @@ pub fn parse(item: Element, edit found: Findings) -> Outcomes {
     default = read_default(declaration, name, is_integer, edit found)
     if name == "SCORE" {
       outcomes.is_integer = is_integer
+      outcomes.start = default?.points else 0
       outcomes.thresholds.append(read_thresholds(declaration))
     }
 
@@ -121,7 +128,8 @@ pub fn parse(item: Element, edit found: Findings) -> Outcomes {
   }
 
   if not seen.has("SCORE") {
-    found.error(item.line, "the template sets an outcome named SCORE, but none is declared")
+    sets = if has_rules { "the rules set" } else { "the template sets" }
+    found.error(item.line, "{sets} an outcome named SCORE, but none is declared")
     fail Unusable {}
   }
 
@@ -158,7 +166,7 @@ fn read_threshold(score: Element, kind: ThresholdKind) -> Threshold? {
   Threshold { kind, points: amount, line: written.line }
 }
 
-// SCORE's default is only checked, since both templates replace it. MAXSCORE's is a maximum.
+// MAXSCORE's default is a maximum. Of SCORE's, only the points are used.
 fn read_default(
   declaration: Element,
   name: Str,

@@ -1,10 +1,10 @@
 // Reads one part of a question, which is an interaction and the response that it's bound to.
 import ./declared
-import ./fields
+import ./fields { Unusable }
 import ./findings { Findings }
 import ./interaction { Interaction, Kind }
 import ./points { one_point }
-import ./question { Mapping, Question, Scoring }
+import ./question { Award, Mapping, Question, Scoring }
 import ./response
 import ./xml { Element }
 
@@ -22,6 +22,15 @@ pub spec fn Part.has_usable_values(self, declaration: Element) -> Bool {
   declared.can_enter_all(@question.input, @question.correct)
     and declared.has_usable_keys(declaration, @question.input)
     and (@question.correct.size > 0 or @question.scoring is not :match_correct(_))
+}
+
+pub spec fn have_usable_values(parts: [Part], root: Element) -> Bool {
+  every each in parts {
+    any declaration in declared.children(root, "responseDeclaration") {
+      declared.word(declaration, "identifier") == each.response
+        and each.has_usable_values(declaration)
+    }
+  }
 }
 
 // A part whose scoring isn't known yet.
@@ -92,6 +101,35 @@ pub fn bind(kind: Kind, asking: Element, declaration: Element, edit found: Findi
   }
 
   bound
+}
+
+// Returns the scoring by the correct answer. `scorer` names the template or the rule.
+pub fn Response.matched(self, award: Award, scorer: Str, edit found: Findings) -> Scoring {
+  if @correct.is_empty() { found.error(@line, "{scorer} needs a <correctResponse>") }
+  if @mapping is not none {
+    found.warning(@mapping_line, "{scorer} ignores this mapping")
+  }
+
+  :match_correct(award)
+}
+
+// Returns the scoring by the mapping.
+pub fn Response.mapped(self, scorer: Str, edit found: Findings) -> Scoring {
+  if @mapping is some(mapping) { return :map_response(mapping) }
+  found.error(@line, "{scorer} needs a <mapping>")
+  fail Unusable {}
+}
+
+pub fn report_undeclared(name: Str, used_at: Int, edit found: Findings) {
+  found.error(used_at, "the response {name} isn't declared")
+}
+
+pub fn report_declared_twice(name: Str, line: Int, edit found: Findings) {
+  found.error(line, "the response {name} is declared twice")
+}
+
+pub fn report_unused(name: Str, line: Int, edit found: Findings) {
+  found.unsupported(line, "the response {name}, which no interaction uses,")
 }
 
 pub fn Part.new(take bound: Response, take scoring: Scoring) -> Part {

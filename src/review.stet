@@ -114,7 +114,7 @@ pub fn check(bytes: [u8]) -> Review {
         each.question.correct.is_empty() or can_give(each.question, each.question.correct)
       })
       and item.read_xml(bytes) returns root
-      and key.item.has_usable_values(root)
+      and part.have_usable_values(key.item.parts, root)
   }
 
   // Whatever is outside the subset is reported as unchecked, and gets no key and no pass.

@@ -27,6 +27,10 @@ test "match_correct awards one point, whatever is declared" {
     == ["faulty", out_of_reach("normalMaximum is 3", "1")]
 }
 
+test "a template replaces SCORE's default" {
+  expect judged(Sample { outcomes: outcome_xml("SCORE", "normalMaximum='3'", "-9") }) == ["sound"]
+}
+
 test "each declared maximum is checked" {
   outcomes = Sample {}.outcomes + outcome_xml("MAXSCORE", default: "3.000000001")
   expect judged(Sample { outcomes }) == ["faulty", out_of_reach("MAXSCORE is 3.000000001", "3")]

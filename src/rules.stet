@@ -1,8 +1,9 @@
 // Reads written-out response rules. `structure` doesn't look inside a rule, so all of it is judged
 // here, and one that isn't exactly in one of the two forms gets a single finding.
 import ./declared
+import ./fields { elements }
 import ./findings { Findings }
-import ./points
+import ./points { one_point }
 import ./question { Award }
 import ./subset
 import ./xml { Element }
@@ -69,6 +70,15 @@ pub fn check_no_template(item: Element, edit found: Findings) {
     if child.name != "responseProcessing" { continue }
     written = child.attribute("template") else child.attribute("templateLocation") else continue
     found.unsupported(written.line, "a template beside response rules")
+  }
+}
+
+// Reports each rule whose points an integer SCORE couldn't hold.
+pub fn Rules.check_whole_points(self, edit found: Findings) {
+  for _, rule in @by_response {
+    if rule.gain is :if_correct(amount, line) and amount % one_point != 0 {
+      found.unsupported(line, "a fraction of a point with an integer SCORE")
+    }
   }
 }
 
@@ -150,16 +160,4 @@ fn operands(piece: Element, name: Str) -> List<read Element>? {
 
 fn is_named(piece: Element, name: Str) -> Bool {
   piece.name == name and piece.namespace.value == subset.namespace
-}
-
-// These are borrowed, since a copy at each level of a large rule could use up the memory.
-fn elements(parent: Element) -> List<read Element> {
-  claim result == declared.elements(parent)
-
-  var all = List<read Element>()
-  for node in parent.content {
-    if node is :element(child) { all.push(child) }
-  }
-
-  all
 }

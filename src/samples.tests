@@ -76,3 +76,39 @@ pub fn mapping_rule(response: Str) -> Text {
     "<mapResponse identifier='{response}'/>",
   )
 }
+
+// Declares a string response, with a correct answer and a mapping of it unless they're left empty.
+pub fn gap_response(name: Str, correct: Str = "x", worth: Str = "") -> Text {
+  var inside = ""
+  if not correct.is_empty() {
+    inside.add("<correctResponse><value>{correct}</value></correctResponse>")
+  }
+
+  if not worth.is_empty() {
+    inside.add("<mapping><mapEntry mapKey='x' mappedValue='{worth}'/></mapping>")
+  }
+
+  start = "<responseDeclaration identifier='{name}' cardinality='single' baseType='string'>"
+  "{start}{inside}</responseDeclaration>"
+}
+
+pub fn gap(name: Str) -> Text { text_box.replace("RESPONSE", name) }
+
+// A sound question with rules, whose best total is 3. Each comment gives the lines that its field
+// takes while it has two items.
+pub data Multipart {
+  responses: List<Text> = [gap_response("G1"), gap_response("G2", worth: "2")],  // 2 and 3
+  outcomes: Text = outcome_xml("SCORE", "normalMaximum='3'"),                    // 4
+  body: List<Text> = [gap("G1"), gap("G2")],                                     // 5 and 6
+  rules: List<Text> = [match_rule("G1"), mapping_rule("G2")],                    // 7 and 8
+}
+
+pub fn Multipart.xml(self) -> Text {
+  item_xml(
+    @responses + [
+      @outcomes,
+      "<itemBody>{@body.join("\n")}</itemBody>",
+      "<responseProcessing>{@rules.join("\n")}</responseProcessing>",
+    ]
+  )
+}

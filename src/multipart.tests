@@ -1,0 +1,137 @@
+import ./points
+import ./review
+import ./samples {
+  Multipart, choices_xml, gap, gap_response, listed, mapping_rule, match_rule, outcome_xml,
+}
+
+// Returns the findings in the order of their lines, and then the total if there's a key.
+fn judged_text(text: Str) -> List<Text> {
+  checked = review.check(text)
+  lines = listed(Findings { all: checked.found.all.sorted_by(finding => finding.line) })
+  if checked.key is some(key) { lines + ["total {points.show(key.total)}"] } else { lines }
+}
+
+fn judged(sample: Multipart) -> List<Text> { judged_text(sample.xml()) }
+
+// The sample, without a maximum for a change to fall short of.
+fn open_ended() -> Multipart { Multipart { outcomes: outcome_xml("SCORE") } }
+
+fn changed(written: Str, replacement: Str) -> List<Text> {
+  text = open_ended().xml()
+  expect text.contains(written)
+  judged_text(text.replace(written, replacement))
+}
+
+fn outside(line: Int, what: Str) -> Text {
+  "{line} unchecked: {what} is outside the supported subset"
+}
+
+test "the parts are in the body's order, whatever the order of responses and rules" {
+  var sample = Multipart { body: [gap("G2"), gap("G1")] }
+  if each(false, true) { sample.responses.reverse() }
+  if each(false, true) { sample.rules.reverse() }
+  expect judged(sample) == ["total 3"]
+  key = review.check(sample.xml()).key else panic("it's sound")
+  expect key.item.parts.map(read => read.response) == ["G2", "G1"]
+}
+
+test "rules start from SCORE's default" {
+  outcomes = outcome_xml("SCORE", "normalMinimum='0'", default: "-3.5")
+  expect judged(Multipart { outcomes }) == [
+    "4 error: the declared minimum is out of reach: normalMinimum is 0, but the best possible score is -0.5",
+    "total -0.5",
+  ]
+}
+
+test "a part that no rule scores earns nothing, and needs no correct answer" {
+  responses: List<Text> = [gap_response("G1"), gap_response("G2", "", "2")]
+  expect judged(Multipart { ..open_ended(), responses, rules: [match_rule("G1")] })
+    == ["6 warning: no rule scores the response G2", "total 1"]
+}
+
+test "an unchecked rule hides that warning, but not a part's mistake" {
+  second = each(match_rule("G2", "0"), match_rule("G1"), match_rule("G2", gap("G9")))
+  responses: List<Text> = [gap_response("G1", "a&#10;b"), gap_response("G2")]
+  expect judged(Multipart { responses, rules: [match_rule("G1"), second] }) == [
+    "2 error: the correct value \"a\nb\" has a line break or another control character, which can't be typed",
+    outside(8, "this response rule"),
+  ]
+}
+
+test "another kind of rule is unchecked, and a bad condition beside it still gets its finding" {
+  expect judged(Multipart { rules: ["<exitResponse/>", match_rule("G1", "0")] })
+    == [outside(7, "<exitResponse> inside <responseProcessing>"), outside(8, "this response rule")]
+}
+
+test "a rule needs what its template does" {
+  expect changed(gap_response("G1"), gap_response("G1", ""))
+    == ["2 error: the rule for G1 needs a <correctResponse>", "total 2"]
+  expect changed(match_rule("G1"), mapping_rule("G1"))
+    == ["2 error: the rule for G1 needs a <mapping>"]
+  expect changed(mapping_rule("G2"), match_rule("G2"))
+    == ["3 warning: the rule for G2 ignores this mapping", "total 2"]
+}
+
+test "with no maximum, a mapping is judged by its own part's best score" {
+  expect changed("<mapping>", "<mapping upperBound='3'>")
+    == ["3 warning: upperBound is 3, but the best possible score is 2", "total 3"]
+  expect changed("mappedValue='2'", "mappedValue='0'")
+    == ["3 warning: no answer gains any points: the best possible score is 0", "total 1"]
+}
+
+test "the names have to match up" {
+  expect changed("responseIdentifier='G2'", "responseIdentifier='G1'") == [
+    outside(3, "the response G2, which no interaction uses,"),
+    "6 error: another interaction already uses the response G1",
+  ]
+  expect changed(gap_response("G1"), "")
+    == ["5 error: the response G1 isn't declared", "7 error: the response G1 isn't declared"]
+  expect changed(gap_response("G1"), gap_response("G1") + gap_response("G1"))
+    == ["2 error: the response G1 is declared twice"]
+  expect changed(gap("G2"), "") == [outside(3, "the response G2, which no interaction uses,")]
+  expect changed("G1", "RESPONSE") == ["total 3"]
+
+  name = each("SCORE", "MAXSCORE")
+  expect changed("G1", name)
+    == ["2 error: {name} names an outcome, so it can't also name a response"]
+}
+
+test "an integer SCORE can't take a fraction from a rule, or from a mapping that's used" {
+  whole = Multipart { outcomes: outcome_xml("SCORE").replace("float", "integer") }
+  fraction = "a fraction of a point with an integer SCORE"
+  expect judged(Multipart { ..whole, rules: [match_rule("G1", "2.0"), mapping_rule("G2")] })
+    == ["total 4"]
+  expect judged(Multipart { ..whole, rules: [match_rule("G1", "0.5")] })
+    == ["6 warning: no rule scores the response G2", outside(7, fraction)]
+
+  halves = Multipart { ..whole, responses: [gap_response("G1"), gap_response("G2", worth: "0.5")] }
+  expect judged(halves) == [outside(3, fraction)]
+  expect judged(Multipart { ..halves, rules: [match_rule("G1"), match_rule("G2")] })
+    == ["3 warning: the rule for G2 ignores this mapping", "total 2"]
+}
+
+test "one part's trouble takes the whole key, but hides no other's" {
+  responses: List<Text> = [
+    gap_response("G1").replace("string", "float"),
+    gap_response("G2").replace("single", "multiple"),
+  ]
+  expect judged(Multipart { responses, outcomes: "" }) == [
+    "1 error: the rules set an outcome named SCORE, but none is declared",
+    outside(2, "text entry of a float"),
+    "3 error: cardinality is multiple, but <textEntryInteraction> needs single",
+  ]
+}
+
+test "what leaves the scoring unknown gets one finding, and no key" {
+  nested = choices_xml("choiceInteraction", "").replace("Option B", "\n{gap("G2")}")
+  expect judged(Multipart { body: [nested] }) == [outside(6, "an interaction inside another")]
+  expect judged(Multipart { body: [] }) == [outside(1, "a question with no interaction")]
+  expect changed("title=", "adaptive='true' title=") == [outside(1, "an adaptive question")]
+  expect changed("</responseProcessing>", "</responseProcessing><responseProcessing/>")
+    == ["8 error: <assessmentItem> can have only one <responseProcessing>"]
+  expect changed(" responseIdentifier='G2'", "")
+    == ["6 error: <textEntryInteraction> needs the attribute responseIdentifier"]
+  expect judged(Multipart {
+    outcomes: outcome_xml("SCORE") + outcome_xml("MAXSCORE", "masteryValue='1'"),
+  }) == [outside(4, "masteryValue on MAXSCORE")]
+}
