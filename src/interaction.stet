@@ -23,6 +23,18 @@ table can_bind(kind: Kind, cardinality: Cardinality) -> Bool {
 // `labels` has each choice's wording, under its id.
 pub data Interaction { kind: Kind, cardinality: Cardinality, input: Input, labels: Map<Text, Text> }
 
+// The names that a choice can't have, beside SCORE, MAXSCORE and those of its own interaction.
+pub data TakenNames { responses: Set<Text>, choices: Set<Text> = Set() }
+
+pub const taken_by_template = TakenNames { responses: Set.of([Text("RESPONSE")]) }
+
+// Takes the names of an interaction's choices, even if the rest of it can't be read.
+pub fn TakenNames.add_choices(edit self, element: Element) {
+  for child in fields.elements(element) {
+    if child.attribute("identifier") is some(id) { @choices.add(id.value.trim()) }
+  }
+}
+
 // Returns the item's interactions, of which it has to have at least one.
 pub fn all_in(item: Element, edit found: Findings) -> List<(Kind, read Element)> {
   from item
@@ -73,7 +85,13 @@ fn collect(parent: Element, edit all: List<(Kind, read Element)>) {
   }
 }
 
-pub fn parse(kind: Kind, element: Element, response: Element, edit found: Findings) -> Interaction {
+pub fn parse(
+  kind: Kind,
+  element: Element,
+  response: Element,
+  taken: TakenNames,
+  edit found: Findings,
+) -> Interaction {
   claim found.keeps(old found)
   claim if succeeds { question.can_be_answered(result.cardinality, result.input) }
   claim if succeeds and element.name == kind.element {
@@ -93,7 +111,7 @@ pub fn parse(kind: Kind, element: Element, response: Element, edit found: Findin
     return Interaction { kind, cardinality, input, labels: Map() }
   }
 
-  labels = read_labels(kind, element, edit found)
+  labels = read_labels(kind, element, taken, edit found)
   (fewest, most) = match kind {
     :order => order_limits(element, labels.size, edit found)
     :choice => choice_limits(element, cardinality, labels.size, edit found)
@@ -135,7 +153,12 @@ fn read_base_type(kind: Kind, response: Element, edit found: Findings) -> Text {
   fail Unusable {}
 }
 
-fn read_labels(kind: Kind, element: Element, edit found: Findings) -> Map<Text, Text> {
+fn read_labels(
+  kind: Kind,
+  element: Element,
+  taken: TakenNames,
+  edit found: Findings,
+) -> Map<Text, Text> {
   claim found.keeps(old found)
   claim if succeeds and element.name == kind.element {
     declared.are_ids(result.keys(), declared.choices(element))
@@ -149,11 +172,11 @@ fn read_labels(kind: Kind, element: Element, edit found: Findings) -> Map<Text, 
     invariant if labels.size == at { declared.are_ids(labels.keys(), choices[..at]) }
 
     id = fields.word(choice, "identifier")
-    if labels.has(id) {
+    if labels.has(id) or taken.choices.has(id) {
       found.error(choice.line, "another choice already has the identifier {id}")
     }
 
-    if id is "RESPONSE" | "SCORE" | "MAXSCORE" {
+    if id is "SCORE" | "MAXSCORE" or taken.responses.has(id) {
       found.error(choice.line, "{id} names a variable, so it can't also name a choice")
     }
 

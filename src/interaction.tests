@@ -9,7 +9,7 @@ fn outcome(kind: Kind, attributes: Str, declared: Str, ids: Str = "A B C") -> Li
   response = xml.parse("<r cardinality='{cardinality}' baseType='{base_type else "identifier"}'/>")
 
   var found = Findings {}
-  interaction = parse(kind, element, response, edit found) catch Unusable(_) {
+  interaction = parse(kind, element, response, taken_by_template, edit found) catch Unusable(_) {
     return listed(found)
   }
 
@@ -79,6 +79,7 @@ test "two choices can't share an identifier" {
 }
 
 test "a choice can't have a variable's name" {
-  expect outcome(:choice, "", "single", ids: "A SCORE")
-    == ["3 error: SCORE names a variable, so it can't also name a choice", "0 to 1"]
+  name = each("RESPONSE", "SCORE", "MAXSCORE")
+  expect outcome(:choice, "", "single", ids: "A {name}")
+    == ["3 error: {name} names a variable, so it can't also name a choice", "0 to 1"]
 }

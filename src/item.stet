@@ -205,7 +205,7 @@ fn read_response(root: Element, edit found: Findings) -> Response {
   (kind, element) = only_interaction(root, edit found)
   identifier = fields.word(element, "responseIdentifier")
   declaration = only_declaration(root, identifier, element.line, edit found)
-  part.bind(kind, element, declaration, edit found)
+  part.bind(kind, element, declaration, interaction.taken_by_template, edit found)
 }
 
 fn only_interaction(root: Element, edit found: Findings) -> (Kind, read Element) {

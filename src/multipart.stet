@@ -3,10 +3,10 @@
 import ./declared
 import ./fields { Unusable }
 import ./findings { Findings }
-import ./interaction { Kind }
-import ./part { Part, Response }
+import ./interaction { Kind, TakenNames }
+import ./part { Part }
 import ./question { Scoring }
-import ./rules { Rule, Rules }
+import ./rules { Rules }
 import ./xml { Element }
 
 // Returns the parts in the body's order. It reads them all before it fails, so that a mistake in
@@ -25,25 +25,17 @@ pub fn parts(root: Element, written: Rules, edit found: Findings) -> List<Part> 
   declarations = by_name(elements, edit found)
 
   var all = List<Part>(), used = Set<Text>()
+  var taken = TakenNames { responses: Set.of(declarations.keys()) }
   for (kind, asking) in asked {
     name = fields.word(asking, "responseIdentifier")
     if used.has(name) {
       found.error(asking.line, "another interaction already uses the response {name}")
-      continue
+    } else if read_part(kind, asking, declarations, written, taken, edit found) is some(read) {
+      all.push(read)
     }
 
     used.add(name)
-    rule = written.by_response.get(name)
-    if rule is none and not written.has_unchecked {
-      found.warning(asking.line, "no rule scores the response {name}")
-    }
-
-    declaration = declarations.get(name) else {
-      part.report_undeclared(name, asking.line, edit found)
-      continue
-    }
-
-    all.push(read_part(kind, asking, declaration, rule, edit found) catch Unusable(_) { continue })
+    taken.add_choices(asking)
   }
 
   check_names(declarations, used, written, edit found)
@@ -124,18 +116,31 @@ fn check_names(
   if is_in_doubt { fail Unusable {} }
 }
 
+// Returns none if the part's scoring isn't certain.
 fn read_part(
   kind: Kind,
   asking: Element,
-  declaration: Element,
-  rule: read Rule?,
+  declarations: Map<Text, read Element>,
+  written: Rules,
+  taken: TakenNames,
   edit found: Findings,
-) -> Part {
-  bound = part.bind(kind, asking, declaration, edit found)
-  scorer = "the rule for {bound.identifier}"
+) -> Part? {
+  name = fields.word(asking, "responseIdentifier")
+  rule = written.by_response.get(name)
+  if rule is none and not written.has_unchecked {
+    found.warning(asking.line, "no rule scores the response {name}")
+  }
+
+  declaration = declarations.get(name) else {
+    part.report_undeclared(name, asking.line, edit found)
+    return none
+  }
+
+  bound = part.bind(kind, asking, declaration, taken, edit found) catch Unusable(_) { return none }
+  scorer = "the rule for {name}"
   scoring: Scoring = match rule?.gain {
     some(:if_correct(award, _)) => bound.matched(award, scorer, edit found)
-    some(:mapped) => bound.mapped(scorer, edit found)
+    some(:mapped) => bound.mapped(scorer, edit found) catch Unusable(_) { return none }
     none => :unscored
   }
 

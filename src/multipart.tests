@@ -135,3 +135,37 @@ test "what leaves the scoring unknown gets one finding, and no key" {
     outcomes: outcome_xml("SCORE") + outcome_xml("MAXSCORE", "masteryValue='1'"),
   }) == [outside(4, "masteryValue on MAXSCORE")]
 }
+
+// Two choice interactions, on lines 5 and 6, whose correct answers are A and B.
+fn with_choices(first: [Text], second: [Text]) -> Multipart {
+  Multipart {
+    ..open_ended(),
+    responses: [gap_response("G1", "A"), gap_response("G2", "B")].map(
+      declaration => declaration.replace("string", "identifier")
+    ),
+    body: [
+      choices_xml("choiceInteraction", "", first).replace_first("RESPONSE", "G1"),
+      choices_xml("choiceInteraction", "", second).replace_first("RESPONSE", "G2"),
+    ],
+    rules: [match_rule("G1"), match_rule("G2")],
+  }
+}
+
+test "a choice can't be named like any variable, but the key stays" {
+  name = each("G1", "G2", "SCORE", "MAXSCORE")
+  expect judged(with_choices(["A", name], ["B"]))
+    == ["5 error: {name} names a variable, so it can't also name a choice", "total 2"]
+}
+
+test "RESPONSE can name a choice if it names no response" {
+  expect judged(with_choices(["A", "RESPONSE"], ["B"])) == ["total 2"]
+}
+
+test "a choice can't be named like an earlier one, and the key stays unless they share a part" {
+  repeated = "6 error: another choice already has the identifier C"
+  expect judged(with_choices(["A", " C "], ["B", "C"])) == [repeated, "total 2"]
+  expect judged(with_choices(["A"], ["B", "C", "C"])) == [repeated]
+
+  unreadable = with_choices(["A", "C"], ["B", "C"]).xml().replace_first("single", "record")
+  expect judged_text(unreadable) == [outside(2, "record cardinality"), repeated]
+}

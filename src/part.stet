@@ -2,7 +2,7 @@
 import ./declared
 import ./fields { Unusable }
 import ./findings { Findings }
-import ./interaction { Interaction, Kind }
+import ./interaction { Interaction, Kind, TakenNames }
 import ./points { one_point }
 import ./question { Award, Mapping, Question, Scoring }
 import ./response
@@ -71,7 +71,13 @@ pub spec fn Response.is_consistent(self) -> Bool {
     }
 }
 
-pub fn bind(kind: Kind, asking: Element, declaration: Element, edit found: Findings) -> Response {
+pub fn bind(
+  kind: Kind,
+  asking: Element,
+  declaration: Element,
+  taken: TakenNames,
+  edit found: Findings,
+) -> Response {
   claim found.keeps(old found)
   claim if succeeds { result.is_consistent() }
   claim if succeeds and found.is_clean() { result.has_usable_values(declaration) }
@@ -79,7 +85,7 @@ pub fn bind(kind: Kind, asking: Element, declaration: Element, edit found: Findi
     result.is_read_from(asking, declaration)
   }
 
-  asked = interaction.parse(kind, asking, declaration, edit found)
+  asked = interaction.parse(kind, asking, declaration, taken, edit found)
   var bound = Response {
     line: declaration.line,
     identifier: fields.word(declaration, "identifier"),

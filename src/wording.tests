@@ -191,7 +191,13 @@ fn runs_together(name: Str) -> Bool {
   choices = xml.parse("<i><simpleChoice identifier='A'>1<{name}>2</{name}>3</simpleChoice></i>")
   response = xml.parse("<r cardinality='single' baseType='identifier'/>")
   var found = Findings {}
-  label = interaction.parse(:choice, choices, response, edit found).labels["A"]
+  label = interaction.parse(
+    :choice,
+    choices,
+    response,
+    interaction.taken_by_template,
+    edit found,
+  ).labels["A"]
   ["12", "23", "13"].any(pair => label.contains(pair))
 }
 
