@@ -1,0 +1,374 @@
+// The owner's worked examples of questions with rules, each with its whole report.
+import ./report
+import ./review
+import ./subset
+
+fn printed(title: Str, inside: Str) -> Text {
+  attributes = "identifier='q' title='{title}' adaptive='false' timeDependent='false'"
+  start = "<assessmentItem xmlns='{subset.namespace}' {attributes}>"
+  report.for_file("q.xml", review.check("{start}\n{inside}\n</assessmentItem>\n"))
+}
+
+const score = "<variable identifier='SCORE'/>"
+const one = "<baseValue baseType='integer'>1</baseValue>"
+
+// This takes six lines.
+fn rule(condition: Str, value: Str) -> Text {
+  action = "<setOutcomeValue identifier='SCORE'>{value}</setOutcomeValue>"
+  "<responseCondition>\n<responseIf>\n{condition}\n{action}\n</responseIf>\n</responseCondition>"
+}
+
+fn matches(given: Str, correct: Str) -> Text {
+  "<match><variable identifier='{given}'/><correct identifier='{correct}'/></match>"
+}
+
+fn answered(name: Str) -> Text {
+  "<not><isNull><variable identifier='{name}'/></isNull></not>"
+}
+
+fn if_correct(name: Str, value: Str = one) -> Text {
+  rule(matches(name, name), "<sum>{score}{value}</sum>")
+}
+
+fn if_answered(name: Str) -> Text {
+  rule(answered(name), "<sum>{score}<mapResponse identifier='{name}'/></sum>")
+}
+
+// `kind` is the cardinality, and then any base type other than identifier.
+fn declare(name: Str, kind: Str, correct: Str, mapping: Str = "") -> Text {
+  (cardinality, base_type) = kind.cut(' ')
+  start = "<responseDeclaration identifier='{name}' cardinality='{cardinality}' baseType='{base_type else "identifier"}'>"
+  values = correct.words().map(value => "<value>{value}</value>").join("")
+  var lines: List<Text> = [start]
+  if not correct.is_empty() { lines.push("<correctResponse>{values}</correctResponse>") }
+  if not mapping.is_empty() { lines.push(mapping) }
+  "{lines.join("\n")}\n</responseDeclaration>"
+}
+
+test "three gaps of three kinds, with operands in either order" {
+  city_points = """
+    <mapping><mapEntry mapKey='Paris' mappedValue='2'/><mapEntry mapKey='paris' mappedValue='1'/></mapping>
+    """
+  swapped = rule(
+    "<match><correct identifier='YEAR'/><variable identifier='YEAR'/></match>",
+    "<sum><baseValue baseType='float'>0.5</baseValue>{score}</sum>",
+  )
+  inside = """
+    {declare("YEAR", "single integer", "1789")}
+    {declare("CITY", "single string", "Paris", city_points)}
+    {declare("RIVER", "single", "S")}
+    <outcomeDeclaration identifier='SCORE' cardinality='single' baseType='float' normalMaximum='3.5'/>
+    <itemBody>
+    <p>The capital is <textEntryInteraction responseIdentifier='CITY'/>.</p>
+    <p>It lies on the <inlineChoiceInteraction responseIdentifier='RIVER' shuffle='false'>
+    <inlineChoice identifier='S'>Seine</inlineChoice>
+    <inlineChoice identifier='L'>Loire</inlineChoice>
+    </inlineChoiceInteraction>.</p>
+    <p>The Bastille fell in <textEntryInteraction responseIdentifier='YEAR'/>.</p>
+    </itemBody>
+    <responseProcessing>
+    {if_correct("RIVER")}
+    {swapped}
+    {if_answered("CITY")}
+    </responseProcessing>
+    """
+  expect printed("France", inside) == """
+    q.xml: SOUND
+      Question: q, "France"
+      Part 1:   CITY
+        Task:     Text entry, type a string
+        Scoring:  the points below
+          "Paris"        2
+          "paris"        1
+          anything else  0
+        Correct:  "Paris" (2 points)
+        Best:     "Paris" (2 points)
+      Part 2:   RIVER
+        Task:     Drop-down choice, pick up to 1 of 2
+        Scoring:  1 point for the correct answer, and 0 for any other
+          S    Seine
+          L    Loire
+        Correct:  S (1 point)
+        Best:     S (1 point)
+      Part 3:   YEAR
+        Task:     Text entry, type an integer
+        Scoring:  0.5 points for the correct answer, and 0 for any other
+        Correct:  1789 (0.5 points)
+        Best:     1789 (0.5 points)
+      Total:    3.5 points
+      Maximum:  3.5 (normalMaximum)
+
+    """
+}
+
+test "each part keeps its own limits and bounds" {
+  gases_points = """
+    <mapping defaultValue='-1'><mapEntry mapKey='He' mappedValue='2'/><mapEntry mapKey='Ne' mappedValue='1'/><mapEntry mapKey='Ar' mappedValue='1'/></mapping>
+    """
+  metals_points = """
+    <mapping upperBound='1.5'><mapEntry mapKey='Fe' mappedValue='1'/><mapEntry mapKey='Cu' mappedValue='1'/></mapping>
+    """
+  swapped = rule(answered("METALS"), "<sum><mapResponse identifier='METALS'/>{score}</sum>")
+  inside = """
+    {declare("GASES", "multiple", "He Ne", gases_points)}
+    {declare("METALS", "multiple", "Fe Cu", metals_points)}
+    <outcomeDeclaration identifier='SCORE' cardinality='single' baseType='float' masteryValue='4.5'/>
+    <outcomeDeclaration identifier='MAXSCORE' cardinality='single' baseType='float'><defaultValue><value>6</value></defaultValue></outcomeDeclaration>
+    <itemBody>
+    <choiceInteraction responseIdentifier='GASES' shuffle='false' maxChoices='2'>
+    <simpleChoice identifier='He'>Helium</simpleChoice>
+    <simpleChoice identifier='N'>Nitrogen</simpleChoice>
+    <simpleChoice identifier='Ne'>Neon</simpleChoice>
+    <simpleChoice identifier='Ar'>Argon</simpleChoice>
+    </choiceInteraction>
+    <choiceInteraction responseIdentifier='METALS' shuffle='false' maxChoices='0'>
+    <simpleChoice identifier='Fe'>Iron</simpleChoice>
+    <simpleChoice identifier='Cu'>Copper</simpleChoice>
+    <simpleChoice identifier='S'>Sulfur</simpleChoice>
+    </choiceInteraction>
+    </itemBody>
+    <responseProcessing>
+    {if_answered("GASES")}
+    {swapped}
+    </responseProcessing>
+    """
+  expect printed("Elements", inside) == """
+    q.xml: FAULTY
+    q.xml:11: error: the declared maximum is out of reach: MAXSCORE is 6, but the best possible score is 4.5
+      Question: q, "Elements"
+      Part 1:   GASES
+        Task:     Choice, pick up to 2 of 4
+        Scoring:  the points below added up
+          He   2  Helium
+          N   -1  Nitrogen
+          Ne   1  Neon
+          Ar   1  Argon
+        Correct:  He, Ne (3 points)
+        Best:     He, Ne (3 points)
+      Part 2:   METALS
+        Task:     Choice, pick up to 3 of 3
+        Scoring:  the points below added up, at most 1.5
+          Fe  1  Iron
+          Cu  1  Copper
+          S   0  Sulfur
+        Correct:  Fe, Cu (1.5 points)
+        Best:     Fe, Cu (1.5 points)
+      Total:    4.5 points
+      Maximum:  6 (MAXSCORE, OUT OF REACH)
+
+    """
+}
+
+test "a gap that no rule scores puts the maximum out of reach" {
+  inside = """
+    {declare("GAP1", "single string", "go")}
+    {declare("GAP2", "single string", "went")}
+    {declare("GAP3", "single string", "gone")}
+    <outcomeDeclaration identifier='SCORE' cardinality='single' baseType='float' normalMaximum='3' masteryValue='2.5'/>
+    <itemBody>
+    <p>Today I <textEntryInteraction responseIdentifier='GAP1'/>.</p>
+    <p>Yesterday I <textEntryInteraction responseIdentifier='GAP2'/>.</p>
+    <p>I have <textEntryInteraction responseIdentifier='GAP3'/>.</p>
+    </itemBody>
+    <responseProcessing>
+    {if_correct("GAP1")}
+    {if_correct("GAP2")}
+    </responseProcessing>
+    """
+  expect printed("Verbs", inside) == """
+    q.xml: FAULTY
+    q.xml:11: error: the declared maximum is out of reach: normalMaximum is 3, but the best possible score is 2
+    q.xml:11: error: the pass mark is out of reach: masteryValue is 2.5, but the best possible score is 2
+    q.xml:15: warning: no rule scores the response GAP3
+      Question: q, "Verbs"
+      Part 1:   GAP1
+        Task:     Text entry, type a string
+        Scoring:  1 point for the correct answer, and 0 for any other
+        Correct:  "go" (1 point)
+        Best:     "go" (1 point)
+      Part 2:   GAP2
+        Task:     Text entry, type a string
+        Scoring:  1 point for the correct answer, and 0 for any other
+        Correct:  "went" (1 point)
+        Best:     "went" (1 point)
+      Part 3:   GAP3
+        Task:     Text entry, type a string
+        Scoring:  none, since no rule scores it
+        Correct:  "gone" (0 points)
+        Best:     "gone" (0 points)
+      Total:    2 points
+      Maximum:  3 (normalMaximum, OUT OF REACH)
+
+    """
+}
+
+test "parts that can only lose points come off the start" {
+  hint_points = """
+    <mapping><mapEntry mapKey='H1' mappedValue='-1'/><mapEntry mapKey='H2' mappedValue='-2'/></mapping>
+    """
+  tool_points = """
+    <mapping><mapEntry mapKey='T1' mappedValue='-3'/><mapEntry mapKey='T2' mappedValue='-0.5'/></mapping>
+    """
+  inside = """
+    {declare("HINT", "single", "", hint_points)}
+    {declare("TOOL", "single", "", tool_points)}
+    <outcomeDeclaration identifier='SCORE' cardinality='single' baseType='float' normalMaximum='4.5'><defaultValue><value>5</value></defaultValue></outcomeDeclaration>
+    <itemBody>
+    <choiceInteraction responseIdentifier='HINT' shuffle='false'>
+    <simpleChoice identifier='H1'>A small hint</simpleChoice>
+    <simpleChoice identifier='H2'>A large hint</simpleChoice>
+    </choiceInteraction>
+    <p>Measure it with a <inlineChoiceInteraction responseIdentifier='TOOL' shuffle='false' required='true'>
+    <inlineChoice identifier='T1'>laser</inlineChoice>
+    <inlineChoice identifier='T2'>ruler</inlineChoice>
+    </inlineChoiceInteraction>.</p>
+    </itemBody>
+    <responseProcessing>
+    {if_answered("HINT")}
+    {if_answered("TOOL")}
+    </responseProcessing>
+    """
+  expect printed("Costs", inside) == """
+    q.xml: SOUND
+      Question: q, "Costs"
+      Part 1:   HINT
+        Task:     Choice, pick up to 1 of 2
+        Scoring:  the points below
+          H1  -1  A small hint
+          H2  -2  A large hint
+        Correct:  none declared
+        Best:     leave it blank (0 points)
+      Part 2:   TOOL
+        Task:     Drop-down choice, pick 1 of 2
+        Scoring:  the points below
+          T1    -3  laser
+          T2  -0.5  ruler
+        Correct:  none declared
+        Best:     T2 (-0.5 points)
+      Start:    5 points
+      Total:    4.5 points
+      Maximum:  4.5 (normalMaximum)
+
+    """
+}
+
+test "one part with a rule is laid out as a part, and a start of 0 isn't shown" {
+  inside = """
+    {declare("ORDER", "ordered", "Me V E")}
+    <outcomeDeclaration identifier='SCORE' cardinality='single' baseType='float' normalMaximum='2'><defaultValue><value>0</value></defaultValue></outcomeDeclaration>
+    <itemBody>
+    <orderInteraction responseIdentifier='ORDER' shuffle='false'>
+    <simpleChoice identifier='E'>Earth</simpleChoice>
+    <simpleChoice identifier='Me'>Mercury</simpleChoice>
+    <simpleChoice identifier='V'>Venus</simpleChoice>
+    </orderInteraction>
+    </itemBody>
+    <responseProcessing>
+    {if_correct("ORDER", "<baseValue baseType='integer'>2</baseValue>")}
+    </responseProcessing>
+    """
+  expect printed("Planets", inside) == """
+    q.xml: SOUND
+      Question: q, "Planets"
+      Part 1:   ORDER
+        Task:     Ordering, arrange 3 of 3
+        Scoring:  2 points for the correct answer, and 0 for any other
+          E     Earth
+          Me    Mercury
+          V     Venus
+        Correct:  Me then V then E (2 points)
+        Best:     Me then V then E (2 points)
+      Total:    2 points
+      Maximum:  2 (normalMaximum)
+
+    """
+}
+
+test "two parts share a choice's name" {
+  gap2_points = """
+    <mapping><mapEntry mapKey='A' mappedValue='1'/><mapEntry mapKey='C' mappedValue='2'/></mapping>
+    """
+  inside = """
+    {declare("GAP1", "single", "A")}
+    {declare("GAP2", "single", "A", gap2_points)}
+    <outcomeDeclaration identifier='SCORE' cardinality='single' baseType='float' normalMaximum='3'/>
+    <itemBody>
+    <p>Before cat comes <inlineChoiceInteraction responseIdentifier='GAP1' shuffle='false'>
+    <inlineChoice identifier='A'>a</inlineChoice>
+    <inlineChoice identifier='B'>an</inlineChoice>
+    </inlineChoiceInteraction>.</p>
+    <p>Before sun comes <inlineChoiceInteraction responseIdentifier='GAP2' shuffle='false'>
+    <inlineChoice identifier='A'>a</inlineChoice>
+    <inlineChoice identifier='C'>the</inlineChoice>
+    </inlineChoiceInteraction>.</p>
+    </itemBody>
+    <responseProcessing>
+    {if_correct("GAP1")}
+    {if_answered("GAP2")}
+    </responseProcessing>
+    """
+  expect printed("Articles", inside) == """
+    q.xml: FAULTY
+    q.xml:6: warning: the correct answer earns 1 point, but another earns 2
+    q.xml:16: error: another choice already has the identifier A
+      Question: q, "Articles"
+      Part 1:   GAP1
+        Task:     Drop-down choice, pick up to 1 of 2
+        Scoring:  1 point for the correct answer, and 0 for any other
+          A    a
+          B    an
+        Correct:  A (1 point)
+        Best:     A (1 point)
+      Part 2:   GAP2
+        Task:     Drop-down choice, pick up to 1 of 2
+        Scoring:  the points below
+          A  1  a
+          C  2  the
+        Correct:  A (1 point)
+        Best:     C (2 points)
+      Total:    3 points
+      Maximum:  3 (normalMaximum)
+
+    """
+}
+
+// Two gaps, with the rules from line 14 on if both are declared.
+fn verbs(declared: Size, second_gap: Str, written: [Text]) -> Text {
+  responses = [declare("GAP1", "single string", "go"), declare("GAP2", "single string", "went")]
+  """
+    {responses[..declared].join("\n")}
+    <outcomeDeclaration identifier='SCORE' cardinality='single' baseType='float' normalMaximum='{declared}'/>
+    <itemBody>
+    <p>Today I <textEntryInteraction responseIdentifier='GAP1'/>.</p>
+    <p>Yesterday I <textEntryInteraction responseIdentifier='{second_gap}'/>.</p>
+    </itemBody>
+    <responseProcessing>
+    {written.join("\n")}
+    </responseProcessing>
+    """
+}
+
+const no_key = "  No marking key, because of the findings above.\n"
+
+test "a rule that overwrites, has an else, mixes two responses or comes second is unchecked" {
+  first = if_correct("GAP1")
+  second = if_correct("GAP2")
+  zero = "<setOutcomeValue identifier='SCORE'>{one.replace("1", "0")}</setOutcomeValue>"
+  with_else = first.replace("</responseIf>", "</responseIf>\n<responseElse>{zero}</responseElse>")
+  case: (List<Text>, Int) = each(
+    ([first, rule(matches("GAP2", "GAP2"), one)], 20),
+    ([with_else, second], 14),
+    ([first, rule(matches("GAP2", "GAP1"), "<sum>{score}{one}</sum>")], 20),
+    ([first, second, first], 26),
+  )
+  finding = "q.xml:{case.1}: unchecked: this response rule is outside the supported subset"
+  expect printed("Verbs", verbs(2, "GAP2", case.0)) == "q.xml: UNCHECKED\n{finding}\n{no_key}"
+}
+
+test "a shared response and a rule for an undeclared one are mistakes, with no key" {
+  expect printed("Verbs", verbs(1, "GAP1", [if_correct("GAP1")]))
+    == "q.xml: FAULTY\nq.xml:8: error: another interaction already uses the response GAP1\n{no_key}"
+  three = [if_correct("GAP1"), if_correct("GAP2"), if_correct("GAP3")]
+  expect printed("Verbs", verbs(2, "GAP2", three))
+    == "q.xml: FAULTY\nq.xml:26: error: the response GAP3 isn't declared\n{no_key}"
+}
