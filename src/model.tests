@@ -2,7 +2,9 @@
 // question as its author would describe it, and calls nothing of the checker's.
 import ./report
 import ./review
-import ./samples { Sample, choices_xml, outcome_xml, text_box }
+import ./samples {
+  Multipart, Sample, choices_xml, gap, mapping_rule, match_rule, outcome_xml, text_box,
+}
 
 type Halves = Int where -6 <= it <= 6  // The model counts in half points.
 type Limit = Int where 0 <= it <= 4
@@ -256,4 +258,150 @@ test "a typed correct answer earns its point only if it can be typed" (marking: 
     Map<Text, Int>.of_pairs([("leave it blank", 0), (typed, earns)]),
     marking,
   )
+}
+
+type Asking = choose(Shape, fewest: Limit?, most: Limit?) | drop_down(is_required: Bool) | box
+type Scorer = by_match(Maximum) | by_mapping | nothing
+
+// A part whose choices, or whose listed answers, are its name with each Id after it.
+data DrawnPart {
+  asking: Asking,
+  scorer: Scorer,
+  worth: [Halves; 4],
+  marking: Marking,
+  correct: List<Id>,
+}
+
+type DrawnParts = List<DrawnPart> where 1 <= it.size <= 3
+
+fn DrawnPart.shape(self) -> Shape {
+  if @asking is :choose(shape, _, _) { shape } else { :single }
+}
+
+fn DrawnPart.right(self) -> [Id] {
+  @correct.first_items(if @shape() == :single { 1 } else { 4 })
+}
+
+fn DrawnPart.declaration(self, name: Str) -> Text {
+  lines = Sample {
+    ..@marking.sample(),
+    cardinality: @shape().name,
+    base_type: if @asking is :box { "string" } else { "identifier" },
+    correct: @right().map(id => "{name}{id.name}"),
+    entries: Id.all.map(id => "mapKey='{name}{id.name}' mappedValue='{decimal(@worth[Int(id)])}'"),
+  }.xml()
+    .lines()
+    .map(line => Text(line))
+  lines[1..5].join("").replace("RESPONSE", name)
+}
+
+fn DrawnPart.interaction(self, name: Str) -> Text {
+  ids = Id.all.map(id => "{name}{id.name}")
+  written = match @asking {
+    :box => gap(name)
+    :drop_down(is_required) => {
+      choices = choices_xml("inlineChoiceInteraction", "required='{is_required}'", ids)
+      "<p>{choices.replace("simpleChoice", "inlineChoice")}</p>"
+    }
+    :choose(shape, fewest, most) => {
+      var limits = ""
+      if fewest is some(count) { limits.add(" minChoices='{count}'") }
+      if most is some(count) { limits.add(" maxChoices='{count}'") }
+      choices_xml(
+        if shape == :ordered { "orderInteraction" } else { "choiceInteraction" },
+        limits,
+        ids,
+      )
+    }
+  }
+
+  written.replace("RESPONSE", name)
+}
+
+// Returns what the part's rule adds for each answer, which is written as the report would write it.
+fn DrawnPart.gains(self, name: Str) -> Map<Text, Int> {
+  (fewest, most): (Int?, Int?) = match @asking {
+    :choose(_, least, limit) => (least, limit)
+    :drop_down(is_required) => (if is_required { 1 } else { 0 }, 1)
+    :box => (0, 1)
+  }
+
+  var gains = Map<Text, Int>()
+  if @asking is :box {
+    gains[`"0"`] = if @scorer is :by_mapping { @marking.bound(@marking.default) } else { 0 }
+  }
+
+  for answer in arrangements().filter(each => is_valid(@shape(), fewest, most, each.size)) {
+    if answer.is_empty() {
+      gains["leave it blank"] = 0
+      continue
+    }
+
+    is_right = if @shape() == :ordered {
+      answer == @right()
+    } else {
+      answer.size == @right().size and answer.all(id => @right().has(id))
+    }
+
+    written =
+      answer.map(id => "{name}{id.name}").join(if @shape() == :ordered { " then " } else { ", " })
+    gains[if @asking is :box { "\"{written}\"" } else { written }] = match @scorer {
+      :by_match(halves) => if is_right { halves } else { 0 }
+      :by_mapping => @marking.bound(answer.sum(id => Int(@worth[Int(id)])))
+      :nothing => 0
+    }
+  }
+
+  gains
+}
+
+test "a question with rules agrees with trying its parts' answers in every combination" (
+  parts: DrawnParts,
+  start: Halves?,
+  marking: Marking,
+) {
+  numbers = "normalMaximum='{decimal(marking.maximum)}'{marking.thresholds()}"
+  outcomes = outcome_xml("SCORE", numbers, start.map(halves => decimal(halves)) else "")
+  var sample = Multipart { responses: [], outcomes, body: [], rules: [] }
+  var gains = List<Map<Text, Int>>(), totals = Set.of([Int(start else 0)])
+  for at, drawn in parts {
+    name = "P{at}"
+    sample.responses.insert(0, drawn.declaration(name))
+    sample.body.push(drawn.interaction(name))
+    match drawn.scorer {
+      :by_match(halves) =>
+        sample.rules.insert(at % 2 * sample.rules.size, match_rule(name, decimal(halves)))
+      :by_mapping => sample.rules.push(mapping_rule(name))
+      :nothing => {}
+    }
+
+    gains.push(drawn.gains(name))
+    totals = Set.of(totals.keys().flat_map(total => gains[at].values().map(gain => total + gain)))
+  }
+
+  printed = report.for_file("q", review.check(sample.xml()))
+  if sample.rules.is_empty() or totals.is_empty() {
+    expect not printed.starts_with("q: SOUND") and not printed.contains("Best:")
+    return
+  }
+
+  // The answers that are printed can be given, and earn the highest total.
+  top = totals.keys().max() else panic("there are totals")
+  answers = printed.lines().filter_map(line => line.strip_prefix("    Best:     "))
+  expect answers.size == parts.size
+  var earned = Int(start else 0)
+  for at, line in answers {
+    (answer, score) = line.cut_text(" (")
+    gain = gains[at].get(answer) else panic("a student can give {answer}")
+    expect (score else "").cut(' ').0 == decimal(gain)
+    earned += gain
+  }
+
+  expect earned == top and printed.contains("  Total:    {decimal(top)} point")
+  expect printed.contains("error: the declared maximum is out") == (top < marking.maximum)
+  expect printed.contains("error: the pass mark is out")
+    == (marking.pass_mark is some(mark) and top < mark)
+  expect printed.contains("error: the declared minimum is out")
+    == (marking.minimum is some(least) and top < least)
+  expect printed.count("warning: no rule scores") == parts.count(drawn => drawn.scorer is :nothing)
 }
