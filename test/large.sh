@@ -87,6 +87,29 @@ question "cardinality='single' baseType='string'" one_entry strangers > stranger
 expect_report strangers.xml 3 'strangers.xml: UNCHECKED'
 [ "$(wc -c < out)" -lt 25000000 ] || { echo "strangers.xml: the report is too long"; exit 1; }
 
+# Prints a question with $1 drop-downs, each worth 9 billion points by a rule of its own.
+many_parts() {
+  echo "<assessmentItem xmlns='$qti' identifier='big' title='Big' timeDependent='false'>"
+  numbered "$1" "<responseDeclaration identifier='G%d' cardinality='single' baseType='identifier'>\
+<mapping><mapEntry mapKey='c%d' mappedValue='9e9'/></mapping></responseDeclaration>\n"
+  echo "<outcomeDeclaration identifier='SCORE' cardinality='single' baseType='integer'/>"
+  echo "<itemBody><p>"
+  numbered "$1" "<inlineChoiceInteraction responseIdentifier='G%d'>\
+<inlineChoice identifier='c%d'/></inlineChoiceInteraction>\n"
+  echo "</p></itemBody><responseProcessing>"
+  numbered "$1" "<responseCondition><responseIf><not><isNull><variable identifier='G%d'/></isNull>\
+</not><setOutcomeValue identifier='SCORE'><sum><variable identifier='SCORE'/>\
+<mapResponse identifier='G%d'/></sum></setOutcomeValue></responseIf></responseCondition>\n"
+  echo "</responseProcessing></assessmentItem>"
+}
+
+# 10,000 parts may take a few seconds. Ten times as many would take minutes if any step searched all
+# the parts for each one.
+many_parts 10000 > parts.xml
+timeout 5 "$PROGRAM" parts.xml > out || { echo "parts.xml: wasn't sound within 5 s"; exit 1; }
+many_parts 100000 > parts.xml
+expect_report parts.xml 0 'Total:    900000000000000 points'
+
 # A file of over 100 MB isn't read, and the files after it are still checked.
 head -c 100000000 /dev/zero > video.xml
 expect_report video.xml 3 'video.xml: UNCHECKED'
