@@ -4,9 +4,13 @@ import ./question { BoxType, Choices, Mapping, Question, can_give, earned, worth
 
 pub data Best { answer: List<Text>, score: Score }
 
+// No score is further from 0 than this, since a set of choices has fewer than 2^32.
+pub const largest_score: Score = ((1 << 32) - 1) * (1 << 63)
+
 pub fn find(question: Question) -> Best {
   claim can_give(question, result.answer)
   claim result.score == earned(question, result.answer)
+  claim -largest_score <= result.score <= largest_score
   claim every other: List<Text> {
     if can_give(question, other) { earned(question, other) <= result.score }
   }

@@ -192,6 +192,7 @@ pub spec fn is_mapping(mapping: Mapping, element: Element, input: Input) -> Bool
 }
 
 pub spec fn has_mapping(response: Element, mapping: Mapping, input: Input) -> Bool {
+  opaque
   children(response, "mapping") is [element] and is_mapping(mapping, element, input)
 }
 
@@ -224,10 +225,12 @@ const qti = "http://www.imsglobal.org/xsd/imsqti_v2p1"
 
 // Returns the item's <responseCondition> elements.
 pub spec fn rules(root: Element) -> List<Element> {
-  elements(root)
-    .filter(child => child.name == "responseProcessing")
-    .flat_map(processing => elements(processing))
-    .filter(child => child.name == "responseCondition" and child.namespace == qti)
+  elements(root).flat_map(child => rules_in(child))
+}
+
+pub spec fn rules_in(parent: Element) -> List<Element> {
+  if parent.name != "responseProcessing" { return [] }
+  elements(parent).filter(child => child.name == "responseCondition" and child.namespace == qti)
 }
 
 // Whether it's this element of QTI's, with this many attributes and no text of its own.
@@ -306,10 +309,13 @@ pub spec fn are_supported_rules(conditions: [Element]) -> Bool {
 
 // Whether the item names a template, or says where to find one.
 pub spec fn names_template(root: Element) -> Bool {
-  any processing in children(root, "responseProcessing") {
-    attribute(processing, "template") is not none
-      or attribute(processing, "templateLocation") is not none
-  }
+  any child in elements(root) { is_processing_with_template(child) }
+}
+
+pub spec fn is_processing_with_template(element: Element) -> Bool {
+  element.name == "responseProcessing"
+    and (attribute(element, "template") is not none
+      or attribute(element, "templateLocation") is not none)
 }
 
 pub spec fn has_supported_rules(root: Element) -> Bool {
@@ -333,6 +339,13 @@ pub spec fn has_number_on_maxscore(root: Element) -> Bool {
   any outcome in children(root, "outcomeDeclaration") { is_maxscore_with_number(outcome) }
 }
 
+// Whether the question has the input and the correct answer of this interaction and this response.
+pub spec fn asks(question: Question, interaction: Element, response: Element) -> Bool {
+  is_cardinality(question.cardinality, response)
+    and is_input(question.input, interaction, response)
+    and has_correct_answer(response, question.correct, question.input)
+}
+
 // Whether this is the file's only question, with the file's input, correct answer and scoring.
 pub spec fn is_question(question: Question, root: Element) -> Bool {
   [interaction] = interactions(root) else return false
@@ -346,9 +359,7 @@ pub spec fn is_question(question: Question, root: Element) -> Bool {
 
   word(interaction, "responseIdentifier") == "RESPONSE"
     and word(response, "identifier") == "RESPONSE"
-    and is_cardinality(question.cardinality, response)
-    and is_input(question.input, interaction, response)
-    and has_correct_answer(response, question.correct, question.input)
+    and asks(question, interaction, response)
     and is_scored_as_declared
 }
 
@@ -370,9 +381,7 @@ pub spec fn is_part(
   }
 
   word(interaction, "responseIdentifier") == name
-    and is_cardinality(question.cardinality, response)
-    and is_input(question.input, interaction, response)
-    and has_correct_answer(response, question.correct, question.input)
+    and asks(question, interaction, response)
     and is_scored_as_declared
 }
 

@@ -32,8 +32,12 @@ pub spec fn Item.can_give(self, answers: [List<Text>]) -> Bool {
 
 // What those answers earn in all.
 pub spec fn Item.earned(self, answers: [List<Text>]) -> Int {
-  @start + range_list(0, min(@parts.size, answers.size))
-    .sum(at => question.earned(@parts[at].question, answers[at]))
+  @start + earned_by_parts(@parts, answers)
+}
+
+pub spec fn earned_by_parts(parts: [Part], answers: [List<Text>]) -> Int {
+  range_list(0, min(parts.size, answers.size))
+    .sum(at => question.earned(parts[at].question, answers[at]))
 }
 
 // Whether the item has the parts, the start, the maximums and the thresholds that the file
@@ -61,6 +65,7 @@ pub fn read_xml(bytes: [u8]) -> Element { xml.parse(encoding.decode(bytes)) }
 // Returns none if the file's scoring isn't certain, and then the findings say why.
 pub fn parse(bytes: [u8], edit found: Findings) -> Item? {
   claim found.keeps(old found)
+  claim if result is some(read) { read.parts.size < 1 << 32 }
   claim if result is some(read) and found.is_clean() {
     read_xml(bytes) returns root and part.have_usable_values(read.parts, root)
   }
@@ -114,6 +119,7 @@ pub fn parse(bytes: [u8], edit found: Findings) -> Item? {
 fn read_with_template(root: Element, edit found: Findings) -> Item {
   proved require declared.rules(root).is_empty()
   claim found.keeps(old found)
+  claim if succeeds { result.parts.size < 1 << 32 }
   claim if succeeds and found.is_clean() { part.have_usable_values(result.parts, root) }
   claim if succeeds and not found.has(:unchecked) { result.is_read_from(root) }
   claim if declared.has_number_on_maxscore(root) { found.has(:unchecked) }
@@ -137,6 +143,7 @@ fn read_with_rules(root: Element, written: Rules, edit found: Findings) -> Item 
   proved require found.has(:unchecked)
     or rules.are_read_from(written.by_response, declared.rules(root))
   claim found.keeps(old found)
+  claim if succeeds { result.parts.size < 1 << 32 }
   claim if succeeds and found.is_clean() { part.have_usable_values(result.parts, root) }
   claim if succeeds and not found.has(:unchecked) { result.is_read_from(root) }
   claim if declared.has_number_on_maxscore(root) { found.has(:unchecked) }
@@ -151,6 +158,7 @@ fn read_with_rules(root: Element, written: Rules, edit found: Findings) -> Item 
   outcomes.check_maxscore(root, edit found)
   scored = outcomes.parse(root, edit found, has_rules: true)
   parts = maybe_parts else fail Unusable {}
+  prove found.has(:unchecked) or multipart.are_read_from(parts, root)
 
   // `structure` has reported a second one, whose rules a player might not run.
   if fields.elements(root).count(child => child.name == "responseProcessing") > 1 {

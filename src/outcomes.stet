@@ -100,6 +100,16 @@ pub fn parse(item: Element, edit found: Findings, has_rules: Bool = false) -> Ou
       == declarations[..at].filter_map(outcome => declared.maximum(outcome))
     invariant outcomes.thresholds.map(each => each.points)
       == declarations[..at].flat_map(outcome => declared.own_thresholds(outcome))
+    invariant seen.has("SCORE")
+      == any outcome in declarations[..at] { declared.word(outcome, "identifier") == "SCORE" }
+    invariant every outcome in declarations[..at] {
+      if declared.word(outcome, "identifier") == "SCORE" {
+        (declared.default_number(outcome) else 0) == outcomes.start
+      }
+    }
+
+    invariant found.has(:unchecked)
+      or every outcome in declarations[..at] { declared.is_known_outcome(outcome) }
 
     name = fields.word(declaration, "identifier")
     if seen.has(name) {

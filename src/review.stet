@@ -31,14 +31,41 @@ spec fn answers_of(bests: [Best]) -> List<List<Text>> { bests.map(top => top.ans
 
 // No answer limits another part's, so the best total comes from each part's own best.
 pub fn Key.new(take marked: Item) -> Key {
+  proved require marked.parts.size < 1 << 32  // So the total can't overflow.
+  claim never panics except [best.unlisted_text]
+  claim identical(result.item, marked)
+
   var bests = List<Best>(), total: Score = marked.start
-  for each in marked.parts {
+  for at, each in marked.parts {
+    invariant bests.size == at and every i, top in bests { is_best(top, marked.parts[i].question) }
+    invariant total == marked.start + bests.sum(top => top.score)
+    invariant -at * best.largest_score <= total - marked.start <= at * best.largest_score
+
     top = best.find(each.question)
     total += top.score
     bests.push(top)
   }
 
+  proof bests_add_up(marked.parts, bests)
+  prove every other: List<List<Text>> {
+    if marked.can_give(other) { marked.earned(other) <= total }
+  } by {
+    bests_are_unbeaten(marked.parts, bests, other)
+  }
+
   Key { item: marked, bests, total }
+}
+
+proof fn bests_add_up(parts: [Part], bests: [Best]) {
+  require bests.size == parts.size and every at, top in bests { is_best(top, parts[at].question) }
+  claim item.earned_by_parts(parts, answers_of(bests)) == bests.sum(top => top.score)
+}
+
+proof fn bests_are_unbeaten(parts: [Part], bests: [Best], other: [List<Text>]) {
+  require bests.size == parts.size and every at, top in bests { is_best(top, parts[at].question) }
+  require other.size == parts.size
+    and every at, each in parts { can_give(each.question, other[at]) }
+  claim item.earned_by_parts(parts, other) <= bests.sum(top => top.score)
 }
 
 pub fn Key.is_out_of_reach(self, maximum: Maximum) -> Bool {

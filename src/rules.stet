@@ -36,10 +36,22 @@ pub spec fn are_read_from(by_response: Map<Text, Rule>, conditions: [Element]) -
 pub fn conditions_of(item: Element) -> List<read Element> {
   claim result == declared.rules(item)
 
-  elements(item)
-    .filter(child => child.name == "responseProcessing")
-    .flat_map(processing => elements(processing))
-    .filter(child => is_named(child, "responseCondition"))
+  var all = List<read Element>()
+  children = elements(item)
+  for at, child in children {
+    invariant all == children[..at].flat_map(seen => declared.rules_in(seen))
+
+    all.append(conditions_in(child))
+  }
+
+  all
+}
+
+fn conditions_in(parent: Element) -> List<read Element> {
+  claim result == declared.rules_in(parent)
+
+  if parent.name != "responseProcessing" { return [] }
+  elements(parent).filter(child => is_named(child, "responseCondition"))
 }
 
 pub fn parse(conditions: [read Element], edit found: Findings) -> Rules {
@@ -49,7 +61,9 @@ pub fn parse(conditions: [read Element], edit found: Findings) -> Rules {
   }
 
   var read = Rules {}
-  for condition in conditions {
+  for at, condition in conditions {
+    invariant found.has(:unchecked) or are_read_from(read.by_response, conditions[..at])
+
     if read_rule(condition) is some(rule) and not read.by_response.has(rule.response) {
       read.by_response[rule.response] = rule
     } else {
@@ -66,7 +80,11 @@ pub fn check_no_template(item: Element, edit found: Findings) {
   claim found.keeps(old found)
   claim if declared.names_template(item) { found.has(:unchecked) }
 
-  for child in elements(item) {
+  children = elements(item)
+  for at, child in children {
+    invariant found.has(:unchecked)
+      or every seen in children[..at] { not declared.is_processing_with_template(seen) }
+
     if child.name != "responseProcessing" { continue }
     written = child.attribute("template") else child.attribute("templateLocation") else continue
     found.unsupported(written.line, "a template beside response rules")
