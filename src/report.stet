@@ -28,10 +28,14 @@ spec fn written_answer(asked: Question, answer: [Text]) -> [u8] {
 }
 
 spec fn best_line(marked: Part, top: Best) -> [u8] {
+  opaque
   "Best:     " + written_answer(marked.question, top.answer) + " (" + with_unit(top.score) + ")"
 }
 
-spec fn total_line(key: Key) -> [u8] { "Total:    " + with_unit(key.total) }
+spec fn total_line(key: Key) -> [u8] {
+  opaque
+  "Total:    " + with_unit(key.total)
+}
 
 spec fn written_maximum(maximum: Maximum, best: Int) -> [u8] {
   in_decimal(maximum.points)
@@ -103,12 +107,18 @@ fn all_lines(name: Str, checked: Review) -> List<Text> {
   }
 
   if checked.key is some(key) {
-    for line in key_lines(key) { lines.push("  {line}") }
+    lines.append(indented(key_lines(key)))
   } else {
     lines.push("  No marking key, because of the findings above.")
   }
 
   lines
+}
+
+fn indented(lines: [Text]) -> List<Text> {
+  claim result.size == lines.size and every at, line in lines { result[at] == "  " + line }
+
+  lines.map(line => "  {line}")
 }
 
 // Spells out control characters, so that a file can't forge a line or send codes to a terminal.
@@ -147,7 +157,7 @@ fn key_lines(key: Key) -> List<Text> {
   if key.item.has_rules {
     for at, each in key.item.parts {
       lines.push("{"Part {at + 1}:".pad_end(9)} {printable(each.response, :exact)}")
-      lines.append(part_lines(each, key.bests[at]).map(line => "  {line}"))
+      lines.append(indented(part_lines(each, key.bests[at])))
     }
 
     if key.item.start != 0 {
