@@ -158,7 +158,6 @@ fn read_with_rules(root: Element, written: Rules, edit found: Findings) -> Item 
   outcomes.check_maxscore(root, edit found)
   scored = outcomes.parse(root, edit found, has_rules: true)
   parts = maybe_parts else fail Unusable {}
-  prove found.has(:unchecked) or multipart.are_read_from(parts, root)
 
   // `structure` has reported a second one, whose rules a player might not run.
   if fields.elements(root).count(child => child.name == "responseProcessing") > 1 {

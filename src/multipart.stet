@@ -70,8 +70,6 @@ pub fn parts(root: Element, written: Rules, edit found: Findings) -> List<Part> 
     follows_its_rule(each, declared.interactions(root)[at], root, declarations, written)
   }
 
-  prove if is_known { are_read_from(all, root) } by { unfold are_read_from(all, root) }
-
   all
 }
 

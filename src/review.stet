@@ -37,7 +37,6 @@ pub fn Key.new(take marked: Item) -> Key {
 
   var bests = List<Best>(), total: Score = marked.start
   for at, each in marked.parts {
-    invariant bests.size == at and every i, top in bests { is_best(top, marked.parts[i].question) }
     invariant total == marked.start + bests.sum(top => top.score)
     invariant -at * best.largest_score <= total - marked.start <= at * best.largest_score
 

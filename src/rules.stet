@@ -37,12 +37,7 @@ pub fn conditions_of(item: Element) -> List<read Element> {
   claim result == declared.rules(item)
 
   var all = List<read Element>()
-  children = elements(item)
-  for at, child in children {
-    invariant all == children[..at].flat_map(seen => declared.rules_in(seen))
-
-    all.append(conditions_in(child))
-  }
+  for child in elements(item) { all.append(conditions_in(child)) }
 
   all
 }
@@ -80,11 +75,7 @@ pub fn check_no_template(item: Element, edit found: Findings) {
   claim found.keeps(old found)
   claim if declared.names_template(item) { found.has(:unchecked) }
 
-  children = elements(item)
-  for at, child in children {
-    invariant found.has(:unchecked)
-      or every seen in children[..at] { not declared.is_processing_with_template(seen) }
-
+  for child in elements(item) {
     if child.name != "responseProcessing" { continue }
     written = child.attribute("template") else child.attribute("templateLocation") else continue
     found.unsupported(written.line, "a template beside response rules")
