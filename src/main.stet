@@ -9,8 +9,9 @@ import ./report
 import ./review { Verdict }
 
 // Checks QTI 2.1 question files, prints their marking keys, and flags any whose declared maximum
-// score is out of reach. Exits with 0 if every file is sound, 1 if any is faulty, 2 if any can't
-// be read or is too large to check, and 3 if none is faulty but some are unchecked.
+// score, pass mark or minimum is out of reach. Exits with 0 if every file is sound, 1 if any is
+// faulty, 2 if any can't be read or is too large to check, and 3 if none is faulty but some are
+// unchecked.
 data Options { files: List<cli.File> } where files.size > 0, "name at least one FILE"
 
 Options is cli.Cli { files as "FILE" }

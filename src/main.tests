@@ -69,6 +69,13 @@ test "checking nothing isn't a pass" with scenarios {
   })
 }
 
+test "--help names each number that's compared with the best score" with scenarios {
+  with_files(() => {
+    help = run_command("--help").stdout.words().list().join(" ")
+    expect help.contains("maximum score, pass mark or minimum")
+  })
+}
+
 test "a reader that goes away ends the tool with 141" with scenarios {
   with_files(() => {
     process = start_command("sound.xml")
