@@ -34,6 +34,7 @@ None.
 - A faulty file still gets a marking key, unless the mistake leaves its scoring in doubt.
 - Once an unsupported element or attribute is found, only the file's structure and the form of its rules are checked, since any other finding might be false. The same goes for rules beside a template. A number on MAXSCORE, an unchecked `responseCondition` or an unusable part doesn't stop the rest from being read. But with no key, nothing is compared with a best score, and no correct answer with its limits.
 - Whatever is wrong inside a `responseCondition`, it gets just the one unchecked finding. That includes stray text, a missing attribute, an extra one such as `xml:lang`, and a `baseValue` that doesn't fit its type or can't be held exactly.
+- An interaction inside another is reported once, and then no part is read.
 - Only a rule in one of the two forms counts as a response's first.
 - A `templateLocation` beside rules counts as a template.
 - A fraction of a point with an integer SCORE is reported at its `baseValue` or its mapping. A float such as 2.0 is no fraction. The rule itself isn't unchecked, so a part that no rule scores still gets its warning.

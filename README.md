@@ -33,6 +33,61 @@ A file counts as unreadable if it can't be read, is over 100 MB or takes over 1 
 
 An answer is printed with any invisible character or unusual space spelled out, as in `"York\u{200b}"`. A typed answer that has one gets a warning. Letters that look like others, such as a Cyrillic `о` in `York`, aren't looked for.
 
+## Questions with several parts
+A question with written-out rules may have one or more interactions. Each is a part, and is bound to its own response, of any name. The `responseProcessing` names no template, and has at most one rule for each response, in one of two forms. The first adds an integer or a float above 0 for the correct answer:
+
+    <responseCondition>
+      <responseIf>
+        <match><variable identifier="YEAR"/><correct identifier="YEAR"/></match>
+        <setOutcomeValue identifier="SCORE">
+          <sum><variable identifier="SCORE"/><baseValue baseType="float">0.5</baseValue></sum>
+        </setOutcomeValue>
+      </responseIf>
+    </responseCondition>
+
+The second adds what the response's mapping gives, within its bounds:
+
+    <responseCondition>
+      <responseIf>
+        <not><isNull><variable identifier="CITY"/></isNull></not>
+        <setOutcomeValue identifier="SCORE">
+          <sum><variable identifier="SCORE"/><mapResponse identifier="CITY"/></sum>
+        </setOutcomeValue>
+      </responseIf>
+    </responseCondition>
+
+The operands of `match` or `sum` may come in either order. SCORE starts at its default value, or 0, and a part that's left blank adds nothing. The maximums, the pass mark and the minimum are compared with the best total. examples/france.xml has those two rules, and its report is:
+
+    examples/france.xml: SOUND
+      Question: france, "France"
+      Part 1:   CITY
+        Task:     Text entry, type a string
+        Scoring:  the points below
+          "Paris"        2
+          "paris"        1
+          anything else  0
+        Correct:  "Paris" (2 points)
+        Best:     "Paris" (2 points)
+      Part 2:   YEAR
+        Task:     Text entry, type an integer
+        Scoring:  0.5 points for the correct answer, and 0 for any other
+        Correct:  1789 (0.5 points)
+        Best:     1789 (0.5 points)
+      Total:    2.5 points
+      Maximum:  2.5 (normalMaximum)
+
+Parts are numbered in the body's order, and a `Start:` line comes before `Total:` if the start isn't 0. If any part is unchecked, or its scoring is in doubt, there's no key at all. Each part gets the findings that a question with a template would, by its own scores. Besides those:
+
+| If there's | The finding is | The key |
+|-|-|-|
+| a part that no rule scores, which earns 0 | a warning, unless any rule is unchecked | stays |
+| a rule of the first form, for a response that has a mapping | a warning | stays |
+| a rule of the first form, with no correct answer | an error | stays |
+| a choice that's named like any response, or like an earlier part's choice | an error | stays |
+| a rule of the second form, with no mapping | an error | is left out |
+| a second interaction on one response, a rule for an undeclared response, or a response named SCORE or MAXSCORE | an error | is left out |
+| any other `responseCondition`, or a second for the same response | unchecked, once, at its first line | is left out |
+
 ## How a choice's wording is shown
 The key puts each choice on one line, by these rules, which apply at any depth.
 
@@ -47,7 +102,7 @@ The key puts each choice on one line, by these rules, which apply at any depth.
 Then each run of white space becomes one space, the ends are trimmed, the wording is cut at 48 columns, and control characters are spelled out. Stylesheets aren't read.
 
 ## The supported subset
-Each file is one `assessmentItem` in the QTI 2.1 namespace, with one interaction that's bound to `RESPONSE`.
+Each file is one `assessmentItem` in the QTI 2.1 namespace, with either a template and one interaction that's bound to `RESPONSE`, or rules and one or more parts.
 
 | Interaction | Cardinality | Base type | Limits |
 |-|-|-|-|
@@ -56,7 +111,7 @@ Each file is one `assessmentItem` in the QTI 2.1 namespace, with one interaction
 | `inlineChoiceInteraction` | single | identifier | `required` |
 | `textEntryInteraction` | single | string, integer | |
 
-- **Scoring:** the standard `match_correct` and `map_response` templates. A `mapping` may have `defaultValue`, `lowerBound`, `upperBound`, negative points and `caseSensitive` keys.
+- **Scoring:** the standard `match_correct` and `map_response` templates, or the two forms of rule above. A `mapping` may have `defaultValue`, `lowerBound`, `upperBound`, negative points and `caseSensitive` keys.
 - **The declared maximum:** `normalMaximum` on `SCORE`, or the default value of `MAXSCORE`.
 - **The pass mark and the declared minimum:** `masteryValue` and `normalMinimum` on `SCORE`. Each is an error, at its own line, if it's above the best score. It's no mistake that a student can score under either one. Neither counts as a declared maximum or changes the marking key.
 - **Numbers:** up to 9 billion either way, with up to 9 decimal places. They're added exactly, so 0.333 three times doesn't reach 1.
@@ -64,8 +119,9 @@ Each file is one `assessmentItem` in the QTI 2.1 namespace, with one interaction
 - **XML:** version 1.0 with namespaces, in UTF-8, UTF-16, ISO-8859-1 or US-ASCII.
 
 **Everything else is reported as unchecked,** and gets no marking key. That includes:
-- other interactions, several in one item, and none
-- response rules that are written out, other templates, and questions marked by hand
+- other interactions, several under a template, one inside another, and none
+- other rules, rules beside a template, other templates, and questions marked by hand
+- a response that no interaction uses, and a fraction of a point with an integer SCORE
 - adaptive items, template variables, feedback, rubrics, MathML and XInclude
 - record cardinality, float entry, `patternMask`, a response's default value, area mappings, lookup tables and other outcomes
 - `normalMaximum`, `masteryValue` or `normalMinimum` on `MAXSCORE`, with or without a default, since the file can't settle what they mean for the question
@@ -77,22 +133,25 @@ Each file is one `assessmentItem` in the QTI 2.1 namespace, with one interaction
 The proofs start from the tree of elements that the XML reader returns, and end at the text that's printed and the exit code.
 
 **What the file declares**
-- A file's key is for the question that the file declares. It has the file's choices, limits, cardinality, template, correct answer, default points, bounds, maximums, pass mark and minimum, with none dropped and none added.
+- A file's key is for the question that the file declares. It has the file's parts in order, each with its choices, limits, cardinality, correct answer, default points and bounds, and the file's maximums, pass mark and minimum, with none dropped and none added.
+- Each part is scored as its template or its response's rule says, and is unscored only if no rule is for it. With rules, the start is SCORE's default or 0, and with a template it's 0.
 - Each value is worth the points of every map entry that covers it, or else the default. A key that no student could give covers nothing.
-- A file with a key has just one interaction and one response, isn't adaptive, and has no outcome but SCORE and MAXSCORE.
+- A file with a key isn't adaptive, and has no outcome but SCORE and MAXSCORE. With a template, it has just one interaction and one response.
+- With rules, no interaction is inside another, and each has a response of its own, so no answer limits another. There's no other response, no rule for one, and no response named SCORE or MAXSCORE.
 
 **The best answer**
-- It's one that a student can give, and it earns exactly the best score.
-- No answer that a student can give earns more. A box for a string takes any text, unless it's empty or has a line break or a control character.
-- The key's `Best:` line has that answer and that score.
-- Its `Maximum:` line marks a declared maximum as out of reach exactly when every such answer earns less, and then the file is faulty.
-- A file with a key is faulty if every such answer earns less than its pass mark or its declared minimum. Checking those two adds one error for each that's out of reach, and no other. In a sound file, the best answer reaches both.
+- Each part's is one that a student can give, and earns exactly that part's best score. With the start, they earn exactly the best total, which is the question's best score.
+- No answers that a student can give earn more, in one part or in all. A box for a string takes any text, unless it's empty or has a line break or a control character.
+- For each part, the key has a `Best:` line with that answer and that score. With rules, its `Total:` line has the best total.
+- Its `Maximum:` line marks a declared maximum as out of reach exactly when every student earns less, and then the file is faulty.
+- A file with a key is faulty if every student earns less than its pass mark or its declared minimum. Checking those two adds one error for each that's out of reach, and no other. In a sound file, the best answers together reach both.
 
 **The verdict**
-- An element or an attribute that src/subset.stet doesn't allow where it stands, at any depth, gets the file an unchecked finding, no key and no sound verdict.
+- An element or an attribute that src/subset.stet doesn't allow where it stands, at any depth outside a `responseCondition`, gets the file an unchecked finding, no key and no sound verdict.
+- So does a `responseCondition` with any piece outside the two forms, a second for the same response, or one beside a template.
 - So does `normalMaximum`, `masteryValue` or `normalMinimum` on MAXSCORE.
 - A file is sound only if it has a marking key, and nothing was reported as an error or as unchecked.
-- In a sound file, each element has its required attributes, each attribute's value fits its type in src/subset.stet, and children have the right order, number and nesting, with no stray text. A student can give its correct answer, and each key of its mapping.
+- In a sound file, each element has its required attributes, each attribute's value fits its type in src/subset.stet, and children have the right order, number and nesting, with no stray text. A student can give each correct answer, and each key of each mapping.
 - The report begins with the verdict, and prints each finding with the file's name and the finding's line.
 
 **The run**
@@ -100,17 +159,17 @@ The proofs start from the tree of elements that the XML reader returns, and end 
 - The counts that the summary is written from follow the files' verdicts. The exit code is 2 if any file is unreadable, or else 1 if any is faulty, or else 3 if any is unchecked, or else 0.
 - Checking a file and writing its report don't panic, apart from running out of stack, and an overflow in the search for an unlisted number, which would take billions of keys. So the run-time checks that the choices are distinct, their limits consistent and a text box's keys typable never fail.
 
-Those rest on definitions, which a reader has to judge: `can_give` and `earned` in src/question.stet for an answer and its score, src/declared.stet for what a file declares, and src/valid.stet and src/subset.stet for the subset. The definitions share five helpers with the code, which are only tested: what a box for an integer accepts, what an identifier is, which numbers are too large or too precise, the text inside a `<value>`, and which characters are too hard to see to be printed as they are.
+Those rest on definitions, which a reader has to judge: `can_give` and `earned` in src/question.stet for an answer and its score, their namesakes in src/item.stet for the parts together, src/declared.stet for what a file declares, and src/valid.stet and src/subset.stet for the subset. The definitions share six helpers with the code, which are only tested: what a box for an integer accepts, how an integer `baseValue` is written, what an identifier is, which numbers are too large or too precise, the text inside a `<value>` or a `<baseValue>`, and which characters are too hard to see to be printed as they are.
 
 **Only tested**
 - Decoding a file and reading its XML. The tests write random trees in XML's various spellings, and read them back.
 - That a valid file is passed as sound, and that a faulty one still gets its key. A checker that refused every file would meet the claims about what a file declares.
 - That src/subset.stet leaves out what this page says it does, and that no number which it lists is ignored.
-- The mistakes and unsupported parts that aren't named above, such as bounds that cross, a key that's mapped twice, a bad declaration of an outcome, or a fraction of a point with an integer SCORE.
-- The warnings, each finding's words, that its line is the right one, and that a file without a key has a finding that says why. The tests put each of 14 slips on each line of a question.
+- The mistakes and unsupported parts that aren't named above, such as bounds that cross, a key that's mapped twice, a bad declaration of an outcome, a choice that's named like a response or an earlier part's choice, or a fraction of a point with an integer SCORE.
+- The warnings, each finding's words, that its line is the right one, and that a file without a key has a finding that says why. The tests put each of 14 slips on each line of a question, and change each piece of each form of rule in turn.
 - That a pass mark or a minimum changes nothing else in the report, and the order of findings that share a line.
-- The key's other lines, the summary's words, and the exit code for a wrong command line.
+- The key's other lines, that each `Best:` line is under its own part's heading, the summary's words, and the exit code for a wrong command line.
 - How a choice is worded, and that its wording changes no verdict or score. The tests draw nested markup.
-- That a run ends, and its time, memory and stack. The tests damage the examples at random, and run files with 100,000 choices, keys of 10 MB and markup 990 deep, and files that would take gigabytes.
+- That a run ends, and its time, memory and stack. The tests damage the examples at random, and run files with 100,000 choices, 100,000 parts, keys of 10 MB and markup 990 deep, and files that would take gigabytes.
 
-The tests also compare the printed best answer with a model that tries every answer, for each kind of interaction.
+The tests also compare the printed best answer with a model that tries every answer, for each kind of interaction, and the printed total with every combination of up to three parts' answers.

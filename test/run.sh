@@ -25,6 +25,9 @@ expect_exit 0 "$PROGRAM" capital.xml planets.xml
 expect_text out 'Best:     "Bogotá" (2 points)'
 expect_text out 'Best:     mercury then venus then earth (1 point)'
 
+expect_exit 0 "$PROGRAM" france.xml
+expect_text out 'Total:    2.5 points'
+
 expect_exit 1 "$PROGRAM" noble_gases.xml
 expect_text out 'noble_gases.xml:16: error: the declared maximum is out of reach'
 expect_text out 'Best:     He, Ne (2 points)'
