@@ -1,7 +1,7 @@
 # Notes
 
 ## Open questions
-None.
+- May a rubric hold an interaction? The ticket on rubrics lets one hold "other blocks", and doesn't say. QTI forbids it, and a student never sees a rubric that's for other readers, so a key for it could break rules 1 and 4. For now it's unchecked, whatever the rubric's `view`.
 
 ## Rules that must always hold
 1. The best answer that's printed is one that a student could really give.
@@ -18,6 +18,8 @@ None.
 12. The parts' best answers can be given together, and with the start they earn exactly the printed total. No student earns more. In a question with rules, that total is the best score.
 13. A file is never passed as sound if any rule, or any piece of one, is outside the two forms.
 14. Support for rules changes nothing in the report of a file that has a template and no rules.
+15. Support for rubrics changes nothing in the report of a file that has none.
+16. In a key, each of the scorer's rubrics is printed whole, on one line.
 
 ## Other rules
 - Both `normalMaximum` on the SCORE outcome and the default value of a MAXSCORE outcome count as the declared maximum, and each is checked. A mapping's `upperBound` is only a cap.
@@ -55,3 +57,8 @@ None.
 - White space just inside a superscript, a subscript or a description shrinks to one space, but isn't trimmed, so `<sup> 3 </sup>` is `^( 3 )`.
 - An `alt` or an object's text is blank if it has only white space, which there includes no-break and zero-width spaces.
 - A mistake in a choice's markup is reported, and the choice is still worded. An image with neither `alt` nor `src` is `[image: ]`.
+- A rubric inside an interaction or another rubric is unchecked at any depth. Its finding names its own parent, such as a `div`, and what it holds isn't looked at.
+- Each interaction inside a rubric, at any depth, gets an unchecked finding, and then no part is read.
+- A rubric where a `div` would be a mistake, such as inside a `p`, is the same mistake. The key still prints it, as it does one with a mistake in its markup.
+- A `view` may repeat a word. Its words are case-sensitive, and only spaces, tabs and line ends separate them.
+- A rubric whose wording is just a no-break or a zero-width space isn't empty, so it gets a line.
