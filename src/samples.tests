@@ -43,6 +43,10 @@ pub fn choices_xml(interaction: Str, attributes: Str, ids: [Text] = ["A", "B", "
 
 pub const text_box = "<p><textEntryInteraction responseIdentifier='RESPONSE'/></p>"
 
+pub fn rubric_xml(view: Str, markup: Str = "<p>Note.</p>") -> Text {
+  "<rubricBlock view='{view}'>{markup}</rubricBlock>"
+}
+
 pub fn Sample.xml(self) -> Text {
   values = @correct.map(value => "<value>{value}</value>").join("")
   entries = @entries.map(entry => "<mapEntry {entry}/>").join("")

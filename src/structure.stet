@@ -23,7 +23,7 @@ pub fn check(root: Element, edit found: Findings) {
       "the namespace is {quoted(root.namespace)}, and only QTI 2.1's is supported: {subset.namespace}",
     )
   } else {
-    check_element(root, subset.rules[root.name], edit found)
+    check_element(root, subset.rules[root.name], false, edit found)
   }
 }
 
@@ -37,9 +37,16 @@ pub fn parse_boolean(text: Str) -> Bool? {
 
 pub fn parse_count(text: Str) -> Size? { Size.of(try i32.of(try text.trim().to_int())) }
 
-fn check_element(element: Element, rule: Rule, edit found: Findings) {
+// Whether the text lists one or more of these words, and no other.
+pub fn lists_some_of(text: Str, words: [Text]) -> Bool {
+  text.words().count() > 0 and text.words().all(word => words.has(word))
+}
+
+// `under_bar` says whether any element around this one bars rubrics.
+fn check_element(element: Element, rule: Rule, under_bar: Bool, edit found: Findings) {
   claim found.keeps(old found)
-  claim found.has(:unchecked) == ((old found).has(:unchecked) or not is_in_subset(element, rule))
+  claim found.has(:unchecked)
+    == ((old found).has(:unchecked) or not is_in_subset(element, rule, under_bar))
   claim if found.is_clean() { valid.is_well_made(element, rule) }
 
   if rule.content is :logic { return }
@@ -68,11 +75,14 @@ fn check_element(element: Element, rule: Rule, edit found: Findings) {
 
   if rule.content is :sequence(_) | :block { check_no_text(element, edit found) }
 
+  bars_rubrics = under_bar or rule.bars_rubrics
   var has_unsupported = false
   for at, node in element.content {
     invariant found.has(:unchecked)
-      == (was_unchecked
-        or any seen in element.content[..at] { not is_allowed_in(seen, rule.content) })
+      == (was_unchecked or any seen in element.content[..at] {
+        not is_allowed_in(seen, rule.content, bars_rubrics)
+      })
+
     invariant if rule.content is :sequence(slots) and not has_unsupported {
       every seen in element.content[..at] { has_slot(seen, slots) }
     }
@@ -90,9 +100,10 @@ fn check_element(element: Element, rule: Rule, edit found: Findings) {
       )
       has_unsupported = true
     } else if subset.rules.get(child.name) is some(child_rule)
-        and has_place(rule.content, child.name, child_rule) {
+        and has_place(rule.content, child.name, child_rule)
+        and not (bars_rubrics and child.name == "rubricBlock") {
       check_level(element, rule.content, child, child_rule, edit found)
-      check_element(child, child_rule, edit found)
+      check_element(child, child_rule, bars_rubrics, edit found)
     } else {
       found.unsupported(child.line, "<{child.name}> inside <{element.name}>")
       has_unsupported = true
@@ -232,6 +243,11 @@ fn check_value(attribute: Attribute, wanted: ValueType, edit found: Findings) {
       "a whole number from 0 to 2147483647"
     }
     :one_of(words) => if words.has(value) { return } else { "one of {words.join(", ")}" }
+    :some_of(words) => if lists_some_of(value, words) {
+      return
+    } else {
+      "one or more of {words.join(", ")}"
+    }
   }
 
   found.error(attribute.line, "{attribute.name} is {quoted(value)}, but has to be {expected}")

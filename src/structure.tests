@@ -1,4 +1,4 @@
-import ./samples { item_xml, listed }
+import ./samples { choices_xml, item_xml, listed, rubric_xml }
 
 fn in_file(text: Str) -> List<Text> {
   var found = Findings {}
@@ -106,4 +106,78 @@ test "stray text is reported where it is, each time" {
     "5 error: <itemBody> can't hold text directly",
     "7 error: <itemBody> can't hold text directly",
   ]
+}
+
+test "a rubric may stand wherever a div may, and gets a div's finding elsewhere" {
+  (place, findings) = each(
+    ("@", 0),
+    ("<div>a @ b</div>", 0),
+    ("<blockquote>@</blockquote>", 0),
+    ("<ul><li>@</li></ul>", 0),
+    ("<dl><dd>@</dd></dl>", 0),
+    ("<table><tbody><tr><td>@</td></tr></tbody></table>", 0),
+    ("{choices_xml("choiceInteraction", "")}@", 0),
+    ("{rubric_xml("tutor")}@", 0),
+    ("<p>@</p>", 1),
+    ("<div><b>@</b></div>", 1),
+    ("<ul>@</ul>", 1),
+    ("<p><object data='a' type='b'>@</object></p>", 1),
+    ("</itemBody>@<itemBody>", 1),
+  )
+  for_div = in_body(place.replace("@", "<div/>"))
+  expect for_div.size == findings
+  expect in_body(place.replace("@", rubric_xml("scorer")))
+    == for_div.map(finding => finding.replace("<div>", "<rubricBlock>"))
+}
+
+test "a rubric holds what a blockquote does, and its mistakes are in the same words" {
+  (markup, findings) = each(
+    ("", 0),
+    ("<h1>a</h1><p>b</p><ol><li>c</li></ol><hr/><div>d</div>", 0),
+    ("bare", 1),
+    ("<b>a</b>", 1),
+    ("<p><img src='a'/></p>", 1),
+    ("<li/>", 1),
+    ("<feedbackBlock/><p><feedbackInline/></p>", 2),
+  )
+  for_quote = in_body("<blockquote>{markup}</blockquote>")
+  expect for_quote.size == findings
+  expect in_body(rubric_xml("tutor", markup))
+    == for_quote.map(finding => finding.replace("<blockquote>", "<rubricBlock>"))
+}
+
+test "a rubric inside an interaction or another rubric is unchecked, however deep" {
+  outer = each(
+    rubric_xml("scorer", "@"),
+    choices_xml("choiceInteraction", "").replace("Option A", "@"),
+    choices_xml("orderInteraction", "").replace("Option C", "@"),
+    "<orderInteraction responseIdentifier='R'><prompt>@</prompt></orderInteraction>".replace(
+      "</prompt>",
+      "</prompt><simpleChoice identifier='A'/>",
+    ),
+  )
+  (between, parent) = each(("<div>@</div>", "div"), ("<ul><li><p>@</p></li></ul>", "p"))
+
+  // The inner one's own mistakes aren't looked for.
+  inner = "<rubricBlock>bare</rubricBlock>"
+  expect in_body(outer.replace("@", between).replace("@", inner))
+    == ["2 unchecked: <rubricBlock> inside <{parent}> is outside the supported subset"]
+}
+
+test "a rubric takes id, class and label, and needs a view" {
+  expect in_body("<rubricBlock id='a' class='b' label='c' view='tutor'/>") == []
+  expect in_body("<rubricBlock/>") == ["2 error: <rubricBlock> needs the attribute view"]
+  expect in_body("<rubricBlock view='tutor' use='x'/>")
+    == ["2 unchecked: the attribute use of <rubricBlock> is outside the supported subset"]
+}
+
+test "a view lists one or more readers, and any other is one error" {
+  readers = "author, candidate, proctor, scorer, testConstructor, tutor"
+  for view in [readers.replace(",", ""), "scorer scorer", " tutor&#9;&#10;&#13;author\n"] {
+    expect in_body(rubric_xml(view)) == []
+  }
+
+  view = each("", "Scorer", "score", "scorer,tutor", "scorer\u{a0}tutor", "marker tutor judge")
+  expect in_body(rubric_xml(" {view} "))
+    == ["2 error: view is \"{view}\", but has to be one or more of {readers}"]
 }

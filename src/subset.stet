@@ -4,7 +4,18 @@
 
 pub const namespace = "http://www.imsglobal.org/xsd/imsqti_v2p1"
 
-pub type ValueType = text | identifier | boolean | count | number | one_of(List<Text>)
+// Who a rubric can be for.
+pub const views = words("author candidate proctor scorer testConstructor tutor")
+
+pub type ValueType =
+  | text
+  | identifier
+  | boolean
+  | count
+  | number
+  | one_of(List<Text>)
+  | some_of(List<Text>)  // one or more, separated by white space
+
 pub data AttributeRule { name: Text, value: ValueType, is_required: Bool }
 
 pub table Occurs | is_required: Bool | repeats: Bool {
@@ -27,9 +38,16 @@ pub type Content =
 // Where an element goes in the body of a question.
 pub type Level = inline | block
 
-pub data Rule { attributes: List<AttributeRule>, content: Content, level: Level? = none }
+pub data Rule {
+  attributes: List<AttributeRule>,
+  content: Content,
+  level: Level? = none,
+  bars_rubrics: Bool = false,  // If so, no rubric may be inside the element, at any depth.
+}
 
-pub const rules: Map<Text, Rule> = Map.of_pairs(item_rules() + interaction_rules() + markup_rules())
+pub const rules: Map<Text, Rule> = Map.of_pairs(
+  item_rules() + barring_rubrics(interaction_rules() + rubric_rules()) + markup_rules()
+)
 
 fn required(name: Str, take value: ValueType = :text) -> AttributeRule {
   AttributeRule { name, value, is_required: true }
@@ -57,6 +75,10 @@ fn body(
 ) -> List<(Text, Rule)> {
   attributes = texts("id class label") + own
   words(names).map(name => (name, Rule { attributes, content, level }))
+}
+
+fn barring_rubrics(named: [(Text, Rule)]) -> List<(Text, Rule)> {
+  named.map(((name, own)) => (name, Rule { ..own, bars_rubrics: true }))
 }
 
 fn item_rules() -> List<(Text, Rule)> {
@@ -161,6 +183,10 @@ fn interaction_rules() -> List<(Text, Rule)> {
     + body("inlineChoice", none, :text, choice)
 }
 
+fn rubric_rules() -> List<(Text, Rule)> {
+  body("rubricBlock", :block, :block, [required("view", :some_of(views))])
+}
+
 fn markup_rules() -> List<(Text, Rule)> {
   size = texts("width height")
   table_parts: List<Slot> = [
@@ -219,7 +245,7 @@ test "what README.md leaves out isn't in the subset" {
     sliderInteraction uploadInteraction
     responseProcessingFragment setOutcomeValue lookupOutcomeValue exitResponse
     templateDeclaration templateProcessing templateBlock templateInline printedVariable
-    feedbackBlock feedbackInline modalFeedback rubricBlock infoControl math include
+    feedbackBlock feedbackInline modalFeedback infoControl math include
     areaMapping matchTable interpolationTable
     """)
   expect elements.filter(name => rules.has(name)) == []

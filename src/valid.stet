@@ -12,21 +12,25 @@ pub spec fn is_supported(root: Element) -> Bool {
   root.namespace == subset.namespace
     and root.name == "assessmentItem"
     and subset.rules.get(root.name) is some(rule)
-    and is_in_subset(root, rule)
+    and is_in_subset(root, rule, false)
 }
 
-pub spec fn is_in_subset(element: Element, rule: Rule) -> Bool {
+// `under_bar` says whether any element around this one bars rubrics.
+pub spec fn is_in_subset(element: Element, rule: Rule, under_bar: Bool) -> Bool {
   if rule.content is :logic { return true }
   (every attribute in element.attributes { is_listed(attribute, rule) })
-    and every node in element.content { is_allowed_in(node, rule.content) }
+    and every node in element.content {
+      is_allowed_in(node, rule.content, under_bar or rule.bars_rubrics)
+    }
 }
 
-pub spec fn is_allowed_in(node: Node, content: Content) -> Bool {
+pub spec fn is_allowed_in(node: Node, content: Content, under_bar: Bool) -> Bool {
   :element(child) = node else return true
   child.namespace == subset.namespace
     and subset.rules.get(child.name) is some(own)
     and may_hold(content, child.name, own)
-    and is_in_subset(child, own)
+    and not (under_bar and child.name == "rubricBlock")
+    and is_in_subset(child, own, under_bar)
 }
 
 // A number that can't be added exactly is outside the subset too.
@@ -73,6 +77,9 @@ pub spec fn has_valid_value(attribute: Attribute, rule: Rule) -> Bool {
     :boolean => value is "true" | "false" | "1" | "0"
     :count => parsed_int(value) is some(count) and 0 <= count <= 2_147_483_647
     :one_of(words) => any word in words { word == value }
+    :some_of(words) => value.words().list().size > 0 and every listed in value.words().list() {
+      any word in words { word == listed }
+    }
   }
 }
 
