@@ -9,6 +9,7 @@ import ./outcomes { Maximum, Outcomes, Template, Threshold }
 import ./part { Part, Response }
 import ./points { Points, one_point }
 import ./question { Scoring }
+import ./rubric
 import ./rules { Rules }
 import ./structure
 import ./valid { is_supported, is_valid }
@@ -95,6 +96,7 @@ pub fn parse(bytes: [u8], edit found: Findings) -> Item? {
 
   // What's unsupported could change the meaning of the rest, so any more findings might be false.
   structure.check(root, edit found)
+  if not found.has(:unchecked) { rubric.check_no_interactions(root, edit found) }
   conditions = rules.conditions_of(root)
   if not conditions.is_empty() { rules.check_no_template(root, edit found) }
   is_readable = not found.has(:unchecked)

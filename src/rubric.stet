@@ -1,0 +1,33 @@
+// Reads a question's rubrics, which `structure` has checked.
+import ./findings { Findings }
+import ./interaction
+import ./xml { Element }
+
+// A student isn't shown every rubric, so one might have no way to answer an interaction there.
+pub fn check_no_interactions(root: Element, edit found: Findings) {
+  for rubric in inside(root) {
+    for (_, asking) in interaction.inside(rubric) {
+      found.unsupported(asking.line, "an interaction inside a rubric")
+    }
+  }
+}
+
+// Returns the rubrics inside an element, at any depth, in the file's order.
+fn inside(parent: Element) -> List<read Element> {
+  var all = List<read Element>()
+  collect(parent, edit all)
+  all
+}
+
+fn collect(parent: Element, edit all: List<read Element>) {
+  from parent
+
+  for node in parent.content {
+    :element(child) = node else continue
+
+    // A rule that holds a rubric has its one finding already.
+    if child.name == "responseCondition" { continue }
+    if child.name == "rubricBlock" { all.push(child) }
+    collect(child, edit all)
+  }
+}
