@@ -18,7 +18,8 @@ import ./xml { Element }
 pub data Item {
   identifier: Text,
   title: Text,
-  has_rules: Bool,  // If not, a template scores its only part.
+  rubrics: List<Text>,  // These are just the scorer's, as the key words them.
+  has_rules: Bool,      // If not, a template scores its only part.
   parts: List<Part>,
   start: Points,  // This is what the parts' points are added to.
   maximums: List<Maximum>,
@@ -179,6 +180,7 @@ fn Item.new(root: Element, has_rules: Bool, take parts: List<Part>, take scored:
     // A missing identifier or title has been reported, and the key is still of use without it.
     identifier: root.attribute("identifier")?.value else "",
     title: root.attribute("title")?.value else "",
+    rubrics: rubric.for_scorer(root),
     has_rules,
     parts,
     start: if has_rules { scored.start } else { 0 },

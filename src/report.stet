@@ -154,6 +154,7 @@ fn key_lines(key: Key) -> List<Text> {
   }
 
   var lines: List<Text> = ["Question: {key.item.identifier}, {quoted(key.item.title)}"]
+  lines.append(key.item.rubrics.map(wording => "Rubric:   {wording}"))
   if key.item.has_rules {
     for at, each in key.item.parts {
       lines.push("{"Part {at + 1}:".pad_end(9)} {printable(each.response, :exact)}")

@@ -1,7 +1,28 @@
 // Reads a question's rubrics, which `structure` has checked.
 import ./findings { Findings }
 import ./interaction
+import ./structure
+import ./subset
+import ./wording
 import ./xml { Element }
+
+// Returns the wording of each of the scorer's rubrics that has any, in the file's order.
+pub fn for_scorer(root: Element) -> List<Text> {
+  var all = List<Text>()
+  for rubric in inside(root) {
+    if not is_for_scorer(rubric) { continue }
+    text = wording.of(rubric)
+    if not text.is_empty() { all.push(text) }
+  }
+
+  all
+}
+
+// A view that's missing or invalid has been reported, and names nobody.
+fn is_for_scorer(rubric: Element) -> Bool {
+  view = rubric.attribute("view") else return false
+  structure.lists_some_of(view.value, subset.views) and view.value.words().has("scorer")
+}
 
 // A student isn't shown every rubric, so one might have no way to answer an interaction there.
 pub fn check_no_interactions(root: Element, edit found: Findings) {

@@ -1,11 +1,11 @@
-// Puts what a student sees of a choice on one line of plain text, for the marking key.
+// Puts what a reader sees of a choice or a rubric on one line of plain text, for the marking key.
 // It can't fail or add a finding, so wording has no say in a verdict or a score.
 import ./subset
 import ./xml { Element }
 
-pub fn of(choice: Element) -> Text {
+pub fn of(element: Element) -> Text {
   var line = ""
-  add_content(choice, edit line)
+  add_content(element, edit line)
   line.words().list().join(" ")
 }
 

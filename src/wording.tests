@@ -1,10 +1,10 @@
-// Tests how the marking key words a choice, from the file to the printed report.
+// Tests how the marking key words a choice or a rubric, from the file to the printed report.
 import unicode
 import ./findings { Findings }
 import ./interaction
 import ./report
 import ./review
-import ./samples { Sample }
+import ./samples { Sample, rubric_xml }
 import ./subset
 import ./xml
 
@@ -176,6 +176,15 @@ test "any markup is printed as a marker should read it" (choice: List<Flow>) {
   expect printed(drawn.xml) == unicode.truncate(expected, 48)
   expect review.check(Sample {}.xml().replace("Option A", drawn.xml)).key?.item.parts[0].labels["A"]
     == expected
+}
+
+test "a rubric is worded as a choice is, but never cut" (blocks: List<Flow>) {
+  drawn = quote(blocks)
+  expected = drawn.reads.words().list().join(" ")
+  body = rubric_xml("scorer", "<div>{drawn.xml}</div>") + Sample {}.body
+  line = if expected.is_empty() { "" } else { "  Rubric:   {expected}\n" }
+  expect report_with("Option A", Sample { body })
+    == report_with("Option A").replace("  Task:", "{line}  Task:")
 }
 
 test "wording changes nothing in the report but its own row" (choice: List<Flow>, is_capped: Bool) {
