@@ -76,6 +76,26 @@ one_entry() { echo "<mapEntry mapKey='c1' mappedValue='1e9'/>"; }
 question "cardinality='single' baseType='identifier'" one_entry raised > raised.xml
 expect_report raised.xml 0 "c1  1000000000  $(numbered 23 '^(')^…"
 
+# Each of the scorer's rubrics is printed, however many there are and however deep they stand.
+rubrics() {
+  box
+  numbered 990 '<div>'
+  numbered 100000 "<rubricBlock view='scorer'><p>Note %d.</p></rubricBlock>\n"
+  numbered 990 '</div>'
+}
+question "cardinality='single' baseType='string'" one_entry rubrics > rubrics.xml
+expect_report rubrics.xml 0 'rubrics.xml: SOUND'
+numbered 100000 '  Rubric:   Note %d.\n' > expected
+grep Rubric: out | cmp - expected
+
+# One that fills almost the largest file is printed whole, on one line.
+notes() { numbered 4000000 "${1}Accept spelling %d."; }
+long_rubric() { box; echo "<rubricBlock view='scorer'><p>"; notes '\n'; echo '</p></rubricBlock>'; }
+question "cardinality='single' baseType='string'" one_entry long_rubric > long.xml
+expect_report long.xml 0 'long.xml: SOUND'
+echo "  Rubric:  $(notes ' ')" > expected
+grep Rubric: out | cmp - expected
+
 # A long namespace mustn't be copied for every element.
 foreign() { echo "<div xmlns='$(long_word)'>"; numbered 100000 '<p/>'; echo '</div>'; }
 question "cardinality='single' baseType='string'" entries foreign > namespace.xml
