@@ -4,6 +4,7 @@ import decimal
 import unicode
 import ./points
 import ./question { Cardinality, Input, Mapping, Question, worth }
+import ./wording
 import ./xml { Attribute, Element, Node }
 
 pub spec fn attribute(element: Element, name: Str) -> Attribute? {
@@ -87,6 +88,39 @@ pub spec fn interactions_at(node: Node) -> List<Element> {
   :element(child) = node else return []
   if child.name == "responseCondition" { return [] }
   (if interaction_names.has(child.name) { [child] } else { [] }) + interactions(child)
+}
+
+// Returns the rubrics inside an element, at any depth. A supported rule has none.
+pub spec fn rubrics(parent: Element) -> List<Element> {
+  parent.content.flat_map(node => rubrics_at(node))
+}
+
+pub spec fn rubrics_at(node: Node) -> List<Element> {
+  :element(child) = node else return []
+  if child.name == "responseCondition" { return [] }
+  (if child.name == "rubricBlock" { [child] } else { [] }) + rubrics(child)
+}
+
+pub spec fn has_interaction_in_rubric(root: Element) -> Bool {
+  any rubric in rubrics(root) { interactions(rubric).size > 0 }
+}
+
+// Whether the rubric's view lists the scorer, and has no word that isn't a reader.
+pub spec fn is_for_scorer(rubric: Element) -> Bool {
+  view = attribute(rubric, "view") else return false
+  readers = view.value.words().remaining()
+  (any reader in readers { reader == "scorer" }) and every reader in readers {
+    reader is "author" | "candidate" | "proctor" | "scorer" | "testConstructor" | "tutor"
+  }
+}
+
+// Returns a rubric's whole wording, if it has any and is for the scorer.
+pub spec fn for_scorer(rubric: Element) -> Text? {
+  if is_for_scorer(rubric) and wording.of(rubric) != "" { wording.of(rubric) } else { none }
+}
+
+pub spec fn scorer_rubrics(root: Element) -> List<Text> {
+  rubrics(root).filter_map(rubric => for_scorer(rubric))
 }
 
 pub spec fn choices(interaction: Element) -> List<Element> {

@@ -42,8 +42,8 @@ pub spec fn earned_by_parts(parts: [Part], answers: [List<Text>]) -> Int {
     .sum(at => question.earned(parts[at].question, answers[at]))
 }
 
-// Whether the item has the parts, the start, the maximums and the thresholds that the file
-// declares.
+// Whether the item has the rubrics, the parts, the start, the maximums and the thresholds that the
+// file declares.
 pub spec fn Item.is_read_from(self, root: Element) -> Bool {
   has_declared_parts = if @has_rules {
     multipart.are_read_from(@parts, root) and declared.starts_at(root, @start)
@@ -52,6 +52,7 @@ pub spec fn Item.is_read_from(self, root: Element) -> Bool {
   }
 
   has_declared_parts
+    and @rubrics == declared.scorer_rubrics(root)
     and @has_rules == (declared.rules(root).size > 0)
     and declared.flag(root, "adaptive") != true
     and (every outcome in declared.children(root, "outcomeDeclaration") {
@@ -83,6 +84,10 @@ pub fn parse(bytes: [u8], edit found: Findings) -> Item? {
   }
 
   claim if read_xml(bytes) returns root and not declared.has_supported_rules(root) {
+    found.has(:unchecked) and result is none
+  }
+
+  claim if read_xml(bytes) returns root and declared.has_interaction_in_rubric(root) {
     found.has(:unchecked) and result is none
   }
 

@@ -32,6 +32,11 @@ spec fn best_line(marked: Part, top: Best) -> [u8] {
   "Best:     " + written_answer(marked.question, top.answer) + " (" + with_unit(top.score) + ")"
 }
 
+spec fn rubric_line(wording: Str) -> [u8] {
+  opaque
+  "Rubric:   " + wording
+}
+
 spec fn total_line(key: Key) -> [u8] {
   opaque
   "Total:    " + with_unit(key.total)
@@ -83,6 +88,13 @@ fn all_lines(name: Str, checked: Review) -> List<Text> {
     any line in result { line == finding_line(name, finding) }
   }
 
+  // The key's second line is its first rubric, and the rest follow, each of them whole.
+  claim if checked.key is some(key) {
+    every at, wording in key.item.rubrics {
+      result.get(checked.found.all.size + 2 + at) == "  " + rubric_line(wording)
+    }
+  }
+
   // It ends with the maximums, marked if out of reach.
   claim if checked.key is some(key) { result.last() == "  " + maximum_line(key) }
 
@@ -124,6 +136,7 @@ fn indented(lines: [Text]) -> List<Text> {
 // Spells out control characters, so that a file can't forge a line or send codes to a terminal.
 fn printable(line: Str, spelling: Spelling) -> Text {
   claim result == spelled_out(line, spelling)
+  claim every byte in result.bytes { byte != '\n' and byte != '\r' }
 
   var safe = ""
   for char in line.chars {
@@ -140,6 +153,7 @@ fn printable(line: Str, spelling: Spelling) -> Text {
 }
 
 fn key_lines(key: Key) -> List<Text> {
+  claim every at, wording in key.item.rubrics { result.get(1 + at) == rubric_line(wording) }
   claim result.last() == maximum_line(key)
   claim if not key.item.has_rules and key.item.parts is [only] {
     result.size >= 2 and result[result.size - 2] == best_line(only, key.bests[0])

@@ -159,6 +159,11 @@ pub fn check(bytes: [u8]) -> Review {
     result.found.has(:unchecked) and result.key is none and result.verdict() != :sound
   }
 
+  // So is an interaction inside a rubric, which a student may never be shown.
+  claim if item.read_xml(bytes) returns root and declared.has_interaction_in_rubric(root) {
+    result.found.has(:unchecked) and result.key is none and result.verdict() != :sound
+  }
+
   var found = Findings {}
   parsed = item.parse(bytes, edit found) else return Review { key: none, found }
   key = Key.new(parsed)

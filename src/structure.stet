@@ -39,6 +39,8 @@ pub fn parse_count(text: Str) -> Size? { Size.of(try i32.of(try text.trim().to_i
 
 // Whether the text lists one or more of these words, and no other.
 pub fn lists_some_of(text: Str, words: [Text]) -> Bool {
+  claim result == valid.is_some_of(text, words)
+
   text.words().count() > 0 and text.words().all(word => words.has(word))
 }
 

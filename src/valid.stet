@@ -77,9 +77,14 @@ pub spec fn has_valid_value(attribute: Attribute, rule: Rule) -> Bool {
     :boolean => value is "true" | "false" | "1" | "0"
     :count => parsed_int(value) is some(count) and 0 <= count <= 2_147_483_647
     :one_of(words) => any word in words { word == value }
-    :some_of(words) => value.words().list().size > 0 and every listed in value.words().list() {
-      any word in words { word == listed }
-    }
+    :some_of(words) => is_some_of(value, words)
+  }
+}
+
+pub spec fn is_some_of(value: Str, words: [Text]) -> Bool {
+  listed = value.words().remaining()
+  listed.size > 0 and every each in listed {
+    any word in words { word == each }
   }
 }
 
