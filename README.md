@@ -88,6 +88,20 @@ Parts are numbered in the body's order, and a `Start:` line comes before `Total:
 | a second interaction on one response, a rule for an undeclared response, or a response named SCORE or MAXSCORE | an error | is left out |
 | any other `responseCondition`, or a second for the same response | unchecked, once, at its first line | is left out |
 
+## Rubrics
+A `rubricBlock` may stand in the body wherever a `div` may. Like a `blockquote`, it holds blocks and no bare text. It takes `id`, `class` and `label`, and needs `view`, which lists one or more of `author`, `candidate`, `proctor`, `scorer`, `testConstructor` and `tutor`, separated by white space.
+
+    <rubricBlock view="tutor scorer"><p>Accept only the modern name.</p></rubricBlock>
+
+Each rubric whose `view` lists `scorer` gets one line of the key, straight after `Question:`, in the file's order:
+
+      Question: q, "Capital"
+      Rubric:   Accept only the modern name.
+
+It's worded as a choice is, but never cut, and gets no line if its wording is empty. A `view` that's missing, empty or has any other word is one error, and the key stays but leaves that rubric out. A file with no key prints no rubric.
+
+A rubric inside an interaction or another rubric is unchecked. So is an interaction inside a rubric, since a student may never be shown it.
+
 ## How a choice's wording is shown
 The key puts each choice on one line, by these rules, which apply at any depth.
 
@@ -99,7 +113,7 @@ The key puts each choice on one line, by these rules, which apply at any depth.
 | an object | its own text, or its `data` if that's blank | `[object: wren.mp3]` |
 | other inline markup, such as bold or a link | just its text | `<b>un</b>even` is `uneven` |
 
-Then each run of white space becomes one space, the ends are trimmed, the wording is cut at 48 columns, and control characters are spelled out. Stylesheets aren't read.
+Then each run of white space becomes one space, the ends are trimmed, the wording is cut at 48 columns unless it's a rubric's, and control characters are spelled out. Stylesheets aren't read.
 
 ## The supported subset
 Each file is one `assessmentItem` in the QTI 2.1 namespace, with either a template and one interaction that's bound to `RESPONSE`, or rules and one or more parts.
@@ -115,14 +129,15 @@ Each file is one `assessmentItem` in the QTI 2.1 namespace, with either a templa
 - **The declared maximum:** `normalMaximum` on `SCORE`, or the default value of `MAXSCORE`.
 - **The pass mark and the declared minimum:** `masteryValue` and `normalMinimum` on `SCORE`. Each is an error, at its own line, if it's above the best score. It's no mistake that a student can score under either one. Neither counts as a declared maximum or changes the marking key.
 - **Numbers:** up to 9 billion either way, with up to 9 decimal places. They're added exactly, so 0.333 three times doesn't reach 1.
-- **The body:** QTI's XHTML for text, lists, tables, links, images and objects. Which kinds of element go inside which is checked, though a link inside a link passes. Its attributes' names are checked, but not their values, and linked files aren't opened. src/subset.stet lists every element and attribute.
+- **The body:** QTI's XHTML for text, lists, tables, links, images and objects, and rubrics. Which kinds of element go inside which is checked, though a link inside a link passes. Its attributes' names are checked, but not their values, and linked files aren't opened. src/subset.stet lists every element and attribute.
 - **XML:** version 1.0 with namespaces, in UTF-8, UTF-16, ISO-8859-1 or US-ASCII.
 
 **Everything else is reported as unchecked,** and gets no marking key. That includes:
 - other interactions, several under a template, one inside another, and none
 - other rules, rules beside a template, other templates, and questions marked by hand
 - a response that no interaction uses, and a fraction of a point with an integer SCORE
-- adaptive items, template variables, feedback, rubrics, MathML and XInclude
+- adaptive items, template variables, feedback, MathML and XInclude
+- a rubric inside an interaction or another rubric, and an interaction inside a rubric
 - record cardinality, float entry, `patternMask`, a response's default value, area mappings, lookup tables and other outcomes
 - `normalMaximum`, `masteryValue` or `normalMinimum` on `MAXSCORE`, with or without a default, since the file can't settle what they mean for the question
 - two keys with different points that match the same text because one ignores case
@@ -139,6 +154,10 @@ The proofs start from the tree of elements that the XML reader returns, and end 
 - A file with a key isn't adaptive, and has no outcome but SCORE and MAXSCORE. With a template, it has just one interaction and one response.
 - With rules, no interaction is inside another, and each has a response of its own, so no answer limits another. There's no other response, no rule for one, and no response named SCORE or MAXSCORE.
 
+**Rubrics**
+- A key's rubrics are exactly those in the file whose `view` is valid and lists `scorer`, and whose wording isn't empty, in the file's order. Working out that wording is only tested.
+- They're printed from the key's second line on, each with its whole wording on a `Rubric:` line, which has no line feed or carriage return inside it.
+
 **The best answer**
 - Each part's is one that a student can give, and earns exactly that part's best score. With the start, they earn exactly the best total, which is the question's best score.
 - No answers that a student can give earn more, in one part or in all. A box for a string takes any text, unless it's empty or has a line break or a control character.
@@ -150,6 +169,7 @@ The proofs start from the tree of elements that the XML reader returns, and end 
 - An element or an attribute that src/subset.stet doesn't allow where it stands, at any depth outside a `responseCondition`, gets the file an unchecked finding, no key and no sound verdict.
 - So does a `responseCondition` with any piece outside the two forms, a second for the same response, or one beside a template.
 - So does `normalMaximum`, `masteryValue` or `normalMinimum` on MAXSCORE.
+- So does an interaction inside a rubric.
 - A file is sound only if it has a marking key, and nothing was reported as an error or as unchecked.
 - In a sound file, each element has its required attributes, each attribute's value fits its type in src/subset.stet, and children have the right order, number and nesting, with no stray text. A student can give each correct answer, and each key of each mapping.
 - The report begins with the verdict, and prints each finding with the file's name and the finding's line.
@@ -159,17 +179,18 @@ The proofs start from the tree of elements that the XML reader returns, and end 
 - The counts that the summary is written from follow the files' verdicts. The exit code is 2 if any file is unreadable, or else 1 if any is faulty, or else 3 if any is unchecked, or else 0.
 - Checking a file and writing its report don't panic, apart from running out of stack, and an overflow in the search for an unlisted number, which would take billions of keys. So the run-time checks that the choices are distinct, their limits consistent and a text box's keys typable never fail.
 
-Those rest on definitions, which a reader has to judge: `can_give` and `earned` in src/question.stet for an answer and its score, their namesakes in src/item.stet for the parts together, src/declared.stet for what a file declares, and src/valid.stet and src/subset.stet for the subset. The definitions share six helpers with the code, which are only tested: what a box for an integer accepts, how an integer `baseValue` is written, what an identifier is, which numbers are too large or too precise, the text inside a `<value>` or a `<baseValue>`, and which characters are too hard to see to be printed as they are.
+Those rest on definitions, which a reader has to judge: `can_give` and `earned` in src/question.stet for an answer and its score, their namesakes in src/item.stet for the parts together, src/declared.stet for what a file declares, and src/valid.stet and src/subset.stet for the subset. The definitions share seven helpers with the code, which are only tested: what a box for an integer accepts, how an integer `baseValue` is written, what an identifier is, which numbers are too large or too precise, the text inside a `<value>` or a `<baseValue>`, a rubric's wording, and which characters are too hard to see to be printed as they are.
 
 **Only tested**
 - Decoding a file and reading its XML. The tests write random trees in XML's various spellings, and read them back.
 - That a valid file is passed as sound, and that a faulty one still gets its key. A checker that refused every file would meet the claims about what a file declares.
-- That src/subset.stet leaves out what this page says it does, and that no number which it lists is ignored.
+- That src/subset.stet leaves out what this page says it does, that it bars a rubric from interactions and other rubrics, and that no number which it lists is ignored.
 - The mistakes and unsupported parts that aren't named above, such as bounds that cross, a key that's mapped twice, a bad declaration of an outcome, a choice that's named like a response or an earlier part's choice, or a fraction of a point with an integer SCORE.
 - The warnings, each finding's words, that its line is the right one, and that a file without a key has a finding that says why. The tests put each of 14 slips on each line of a question, and change each piece of each form of rule in turn.
 - That a pass mark or a minimum changes nothing else in the report, and the order of findings that share a line.
 - The key's other lines, that each `Best:` line is under its own part's heading, the summary's words, and the exit code for a wrong command line.
-- How a choice is worded, and that its wording changes no verdict or score. The tests draw nested markup.
-- That a run ends, and its time, memory and stack. The tests damage the examples at random, and run files with 100,000 choices, 100,000 parts, keys of 10 MB and markup 990 deep, and files that would take gigabytes.
+- How a choice or a rubric is worded, and that its wording changes no verdict or score. The tests draw nested markup.
+- That rubrics change nothing in the report but their own lines, that no other line is a rubric's, and that a file with no key prints none. That a file with no rubric gets the same report as before rubrics were supported rests on the older tests.
+- That a run ends, and its time, memory and stack. The tests damage the examples at random, and run files with 100,000 choices, 100,000 parts, 100,000 rubrics, a rubric of 99 MB, keys of 10 MB and markup 990 deep, and files that would take gigabytes.
 
 The tests also compare the printed best answer with a model that tries every answer, for each kind of interaction, and the printed total with every combination of up to three parts' answers.
