@@ -58,9 +58,7 @@ fn collect(parent: Element, edit all: List<read Element>) {
   from parent
   claim all == old all + declared.rubrics(parent)
 
-  for at, node in parent.content {
-    invariant all == old all + parent.content[..at].flat_map(seen => declared.rubrics_at(seen))
-
+  for node in parent.content {
     :element(child) = node else continue
 
     // A rule that holds a rubric has its one finding already.
