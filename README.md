@@ -145,33 +145,35 @@ Each file is one `assessmentItem` in the QTI 2.1 namespace, with either a templa
 - a DOCTYPE, nesting over 1,000 deep, and a namespace's name of over 1,000 bytes
 
 ## What's proved, and what's tested
-The proofs start from the tree of elements that the XML reader returns, and end at the text that's printed and the exit code.
+The proofs start once a file's XML has been read. They cover the verdict, the exit code, and the key's `Rubric:`, `Best:`, `Total:` and `Maximum:` lines. Printing the rest of the key is only tested, including the `Correct:` line and the points beside each choice or answer.
 
 **What the file declares**
-- A file's key is for the question that the file declares. It has the file's parts in order, each with its choices, limits, cardinality, correct answer, default points and bounds, and the file's maximums, pass mark and minimum, with none dropped and none added.
+- A key is worked out from just what the file declares: its parts in order, its maximums, its pass mark and its minimum. Each part has the file's choices, limits, cardinality and correct answer, and the default points and bounds of any mapping that scores it.
 - Each part is scored as its template or its response's rule says, and is unscored only if no rule is for it. With rules, the start is SCORE's default or 0, and with a template it's 0.
-- Each value is worth the points of every map entry that covers it, or else the default. A key that no student could give covers nothing.
+- A value is worth the points of the map entry that matches it, or the default if none does. If several match, they have the same points. A map key that no student could give matches nothing.
 - A file with a key isn't adaptive, and has no outcome but SCORE and MAXSCORE. With a template, it has just one interaction and one response.
 - With rules, no interaction is inside another, and each has a response of its own, so no answer limits another. There's no other response, no rule for one, and no response named SCORE or MAXSCORE.
 
 **Rubrics**
-- A key's rubrics are exactly those in the file whose `view` is valid and lists `scorer`, and whose wording isn't empty, in the file's order. Working out that wording is only tested.
-- They're printed from the key's second line on, each with its whole wording on a `Rubric:` line, which has no line feed or carriage return inside it.
+- A key's rubrics are exactly those in the file whose `view` is valid and lists `scorer`, and whose wording isn't empty, in the file's order.
+- Each one's wording is printed uncut on a single `Rubric:` line, from the key's second line on. Working out that wording is only tested, including that it keeps all of the rubric's text.
 
 **The best answer**
 - Each part's is one that a student can give, and earns exactly that part's best score. With the start, they earn exactly the best total, which is the question's best score.
 - No answers that a student can give earn more, in one part or in all. A box for a string takes any text, unless it's empty or has a line break or a control character.
 - For each part, the key has a `Best:` line with that answer and that score. With rules, its `Total:` line has the best total.
-- Its `Maximum:` line marks a declared maximum as out of reach exactly when every student earns less, and then the file is faulty.
+- The key's `Maximum:` line marks a declared maximum as out of reach exactly when every student earns less, and then the file is faulty.
 - A file with a key is faulty if every student earns less than its pass mark or its declared minimum. Checking those two adds one error for each that's out of reach, and no other. In a sound file, the best answers together reach both.
 
 **The verdict**
-- An element or an attribute that src/subset.stet doesn't allow where it stands, at any depth outside a `responseCondition`, gets the file an unchecked finding, no key and no sound verdict.
-- So does a `responseCondition` with any piece outside the two forms, a second for the same response, or one beside a template.
-- So does `normalMaximum`, `masteryValue` or `normalMinimum` on MAXSCORE.
-- So does an interaction inside a rubric.
+- A file gets an unchecked finding, no key and no sound verdict if it has any of these:
+  - an element or an attribute that src/subset.stet doesn't allow where it stands. The exception is a block where only inline markup belongs, such as a rubric inside a `p`, or the reverse. That's never sound either, but may keep its key.
+  - a `responseCondition` with any piece outside the two forms, a second for the same response, or one beside a template
+  - `normalMaximum`, `masteryValue` or `normalMinimum` on MAXSCORE
+  - an interaction inside a rubric
 - A file is sound only if it has a marking key, and nothing was reported as an error or as unchecked.
-- In a sound file, each element has its required attributes, each attribute's value fits its type in src/subset.stet, and children have the right order, number and nesting, with no stray text. A student can give each correct answer, and each key of each mapping.
+- In a sound file, each element has its required attributes, and children in the right order, number and nesting, with no stray text. A student can give each correct answer, and pick or type each map key.
+- In a sound file, each attribute's value fits its type in src/subset.stet. One that's listed there as plain text, such as an outcome's `view`, passes with any value, even where QTI is stricter.
 - The report begins with the verdict, and prints each finding with the file's name and the finding's line.
 
 **The run**
@@ -188,7 +190,7 @@ Those rest on definitions, which a reader has to judge: `can_give` and `earned` 
 - The mistakes and unsupported parts that aren't named above, such as bounds that cross, a key that's mapped twice, a bad declaration of an outcome, a choice that's named like a response or an earlier part's choice, or a fraction of a point with an integer SCORE.
 - The warnings, each finding's words, that its line is the right one, and that a file without a key has a finding that says why. The tests put each of 14 slips on each line of a question, and change each piece of each form of rule in turn.
 - That a pass mark or a minimum changes nothing else in the report, and the order of findings that share a line.
-- The key's other lines, that each `Best:` line is under its own part's heading, the summary's words, and the exit code for a wrong command line.
+- That each `Best:` line is under its own part's heading, the summary's words, and the exit code for a wrong command line.
 - How a choice or a rubric is worded, and that its wording changes no verdict or score. The tests draw nested markup.
 - That rubrics change nothing in the report but their own lines, that no other line is a rubric's, and that a file with no key prints none. That a file with no rubric gets the same report as before rubrics were supported rests on the older tests.
 - That a run ends, and its time, memory and stack. The tests damage the examples at random, and run files with 100,000 choices, 100,000 parts, 100,000 rubrics, a rubric of 99 MB, keys of 10 MB and markup 990 deep, and files that would take gigabytes.
