@@ -45,3 +45,51 @@ Look-alike letters get no warning either, which the owner has already settled. A
 - Odd numbers, case folding and views; a question inside a question, a comment or CDATA; and one written twice.
 - Links, a folder, an endless device, control characters in a file's name, and the program piped into itself.
 - 99 MB of media in the body, a choice or a rubric takes under 2 s. Files that pass the memory limit don't hide the next file's report.
+
+## 2027-01-06, a second review, at 7c78fa9
+This one looked where the first didn't. The code hasn't changed, so the bugs above are still open. It found four more, the last two minor. None is a wrong best answer or score, or passes a faulty file as sound.
+
+### Bugs, worst first
+**1. Other mistakes that can't change a score also lose the key, and an unreachable maximum goes unflagged.** This is like the first review's bug 1, but here the mapping is in use, and its points are all valid.
+
+    sed '/<value>/d' examples/noble_gases.xml > q.xml
+
+- **Right:** the error about the empty `correctResponse`, an error that the maximum of 3 is out of reach, and a key with `Best: He, Ne (2 points)`. `map_response` never looks at the correct answer, and with the whole element deleted, the file gets both the flag and the key. NOTES.md keeps the key "unless the mistake leaves its scoring in doubt", and its rule 4 asks for the flag.
+- **Seen:** FAULTY, with only `<correctResponse> needs at least one <value>`, and no key. In examples/france.xml, deleting `<value>Paris</value>` loses the key of both parts.
+- Two other slips in examples/noble_gases.xml do the same. One is a default of `0,0` on SCORE, or `0.0` on an integer SCORE, though a template never uses that default. The other is `caseSensitive="False"` on a choice's key, though NOTES.md says that it applies only to strings.
+
+**2. A part that doesn't name its response hides the mistakes in later parts.**
+
+    sed 's/ responseIdentifier="CITY"//; s/1789/17x9/' examples/france.xml > q.xml
+
+- **Right:** the missing attribute at line 16, and `the correct value "17x9" isn't a 32-bit integer` at line 12. NOTES.md says that "an unusable part doesn't stop the rest from being read", and line 12 is reported if CITY is only misspelled.
+- **Seen:** FAULTY, with only the error at line 16. Leaving `identifier` off CITY's declaration hides line 12 too.
+
+**3. An invisible character in a choice's identifier isn't spelled out beside its points.**
+
+    sed 's/maxChoices="2"/maxChoices="3"/; s/"N"/"He\&#x200d;"/' examples/noble_gases.xml > q.xml
+
+- **Right:** Nitrogen's row begins `He\u{200d}`. README.md promises that for an answer, and `Correct:`, `Best:` and a text box's rows all do it.
+- **Seen:** two rows that both read `He`, worth 1 and -1, above `Best: He, Ne, Ar`.
+
+**4. A file whose name isn't UTF-8 is reported under a wrong name.** An old archive can have such names.
+
+    cp examples/capital.xml $'bogot\xe1.xml'
+
+- **Right:** `bogot\x{e1}.xml`, which is how the program writes that byte when it can't read the file.
+- **Seen:** `bogot\u{10fee1}.xml: SOUND`, with a character that isn't in the name.
+
+### Gaps, for the owner to decide
+Each was tried.
+- **A question that gives full marks away is sound, with no warning.** In examples/noble_gases.xml, ticking every box earns 3 of 3 with `maxChoices="0"` and no `defaultValue`. With `maxChoices="3"` and `lowerBound="3"`, so does Nitrogen alone. An ordering of every choice that's scored by a mapping earns the same in any order.
+- **A third written as a program would write it, `0.3333333333333333`, is unchecked,** so the file gets no key, and even a maximum of 3 with a best score under 1 isn't flagged.
+- **Within one part, a mistake can hide the next.** A repeated choice hides a correct value that isn't a choice, and `mappedValue="1,5"` hides crossed bounds. The report doesn't say that there may be more.
+- **More kinds of choice can read the same:** code in a `pre` that differs only in its indent, and pictures with a blank `alt` in one deep folder, which are each `[image: resources/images/chemistry/noble_gases/…`.
+- **Direction marks, which are ordinary in Hebrew and Arabic, are spelled out** in a rubric or a choice's wording, as `\u{200f}` and `\u{200e}`.
+- **Blanks are sound:** a choice with no wording at all, and a question with `identifier=""`.
+
+### What was tried, and held
+- 6,000 random questions with up to three text boxes, which the first review's model left out, agree with a separate model in their verdicts, flags, totals, `Best:` and `Correct:` lines and each key's points. They mixed keys that ignore case, spellings of integers, bounds, all four encodings, prefixed names and the three kinds of line end, and each flag was at the right line.
+- 720 well-formed files, each with one element or attribute of an example removed, repeated, moved or spoiled. None crashed, each that wasn't sound said why, and the sound ones showed only the blanks above.
+- 30,000 files in one run take about 2 s, and 1,000 pass with only 256 open files allowed. A link to itself, a broken link and a full output device each get a message.
+- The exact limits on depth and size. Eight files of 99 MB in one run take under 500 MB of memory. Files near that size in UTF-16 and ISO-8859-1, 300,000 keys, 200,000 attributes and 400,000 combining marks each take about a second or less.
