@@ -430,13 +430,17 @@ pub spec fn has_separate_parts(root: Element) -> Bool {
     and responses.all_distinct(each => word(each, "identifier"))
     and (every response in responses {
       word(response, "identifier") is some(name)
-        and name != "SCORE"
-        and name != "MAXSCORE"
+        and is_free_name(name)
         and is_asked_for(name, asked)
     })
     and every rule in rules(root) {
       any response in responses { word(response, "identifier") == subject(rule) }
     }
+}
+
+// Whether the name is neither an outcome's, nor that of one of QTI's built-in variables.
+pub spec fn is_free_name(name: [u8]) -> Bool {
+  name is not "SCORE" | "MAXSCORE" | "duration" | "numAttempts" | "completionStatus"
 }
 
 pub spec fn is_asked_for(name: [u8], asked: [Element]) -> Bool {

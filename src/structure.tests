@@ -1,4 +1,4 @@
-import ./samples { choices_xml, item_xml, listed, rubric_xml }
+import ./samples { choices_xml, item_xml, listed, outcome_xml, rubric_xml }
 
 fn in_file(text: Str) -> List<Text> {
   var found = Findings {}
@@ -180,4 +180,14 @@ test "a view lists one or more readers, and any other is one error" {
   view = each("", "Scorer", "score", "scorer,tutor", "scorer\u{a0}tutor", "marker tutor judge")
   expect in_body(rubric_xml(" {view} "))
     == ["2 error: view is \"{view}\", but has to be one or more of {readers}"]
+}
+
+type ViewWord = author | candidate | proctor | scorer | tutor | marker | score
+
+test "an outcome's view gets the finding that a rubric's does, unless it's empty" (
+  listed_words: List<ViewWord>,
+) {
+  view = " " + listed_words.map(word => Text(word.name)).join(each(" ", "&#9;", ","))
+  found = in_item([outcome_xml(each("SCORE", "MAXSCORE"), "view='{view}'")])
+  expect found == if listed_words.is_empty() { List<Text>() } else { in_body(rubric_xml(view)) }
 }

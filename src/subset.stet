@@ -261,3 +261,18 @@ test "what README.md leaves out isn't in the subset" {
   expect rules.filter((_, each_rule) => each_rule.content == :logic).keys() == ["responseCondition"]
   expect rules["value"].content == :text and rules["value"].attributes == []
 }
+
+// Plain text passes with any value, so it's only for what QTI makes a string or an address.
+test "outside the body, every attribute that QTI gives a stricter type has one" {
+  free = words("""
+    assessmentItem.identifier assessmentItem.title assessmentItem.label assessmentItem.toolName
+    assessmentItem.toolVersion correctResponse.interpretation defaultValue.interpretation
+    mapEntry.mapKey outcomeDeclaration.interpretation outcomeDeclaration.longInterpretation
+    stylesheet.href stylesheet.type stylesheet.media stylesheet.title
+    responseProcessing.template responseProcessing.templateLocation
+    """)
+  for (element, own) in item_rules() {
+    plain = own.attributes.filter(known => known.value == :text)
+    expect plain.map(known => "{element}.{known.name}").filter(name => not free.has(name)) == []
+  }
+}
