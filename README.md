@@ -86,6 +86,7 @@ Parts are numbered in the body's order, and a `Start:` line comes before `Total:
 | a choice that's named like any response, or like an earlier part's choice | an error | stays |
 | a rule of the second form, with no mapping | an error | is left out |
 | a second interaction on one response, a rule for an undeclared response, or a response named SCORE or MAXSCORE | an error | is left out |
+| a response named `duration`, `numAttempts` or `completionStatus`, which are QTI's built-in variables, though a choice may have such a name | an error | is left out |
 | any other `responseCondition`, or a second for the same response | unchecked, once, at its first line | is left out |
 
 ## Rubrics
@@ -128,6 +129,7 @@ Each file is one `assessmentItem` in the QTI 2.1 namespace, with either a templa
 - **Scoring:** the standard `match_correct` and `map_response` templates, or the two forms of rule above. A `mapping` may have `defaultValue`, `lowerBound`, `upperBound`, negative points and `caseSensitive` keys.
 - **The declared maximum:** `normalMaximum` on `SCORE`, or the default value of `MAXSCORE`.
 - **The pass mark and the declared minimum:** `masteryValue` and `normalMinimum` on `SCORE`. Each is an error, at its own line, if it's above the best score. It's no mistake that a student can score under either one. Neither counts as a declared maximum or changes the marking key.
+- **An outcome's `view`:** the same six words as a rubric's, but it may be missing or empty. Any other word is the same error, and the key stays.
 - **Numbers:** up to 9 billion either way, with up to 9 decimal places. They're added exactly, so 0.333 three times doesn't reach 1.
 - **The body:** QTI's XHTML for text, lists, tables, links, images and objects, and rubrics. Which kinds of element go inside which is checked, though a link inside a link passes. Its attributes' names are checked, but not their values, and linked files aren't opened. src/subset.stet lists every element and attribute.
 - **XML:** version 1.0 with namespaces, in UTF-8, UTF-16, ISO-8859-1 or US-ASCII.
@@ -152,7 +154,7 @@ The proofs start once a file's XML has been read. They cover the verdict, the ex
 - Each part is scored as its template or its response's rule says, and is unscored only if no rule is for it. With rules, the start is SCORE's default or 0, and with a template it's 0.
 - A value is worth the points of the map entry that matches it, or the default if none does. If several match, they have the same points. A map key that no student could give matches nothing.
 - A file with a key isn't adaptive, and has no outcome but SCORE and MAXSCORE. With a template, it has just one interaction and one response.
-- With rules, no interaction is inside another, and each has a response of its own, so no answer limits another. There's no other response, no rule for one, and no response named SCORE or MAXSCORE.
+- With rules, no interaction is inside another, and each has a response of its own, so no answer limits another. There's no other response, no rule for one, and no response named SCORE, MAXSCORE, `duration`, `numAttempts` or `completionStatus`.
 
 **Rubrics**
 - A key's rubrics are exactly those in the file whose `view` is valid and lists `scorer`, and whose wording isn't empty, in the file's order.
@@ -173,7 +175,7 @@ The proofs start once a file's XML has been read. They cover the verdict, the ex
   - an interaction inside a rubric
 - A file is sound only if it has a marking key, and nothing was reported as an error or as unchecked.
 - In a sound file, each element has its required attributes, and children in the right order, number and nesting, with no stray text. A student can give each correct answer, and pick or type each map key.
-- In a sound file, each attribute's value fits its type in src/subset.stet. One that's listed there as plain text, such as an outcome's `view`, passes with any value, even where QTI is stricter.
+- In a sound file, each attribute's value fits its type in src/subset.stet. One that's listed there as plain text, such as an image's `width`, passes with any value, even where QTI is stricter.
 - The report begins with the verdict, and prints each finding with the file's name and the finding's line.
 
 **The run**

@@ -148,11 +148,17 @@ fn check_names(
   var is_in_doubt = false
   for name, declaration in declarations {
     invariant is_in_doubt or found.has(:unchecked) or every seen, _ in declarations {
-      _rest.has(seen) or (used.has(seen) and seen != "SCORE" and seen != "MAXSCORE")
+      _rest.has(seen) or (used.has(seen) and declared.is_free_name(seen))
     }
 
     if name is "SCORE" | "MAXSCORE" {
       found.error(declaration.line, "{name} names an outcome, so it can't also name a response")
+      is_in_doubt = true
+    } else if name is "duration" | "numAttempts" | "completionStatus" {
+      found.error(
+        declaration.line,
+        "{name} is a built-in variable, so it can't also name a response",
+      )
       is_in_doubt = true
     }
 
@@ -234,7 +240,7 @@ spec fn have_matching_names(
   used: Set<Text>,
   written: Rules,
 ) -> Bool {
-  (every name, _ in declarations { used.has(name) and name != "SCORE" and name != "MAXSCORE" })
+  (every name, _ in declarations { used.has(name) and declared.is_free_name(name) })
     and every name, _ in written.by_response { declarations.has(name) }
 }
 

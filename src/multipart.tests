@@ -157,6 +157,14 @@ test "a choice can't be named like any variable, but the key stays" {
     == ["5 error: {name} names a variable, so it can't also name a choice", "total 2"]
 }
 
+test "a built-in variable's name is refused only for a response, and only as QTI spells it" {
+  name = each("duration", "numAttempts", "completionStatus")
+  expect changed("G1", name)
+    == ["2 error: {name} is a built-in variable, so it can't also name a response"]
+  expect changed("G1", each(name.upper_ascii(), "completion_status")) == ["total 3"]
+  expect judged(with_choices(["A", name], ["B"])) == ["total 2"]
+}
+
 test "RESPONSE can name a choice if it names no response" {
   expect judged(with_choices(["A", "RESPONSE"], ["B"])) == ["total 2"]
 }

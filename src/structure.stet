@@ -245,7 +245,8 @@ fn check_value(attribute: Attribute, wanted: ValueType, edit found: Findings) {
       "a whole number from 0 to 2147483647"
     }
     :one_of(words) => if words.has(value) { return } else { "one of {words.join(", ")}" }
-    :some_of(words) => if lists_some_of(value, words) {
+    :any_of(_) if value.is_empty() => return
+    :some_of(words) | :any_of(words) => if lists_some_of(value, words) {
       return
     } else {
       "one or more of {words.join(", ")}"

@@ -4,7 +4,7 @@
 
 pub const namespace = "http://www.imsglobal.org/xsd/imsqti_v2p1"
 
-// Who a rubric can be for.
+// Who a rubric or an outcome can be for.
 pub const views = words("author candidate proctor scorer testConstructor tutor")
 
 pub type ValueType =
@@ -15,6 +15,7 @@ pub type ValueType =
   | number
   | one_of(List<Text>)
   | some_of(List<Text>)  // one or more, separated by white space
+  | any_of(List<Text>)   // the same, or none
 
 pub data AttributeRule { name: Text, value: ValueType, is_required: Bool }
 
@@ -129,7 +130,8 @@ fn item_rules() -> List<(Text, Rule)> {
     ),
     rule(
       "outcomeDeclaration",
-      variable + texts("view interpretation longInterpretation") + [
+      variable + texts("interpretation longInterpretation") + [
+        optional("view", :any_of(views)),
         optional("normalMaximum", :number),
         optional("normalMinimum", :number),
         optional("masteryValue", :number),

@@ -78,6 +78,7 @@ pub spec fn has_valid_value(attribute: Attribute, rule: Rule) -> Bool {
     :count => parsed_int(value) is some(count) and 0 <= count <= 2_147_483_647
     :one_of(words) => any word in words { word == value }
     :some_of(words) => is_some_of(value, words)
+    :any_of(words) => value == "" or is_some_of(value, words)
   }
 }
 
