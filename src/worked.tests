@@ -134,6 +134,7 @@ test "each part keeps its own limits and bounds" {
     """
   expect printed("Elements", inside) == """
     q.xml: FAULTY
+    q.xml:8: warning: ticking every choice earns the best score, 1.5 points
     q.xml:11: error: the declared maximum is out of reach: MAXSCORE is 6, but the best possible score is 4.5
       Question: q, "Elements"
       Part 1:   GASES

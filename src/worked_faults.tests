@@ -70,3 +70,111 @@ test "a response can't be named like a built-in variable" {
       "2: error: duration is a built-in variable, so it can't also name a response",
     ])
 }
+
+// The start tag takes one line, and each of these another.
+fn response(name: Str, cardinality: Str, base_type: Str, lines: [Text]) -> Text {
+  attributes = "identifier='{name}' cardinality='{cardinality}' baseType='{base_type}'"
+  "<responseDeclaration {attributes}>\n{lines.join("\n")}\n</responseDeclaration>"
+}
+
+fn correct(values: [Text]) -> Text {
+  "<correctResponse>{values.map(value => "<value>{value}</value>").join("")}</correctResponse>"
+}
+
+fn entry(key: Str, worth: Str, more: Str = "") -> Text {
+  "<mapEntry mapKey='{key}' mappedValue='{worth}' {more}/>"
+}
+
+fn mapping(entries: [Text], attributes: Str = "") -> Text {
+  "<mapping {attributes}>\n{entries.join("\n")}\n</mapping>"
+}
+
+// Each choice is written as its identifier, a space and its wording.
+fn choosing(tag: Str, attributes: Str, choices: [Text]) -> Text {
+  lines = choices.map(choice => {
+    (id, wording) = choice.cut(' ')
+    "<simpleChoice identifier='{id}'>{wording else ""}</simpleChoice>\n"
+  })
+
+  "<{tag} responseIdentifier='RESPONSE' shuffle='false' {attributes}>\n{lines.join("")}</{tag}>"
+}
+
+fn noble_gases(penalty: Str, choices: [Text]) -> Text {
+  printed("Gases", [
+    response("RESPONSE", "multiple", "identifier", [
+      correct(["He", "Ne", "Ar"]),
+      mapping([entry("He", "1"), entry("Ne", "1"), entry("Ar", "1")], penalty),
+    ]),
+    score(3),
+    body([choosing("choiceInteraction", "maxChoices='0'", choices)]),
+    template("map_response"),
+  ])
+}
+
+test "ticking every choice gets a warning, unless it costs points or is the correct answer" {
+  gases: List<Text> = ["He Helium", "N Nitrogen", "Ne Neon", "Ar Argon"]
+  ending = """
+      Correct:  He, Ne, Ar (3 points)
+      Best:     He, Ne, Ar (3 points)
+      Maximum:  3 (normalMaximum)
+
+    """
+  expect noble_gases("", gases) == """
+    q.xml: SOUND
+    q.xml:4: warning: ticking every choice earns the best score, 3 points
+      Question: q, "Gases"
+      Task:     Choice, pick up to 4 of 4
+      Scoring:  the points below added up
+        He  1  Helium
+        N   0  Nitrogen
+        Ne  1  Neon
+        Ar  1  Argon
+    {ending}
+    """
+  expect noble_gases("defaultValue='-1'", gases) == """
+    q.xml: SOUND
+      Question: q, "Gases"
+      Task:     Choice, pick up to 4 of 4
+      Scoring:  the points below added up
+        He   1  Helium
+        N   -1  Nitrogen
+        Ne   1  Neon
+        Ar   1  Argon
+    {ending}
+    """
+  expect noble_gases("", ["He Helium", "Ne Neon", "Ar Argon"]) == """
+    q.xml: SOUND
+      Question: q, "Gases"
+      Task:     Choice, pick up to 3 of 3
+      Scoring:  the points below added up
+        He  1  Helium
+        Ne  1  Neon
+        Ar  1  Argon
+    {ending}
+    """
+}
+
+test "an ordering that a mapping scores gets a warning" {
+  expect printed("Planets", [
+    response("RESPONSE", "ordered", "identifier", [
+      correct(["M", "V", "E"]),
+      mapping([entry("M", "1"), entry("V", "1"), entry("E", "1")]),
+    ]),
+    score(3),
+    body([choosing("orderInteraction", "", ["E Earth", "M Mercury", "V Venus"])]),
+    template("map_response"),
+  ]) == """
+    q.xml: SOUND
+    q.xml:4: warning: this mapping gives the same points for any order
+      Question: q, "Planets"
+      Task:     Ordering, arrange 3 of 3
+      Scoring:  the points below added up in any order
+        E  1  Earth
+        M  1  Mercury
+        V  1  Venus
+      Correct:  M then V then E (3 points)
+      Best:     M then V then E (3 points)
+      Maximum:  3 (normalMaximum)
+
+    """
+}
