@@ -155,6 +155,49 @@ test "choices and orderings agree with trying every answer" (
   expect_agreement(sample, scores, marking)
 }
 
+type Offered = Int where 1 <= it <= 4
+
+test "a question gets a warning exactly when it gives its marks away" (
+  offered: Offered,
+  worth: [Halves; 4],
+  marking: Marking,
+  correct: List<Id>,
+) {
+  shape = each(Shape.all)
+  most = each(0, 1, 3)
+  is_mapped = each(true, false)
+  ids = Id.all.first_items(offered)
+  limits = if shape == :ordered { "" } else { "maxChoices='{most}'" }
+  tag = if shape == :ordered { "orderInteraction" } else { "choiceInteraction" }
+  sample = Sample {
+    ..marking.sample(),
+    cardinality: shape.name,
+    correct: correct.map(id => Text(id.name)),
+    entries: ids.map(id => "mapKey='{id.name}' mappedValue='{decimal(worth[Int(id)])}'"),
+    body: choices_xml(tag, limits, ids.map(id => Text(id.name))),
+    template: if is_mapped { "map_response" } else { "match_correct" },
+  }
+
+  var top = 0, for_ticking_all: Int? = none
+  for answer in arrangements().filter(each => each.size > 0 and each.all(id => ids.has(id))) {
+    if shape == :ordered or not is_valid(shape, none, most, answer.size) { continue }
+    is_right = answer.size == correct.size and answer.all(id => correct.has(id))
+    total = answer.sum(id => Int(worth[Int(id)]))
+    score = if is_mapped { marking.bound(total) } else if is_right { 2 } else { 0 }
+    top = max(top, score)
+    if answer.size == offered { for_ticking_all = score }
+  }
+
+  printed = report.for_file("q", review.check(sample.xml()))
+  expect printed.contains("Best:")
+  expect printed.contains(
+    "q:4: warning: ticking every choice earns the best score, {decimal(top)} p"
+  ) == (offered >= 2 and for_ticking_all == top and top > 0 and ids.any(id => not correct.has(id)))
+  expect printed.contains("q:4: warning: this mapping gives the same points for any order")
+    == (offered >= 2 and shape == :ordered and is_mapped)
+  expect printed.count("ticking every choice") == printed.count("the best score, {decimal(top)} p")
+}
+
 const keys: List<Text> = ["York", "leeds", "0", ""]
 
 test "text entry agrees with trying every answer" (
@@ -404,4 +447,15 @@ test "a question with rules agrees with trying its parts' answers in every combi
   expect printed.contains("error: the declared minimum is out")
     == (marking.minimum is some(least) and top < least)
   expect printed.count("warning: no rule scores") == parts.count(drawn => drawn.scorer is :nothing)
+
+  // Each part is judged as a giveaway by its own scores. The last one is declared on line 2.
+  for at, drawn in parts {
+    warning = "q:{1 + parts.size - at}: warning:"
+    own_top = gains[at].values().max() else panic("there are totals")
+    ticking_all = gains[at].get(Id.all.map(id => "P{at}{id.name}").join(", "))
+    expect printed.contains("{warning} ticking every choice")
+      == (ticking_all == own_top and own_top > 0 and Id.all.any(id => not drawn.right().has(id)))
+    expect printed.contains("{warning} this mapping gives the same points for any order")
+      == (drawn.shape() == :ordered and drawn.scorer is :by_mapping)
+  }
 }
