@@ -20,6 +20,7 @@
 14. Support for rules changes nothing in the report of a file that has a template and no rules.
 15. Support for rubrics changes nothing in the report of a file that has none.
 16. In a key, each of the scorer's rubrics is printed whole, on one line.
+17. The warning about ticking every choice is given only when a student really can, and really earns the best score by it.
 
 ## Other rules
 - Both `normalMaximum` on the SCORE outcome and the default value of a MAXSCORE outcome count as the declared maximum, and each is checked. A mapping's `upperBound` is only a cap.
@@ -33,6 +34,7 @@
 - An integer SCORE, MAXSCORE or `baseValue` isn't held to QTI's 32 bits, as a typed integer is.
 - The limits on a file are 100,000,000 bytes, and 1 GB of memory to check it. They're that high because questions can embed media. The limit on memory is a loose one, so a machine needs about 3 GB.
 - With no declared maximum, it's also a warning if a mapping's `upperBound` can't be reached, or if no answer gains points from it. Each part is judged by its own best score.
+- An ordering's "two or more choices" are those that it offers, even if its limits let a student place only one. On one line, a part's warning about a giveaway comes after its other findings.
 - A faulty file still gets a marking key, unless the mistake leaves its scoring in doubt.
 - Once an unsupported element or attribute is found, only the file's structure and the form of its rules are checked, since any other finding might be false. The same goes for rules beside a template. A number on MAXSCORE, an unchecked `responseCondition` or an unusable part doesn't stop the rest from being read. But with no key, nothing is compared with a best score, and no correct answer with its limits.
 - Whatever is wrong inside a `responseCondition`, it gets just the one unchecked finding. That includes stray text, a missing attribute, an extra one such as `xml:lang`, and a `baseValue` that doesn't fit its type or can't be held exactly.

@@ -33,6 +33,14 @@ A file counts as unreadable if it can't be read, is over 100 MB or takes over 1 
 
 An answer is printed with any invisible character or unusual space spelled out, as in `"York\u{200b}"`. A typed answer that has one gets a warning. Letters that look like others, such as a Cyrillic `о` in `York`, aren't looked for.
 
+## Questions that give their marks away
+In a file with a key, each of these is a warning at the mapping's line. Neither changes a verdict or a score.
+
+| The warning | Is given if |
+|-|-|
+| `ticking every choice earns the best score, 3 points` | a student may tick all of a part's two or more choices, and that earns the part's best score, which is above 0. It isn't given for an ordering, or if the declared correct answer names every choice. |
+| `this mapping gives the same points for any order` | a mapping scores an ordering of two or more choices |
+
 ## Questions with several parts
 A question with written-out rules may have one or more interactions. Each is a part, and is bound to its own response, of any name. The `responseProcessing` names no template, and has at most one rule for each response, in one of two forms. The first adds an integer or a float above 0 for the correct answer:
 

@@ -233,6 +233,8 @@ fn check_parts(key: Key, edit found: Findings) {
   for at, each in key.item.parts {
     check_correct_answer(each, key.bests[at].score, edit found)
     if key.item.maximums.is_empty() { check_range(each, key.bests[at].score, edit found) }
+    check_order_matters(each, edit found)
+    check_ticking_all(each, key.bests[at], edit found)
   }
 }
 
@@ -284,4 +286,45 @@ fn check_range(checked: Part, best_score: Score, edit found: Findings) {
       "upperBound is {points.show(upper)}, but the best possible score is {top}",
     )
   }
+}
+
+fn check_order_matters(checked: Part, edit found: Findings) {
+  asked = checked.question
+  :choices(choices) = asked.input else return
+  if asked.cardinality == :ordered and asked.scoring is :map_response(_) and choices.ids.size >= 2 {
+    found.warning(checked.mapping_line, "this mapping gives the same points for any order")
+  }
+}
+
+// Whether a student may tick all of two or more choices, which gains points and can't be beaten,
+// although the correct answer leaves one out.
+spec fn rewards_ticking_all(asked: Question) -> Bool {
+  :choices(choices) = asked.input else return false
+  asked.cardinality != :ordered
+    and choices.ids.size >= 2
+    and can_give(asked, choices.ids)
+    and earned(asked, choices.ids) > 0
+    and (every other: List<Text> {
+      if can_give(asked, other) { earned(asked, other) <= earned(asked, choices.ids) }
+    })
+    and any id in choices.ids { not asked.correct.has(id) }
+}
+
+fn check_ticking_all(checked: Part, top: Best, edit found: Findings) {
+  proved require is_best(top, checked.question)
+  claim found.keeps(old found)
+  claim (found.all.size > (old found).all.size) == rewards_ticking_all(checked.question)
+
+  asked = checked.question
+  :choices(choices) = asked.input else return
+  if asked.cardinality == :ordered or choices.ids.size < 2 or top.score <= 0 { return }
+  if not asked.allows(choices.ids) or asked.score(choices.ids) < top.score { return }
+
+  // That leaves only a mapping, since no other scoring rewards an answer that isn't correct.
+  right = Set.of(asked.correct)
+  if choices.ids.all(id => right.has(id)) { return }
+  found.warning(
+    checked.mapping_line,
+    "ticking every choice earns the best score, {points.show_with_unit(top.score)}",
+  )
 }

@@ -67,8 +67,11 @@ test "a correct answer has to fit the limits" {
     body: choices_xml("orderInteraction", ""),
   }
 
-  expect judged(ordering)
-    == ["faulty", "3 error: the correct answer has 1 value, but a student has to give at least 3"]
+  expect judged(ordering) == [
+    "faulty",
+    "3 error: the correct answer has 1 value, but a student has to give at least 3",
+    "4 warning: this mapping gives the same points for any order",
+  ]
 }
 
 test "what's odd but valid is a warning" {
@@ -82,6 +85,16 @@ test "what's odd but valid is a warning" {
     == ["sound", "4 warning: upperBound is 4, but the best possible score is 3"]
   expect judged(Sample { outcomes: outcome_xml("SCORE"), bounds: "upperBound='0'" })
     == ["sound", "4 warning: no answer gains any points: the best possible score is 0"]
+}
+
+test "a giveaway gets its warning only in a file with a key" {
+  sample = each(
+    Sample { body: choices_xml("choiceInteraction", "maxChoices='3'") },
+    Sample { cardinality: "ordered", correct: [], body: choices_xml("orderInteraction", "") },
+  )
+  expect judged(sample) is ["sound", only] and only.starts_with("4 warning: ")
+  expect judged(Sample { ..sample, outcomes: sample.outcomes + outcome_xml("BONUS") })
+    == ["unchecked", "6 unchecked: the outcome BONUS is outside the supported subset"]
 }
 
 test "a maximum that can be passed, but never earned exactly, is only a warning" {
