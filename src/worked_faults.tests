@@ -178,3 +178,90 @@ test "an ordering that a mapping scores gets a warning" {
 
     """
 }
+
+fn mapped_twice(scorer: Str) -> Text {
+  printed("Capital", [
+    response("RESPONSE", "single", "string", [
+      correct(["Oslo"]),
+      mapping([entry("Oslo", "2"), entry("Oslo", "1")]),
+    ]),
+    score(2),
+    body([text_box]),
+    template(scorer),
+  ])
+}
+
+test "a key that's mapped twice loses the marking key only if the mapping is used" {
+  expect mapped_twice("map_response")
+    == faulty_with_no_key(["6: error: the key \"Oslo\" is mapped twice"])
+  expect mapped_twice("match_correct") == """
+    q.xml: FAULTY
+    q.xml:4: warning: the match_correct template ignores this mapping
+    q.xml:6: error: the key "Oslo" is mapped twice
+    q.xml:9: error: the declared maximum is out of reach: normalMaximum is 2, but the best possible score is 1
+      Question: q, "Capital"
+      Task:     Text entry, type a string
+      Scoring:  1 point for the correct answer, and 0 for any other
+      Correct:  "Oslo" (1 point)
+      Best:     "Oslo" (1 point)
+      Maximum:  2 (normalMaximum, OUT OF REACH)
+
+    """
+}
+
+test "three mistakes that map_response never reads leave the key" {
+  expect printed("Gases", [
+    response("RESPONSE", "multiple", "identifier", [
+      "<correctResponse/>",
+      mapping([entry("He", "1", "caseSensitive='False'"), entry("Ne", "1")], "defaultValue='-1'"),
+    ]),
+    score(3, default: "0,0"),
+    body([choosing("choiceInteraction", "maxChoices='2'", ["He Helium", "N Nitrogen", "Ne Neon"])]),
+    template("map_response"),
+  ]) == """
+    q.xml: FAULTY
+    q.xml:3: error: <correctResponse> needs at least one <value>
+    q.xml:5: error: caseSensitive is "False", but has to be true or false
+    q.xml:9: error: the declared maximum is out of reach: normalMaximum is 3, but the best possible score is 2
+    q.xml:10: error: SCORE's default is "0,0", but has to be a number
+      Question: q, "Gases"
+      Task:     Choice, pick up to 2 of 3
+      Scoring:  the points below added up
+        He   1  Helium
+        N   -1  Nitrogen
+        Ne   1  Neon
+      Correct:  none declared
+      Best:     He, Ne (2 points)
+      Maximum:  3 (normalMaximum, OUT OF REACH)
+
+    """
+}
+
+fn bastille(mappings: [Text], start: Str) -> Text {
+  printed("Bastille", [
+    response("YEAR", "single", "integer", [correct(["1789"])] + mappings),
+    score(2, start),
+    body([gap("YEAR")]),
+    rules(["YEAR"]),
+  ])
+}
+
+test "a rule for the correct answer reads SCORE's default, but not the mapping" {
+  expect bastille([], start: "0,5")
+    == faulty_with_no_key(["6: error: SCORE's default is \"0,5\", but has to be a number"])
+  expect bastille([mapping([entry("1789", "0,5")])], start: "") == """
+    q.xml: FAULTY
+    q.xml:4: warning: the rule for YEAR ignores this mapping
+    q.xml:5: error: mappedValue is "0,5", but has to be a number
+    q.xml:8: error: the declared maximum is out of reach: normalMaximum is 2, but the best possible score is 1
+      Question: q, "Bastille"
+      Part 1:   YEAR
+        Task:     Text entry, type an integer
+        Scoring:  1 point for the correct answer, and 0 for any other
+        Correct:  1789 (1 point)
+        Best:     1789 (1 point)
+      Total:    1 point
+      Maximum:  2 (normalMaximum, OUT OF REACH)
+
+    """
+}
