@@ -21,11 +21,13 @@
 15. Support for rubrics changes nothing in the report of a file that has none.
 16. In a key, each of the scorer's rubrics is printed whole, on one line.
 17. The warning about ticking every choice is given only when a student really can, and really earns the best score by it.
+18. A mistake in something that the scoring never reads doesn't change the best score, or hide a maximum that's out of reach.
+19. A key is never printed when a mistake leaves its scoring in doubt.
 
 ## Other rules
 - Both `normalMaximum` on the SCORE outcome and the default value of a MAXSCORE outcome count as the declared maximum, and each is checked. A mapping's `upperBound` is only a cap.
 - On one line, a finding about a maximum comes first, then the pass mark's, and then the minimum's. The three numbers on MAXSCORE are each reported at their own line, and in that order too.
-- A pass mark or a minimum on SCORE that isn't a number is a mistake, but the file keeps its key.
+- If MAXSCORE has a mistake, such as a wrong type or several values, its first value still counts as a maximum if it's a number. If it's declared twice, each counts. With no maximum that's a number, the key says "none declared".
 - A `mapEntry` without `caseSensitive` is case-sensitive.
 - A student can't leave a question blank despite `minChoices`. Only a valid response counts, so a best score can be negative.
 - A mapping's bounds apply to a single value too. They don't apply to a blank answer, which scores 0.
@@ -35,7 +37,8 @@
 - The limits on a file are 100,000,000 bytes, and 1 GB of memory to check it. They're that high because questions can embed media. The limit on memory is a loose one, so a machine needs about 3 GB.
 - With no declared maximum, it's also a warning if a mapping's `upperBound` can't be reached, or if no answer gains points from it. Each part is judged by its own best score.
 - An ordering's "two or more choices" are those that it offers, even if its limits let a student place only one. On one line, a part's warning about a giveaway comes after its other findings.
-- A faulty file still gets a marking key, unless the mistake leaves its scoring in doubt.
+- A mistake that leaves in doubt what a student can enter, such as a bad limit or cardinality, loses the key even in a part that no rule scores, since rule 1 couldn't be kept. So does an outcome with no name, which might be SCORE.
+- Two keys that overlap are unchecked even in a mapping that's ignored, or that has a mistake too. If an ignored mapping is repeated, only the first gets the warning.
 - Once an unsupported element or attribute is found, only the file's structure and the form of its rules are checked, since any other finding might be false. The same goes for rules beside a template. A number on MAXSCORE, an unchecked `responseCondition` or an unusable part doesn't stop the rest from being read. But with no key, nothing is compared with a best score, and no correct answer with its limits.
 - Whatever is wrong inside a `responseCondition`, it gets just the one unchecked finding. That includes stray text, a missing attribute, an extra one such as `xml:lang`, and a `baseValue` that doesn't fit its type or can't be held exactly.
 - An interaction inside another is reported once, and then no part is read.
@@ -45,7 +48,7 @@
 - A part that no rule scores needs no correct answer, and its mapping is checked but not used.
 - An element or an attribute with an unknown name is unchecked, even if it's only misspelled.
 - Where an element can't hold text, only spaces, tabs and line ends may stand between its children. A no-break or a zero-width space there is a mistake. Each run of stray text is reported at the line where it starts.
-- A map key or a correct value that no student could give is a mistake, and earns nothing. In a text box, that's one that is empty, or has a control character or a line or paragraph separator.
+- A map key or a correct value that no student could give is a mistake, and earns nothing, so a mistake in that key's points doesn't lose the marking key. In a text box, that's one that is empty, or has a control character or a line or paragraph separator.
 - `maxChoices` other than 1 on a single response is a mistake, and the best score counts one choice.
 - Typed strings are compared exactly, with no trimming or normalizing. `caseSensitive="false"` uses Unicode's simple case folding, and applies only to strings.
 - A student can type an answer that isn't listed, and earn the mapping's default. If that's best, the key shows the first unlisted whole number.

@@ -33,6 +33,18 @@ A file counts as unreadable if it can't be read, is over 100 MB or takes over 1 
 
 An answer is printed with any invisible character or unusual space spelled out, as in `"York\u{200b}"`. A typed answer that has one gets a warning. Letters that look like others, such as a Cyrillic `о` in `York`, aren't looked for.
 
+## Which mistakes lose the key
+A faulty file keeps its key, and the findings that go with it, if the scoring never reads what's wrong. If it does, or if anything is unchecked, the key is left out.
+
+| A mistake in | Leaves the key |
+|-|-|
+| a mapping | if the mapping is ignored, or no rule scores its part |
+| `caseSensitive` | also if the answer isn't a string |
+| a `correctResponse` that's empty or repeated | if a mapping or nothing scores the part. It's shown as `none declared`. |
+| SCORE's default | under a template |
+| `normalMaximum`, a pass mark, a minimum or MAXSCORE | always. A maximum that isn't a number is left out, and the others are still checked. |
+| an attribute that has no effect, such as `base` on a box for a string, or an ordering's `maxChoices` without `minChoices` | always |
+
 ## Questions that give their marks away
 In a file with a key, each of these is a warning at the mapping's line. Neither changes a verdict or a score.
 

@@ -23,6 +23,10 @@ pub spec fn number(element: Element, name: Str) -> Int? {
 
 pub spec fn count(element: Element, name: Str) -> Int? { parsed_int(try word(element, name)) }
 
+pub spec fn is_count(element: Element, name: Str) -> Bool {
+  count(element, name) is some(n) and 0 <= n < 1 << 31
+}
+
 pub spec fn flag(element: Element, name: Str) -> Bool? {
   written = try word(element, name)
   written == "true" or written == "1"
@@ -57,8 +61,21 @@ pub spec fn starts_at(root: Element, start: Int) -> Bool {
   declarations = children(root, "outcomeDeclaration")
   (any outcome in declarations { word(outcome, "identifier") == "SCORE" })
     and every outcome in declarations {
-      if word(outcome, "identifier") == "SCORE" { (default_number(outcome) else 0) == start }
+      if word(outcome, "identifier") == "SCORE" { has_default(outcome, start) }
     }
+}
+
+pub spec fn has_default(outcome: Element, amount: Int) -> Bool {
+  has_readable_default(outcome) and (default_number(outcome) else 0) == amount
+}
+
+// Whether the outcome's default is left out, or is just one number.
+pub spec fn has_readable_default(outcome: Element) -> Bool {
+  match children(outcome, "defaultValue") {
+    [] => true
+    [default] => children(default, "value").size == 1 and default_number(outcome) is not none
+    else => false
+  }
 }
 
 // Returns the scores that an <outcomeDeclaration> expects a student to be able to reach, apart from
@@ -156,7 +173,8 @@ pub spec fn is_input(input: Input, interaction: Element, response: Element) -> B
   match input {
     :box(box) => interaction.name == "textEntryInteraction"
       and word(response, "baseType") == box.name
-      and (count(interaction, "base") else 10) == 10
+      and ((count(interaction, "base") else 10) == 10
+        or (box == :string and not is_count(interaction, "base")))
     :choices(offered) => interaction.name != "textEntryInteraction"
       and word(response, "baseType") == "identifier"
       and are_ids(offered.ids, choices(interaction))
@@ -235,11 +253,20 @@ pub spec fn are_values(values: [Text], elements: [Element], input: Input) -> Boo
     and every at, value in values { value == spelled(elements[at].text(), input) }
 }
 
+// A response that has several correct answers counts as having none.
 pub spec fn has_correct_answer(response: Element, correct: [Text], input: Input) -> Bool {
   match children(response, "correctResponse") {
-    [] => correct.is_empty()
     [element] => are_values(correct, children(element, "value"), input)
-    else => false
+    else => correct.is_empty()
+  }
+}
+
+// Whether the correct answer is repeated, or has no value.
+pub spec fn has_unreadable_answer(response: Element) -> Bool {
+  match children(response, "correctResponse") {
+    [] => false
+    [element] => children(element, "value").is_empty()
+    else => true
   }
 }
 
@@ -378,6 +405,7 @@ pub spec fn asks(question: Question, interaction: Element, response: Element) ->
   is_cardinality(question.cardinality, response)
     and is_input(question.input, interaction, response)
     and has_correct_answer(response, question.correct, question.input)
+    and not (question.scoring is :match_correct(_) and has_unreadable_answer(response))
 }
 
 // Whether this is the file's only question, with the file's input, correct answer and scoring.

@@ -42,6 +42,11 @@ pub fn line_of(element: Element, name: Str) -> Int {
   element.attribute(name)?.line else element.line
 }
 
+// Returns the line of the first child that has this name.
+pub fn child_line(parent: Element, name: Str) -> Int? {
+  elements(parent).first_where(each => each.name == name)?.line
+}
+
 // Returns all the children. They're borrowed, since a copy at each level could use up the memory.
 pub fn elements(parent: Element) -> List<read Element> {
   claim result == declared.elements(parent)

@@ -102,7 +102,13 @@ pub fn parse(
   cardinality = read_cardinality(kind, response, edit found)
   base_type = read_base_type(kind, response, edit found)
   if kind == :text_entry {
-    if fields.count(element, "base") is some(base) and base != 10 {
+    // A string has no base, so one that isn't a number leaves only an integer in doubt.
+    written_base: Size? = fields.count(element, "base") catch Unusable(unusable) {
+      if base_type == "integer" { fail unusable }
+      none
+    }
+
+    if written_base is some(base) and base != 10 {
       found.unsupported(fields.line_of(element, "base"), "a number base other than 10")
       fail Unusable {}
     }
@@ -208,10 +214,10 @@ fn choice_limits(
 }
 
 fn order_limits(element: Element, offered: Size, edit found: Findings) -> (Size, Size) {
-  most = fields.count(element, "maxChoices") else offered
   most_line = fields.line_of(element, "maxChoices")
   fewest = fields.count(element, "minChoices") else {
-    if most != offered {
+    ignored: Size? = fields.count(element, "maxChoices") catch Unusable(_) { none }
+    if ignored is some(limit) and limit != offered {
       found.warning(
         most_line,
         "maxChoices is ignored without minChoices, so every choice has to be ordered",
@@ -221,6 +227,7 @@ fn order_limits(element: Element, offered: Size, edit found: Findings) -> (Size,
     return (offered, offered)
   }
 
+  most = fields.count(element, "maxChoices") else offered
   check_minimum(element, fewest, most, offered, edit found)
   if fewest == 0 {
     found.error(

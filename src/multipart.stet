@@ -218,7 +218,9 @@ fn read_part(
   bound = part.bind(kind, asking, declaration, taken, edit found) catch Unusable(_) { return none }
   scorer = "the rule for {name}"
   scoring: Scoring = match rule?.gain {
-    some(:if_correct(award, _)) => bound.matched(award, scorer, edit found)
+    some(:if_correct(award, _)) => bound.matched(award, scorer, edit found) catch Unusable(_) {
+      return none
+    }
     some(:mapped) => bound.mapped(scorer, edit found) catch Unusable(_) { return none }
     none => :unscored
   }

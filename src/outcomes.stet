@@ -78,7 +78,7 @@ fn report_on_maxscore(maxscore: Element, name: Str, edit found: Findings) {
 // Reads the outcomes of an item that uses one of the standard templates, or else has rules.
 pub fn parse(item: Element, edit found: Findings, has_rules: Bool = false) -> Outcomes {
   claim found.keeps(old found)
-  claim if succeeds { declared.starts_at(item, result.start) }
+  claim if succeeds and has_rules { declared.starts_at(item, result.start) }
   claim if succeeds and not found.has(:unchecked) {
     every outcome in declared.children(item, "outcomeDeclaration") {
       declared.is_known_outcome(outcome)
@@ -103,8 +103,8 @@ pub fn parse(item: Element, edit found: Findings, has_rules: Bool = false) -> Ou
     invariant seen.has("SCORE")
       == any outcome in declarations[..at] { declared.word(outcome, "identifier") == "SCORE" }
     invariant every outcome in declarations[..at] {
-      if declared.word(outcome, "identifier") == "SCORE" {
-        (declared.default_number(outcome) else 0) == outcomes.start
+      if has_rules and declared.word(outcome, "identifier") == "SCORE" {
+        declared.has_default(outcome, outcomes.start)
       }
     }
 
@@ -114,7 +114,7 @@ pub fn parse(item: Element, edit found: Findings, has_rules: Bool = false) -> Ou
     name = fields.word(declaration, "identifier")
     if seen.has(name) {
       found.error(declaration.line, "the outcome {name} is declared twice")
-      fail Unusable {}
+      if name != "MAXSCORE" { fail Unusable {} }
     }
 
     seen.add(name)
@@ -124,8 +124,16 @@ pub fn parse(item: Element, edit found: Findings, has_rules: Bool = false) -> Ou
       continue
     }
 
-    is_integer = read_is_integer(declaration, name, edit found)
-    default = read_default(declaration, name, is_integer, edit found)
+    // No scoring reads MAXSCORE, and only rules read SCORE's default.
+    is_integer = read_is_integer(declaration, name, edit found) catch Unusable(unusable) {
+      if name == "SCORE" { fail unusable }
+      false
+    }
+
+    is_readable = check_default(declaration, name, is_integer, edit found)
+    if not is_readable and name == "SCORE" and has_rules { fail Unusable {} }
+
+    default = read_default(declaration, name)
     if name == "SCORE" {
       outcomes.is_integer = is_integer
       outcomes.start = default?.points else 0
@@ -156,8 +164,9 @@ fn read_is_integer(declaration: Element, name: Str, edit found: Findings) -> Boo
   fail Unusable {}
 }
 
+// One that isn't a number has been reported, and no score depends on it.
 fn read_normal_maximum(score: Element, edit found: Findings) -> Maximum? {
-  amount = try fields.number(score, "normalMaximum")
+  amount = try (fields.number(score, "normalMaximum") catch Unusable(_) { return none })
   line = fields.line_of(score, "normalMaximum")
   if amount <= 0 { found.error(line, "normalMaximum has to be above 0") }
   Maximum { source: "normalMaximum", points: amount, line }
@@ -176,28 +185,40 @@ fn read_threshold(score: Element, kind: ThresholdKind) -> Threshold? {
   Threshold { kind, points: amount, line: written.line }
 }
 
-// MAXSCORE's default is a maximum. Of SCORE's, only the points are used.
-fn read_default(
-  declaration: Element,
-  name: Str,
-  is_integer: Bool,
-  edit found: Findings,
-) -> Maximum? {
-  claim if succeeds { result?.points == declared.default_number(declaration) }
+// Returns false if the default has a mistake, and fails if it's outside the subset.
+fn check_default(declaration: Element, name: Str, is_integer: Bool, edit found: Findings) -> Bool {
+  claim found.keeps(old found)
+  claim if succeeds and result { declared.has_readable_default(declaration) }
 
-  default = try fields.child(declaration, "defaultValue")
+  defaults = fields.children(declaration, "defaultValue")
+  [default] = defaults else return defaults.is_empty()
   values = fields.children(default, "value")
   if values.size > 1 { found.error(values[1].line, "{name} holds only one value") }
-  [value] = values else fail Unusable {}
+  [value] = values else return false
 
   written = value.text()
   text = written.trim()
   if is_integer and not points.is_integer(text) {
     found.error(value.line, "{name}'s default is {quoted(text)}, but has to be an integer")
-    fail Unusable {}
+    return false
   }
 
   structure.check_number("{name}'s default", text, value.line, edit found)
-  amount = points.parse(text) catch _ { fail Unusable {} }
+  _ = points.parse(text) catch problem {
+    if problem == :not_exact { fail Unusable {} }
+    return false
+  }
+
+  true
+}
+
+// Returns the default's first value, if that's a number. MAXSCORE's is a maximum, and of SCORE's,
+// only the points are used.
+fn read_default(declaration: Element, name: Str) -> Maximum? {
+  claim result?.points == declared.default_number(declaration)
+
+  default = try fields.children(declaration, "defaultValue").first()
+  value = try fields.children(default, "value").first()
+  amount = points.parse(value.text().trim()) catch _ { return none }
   Maximum { source: name, points: amount, line: value.line }
 }

@@ -4,7 +4,7 @@ import ./fields { Unusable }
 import ./findings { Findings }
 import ./interaction { Interaction, Kind, TakenNames }
 import ./points { one_point }
-import ./question { Award, Mapping, Question, Scoring }
+import ./question { Award, Input, Mapping, Question, Scoring }
 import ./response
 import ./xml { Element }
 
@@ -33,22 +33,24 @@ pub spec fn have_usable_values(parts: [Part], root: Element) -> Bool {
   }
 }
 
-// A part whose scoring isn't known yet.
+// A part whose scoring isn't known yet. So a mistake in its correct answer or its mapping doesn't
+// make it unusable, until the scoring asks for that one.
 pub data Response {
   line: Int,
   identifier: Text,
   interaction: Interaction,
-  correct: List<Text>,
+  correct: List<Text>?,  // This is empty if none is declared, and none if it can't be read.
   correct_line: Int,
-  mapping: Mapping?,
-  mapping_line: Int,
+  mapping: Mapping?,   // This is none if there's no <mapping>, or if it can't be read.
+  mapping_line: Int?,  // This is none only if there's no <mapping>.
 }
 
 pub spec fn Response.is_read_from(self, asking: Element, declaration: Element) -> Bool {
   declared.word(declaration, "identifier") == @identifier
     and declared.is_cardinality(@interaction.cardinality, declaration)
     and declared.is_input(@interaction.input, asking, declaration)
-    and declared.has_correct_answer(declaration, @correct, @interaction.input)
+    and declared.has_correct_answer(declaration, @correct else [], @interaction.input)
+    and (@correct is none or not declared.has_unreadable_answer(declaration))
     and if @mapping is some(mapping) {
       declared.has_mapping(declaration, mapping, @interaction.input)
     } else {
@@ -57,7 +59,7 @@ pub spec fn Response.is_read_from(self, asking: Element, declaration: Element) -
 }
 
 pub spec fn Response.has_usable_values(self, declaration: Element) -> Bool {
-  declared.can_enter_all(@interaction.input, @correct)
+  declared.can_enter_all(@interaction.input, @correct else [])
     and declared.has_usable_keys(declaration, @interaction.input)
 }
 
@@ -86,35 +88,43 @@ pub fn bind(
   }
 
   asked = interaction.parse(kind, asking, declaration, taken, edit found)
-  var bound = Response {
+  Response {
     line: declaration.line,
     identifier: fields.word(declaration, "identifier"),
     interaction: asked,
-    correct: [],
-    correct_line: declaration.line,
-    mapping: none,
-    mapping_line: declaration.line,
+    correct: read_correct(declaration, asked.input, edit found),
+    correct_line: fields.child_line(declaration, "correctResponse") else declaration.line,
+    mapping: read_mapping(declaration, asked.input, edit found),
+    mapping_line: fields.child_line(declaration, "mapping"),
   }
+}
 
-  if fields.child(declaration, "correctResponse") is some(correct) {
-    bound.correct = response.correct_values(correct, asked.input, edit found)
-    bound.correct_line = correct.line
+fn read_correct(declaration: Element, input: Input, edit found: Findings) -> List<Text>? {
+  {
+    correct = fields.child(declaration, "correctResponse") else return some([])
+    response.correct_values(correct, input, edit found)
+  } catch Unusable(_) {
+    none
   }
+}
 
-  if fields.child(declaration, "mapping") is some(mapping) {
-    bound.mapping = response.mapping(mapping, asked.input, edit found)
-    bound.mapping_line = mapping.line
+fn read_mapping(declaration: Element, input: Input, edit found: Findings) -> Mapping? {
+  {
+    response.mapping(try fields.child(declaration, "mapping"), input, edit found)
+  } catch Unusable(_) {
+    for each in fields.children(declaration, "mapping") {
+      response.check_overlaps_past_mistakes(each, input, edit found)
+    }
+
+    none
   }
-
-  bound
 }
 
 // Returns the scoring by the correct answer. `scorer` names the template or the rule.
 pub fn Response.matched(self, award: Award, scorer: Str, edit found: Findings) -> Scoring {
-  if @correct.is_empty() { found.error(@line, "{scorer} needs a <correctResponse>") }
-  if @mapping is not none {
-    found.warning(@mapping_line, "{scorer} ignores this mapping")
-  }
+  correct = @correct else fail Unusable {}
+  if correct.is_empty() { found.error(@line, "{scorer} needs a <correctResponse>") }
+  if @mapping_line is some(line) { found.warning(line, "{scorer} ignores this mapping") }
 
   :match_correct(award)
 }
@@ -122,7 +132,7 @@ pub fn Response.matched(self, award: Award, scorer: Str, edit found: Findings) -
 // Returns the scoring by the mapping.
 pub fn Response.mapped(self, scorer: Str, edit found: Findings) -> Scoring {
   if @mapping is some(mapping) { return :map_response(mapping) }
-  found.error(@line, "{scorer} needs a <mapping>")
+  if @mapping_line is none { found.error(@line, "{scorer} needs a <mapping>") }
   fail Unusable {}
 }
 
@@ -147,11 +157,11 @@ pub fn Part.new(take bound: Response, take scoring: Scoring) -> Part {
     question: Question {
       cardinality: bound.interaction.cardinality,
       input: bound.interaction.input,
-      correct: bound.correct,
+      correct: bound.correct else [],
       scoring,
     },
     correct_line: bound.correct_line,
-    mapping_line: bound.mapping_line,
+    mapping_line: bound.mapping_line else bound.line,
   }
 }
 

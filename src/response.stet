@@ -4,7 +4,7 @@ import ./declared
 import ./fields { Unusable }
 import ./findings { Findings, is_hidden, quoted }
 import ./points { Points }
-import ./question { Input, Mapping }
+import ./question { BoxType, Input, Mapping }
 import ./xml { Element }
 
 // Returns the values as they're declared, even those that no student could give.
@@ -43,6 +43,13 @@ pub fn correct_values(correct: Element, input: Input, edit found: Findings) -> L
 }
 
 type Entry { key: Text, points: Points, ignores_case: Bool, line: Int }
+
+fn Entry.add_to(self, edit built: Mapping) {
+  built.by_key[@key] = @points
+  if @ignores_case {
+    _ = built.any_case.get_or_insert(unicode.fold_simple(@key), @key)
+  }
+}
 
 spec fn Entry.is_read_from(self, element: Element, input: Input) -> Bool {
   declared.key(element, input) == @key
@@ -133,10 +140,7 @@ pub fn mapping(element: Element, input: Input, edit found: Findings) -> Mapping 
       is_ambiguous = true
     }
 
-    built.by_key[entry.key] = entry.points
-    if entry.ignores_case {
-      _ = built.any_case.get_or_insert(unicode.fold_simple(entry.key), entry.key)
-    }
+    entry.add_to(edit built)
   }
 
   if is_ambiguous { fail Unusable {} }
@@ -173,17 +177,44 @@ fn read_entries(mapping: Element, input: Input, edit found: Findings) -> List<En
 
     written = element.attribute("mapKey") else fail Unusable {}
     key = spelled_as_answer(written.value, input)
-    worth = fields.number(element, "mappedValue") else fail Unusable {}
-    ignores_case = fields.boolean(element, "caseSensitive") == false and input is :box(:string)
     if obstacle(key, input, offered) is some(reason) {
       found.error(written.line, "the key {quoted(key)} {reason}")
     } else {
+      entries.push(read_entry(element, key, input))
       check_looks(key, input, written.line, edit found)
-      entries.push(Entry { key, points: worth, ignores_case, line: written.line })
     }
   }
 
   entries
+}
+
+// Reads the rest of an entry whose key a student could give.
+fn read_entry(element: Element, key: Str, input: Input) -> Entry {
+  Entry {
+    key,
+    points: fields.number(element, "mappedValue") else fail Unusable {},
+    ignores_case: input is :box(:string) and fields.boolean(element, "caseSensitive") == false,
+    line: fields.line_of(element, "mapKey"),
+  }
+}
+
+// Looks for overlaps among the good entries of a mapping that can't be read. Its mistake may leave
+// the file with a marking key, but an overlap is unchecked, and so mustn't.
+pub fn check_overlaps_past_mistakes(element: Element, input: Input, edit found: Findings) {
+  claim found.keeps(old found)
+
+  if input is not :box(:string) { return }
+
+  var built = Mapping {}, entries = List<Entry>()
+  for each in fields.children(element, "mapEntry") {
+    written = each.attribute("mapKey") else continue
+    if not BoxType.string.accepts(written.value) or built.by_key.has(written.value) { continue }
+    entry = read_entry(each, written.value, input) catch Unusable(_) { continue }
+    entry.add_to(edit built)
+    entries.push(entry)
+  }
+
+  check_overlaps(entries, built, edit found)
 }
 
 // QTI doesn't say which entry wins when two match one answer.

@@ -123,21 +123,12 @@ test "a part that's missing, repeated or unreadable is reported at its line" {
     (" cardinality='multiple'", "", 2),
     ("'multiple'", "'many'", 2),
     (" baseType='identifier'", "", 2),
-    ("<value>A</value><value>B</value>", "", 3),
-    (
-      "</correctResponse>",
-      "</correctResponse><correctResponse><value>C</value></correctResponse>",
-      3,
-    ),
     ("</mapping>", "</mapping><mapping><mapEntry mapKey='C' mappedValue='9'/></mapping>", 4),
     ("mapKey='B'", "", 4),
     ("mappedValue='2'", "", 4),
-    ("mappedValue='2'", "mappedValue='2' caseSensitive='no'", 4),
     ("<mapping ", "<mapping upperBound=''", 4),
     (" identifier='SCORE'", "", 6),
     (" baseType='float'", "", 6),
-    ("normalMaximum='3'", "normalMaximum='three'", 6),
-    ("</outcomeDeclaration>", "<defaultValue/></outcomeDeclaration>", 6),
     (" responseIdentifier='RESPONSE'", "", 7),
     ("maxChoices='2'", "maxChoices='-1'", 7),
     (" identifier='C'", "", 7),
@@ -146,6 +137,32 @@ test "a part that's missing, repeated or unreadable is reported at its line" {
   review = check(Sample {}.xml().replace(written, damaged))
   expect review.key is none and review.verdict() == :faulty
   expect review.found.all.map(finding => finding.line) == [line]
+}
+
+test "so is one that the scoring doesn't read, but the key stays" {
+  (written, damaged, line) = each(
+    ("<value>A</value><value>B</value>", "", 3),
+    (
+      "</correctResponse>",
+      "</correctResponse><correctResponse><value>C</value></correctResponse>",
+      3,
+    ),
+    ("mappedValue='2'", "mappedValue='2' caseSensitive='no'", 4),
+    ("normalMaximum='3'", "normalMaximum='three'", 6),
+    ("</outcomeDeclaration>", "<defaultValue/></outcomeDeclaration>", 6),
+  )
+  review = check(Sample {}.xml().replace(written, damaged))
+  expect review.key?.total == 3 * points.one_point and review.verdict() == :faulty
+  expect review.found.all.map(finding => finding.line) == [line]
+}
+
+test "a default that's too precise is unchecked, even where the scoring doesn't read it" {
+  outcomes = each(
+    outcome_xml("SCORE", default: "1e-10"),
+    outcome_xml("SCORE") + outcome_xml("MAXSCORE", default: "1e-10"),
+  )
+  review = check(Sample { outcomes }.xml())
+  expect review.key is none and review.verdict() == :unchecked
 }
 
 test "markup inside a value is unchecked, and not read as its text" {
