@@ -265,3 +265,26 @@ test "a rule for the correct answer reads SCORE's default, but not the mapping" 
 
     """
 }
+
+// Returns the report of a question whose first part has lost one of its two names.
+fn france(without: Str) -> Text {
+  lines: List<Text> = [
+    gap_response("CITY", "Paris"),
+    gap_response("YEAR", "17x9").replace("string", "integer"),
+    score(2),
+    body([gap("CITY"), gap("YEAR")]),
+  ]
+  printed("France", lines.map(line => line.replace(without, "")) + [rules(["CITY", "YEAR"])])
+}
+
+test "a missing name doesn't hide another part's mistake" {
+  wrong_year = "3: error: the correct value \"17x9\" isn't a 32-bit integer"
+  expect france(without: " responseIdentifier='CITY'") == faulty_with_no_key([
+    wrong_year,
+    "6: error: <textEntryInteraction> needs the attribute responseIdentifier",
+  ])
+  expect france(without: " identifier='CITY'") == faulty_with_no_key([
+    "2: error: <responseDeclaration> needs the attribute identifier",
+    wrong_year,
+  ])
+}
