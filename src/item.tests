@@ -43,6 +43,16 @@ test "the parts have to name each other" {
     == ["6 error: the response RESPONSE is declared twice"]
 }
 
+test "a declaration with no name loses the key, but hides nothing in the template's response" {
+  spare = each("", "<responseDeclaration identifier='SPARE' cardinality='single'/>")
+  beside = each("<responseDeclaration", "<outcomeDeclaration")
+  text = Sample { correct: ["Z"] }.xml()
+    .replace(beside, "{spare}<responseDeclaration cardinality='single'/>{beside}")
+  expect outcome(text) is [unnamed, wrong]
+    and unnamed.ends_with("error: <responseDeclaration> needs the attribute identifier")
+    and wrong == "3 error: the correct value \"Z\" isn't one of the choices"
+}
+
 test "each template needs its own part of the declaration" {
   expect outcome(Sample { entries: [] }.xml())
     == ["2 error: the map_response template needs a <mapping>"]

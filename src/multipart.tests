@@ -122,6 +122,59 @@ test "one part's trouble takes the whole key, but hides no other's" {
   ]
 }
 
+// A part whose correct value is a mistake.
+data Unsound { is_declaration_named: Bool, is_box_named: Bool, has_rule: Bool }
+
+test "whichever names are missing, each part that has both of its own is checked" (
+  parts: [Unsound; 3],
+) {
+  var sample = Multipart { ..open_ended(), responses: [], body: [], rules: [] }
+  var in_responses = List<Text>(), in_body = List<Text>()
+  has_all_names = parts.all(drawn => drawn.is_declaration_named and drawn.is_box_named)
+  for at, drawn in parts {
+    name = "G{at}"
+    var declaration = gap_response(name).replace("string", "integer"), box = gap(name)
+    if not drawn.is_declaration_named {
+      declaration = declaration.replace(" identifier='{name}'", "")
+      in_responses.push("{2 + at} error: <responseDeclaration> needs the attribute identifier")
+    } else if drawn.is_box_named {
+      in_responses.push("{2 + at} error: the correct value \"x\" isn't a 32-bit integer")
+    }
+
+    if not drawn.is_box_named {
+      box = box.replace(" responseIdentifier='{name}'", "")
+      in_body.push("{6 + at} error: <textEntryInteraction> needs the attribute responseIdentifier")
+    }
+
+    if at == 0 or drawn.has_rule {
+      sample.rules.push(match_rule(name))
+    } else if has_all_names {
+      in_body.push("{6 + at} warning: no rule scores the response {name}")
+    }
+
+    sample.responses.push(declaration)
+    sample.body.push(box)
+  }
+
+  expect judged(sample)
+    == in_responses + in_body + if has_all_names { ["total 0"] } else { List<Text>() }
+}
+
+test "a missing name doesn't hide a mistake in the names that are there" {
+  unnamed = "<p><textEntryInteraction/></p>"
+  expect judged(Multipart {
+    responses: [gap_response("duration"), gap_response("G2"), gap_response("G2")],
+    body: [unnamed, gap("G2"), gap("G2")],
+  })
+    == [
+      "2 error: duration is a built-in variable, so it can't also name a response",
+      "3 error: the rule for G2 needs a <mapping>",
+      "4 error: the response G2 is declared twice",
+      "6 error: <textEntryInteraction> needs the attribute responseIdentifier",
+      "8 error: another interaction already uses the response G2",
+    ]
+}
+
 test "what leaves the scoring unknown gets one finding, and no key" {
   nested = choices_xml("choiceInteraction", "").replace("Option B", "\n{gap("G2")}")
   expect judged(Multipart { body: [nested] }) == [outside(6, "an interaction inside another")]
