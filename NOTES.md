@@ -41,6 +41,7 @@
 - Two keys that overlap are unchecked even in a mapping that's ignored, or that has a mistake too. If an ignored mapping is repeated, only the first gets the warning.
 - Once an unsupported element or attribute is found, only the file's structure and the form of its rules are checked, since any other finding might be false. The same goes for rules beside a template. A number on MAXSCORE, an unchecked `responseCondition` or an unusable part doesn't stop the rest from being read. But with no key, nothing is compared with a best score, and no correct answer with its limits.
 - Whatever is wrong inside a `responseCondition`, it gets just the one unchecked finding. That includes stray text, a missing attribute, an extra one such as `xml:lang`, and a `baseValue` that doesn't fit its type or can't be held exactly.
+- Under a template too, no response is called undeclared or unused while a name is missing. A part is only checked by itself once it has both of its names.
 - An interaction inside another is reported once, and then no part is read.
 - Only a rule in one of the two forms counts as a response's first.
 - A `templateLocation` beside rules counts as a template.

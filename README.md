@@ -107,6 +107,7 @@ Parts are numbered in the body's order, and a `Start:` line comes before `Total:
 | a rule of the second form, with no mapping | an error | is left out |
 | a second interaction on one response, a rule for an undeclared response, or a response named SCORE or MAXSCORE | an error | is left out |
 | a response named `duration`, `numAttempts` or `completionStatus`, which are QTI's built-in variables, though a choice may have such a name | an error | is left out |
+| an interaction with no `responseIdentifier`, or a declaration with no `identifier` | an error. The other parts are still checked, but no response is called undeclared, unused or unscored, since that might be false. | is left out |
 | any other `responseCondition`, or a second for the same response | unchecked, once, at its first line | is left out |
 
 ## Rubrics

@@ -16,6 +16,13 @@ pub fn word(element: Element, name: Str) -> Text {
   attribute.value.trim()
 }
 
+// The same, for a caller that reads on without it.
+pub fn word_if_there(element: Element, name: Str) -> Text? {
+  claim result == declared.word(element, name)
+
+  (try element.attribute(name)).value.trim()
+}
+
 pub fn number(element: Element, name: Str) -> Points? {
   claim if succeeds { result == declared.number(element, name) }
 

@@ -140,6 +140,7 @@ fn read_with_template(root: Element, edit found: Findings) -> Item {
   bound = maybe_response else fail Unusable {}
 
   scoring = read_scoring(template, bound, edit found)
+  if not part.has_all_names(root) { fail Unusable {} }
   only = Part.new(bound, scoring)
   if scored.is_integer { only.check_whole_points(edit found) }
 
@@ -204,12 +205,12 @@ fn check_not_adaptive(root: Element, edit found: Findings) {
 fn read_response(root: Element, edit found: Findings) -> Response {
   claim found.keeps(old found)
   claim if succeeds { result.is_consistent() }
-  claim if succeeds and found.is_clean() {
+  claim if succeeds and part.has_all_names(root) and found.is_clean() {
     declared.children(root, "responseDeclaration") is [declaration]
       and result.has_usable_values(declaration)
   }
 
-  claim if succeeds and not found.has(:unchecked) {
+  claim if succeeds and part.has_all_names(root) and not found.has(:unchecked) {
     declared.flag(root, "adaptive") != true
       and declared.interactions(root) is [asking]
       and declared.children(root, "responseDeclaration") is [declaration]
@@ -239,20 +240,21 @@ fn only_interaction(root: Element, edit found: Findings) -> (Kind, read Element)
 fn only_declaration(root: Element, identifier: Str, used_at: Int, edit found: Findings) -> Element {
   claim found.keeps(old found)
   claim if succeeds { declared.word(result, "identifier") == identifier }
-  claim if succeeds and not found.has(:unchecked) {
+  claim if succeeds and part.has_all_names(root) and not found.has(:unchecked) {
     declared.children(root, "responseDeclaration") == [result]
   }
 
+  has_all_names = part.has_all_names(root)
   var wanted: Element? = none
   declarations = fields.children(root, "responseDeclaration")
   for at, declaration in declarations {
-    invariant if not found.has(:unchecked) {
+    invariant if has_all_names and not found.has(:unchecked) {
       if wanted is some(first) { at == 1 and first == declarations[0] } else { at == 0 }
     }
 
-    name = fields.word(declaration, "identifier")
+    name = fields.word_if_there(declaration, "identifier") else continue
     if name != identifier {
-      part.report_unused(name, declaration.line, edit found)
+      if has_all_names { part.report_unused(name, declaration.line, edit found) }
     } else if wanted is none {
       wanted = declaration
     } else {
@@ -262,7 +264,7 @@ fn only_declaration(root: Element, identifier: Str, used_at: Int, edit found: Fi
   }
 
   if wanted is some(declaration) { return declaration }
-  part.report_undeclared(identifier, used_at, edit found)
+  if has_all_names { part.report_undeclared(identifier, used_at, edit found) }
   fail Unusable {}
 }
 

@@ -24,6 +24,7 @@ pub fn parts(root: Element, written: Rules, edit found: Findings) -> List<Part> 
   asked = side_by_side(root, edit found)
   elements = fields.children(root, "responseDeclaration")
   declarations = by_name(elements, edit found)
+  has_all_names = part.has_all_names(root)
 
   var all = List<Part>(), used = Set<Text>()
   var taken = TakenNames { responses: Set.of(declarations.keys()) }
@@ -44,18 +45,26 @@ pub fn parts(root: Element, written: Rules, edit found: Findings) -> List<Part> 
       every i, each in all { is_made_from(each, asked[i].1, declarations, written) }
     }
 
-    name = fields.word(asking, "responseIdentifier")
-    if used.has(name) {
-      found.error(asking.line, "another interaction already uses the response {name}")
-    } else if read_part(kind, asking, declarations, written, taken, edit found) is some(read) {
-      all.push(read)
+    if fields.word_if_there(asking, "responseIdentifier") is some(name) {
+      if used.has(name) {
+        found.error(asking.line, "another interaction already uses the response {name}")
+      } else {
+        if has_all_names {
+          check_partners(name, asking.line, declarations, written, edit found)
+        }
+
+        if read_part(kind, asking, declarations, written, taken, edit found) is some(read) {
+          all.push(read)
+        }
+      }
+
+      used.add(name)
     }
 
-    used.add(name)
     taken.add_choices(asking)
   }
 
-  check_names(declarations, used, written, edit found)
+  check_names(declarations, used, written, has_all_names, edit found)
   if all.size < asked.size or declarations.size < elements.size { fail Unusable {} }
 
   spec is_known =
@@ -122,7 +131,7 @@ fn by_name(elements: [Element], edit found: Findings) -> Map<Text, read Element>
     invariant declarations.size <= at and is_keyed_by_name(declarations)
     invariant if declarations.size == at { is_index_of(declarations, elements[..at]) }
 
-    name = fields.word(declaration, "identifier")
+    name = fields.word_if_there(declaration, "identifier") else continue
     if declarations.has(name) {
       part.report_declared_twice(name, declaration.line, edit found)
     } else {
@@ -138,6 +147,7 @@ fn check_names(
   declarations: Map<Text, read Element>,
   used: Set<Text>,
   written: Rules,
+  has_all_names: Bool,
   edit found: Findings,
 ) {
   claim found.keeps(old found)
@@ -145,8 +155,9 @@ fn check_names(
     have_matching_names(declarations, used, written)
   }
 
-  var is_in_doubt = false
+  var is_in_doubt = not has_all_names
   for name, declaration in declarations {
+    invariant is_in_doubt or has_all_names
     invariant is_in_doubt or found.has(:unchecked) or every seen, _ in declarations {
       _rest.has(seen) or (used.has(seen) and declared.is_free_name(seen))
     }
@@ -162,7 +173,9 @@ fn check_names(
       is_in_doubt = true
     }
 
-    if not used.has(name) { part.report_unused(name, declaration.line, edit found) }
+    if has_all_names and not used.has(name) {
+      part.report_unused(name, declaration.line, edit found)
+    }
   }
 
   spec was_in_doubt = is_in_doubt
@@ -172,13 +185,28 @@ fn check_names(
     invariant is_in_doubt
       or every seen, _ in written.by_response { _rest.has(seen) or declarations.has(seen) }
 
-    if not declarations.has(name) {
+    if has_all_names and not declarations.has(name) {
       part.report_undeclared(name, rule.line, edit found)
       is_in_doubt = true
     }
   }
 
   if is_in_doubt { fail Unusable {} }
+}
+
+// Reports an interaction's response if it has no rule, or no declaration.
+fn check_partners(
+  name: Str,
+  used_at: Int,
+  declarations: Map<Text, read Element>,
+  written: Rules,
+  edit found: Findings,
+) {
+  if not written.by_response.has(name) and not written.has_unchecked {
+    found.warning(used_at, "no rule scores the response {name}")
+  }
+
+  if not declarations.has(name) { part.report_undeclared(name, used_at, edit found) }
 }
 
 // Returns none if the part's scoring isn't certain.
@@ -205,19 +233,10 @@ fn read_part(
   }
 
   name = fields.word(asking, "responseIdentifier")
-  rule = written.by_response.get(name)
-  if rule is none and not written.has_unchecked {
-    found.warning(asking.line, "no rule scores the response {name}")
-  }
-
-  declaration = declarations.get(name) else {
-    part.report_undeclared(name, asking.line, edit found)
-    return none
-  }
-
+  declaration = try declarations.get(name)
   bound = part.bind(kind, asking, declaration, taken, edit found) catch Unusable(_) { return none }
   scorer = "the rule for {name}"
-  scoring: Scoring = match rule?.gain {
+  scoring: Scoring = match written.by_response.get(name)?.gain {
     some(:if_correct(award, _)) => bound.matched(award, scorer, edit found) catch Unusable(_) {
       return none
     }
