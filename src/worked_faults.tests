@@ -288,3 +288,45 @@ test "a missing name doesn't hide another part's mistake" {
     wrong_year,
   ])
 }
+
+test "a blank Braille cell in a typed answer is spelled out, and gets a warning" {
+  expect printed("Bolivia", [
+    gap_response("RESPONSE", "La&#x2800;Paz"),
+    score(1),
+    body([text_box]),
+    template("match_correct"),
+  ]) == """
+    q.xml: SOUND
+    q.xml:2: warning: "La\\u\{2800}Paz" has an invisible character or an unusual space, which a student has to type too
+      Question: q, "Bolivia"
+      Task:     Text entry, type a string
+      Scoring:  1 point for the correct answer, and 0 for any other
+      Correct:  "La\\u\{2800}Paz" (1 point)
+      Best:     "La\\u\{2800}Paz" (1 point)
+      Maximum:  1 (normalMaximum)
+
+    """
+}
+
+test "an invisible character in a choice's name is spelled out in its row" {
+  expect printed("Gases", [
+    response("RESPONSE", "multiple", "identifier", [
+      correct(["He"]),
+      mapping([entry("He", "3")], "defaultValue='-1'"),
+    ]),
+    score(3),
+    body([choosing("choiceInteraction", "maxChoices='1'", ["He Helium", "He&#x200d; Nitrogen"])]),
+    template("map_response"),
+  ]) == """
+    q.xml: SOUND
+      Question: q, "Gases"
+      Task:     Choice, pick up to 1 of 2
+      Scoring:  the points below added up
+        He           3  Helium
+        He\\u\{200d}  -1  Nitrogen
+      Correct:  He (3 points)
+      Best:     He (3 points)
+      Maximum:  3 (normalMaximum)
+
+    """
+}
