@@ -185,13 +185,38 @@ fn chars_that_are(property: Str) -> List<Char> {
   chars
 }
 
+// README.md's list of the characters that don't show.
+fn is_invisible(char: Char) -> Bool {
+  Int(char) is 0xAD | 0x34F | 0x61C | 0x115F..=0x1160 | 0x17B4..=0x17B5 | 0x180B..=0x180F
+    or Int(char) is 0x200B..=0x200F | 0x202A..=0x202E | 0x2060..=0x206F | 0x2800 | 0x3164
+    or Int(char) is 0xFE00..=0xFE0F | 0xFEFF | 0xFFA0 | 0xFFF0..=0xFFFC | 0x1BCA0..=0x1BCA3
+    or Int(char) is 0x1D173..=0x1D17A | 0xE0000..=0xE0FFF
+}
+
+fn is_unusual_space(char: Char) -> Bool {
+  Int(char) is 0xA0 | 0x1680 | 0x2000..=0x200A | 0x202F | 0x205F | 0x3000
+}
+
+test "of all that can be typed, just the characters that README.md lists count as hidden" {
+  for code in 0..=0x10FFFF {
+    char = Char.of(u32(code)) else continue
+    if code is 0..=0x1F | 0x7F..=0x9F | 0x2028 | 0x2029 { continue }
+    if is_hidden(char) != (is_invisible(char) or is_unusual_space(char)) {
+      panic("U+{code.hex(4)} is misjudged")
+    }
+  }
+}
+
+// These don't show either, but Unicode doesn't call them ignorable.
+const blanks = "\u{2800}\u{fff9}\u{fffa}\u{fffb}\u{fffc}"
+
 // What a reader sees of some text: any space looks like any other, and some characters don't show.
 fn as_seen(text: Str) -> Text {
   var seen = ""
   for char in text.chars {
     if unicode.category(char).label == "Zs" {
       seen.push(' ')
-    } else if not unicode.is_default_ignorable(char) {
+    } else if not is_invisible(char) {
       seen.push_char(char)
     }
   }
@@ -215,7 +240,8 @@ fn read_off(report: Str) -> Text {
 }
 
 test "the best answer earns its score as a reader sees it, whatever is hidden in it" {
-  for char in chars_that_are(each("Default_Ignorable_Code_Point", "Zs", "Cf")) {
+  for char in chars_that_are(each("Default_Ignorable_Code_Point", "Zs", "Cf"))
+      + blanks.char_list() {
     value = "B{char}b"
     expect read_off(printed(typing(value))) == value
     if not xml.is_plain_name(value) { continue }
@@ -226,8 +252,31 @@ test "the best answer earns its score as a reader sees it, whatever is hidden in
   }
 }
 
+test "each row spells its value as Best does, and the columns line up as a reader sees them" {
+  for char in chars_that_are(each("Default_Ignorable_Code_Point", "Cf")) + blanks.char_list() {
+    value = "B{char}b"
+    body = choices_xml("choiceInteraction", "", ["Bb", value]).replace("Option {value}", "Other")
+    for sample in [typing(value), Sample { ..typing(value), base_type: "identifier", body }] {
+      seen = as_seen(printed(sample))
+      (_, some(ending)) = seen.cut_text("Best:     ") else panic("there's a key")
+      best = ending.cut_text(" (3 points)").0
+      [first, second] = seen.lines().filter(line => line.starts_with("    ")) else panic("two rows")
+      (worth_3, worth_0) = if sample.base_type == "string" {
+        (first, second)
+      } else {
+        (second, first)
+      }
+
+      expect worth_3.trim_start().starts_with("{best} ")
+      expect unicode.display_width(worth_3.cut_text("  3").0)
+        == unicode.display_width(worth_0.cut_text("  0").0)
+    }
+  }
+}
+
 test "a typed answer gets a warning exactly when typing what it looks like wouldn't match" {
-  for char in chars_that_are(each("Default_Ignorable_Code_Point", "Zs", "Mn", "Greek", "Sc")) {
+  for char in chars_that_are(each("Default_Ignorable_Code_Point", "Zs", "Mn", "Greek", "Sc"))
+      + blanks.char_list() {
     value = "e{char}e"
     is_as_it_looks = unicode.nfc(as_seen(value)) == value
     as_correct = Sample { ..typing(value), correct: [value] }
