@@ -31,7 +31,11 @@ For `out/qticheck examples/noble_gases.xml`, it prints:
 
 A file counts as unreadable if it can't be read, is over 100 MB or takes over 1 GB of memory to check. That gives 2, as does a wrong command line. With several files, 2 outranks 1, and 1 outranks 3.
 
-An answer is printed with any invisible character or unusual space spelled out, as in `"York\u{200b}"`. A typed answer that has one gets a warning. Letters that look like others, such as a Cyrillic `о` in `York`, aren't looked for.
+An answer is printed with any invisible character or unusual space spelled out, as in `"York\u{200b}"`, and so is a choice's name in its row. A typed answer that has one gets a warning. Just these count:
+- **Invisible:** the blank Braille cell U+2800, the annotation and object marks U+FFF9 to U+FFFC, and Unicode's default ignorable code points. Those are U+00AD, U+034F, U+061C, U+115F, U+1160, U+17B4, U+17B5, U+180B to U+180F, U+200B to U+200F, U+202A to U+202E, U+2060 to U+206F, U+3164, U+FE00 to U+FE0F, U+FEFF, U+FFA0, U+FFF0 to U+FFF8, U+1BCA0 to U+1BCA3, U+1D173 to U+1D17A and U+E0000 to U+E0FFF.
+- **Unusual spaces:** U+00A0, U+1680, U+2000 to U+200A, U+202F, U+205F and U+3000.
+
+Control characters, U+2028 and U+2029 are spelled out too, but can't be typed at all. Letters that look like others, such as a Cyrillic `о` in `York`, aren't looked for.
 
 ## Which mistakes lose the key
 A faulty file keeps its key, and the findings that go with it, if the scoring never reads what's wrong. If it does, or if anything is unchecked, the key is left out.

@@ -37,9 +37,12 @@ pub spec fn Findings.keeps(self, before: Findings) -> Bool { before.all.is_prefi
 // Whether there's nothing but warnings.
 pub spec fn Findings.is_clean(self) -> Bool { not @has(:error) and not @has(:unchecked) }
 
-// Whether a reader would miss the character, or take it for an ordinary space.
+// Whether a reader would miss the character, or take it for an ordinary space. README.md lists
+// them.
 pub fn is_hidden(char: Char) -> Bool {
-  unicode.is_default_ignorable(char) or (char.is_space() and char != ' ')
+  unicode.is_default_ignorable(char)
+    or Int(char) is 0x2800 | 0xFFF9..=0xFFFC  // These are blank too, but Unicode leaves them out.
+    or (char.is_space() and char != ' ')
 }
 
 pub spec fn in_quotes(text: [u8]) -> [u8] {

@@ -262,7 +262,11 @@ fn rows(marked: Part) -> List<Row> {
       :map_response(mapping) => points.show(mapping.points_for(id))
     }
 
-    all.push(Row { value: id, worth, note: unicode.truncate(wording, column_width) })
+    all.push(Row {
+      value: value_text(marked, id),
+      worth,
+      note: unicode.truncate(wording, column_width),
+    })
   }
 
   if marked.question.input is :box(_) and marked.question.scoring is :map_response(mapping) {

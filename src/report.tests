@@ -198,13 +198,16 @@ fn is_unusual_space(char: Char) -> Bool {
 }
 
 test "of all that can be typed, just the characters that README.md lists count as hidden" {
+  var misjudged = List<Text>()
   for code in 0..=0x10FFFF {
     char = Char.of(u32(code)) else continue
     if code is 0..=0x1F | 0x7F..=0x9F | 0x2028 | 0x2029 { continue }
     if is_hidden(char) != (is_invisible(char) or is_unusual_space(char)) {
-      panic("U+{code.hex(4)} is misjudged")
+      misjudged.push(code.hex(4))
     }
   }
+
+  expect misjudged == []
 }
 
 // These don't show either, but Unicode doesn't call them ignorable.
