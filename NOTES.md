@@ -1,7 +1,7 @@
 # Notes
 
 ## Open questions
-- May a rubric hold an interaction? The ticket on rubrics lets one hold "other blocks", and doesn't say. QTI forbids it, and a student never sees a rubric that's for other readers, so a key for it could break rules 1 and 4. For now it's unchecked, whatever the rubric's `view`.
+- Should the key say so when its only declared maximum isn't a number? The scoring never reads a maximum, so the key is printed. For now its last line says "none declared", as it does for an empty correct answer, and the error above it gives the line.
 
 ## Rules that must always hold
 1. The best answer that's printed is one that a student could really give.
@@ -27,7 +27,7 @@
 ## Other rules
 - Both `normalMaximum` on the SCORE outcome and the default value of a MAXSCORE outcome count as the declared maximum, and each is checked. A mapping's `upperBound` is only a cap.
 - On one line, a finding about a maximum comes first, then the pass mark's, and then the minimum's. The three numbers on MAXSCORE are each reported at their own line, and in that order too.
-- If MAXSCORE has a mistake, such as a wrong type or several values, its first value still counts as a maximum if it's a number. If it's declared twice, each counts. With no maximum that's a number, the key says "none declared".
+- If MAXSCORE has a mistake, such as a wrong type or several values, its first value still counts as a maximum if it's a number. If it's declared twice, each counts.
 - A `mapEntry` without `caseSensitive` is case-sensitive.
 - A student can't leave a question blank despite `minChoices`. Only a valid response counts, so a best score can be negative.
 - A mapping's bounds apply to a single value too. They don't apply to a blank answer, which scores 0.

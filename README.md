@@ -126,7 +126,7 @@ Each rubric whose `view` lists `scorer` gets one line of the key, straight after
 
 It's worded as a choice is, but never cut, and gets no line if its wording is empty. A `view` that's missing, empty or has any other word is one error, and the key stays but leaves that rubric out. A file with no key prints no rubric.
 
-A rubric inside an interaction or another rubric is unchecked. So is an interaction inside a rubric, since a student may never be shown it.
+A rubric inside an interaction or another rubric is unchecked. So is an interaction inside a rubric, whatever its `view`, since a student may never be shown it.
 
 ## How a choice's wording is shown
 The key puts each choice on one line, by these rules, which apply at any depth.
