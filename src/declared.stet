@@ -475,9 +475,26 @@ pub spec fn is_asked_for(name: [u8], asked: [Element]) -> Bool {
   any each in asked { word(each, "responseIdentifier") == name }
 }
 
-// Whether a student could give each key of the response's mapping, even if it's ignored.
+// Whether a student could give each key of the response's mapping, even if it's ignored. It says
+// nothing of one that isn't complete, but a sound file has none of those.
 pub spec fn has_usable_keys(response: Element, input: Input) -> Bool {
-  every mapping in children(response, "mapping") {
+  not has_complete_mapping(response) or every mapping in children(response, "mapping") {
     every entry in children(mapping, "mapEntry") { key(entry, input) is not none }
   }
+}
+
+// Whether the response has at most one mapping, and each of its entries can be read.
+pub spec fn has_complete_mapping(response: Element) -> Bool {
+  mappings = children(response, "mapping")
+  mappings.size <= 1 and every mapping in mappings { has_complete_entries(mapping) }
+}
+
+pub spec fn has_complete_entries(mapping: Element) -> Bool {
+  every entry in children(mapping, "mapEntry") { is_complete_entry(entry) }
+}
+
+pub spec fn is_complete_entry(entry: Element) -> Bool {
+  attribute(entry, "mapKey") is not none
+    and number(entry, "mappedValue") is not none
+    and (word(entry, "caseSensitive") else "true") is "true" | "false" | "1" | "0"
 }

@@ -100,6 +100,11 @@ pub fn bind(
 }
 
 fn read_correct(declaration: Element, input: Input, edit found: Findings) -> List<Text>? {
+  claim found.keeps(old found)
+  claim declared.has_correct_answer(declaration, result else [], input)
+  claim (result is none) == declared.has_unreadable_answer(declaration)
+  claim if found.is_clean() { declared.can_enter_all(input, result else []) }
+
   {
     correct = fields.child(declaration, "correctResponse") else return some([])
     response.correct_values(correct, input, edit found)
@@ -109,6 +114,13 @@ fn read_correct(declaration: Element, input: Input, edit found: Findings) -> Lis
 }
 
 fn read_mapping(declaration: Element, input: Input, edit found: Findings) -> Mapping? {
+  claim found.keeps(old found)
+  claim if found.is_clean() { declared.has_usable_keys(declaration, input) }
+  claim if result is some(mapping) {
+    (every key, _ in mapping.by_key { declared.can_enter(input, key) })
+      and (found.has(:unchecked) or declared.has_mapping(declaration, mapping, input))
+  }
+
   {
     response.mapping(try fields.child(declaration, "mapping"), input, edit found)
   } catch Unusable(_) {

@@ -18,6 +18,8 @@ pub fn correct_values(correct: Element, input: Input, edit found: Findings) -> L
     declared.are_values(result, declared.children(correct, "value"), input)
   }
 
+  claim fails == declared.children(correct, "value").is_empty()
+
   elements = fields.children(correct, "value")
   if elements.is_empty() { fail Unusable {} }
 
@@ -106,7 +108,7 @@ proof fn entries_give_worth(
 // Returns the mapping without the keys that no student could give.
 pub fn mapping(element: Element, input: Input, edit found: Findings) -> Mapping {
   claim found.keeps(old found)
-  claim if succeeds and found.is_clean() {
+  claim if declared.has_complete_entries(element) and found.is_clean() {
     every entry in declared.children(element, "mapEntry") { declared.key(entry, input) is not none }
   }
 
@@ -158,6 +160,7 @@ pub fn mapping(element: Element, input: Input, edit found: Findings) -> Mapping 
 
 fn read_entries(mapping: Element, input: Input, edit found: Findings) -> List<Entry> {
   claim found.keeps(old found)
+  claim if declared.has_complete_entries(mapping) { succeeds }
   claim if succeeds and found.is_clean() {
     every entry in declared.children(mapping, "mapEntry") { declared.key(entry, input) is not none }
   }
@@ -190,6 +193,8 @@ fn read_entries(mapping: Element, input: Input, edit found: Findings) -> List<En
 
 // Reads the rest of an entry whose key a student could give.
 fn read_entry(element: Element, key: Str, input: Input) -> Entry {
+  claim if declared.is_complete_entry(element) { succeeds }
+
   Entry {
     key,
     points: fields.number(element, "mappedValue") else fail Unusable {},
@@ -207,6 +212,8 @@ pub fn check_overlaps_past_mistakes(element: Element, input: Input, edit found: 
 
   var built = Mapping {}, entries = List<Entry>()
   for each in fields.children(element, "mapEntry") {
+    invariant every _, key in built.any_case { built.by_key.has(key) }
+
     written = each.attribute("mapKey") else continue
     if not BoxType.string.accepts(written.value) or built.by_key.has(written.value) { continue }
     entry = read_entry(each, written.value, input) catch Unusable(_) { continue }

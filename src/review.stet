@@ -143,6 +143,13 @@ pub fn check(bytes: [u8]) -> Review {
       and part.have_usable_values(key.item.parts, root)
   }
 
+  // That leaves out no mapping, since each of a sound file's is complete.
+  claim if result.verdict() == :sound and item.read_xml(bytes) returns root {
+    every response in declared.children(root, "responseDeclaration") {
+      declared.has_complete_mapping(response)
+    }
+  }
+
   // Whatever is outside the subset is reported as unchecked, and gets no key and no pass.
   claim if result.key is not none { item.read_xml(bytes) returns root and is_supported(root) }
   claim if item.read_xml(bytes) returns root and not is_supported(root) {

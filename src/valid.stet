@@ -126,5 +126,79 @@ pub spec fn is_in_order(taken: [Int], slots: [Slot]) -> Bool {
 }
 
 pub spec fn is_valid(root: Element) -> Bool {
+  // So it's only in a faulty file that the code passes over a mapping that isn't complete.
+  claim if result {
+    every response in declared.children(root, "responseDeclaration") {
+      declared.has_complete_mapping(response)
+    }
+  } by {
+    mappings_are_complete(root)
+  }
+
   is_supported(root) and subset.rules.get(root.name) is some(rule) and is_well_made(root, rule)
+}
+
+proof fn mappings_are_complete(root: Element) {
+  require is_well_made(root, subset.rules["assessmentItem"])
+  claim every response in declared.children(root, "responseDeclaration") {
+    declared.has_complete_mapping(response)
+  } by {
+    child_is_well_made(root, subset.rules["assessmentItem"], response)
+    mapping_is_complete(response)
+  }
+}
+
+proof fn child_is_well_made(parent: Element, rule: Rule, child: Element) {
+  require rule.content is not :logic and is_well_made(parent, rule)
+  require declared.children(parent, child.name).has(child)
+  claim if subset.rules.get(child.name) is some(own) { is_well_made(child, own) }
+}
+
+proof fn mapping_is_complete(response: Element) {
+  require is_well_made(response, subset.rules["responseDeclaration"])
+  claim declared.children(response, "mapping").size <= 1 by {
+    if subset.rules["responseDeclaration"].content is :sequence(slots) {
+      each_takes_its_place(response, slots, "mapping", 1)
+      is_taken_once(places(response.content, slots), slots, 1)
+    }
+  }
+
+  claim every mapping in declared.children(response, "mapping") {
+    declared.has_complete_entries(mapping)
+  } by {
+    child_is_well_made(response, subset.rules["responseDeclaration"], mapping)
+    entries_are_complete(mapping)
+  }
+}
+
+proof fn entries_are_complete(mapping: Element) {
+  require is_well_made(mapping, subset.rules["mapping"])
+  claim every entry in declared.children(mapping, "mapEntry") {
+    declared.is_complete_entry(entry)
+  } by {
+    child_is_well_made(mapping, subset.rules["mapping"], entry)
+    entry_is_complete(entry)
+  }
+}
+
+proof fn entry_is_complete(entry: Element) {
+  require is_well_made(entry, subset.rules["mapEntry"])
+  claim declared.is_complete_entry(entry)
+}
+
+proof fn each_takes_its_place(parent: Element, slots: [Slot], name: Str, place: Int) {
+  require slots.find_where(slot => slot.names.has(name)) == place
+  claim declared.children(parent, name).size
+    <= places(parent.content, slots).count(each => each == place)
+  decreases parent.content.size
+
+  if parent.content.size > 0 {
+    rest = Element { ..parent, content: parent.content[..parent.content.size - 1] }
+    each_takes_its_place(rest, slots, name, place)
+  }
+}
+
+proof fn is_taken_once(taken: [Int], slots: [Slot], place: Int) {
+  require is_in_order(taken, slots) and slots.get(place)?.occurs.repeats == false
+  claim taken.count(each => each == place) <= 1
 }
