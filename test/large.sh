@@ -41,6 +41,16 @@ choices() {
 question "cardinality='multiple' baseType='identifier'" entries choices > choices.xml
 expect_report choices.xml 1 'the best possible score is 950005000'
 
+# With no limit, all 100,000 can be ticked.
+sed "s/maxChoices='10000'/maxChoices='0'/" choices.xml > ticked.xml
+expect_report ticked.xml 0 'ticking every choice earns the best score, 5000050000 points'
+
+# Each of 100,000 mappings that are ignored mustn't take as long as reading the choices does.
+mappings() { numbered 100000 "<mapEntry mapKey='c%d' mappedValue='%d'/></mapping><mapping>\n"; }
+question "cardinality='multiple' baseType='identifier'" mappings choices |
+  sed s/map_response/match_correct/ > ignored.xml
+expect_report ignored.xml 1 'the declared maximum is out of reach'
+
 # One long key mustn't widen every row of the key.
 long_word() { numbered 1000000 x; }
 with_long_key() { entries; echo "<mapEntry mapKey='$(long_word)' mappedValue='1e9'/>"; }
@@ -55,6 +65,10 @@ long_key_first() {
 }
 question "cardinality='single' baseType='string'" long_key_first box > first.xml
 expect_report first.xml 0 'xxx" (1000000000 points)'
+
+# Overlapping keys are found among 100,000, even past a mistake.
+sed "s/mappedValue='1' /mappedValue='one' /; s/'c99999'/'C2'/" text.xml > overlap.xml
+expect_report overlap.xml 1 'the key "C2" also matches "c2"'
 
 nested() { numbered "$depth" '<div>'; box; numbered "$depth" '</div>'; }
 depth=990
@@ -129,6 +143,10 @@ many_parts 10000 > parts.xml
 timeout 5 "$PROGRAM" parts.xml > out || { echo "parts.xml: wasn't sound within 5 s"; exit 1; }
 many_parts 100000 > parts.xml
 expect_report parts.xml 0 'Total:    900000000000000 points'
+
+# The last part is still checked if the first has no name.
+sed "s/ responseIdentifier='G1'//; s/mapKey='c100000'/mapKey='z'/" parts.xml > unnamed.xml
+expect_report unnamed.xml 1 "the key \"z\" isn't one of the choices"
 
 # A file of over 100 MB isn't read, and the files after it are still checked.
 head -c 100000000 /dev/zero > video.xml
