@@ -175,7 +175,8 @@ Each file is one `assessmentItem` in the QTI 2.1 namespace, with either a templa
 The proofs start once a file's XML has been read. They cover the verdict, the exit code, and the key's `Rubric:`, `Best:`, `Total:` and `Maximum:` lines. Printing the rest of the key is only tested, including the `Correct:` line and the points beside each choice or answer.
 
 **What the file declares**
-- A key is worked out from just what the file declares: its parts in order, its maximums, its pass mark and its minimum. Each part has the file's choices, limits, cardinality and correct answer, and the default points and bounds of any mapping that scores it.
+- A key is worked out from just what the file declares: its parts in order, its maximums, its pass mark and its minimum, leaving out any of those three that isn't a number. Each part has the file's choices, limits, cardinality and correct answer, and the default points and bounds of any mapping that scores it.
+- A `correctResponse` that's empty or repeated counts as none, and no part of a key is scored by one. A question with rules has no key unless SCORE's default is left out or is just one number.
 - Each part is scored as its template or its response's rule says, and is unscored only if no rule is for it. With rules, the start is SCORE's default or 0, and with a template it's 0.
 - A value is worth the points of the map entry that matches it, or the default if none does. If several match, they have the same points. A map key that no student could give matches nothing.
 - A file with a key isn't adaptive, and has no outcome but SCORE and MAXSCORE. With a template, it has just one interaction and one response.
@@ -191,6 +192,7 @@ The proofs start once a file's XML has been read. They cover the verdict, the ex
 - For each part, the key has a `Best:` line with that answer and that score. With rules, its `Total:` line has the best total.
 - The key's `Maximum:` line marks a declared maximum as out of reach exactly when every student earns less, and then the file is faulty.
 - A file with a key is faulty if every student earns less than its pass mark or its declared minimum. Checking those two adds one error for each that's out of reach, and no other. In a sound file, the best answers together reach both.
+- Checking a part for ticking every choice adds a finding exactly when it isn't an ordering, a student can tick all of its two or more choices, that earns more than 0 and no answer earns more, and the correct answer leaves a choice out.
 
 **The verdict**
 - A file gets an unchecked finding, no key and no sound verdict if it has any of these:
@@ -213,7 +215,11 @@ Those rest on definitions, which a reader has to judge: `can_give` and `earned` 
 **Only tested**
 - Decoding a file and reading its XML. The tests write random trees in XML's various spellings, and read them back.
 - That a valid file is passed as sound, and that a faulty one still gets its key. A checker that refused every file would meet the claims about what a file declares.
-- That src/subset.stet leaves out what this page says it does, that it bars a rubric from interactions and other rubrics, and that no number which it lists is ignored.
+- That a mistake which the scoring doesn't read leaves the key, the best score and the flags on the other maximums, and that one which it does read loses the key, except as proved above. The tests spoil each attribute that has a type, and remove or repeat pieces, in five kinds of question under each way of scoring.
+- That a missing name hides no other part's mistakes, and gets no response called undeclared, unused or unscored.
+- That every part is checked for a giveaway, and that the findings are only warnings. The model below says when each is due.
+- Which characters count as invisible, by trying every one, and that a row spells its value as `Best:` does, with its columns in line.
+- That src/subset.stet leaves out what this page says it does, that it bars a rubric from interactions and other rubrics, that it gives an outcome's `view` its six words, and that no number which it lists is ignored.
 - The mistakes and unsupported parts that aren't named above, such as bounds that cross, a key that's mapped twice, a bad declaration of an outcome, a choice that's named like a response or an earlier part's choice, or a fraction of a point with an integer SCORE.
 - The warnings, each finding's words, that its line is the right one, and that a file without a key has a finding that says why. The tests put each of 14 slips on each line of a question, and change each piece of each form of rule in turn.
 - That a pass mark or a minimum changes nothing else in the report, and the order of findings that share a line.
