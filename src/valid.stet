@@ -143,7 +143,6 @@ proof fn mappings_are_complete(root: Element) {
   claim every response in declared.children(root, "responseDeclaration") {
     declared.has_complete_mapping(response)
   } by {
-    child_is_well_made(root, subset.rules["assessmentItem"], response)
     mapping_is_complete(response)
   }
 }
@@ -176,7 +175,6 @@ proof fn entries_are_complete(mapping: Element) {
   claim every entry in declared.children(mapping, "mapEntry") {
     declared.is_complete_entry(entry)
   } by {
-    child_is_well_made(mapping, subset.rules["mapping"], entry)
     entry_is_complete(entry)
   }
 }
