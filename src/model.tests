@@ -1,9 +1,7 @@
 // Compares the printed report with a model that tries every answer. The model works from the
 // question as its author would describe it, and calls nothing of the checker's.
-import ./report
-import ./review
 import ./samples {
-  Multipart, Sample, choices_xml, gap, mapping_rule, match_rule, outcome_xml, text_box,
+  Multipart, Sample, choices_xml, gap, mapping_rule, match_rule, outcome_xml, report_of, text_box,
 }
 
 type Halves = Int where -6 <= it <= 6  // The model counts in half points.
@@ -53,9 +51,9 @@ fn Marking.sample(self) -> Sample {
 // `scores` has every answer that can be given, written as the report would write it.
 fn expect_agreement(sample: Sample, scores: Map<Text, Int>, marking: Marking) {
   text = sample.xml().replace("identifier='SCORE'", "identifier='SCORE'{marking.thresholds()}")
-  printed = report.for_file("q", review.check(text))
+  printed = report_of(text)
   top = scores.values().max() else {
-    expect printed.starts_with("q: FAULTY") and not printed.contains("Best:")
+    expect printed.starts_with("q.xml: FAULTY") and not printed.contains("Best:")
     return
   }
 
@@ -65,7 +63,7 @@ fn expect_agreement(sample: Sample, scores: Map<Text, Int>, marking: Marking) {
   expect (score else "").cut(' ').0 == decimal(top)
   expect scores.get(answer) == top
   expect printed.contains("error: the declared maximum is out of reach") == (top < marking.maximum)
-  if top < marking.maximum { expect printed.starts_with("q: FAULTY") }
+  if top < marking.maximum { expect printed.starts_with("q.xml: FAULTY") }
 
   nobody_passes = marking.pass_mark is some(mark) and top < mark
   all_fall_short = marking.minimum is some(least) and top < least
@@ -73,10 +71,10 @@ fn expect_agreement(sample: Sample, scores: Map<Text, Int>, marking: Marking) {
   expect printed.contains("error: the declared minimum is out of reach") == all_fall_short
 
   // Apart from those findings and the verdict, the two numbers change nothing.
-  without = report.for_file("q", review.check(sample.xml())).lines()
+  without = report_of(sample.xml()).lines()
   rest = printed.lines()
     .filter(each => not each.contains("masteryValue") and not each.contains("normalMinimum"))
-  expect rest[0] == if nobody_passes or all_fall_short { "q: FAULTY" } else { without[0] }
+  expect rest[0] == if nobody_passes or all_fall_short { "q.xml: FAULTY" } else { without[0] }
   expect rest[1..] == without[1..]
 }
 
@@ -188,12 +186,12 @@ test "a question gets a warning exactly when it gives its marks away" (
     if answer.size == offered { for_ticking_all = score }
   }
 
-  printed = report.for_file("q", review.check(sample.xml()))
+  printed = report_of(sample.xml())
   expect printed.contains("Best:")
   expect printed.contains(
-    "q:4: warning: ticking every choice earns the best score, {decimal(top)} p"
+    "q.xml:4: warning: ticking every choice earns the best score, {decimal(top)} p"
   ) == (offered >= 2 and for_ticking_all == top and top > 0 and ids.any(id => not correct.has(id)))
-  expect printed.contains("q:4: warning: this mapping gives the same points for any order")
+  expect printed.contains("q.xml:4: warning: this mapping gives the same points for any order")
     == (offered >= 2 and shape == :ordered and is_mapped)
   expect printed.count("ticking every choice") == printed.count("the best score, {decimal(top)} p")
 }
@@ -422,9 +420,9 @@ test "a question with rules agrees with trying its parts' answers in every combi
     totals = Set.of(totals.keys().flat_map(total => gains[at].values().map(gain => total + gain)))
   }
 
-  printed = report.for_file("q", review.check(sample.xml()))
+  printed = report_of(sample.xml())
   if sample.rules.is_empty() or totals.is_empty() {
-    expect not printed.starts_with("q: SOUND") and not printed.contains("Best:")
+    expect not printed.starts_with("q.xml: SOUND") and not printed.contains("Best:")
     return
   }
 
@@ -450,7 +448,7 @@ test "a question with rules agrees with trying its parts' answers in every combi
 
   // Each part is judged as a giveaway by its own scores. The last one is declared on line 2.
   for at, drawn in parts {
-    warning = "q:{1 + parts.size - at}: warning:"
+    warning = "q.xml:{1 + parts.size - at}: warning:"
     own_top = gains[at].values().max() else panic("there are totals")
     ticking_all = gains[at].get(Id.all.map(id => "P{at}{id.name}").join(", "))
     expect printed.contains("{warning} ticking every choice")

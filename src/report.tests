@@ -3,27 +3,26 @@ import unicode
 import ./findings { Findings }
 import ./item { Item }
 import ./points { Points }
-import ./samples { Sample, choices_xml, outcome_xml, text_box }
+import ./samples { Sample, choices_xml, outcome_xml, report_of, text_box }
 import ./subset
 import ./xml
 
-fn printed(sample: Sample) -> Text { for_file("q.xml", review.check(sample.xml())) }
-
 test "the key of a mapped choice" {
-  expect printed(Sample { bounds: "defaultValue='-0.5' lowerBound='0' upperBound='2.5'" }) == """
-    q.xml: FAULTY
-    q.xml:6: error: the declared maximum is out of reach: normalMaximum is 3, but the best possible score is 2.5
-      Question: q, "Q"
-      Task:     Choice, pick up to 2 of 3
-      Scoring:  the points below added up, at least 0, at most 2.5
-        A     1  Option A
-        B     2  Option B
-        C  -0.5  Option C
-      Correct:  A, B (2.5 points)
-      Best:     A, B (2.5 points)
-      Maximum:  3 (normalMaximum, OUT OF REACH)
+  expect report_of(Sample { bounds: "defaultValue='-0.5' lowerBound='0' upperBound='2.5'" }.xml())
+    == """
+      q.xml: FAULTY
+      q.xml:6: error: the declared maximum is out of reach: normalMaximum is 3, but the best possible score is 2.5
+        Question: q, "Q"
+        Task:     Choice, pick up to 2 of 3
+        Scoring:  the points below added up, at least 0, at most 2.5
+          A     1  Option A
+          B     2  Option B
+          C  -0.5  Option C
+        Correct:  A, B (2.5 points)
+        Best:     A, B (2.5 points)
+        Maximum:  3 (normalMaximum, OUT OF REACH)
 
-    """
+      """
 }
 
 test "the key of an ordering" {
@@ -36,7 +35,7 @@ test "the key of an ordering" {
     template: "match_correct",
   }
 
-  expect printed(sample) == """
+  expect report_of(sample.xml()) == """
     q.xml: SOUND
       Question: q, "Q"
       Task:     Ordering, arrange 3 of 3
@@ -64,7 +63,7 @@ test "the key of a text entry" {
     body: text_box,
   }
 
-  expect printed(sample) == """
+  expect report_of(sample.xml()) == """
     q.xml: SOUND
       Question: q, "Q"
       Task:     Text entry, type a string
@@ -89,7 +88,7 @@ test "the key of an integer entry" {
     body: text_box,
   }
 
-  expect printed(sample) == """
+  expect report_of(sample.xml()) == """
     q.xml: SOUND
       Question: q, "Q"
       Task:     Text entry, type an integer
@@ -143,7 +142,7 @@ test "the best answer is quoted so that it can be typed back" {
     body: text_box,
   }
 
-  expect printed(sample).contains(`  Best:     "a\\\" (9 points)" (3 points)`)
+  expect report_of(sample.xml()).contains(`  Best:     "a\\\" (9 points)" (3 points)`)
 }
 
 // A text box whose only key earns the maximum.
@@ -158,22 +157,23 @@ fn typing(key: Str) -> Sample {
 }
 
 test "a character that can't be seen is spelled out in an answer" {
-  expect printed(typing("York\u{200b}")).contains(`Best:     "York\u{200b}" (3 points)`)
-  expect printed(typing("10\u{a0}km")).contains(`Best:     "10\u{a0}km" (3 points)`)
-  expect printed(Sample { correct: ["A\u{ad}"] })
+  expect report_of(typing("York\u{200b}").xml()).contains(`Best:     "York\u{200b}" (3 points)`)
+  expect report_of(typing("10\u{a0}km").xml()).contains(`Best:     "10\u{a0}km" (3 points)`)
+  expect report_of(Sample { correct: ["A\u{ad}"] }.xml())
     .contains(`the correct value "A\u{ad}" isn't one of the choices`)
 }
 
 test "a typed answer that isn't what it looks like gets a warning" {
-  expect printed(typing("York\u{200b}"))
+  expect report_of(typing("York\u{200b}").xml())
     .contains(`q.xml:4: warning: "York\u{200b}" has an invisible character or an unusual space`)
-  expect printed(typing("Bogota\u{301}")).contains("q.xml:4: warning: \"Bogota\u{301}\" isn't in")
+  expect report_of(typing("Bogota\u{301}").xml())
+    .contains("q.xml:4: warning: \"Bogota\u{301}\" isn't in")
 }
 
 test "a title and a choice's wording keep the characters that they need to read well" {
   prose = "a\u{200c}b\u{a0}?"
   text = Sample {}.xml().replace("Option A", prose).replace("title='Q'", "title='{prose}'")
-  expect for_file("q", review.check(text)).count(prose) == 2
+  expect report_of(text).count(prose) == 2
 }
 
 fn chars_that_are(property: Str) -> List<Char> {
@@ -246,12 +246,12 @@ test "the best answer earns its score as a reader sees it, whatever is hidden in
   for char in chars_that_are(each("Default_Ignorable_Code_Point", "Zs", "Cf"))
       + blanks.char_list() {
     value = "B{char}b"
-    expect read_off(printed(typing(value))) == value
+    expect read_off(report_of(typing(value).xml())) == value
     if not xml.is_plain_name(value) { continue }
 
     body = choices_xml("choiceInteraction", "", ["Bb", value])
     picking = Sample { ..typing(value), base_type: "identifier", body }
-    expect read_off(printed(picking)) == value
+    expect read_off(report_of(picking.xml())) == value
   }
 }
 
@@ -260,7 +260,7 @@ test "each row spells its value as Best does, and the columns line up as a reade
     value = "B{char}b"
     body = choices_xml("choiceInteraction", "", ["Bb", value]).replace("Option {value}", "Other")
     for sample in [typing(value), Sample { ..typing(value), base_type: "identifier", body }] {
-      seen = as_seen(printed(sample))
+      seen = as_seen(report_of(sample.xml()))
       (_, some(ending)) = seen.cut_text("Best:     ") else panic("there's a key")
       best = ending.cut_text(" (3 points)").0
       [first, second] = seen.lines().filter(line => line.starts_with("    ")) else panic("two rows")
@@ -289,19 +289,20 @@ test "a typed answer gets a warning exactly when typing what it looks like would
 }
 
 test "a correct answer that can't be given is shown with no points" {
-  expect printed(Sample { correct: ["A", "Z"] })
+  expect report_of(Sample { correct: ["A", "Z"] }.xml())
     .contains("Correct:  A, Z (no student can give this)")
 }
 
 test "findings are in the order of their lines, and an unchecked file has no key" {
-  expect printed(Sample { correct: ["Z"], bounds: "lowerBound='x'", template: "mine" }) == """
-    q.xml: FAULTY
-    q.xml:3: error: the correct value "Z" isn't one of the choices
-    q.xml:4: error: lowerBound is "x", but has to be a number
-    q.xml:8: unchecked: the template "http://www.imsglobal.org/question/qti_v2p1/rptemplates/mine" is outside the supported subset
-      No marking key, because of the findings above.
+  expect report_of(Sample { correct: ["Z"], bounds: "lowerBound='x'", template: "mine" }.xml())
+    == """
+      q.xml: FAULTY
+      q.xml:3: error: the correct value "Z" isn't one of the choices
+      q.xml:4: error: lowerBound is "x", but has to be a number
+      q.xml:8: unchecked: the template "http://www.imsglobal.org/question/qti_v2p1/rptemplates/mine" is outside the supported subset
+        No marking key, because of the findings above.
 
-    """
+      """
 }
 
 // A question whose best score is 1.
@@ -329,7 +330,7 @@ test "a pass mark or a minimum that nobody can reach is a mistake, and the key i
       "none declared",
     ),
   )
-  expect printed(one_pointer(outcome_xml("SCORE", numbers))) == """
+  expect report_of(one_pointer(outcome_xml("SCORE", numbers)).xml()) == """
     q.xml: FAULTY
     q.xml:6: error: {finding}, but the best possible score is 1
       Question: q, "Q"
@@ -357,7 +358,7 @@ fn mapped(worth: [Text], most: Int, bounds: Str, outcomes: Str) -> Sample {
 
 // Returns the verdict and the findings, as they're printed.
 fn headlines(sample: Sample) -> List<Text> {
-  printed(sample).lines().filter(line => line.starts_with("q.xml")).map(line => Text(line))
+  report_of(sample.xml()).lines().filter(line => line.starts_with("q.xml")).map(line => Text(line))
 }
 
 test "a pass mark and a minimum that equal the best score are sound, and aren't maximums" {
@@ -396,7 +397,7 @@ test "on one line, a maximum comes first, then the pass mark, and then the minim
 
 test "a pass mark that isn't a number hides neither the key nor the minimum" {
   sample = one_pointer(outcome_xml("SCORE", "masteryValue='half' normalMinimum='1.000000001'"))
-  expect printed(sample).contains("  Best:     A (1 point)")
+  expect report_of(sample.xml()).contains("  Best:     A (1 point)")
   expect headlines(sample) == [
     "q.xml: FAULTY",
     "q.xml:6: error: masteryValue is \"half\", but has to be a number",
@@ -406,7 +407,7 @@ test "a pass mark that isn't a number hides neither the key nor the minimum" {
 
 test "a normalMaximum on MAXSCORE is unchecked, and there's no key" {
   outcomes = outcome_xml("SCORE") + outcome_xml("MAXSCORE", "normalMaximum='5'")
-  expect printed(one_pointer(outcomes)) == """
+  expect report_of(one_pointer(outcomes).xml()) == """
     q.xml: UNCHECKED
     q.xml:6: unchecked: normalMaximum on MAXSCORE is outside the supported subset
       No marking key, because of the findings above.
@@ -467,10 +468,10 @@ test "no number that the subset lists is ignored, wherever it stands" {
         rest = line.trim_prefix(tag).replace("{number.name}='1'", "")
         reports = ["0.5", "50"].map(value => {
           changed = lines[..at] + ["{tag}{number.name}='{value}' {rest}"] + lines[at + 1..]
-          for_file("q", review.check(changed.join("\n")))
+          report_of(changed.join("\n"))
         })
 
-        expect reports[0] != reports[1] or reports[0].starts_with("q: UNCHECKED")
+        expect reports[0] != reports[1] or reports[0].starts_with("q.xml: UNCHECKED")
       }
     }
   }

@@ -1,49 +1,43 @@
 // Tests rubrics, from the file to the printed report.
-import ./report
-import ./review
-import ./samples { Multipart, Sample, gap, match_rule, rubric_xml }
+import ./samples { Multipart, Sample, gap, match_rule, report_of, report_without_key, rubric_xml }
 import ./subset
 
-fn printed(file: Str) -> Text { report.for_file("q", review.check(file)) }
-
-const no_key = "  No marking key, because of the findings above.\n"
-
 fn in_rubric(line: Int) -> Text {
-  "q:{line}: unchecked: an interaction inside a rubric is outside the supported subset\n"
+  "{line}: unchecked: an interaction inside a rubric is outside the supported subset"
 }
 
 test "an interaction inside a rubric is unchecked, whoever the rubric is for" {
   view = subset.views[each(0..subset.views.size)]
-  expect printed(Sample { body: rubric_xml(view, Sample {}.body) }.xml())
-    == "q: UNCHECKED\n" + in_rubric(7) + no_key
+  expect report_of(Sample { body: rubric_xml(view, Sample {}.body) }.xml())
+    == report_without_key("UNCHECKED", [in_rubric(7)])
 
   gaps = rubric_xml(view, "<ul><li>{gap("G1")}\n{gap("G2")}</li></ul>")
-  expect printed(Multipart { body: ["", "", "<div>{gaps}</div>"] }.xml())
-    == "q: UNCHECKED\n" + in_rubric(7) + in_rubric(8) + no_key
+  expect report_of(Multipart { body: ["", "", "<div>{gaps}</div>"] }.xml())
+    == report_without_key("UNCHECKED", [in_rubric(7), in_rubric(8)])
 }
 
 test "an interaction inside a rubric stops the reading, but a rule's form is still judged" {
   body: List<Text> = [gap("G1"), rubric_xml("scorer", gap("UNDECLARED"))]
   rules: List<Text> = ["<responseCondition/>"]
-  lines = printed(Multipart { body, rules }.xml()).lines().map(line => Text(line))
+  lines = report_of(Multipart { body, rules }.xml()).lines().map(line => Text(line))
   expect lines.size == 4
-  expect "{lines[1]}\n" == in_rubric(6)
-  expect lines[2].starts_with("q:7: unchecked: ")
+  expect lines[1] == "q.xml:{in_rubric(6)}"
+  expect lines[2].starts_with("q.xml:7: unchecked: ")
 }
 
 test "a rubric inside a rule leaves it with its one finding" {
   markup = each("<p/>", gap("G1"))
   rule = match_rule("G1").replace("<responseIf>", "<responseIf>@")
-  expect printed(Multipart { rules: [rule.replace("@", rubric_xml("scorer", markup))] }.xml())
-    == printed(Multipart { rules: [rule.replace("@", "<div/>")] }.xml())
+  expect report_of(Multipart { rules: [rule.replace("@", rubric_xml("scorer", markup))] }.xml())
+    == report_of(Multipart { rules: [rule.replace("@", "<div/>")] }.xml())
 }
 
 // Returns the sample's report, with this markup ahead of its interaction.
-fn printed_with(markup: Str) -> Text { printed(Sample { body: markup + Sample {}.body }.xml()) }
+fn report_with(markup: Str) -> Text { report_of(Sample { body: markup + Sample {}.body }.xml()) }
 
 // Returns the lines between `Question:` and `Task:`.
 fn rubric_lines(markup: Str) -> List<Text> {
-  (_, some(rest)) = printed_with(markup).cut_text("  Question: q, \"Q\"\n") else panic("no key")
+  (_, some(rest)) = report_with(markup).cut_text("  Question: q, \"Q\"\n") else panic("no key")
   rest.cut_text("  Task:").0.lines().map(line => Text(line))
 }
 
@@ -70,15 +64,20 @@ test "a rubric with no wording gets no line" {
 
 test "a rubric that's misplaced is reported, and still printed" {
   markup = "<p>{rubric_xml("scorer")}</p>"
-  expect printed_with(markup)
-    .starts_with("q: FAULTY\nq:7: error: <rubricBlock> is a block, so it can't be inside <p>\n")
+  expect report_with(markup).starts_with(
+    "q.xml: FAULTY\nq.xml:7: error: <rubricBlock> is a block, so it can't be inside <p>\n"
+  )
   expect rubric_lines(markup) == ["  Rubric:   Note."]
 }
 
 test "a file with no key prints no rubric" {
   body = rubric_xml("scorer") + Sample {}.body
-  report = printed(each(Sample { body, template: "custom" }, Sample { body, entries: [] }).xml())
-  expect report.ends_with(no_key) and not report.contains("Note.")
+  custom = "http://www.imsglobal.org/question/qti_v2p1/rptemplates/custom"
+  expect report_of(Sample { body, template: "custom" }.xml()) == report_without_key("UNCHECKED", [
+    "8: unchecked: the template \"{custom}\" is outside the supported subset",
+  ])
+  expect report_of(Sample { body, entries: [] }.xml())
+    == report_without_key("FAULTY", ["2: error: the map_response template needs a <mapping>"])
 }
 
 type Reader = author | candidate | proctor | scorer | tutor
@@ -111,6 +110,6 @@ test "rubrics add the scorer's lines in order, and change nothing else" (drawn: 
   file =
     plain.replace("<itemBody>", "<itemBody>{ahead}").replace("</itemBody>", "{behind}</itemBody>")
   heading = "  Question: q, \"Q\"\n"
-  expect printed(plain).contains(heading)
-  expect printed(file) == printed(plain).replace(heading, heading + lines_ahead + lines_behind)
+  expect report_of(plain).contains(heading)
+  expect report_of(file) == report_of(plain).replace(heading, heading + lines_ahead + lines_behind)
 }

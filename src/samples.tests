@@ -1,5 +1,7 @@
-// Builds question files for tests.
+// Builds question files for tests, and gets their reports.
 import ./findings { Findings }
+import ./report
+import ./review
 import ./subset
 
 // Returns an item whose start tag is line 1, with each of these on a line of its own after it.
@@ -7,6 +9,19 @@ pub fn item_xml(lines: [Text]) -> Text {
   start =
     "<assessmentItem xmlns='{subset.namespace}' identifier='q' title='Q' timeDependent='false'>"
   "{start}\n{lines.join("\n")}\n</assessmentItem>\n"
+}
+
+pub fn report_of(file: Str) -> Text { report.for_file("q.xml", review.check(file)) }
+
+// The owner's worked examples each have a title, and say that they aren't adaptive.
+pub fn worked_report(title: Str, lines: [Text]) -> Text {
+  report_of(item_xml(lines).replace_first("title='Q'", "title='{title}' adaptive='false'"))
+}
+
+// Returns the report that's due for a file with no key. Each finding begins with its line.
+pub fn report_without_key(verdict: Str, findings: [Text]) -> Text {
+  lines = findings.map(finding => "q.xml:{finding}\n").join("")
+  "q.xml: {verdict}\n{lines}  No marking key, because of the findings above.\n"
 }
 
 pub fn listed(found: Findings) -> List<Text> {

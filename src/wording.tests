@@ -2,9 +2,8 @@
 import unicode
 import ./findings { Findings }
 import ./interaction
-import ./report
 import ./review
-import ./samples { Sample, rubric_xml }
+import ./samples { Sample, report_of, rubric_xml }
 import ./subset
 import ./xml
 
@@ -12,46 +11,47 @@ const row_start = "    A  1"
 
 // Returns the sample's report, with this markup in place of the wording of choice A.
 fn report_with(markup: Str, sample: Sample = Sample {}) -> Text {
-  report.for_file("q", review.check(sample.xml().replace("Option A", markup)))
+  report_of(sample.xml().replace("Option A", markup))
 }
 
 // Returns the wording that the key prints for a choice.
-fn printed(markup: Str) -> Text {
+fn choice_wording(markup: Str) -> Text {
   lines = report_with(markup).lines().map(line => Text(line))
   row = lines.first_where(line => line.starts_with(row_start)) else panic("there's a key")
   row.trim_prefix(row_start).trim_prefix("  ")
 }
 
 test "raised and lowered text is marked, at any depth" {
-  expect printed("10<sup>3</sup>") == "10^(3)"
-  expect printed("103") == "103"
-  expect printed("10<sup>-3</sup>") == "10^(-3)"
-  expect printed("H<sub>2</sub>O") == "H_(2)O"
-  expect printed("e<sup>x<sub><i>n</i></sub>+1</sup>") == "e^(x_(n)+1)"
+  expect choice_wording("10<sup>3</sup>") == "10^(3)"
+  expect choice_wording("103") == "103"
+  expect choice_wording("10<sup>-3</sup>") == "10^(-3)"
+  expect choice_wording("H<sub>2</sub>O") == "H_(2)O"
+  expect choice_wording("e<sup>x<sub><i>n</i></sub>+1</sup>") == "e^(x_(n)+1)"
 }
 
 test "other inline markup adds nothing" {
-  expect printed("<b>un</b>even <a href='n.html'>note</a>s") == "uneven notes"
+  expect choice_wording("<b>un</b>even <a href='n.html'>note</a>s") == "uneven notes"
 }
 
 test "lines, blocks and cells are kept apart" {
-  expect printed("<p>one</p><p>two</p>") == "one two"
-  expect printed("1<br/>2<hr/>3") == "1 2 3"
-  expect printed("Mix<ul><li>salt</li><li> water </li></ul>well") == "Mix salt water well"
+  expect choice_wording("<p>one</p><p>two</p>") == "one two"
+  expect choice_wording("1<br/>2<hr/>3") == "1 2 3"
+  expect choice_wording("Mix<ul><li>salt</li><li> water </li></ul>well") == "Mix salt water well"
   rows = "<tr><th>1</th><td>2</td></tr><tr><td>3</td><td>4</td></tr>"
-  expect printed("<table><caption>T</caption><tbody>{rows}</tbody></table>") == "T 1 2 3 4"
+  expect choice_wording("<table><caption>T</caption><tbody>{rows}</tbody></table>") == "T 1 2 3 4"
 }
 
 test "an image or an object is described, or else its file is named" {
-  expect printed("<img src='cat.png' alt='A  cat'/>") == "[image: A cat]"
-  expect printed("See <img src='dog.png' alt=''/>.") == "See [image: dog.png]."
-  expect printed("<object data='owl.mp3' type='audio/mpeg'>An owl</object>") == "[object: An owl]"
-  expect printed("<object data='wren.mp3' type='audio/mpeg'/>") == "[object: wren.mp3]"
+  expect choice_wording("<img src='cat.png' alt='A  cat'/>") == "[image: A cat]"
+  expect choice_wording("See <img src='dog.png' alt=''/>.") == "See [image: dog.png]."
+  expect choice_wording("<object data='owl.mp3' type='audio/mpeg'>An owl</object>")
+    == "[object: An owl]"
+  expect choice_wording("<object data='wren.mp3' type='audio/mpeg'/>") == "[object: wren.mp3]"
 }
 
 test "white space is tidied last, and any kind of it leaves a description blank" {
-  expect printed("10<sup> 3\n </sup>m") == "10^( 3 )m"
-  expect printed("<img src='dog.png' alt='&#xa0;&#x200b;'/>") == "[image: dog.png]"
+  expect choice_wording("10<sup> 3\n </sup>m") == "10^( 3 )m"
+  expect choice_wording("<img src='dog.png' alt='&#xa0;&#x200b;'/>") == "[image: dog.png]"
 }
 
 test "faulty markup is reported, and still worded" {
@@ -62,14 +62,14 @@ test "faulty markup is reported, and still worded" {
     ("<b>1<p>2</p>3</b>", "1 2 3"),
     ("1<br>2</br>3", "1 2 3"),
   )
-  expect report_with(markup).starts_with("q: FAULTY\nq:7: error: <")
-  expect printed(markup) == expected
+  expect report_with(markup).starts_with("q.xml: FAULTY\nq.xml:7: error: <")
+  expect choice_wording(markup) == expected
 }
 
 test "the marks count toward the 48 columns, and control characters are spelled out" {
-  expect printed("The area of the square, which we measured as 9 m<sup>2</sup>")
+  expect choice_wording("The area of the square, which we measured as 9 m<sup>2</sup>")
     == "The area of the square, which we measured as 9 …"
-  expect printed("<img src='x' alt='a&#10;b&#x9b;'/>") == `[image: a b\u{9b}]`
+  expect choice_wording("<img src='x' alt='a&#10;b&#x9b;'/>") == `[image: a b\u{9b}]`
 }
 
 // Markup that's valid in a choice, in any nesting.
@@ -173,7 +173,7 @@ fn quote(choice: [Flow]) -> Quote { around(choice.map(part => part.quote()), (""
 test "any markup is printed as a marker should read it" (choice: List<Flow>) {
   drawn = quote(choice)
   expected = drawn.reads.words().list().join(" ")
-  expect printed(drawn.xml) == unicode.truncate(expected, 48)
+  expect choice_wording(drawn.xml) == unicode.truncate(expected, 48)
   expect review.check(Sample {}.xml().replace("Option A", drawn.xml)).key?.item.parts[0].labels["A"]
     == expected
 }
@@ -191,7 +191,7 @@ test "wording changes nothing in the report but its own row" (choice: List<Flow>
   sample = Sample { bounds: if is_capped { "upperBound='2'" } else { "" } }
   before = report_with("Option A", sample)
   after = report_with(quote(choice).xml, sample)
-  expect before.starts_with(if is_capped { "q: FAULTY" } else { "q: SOUND" })
+  expect before.starts_with(if is_capped { "q.xml: FAULTY" } else { "q.xml: SOUND" })
   expect after.lines().filter(line => not line.starts_with(row_start))
     == before.lines().filter(line => not line.starts_with(row_start))
 }

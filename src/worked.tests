@@ -1,13 +1,5 @@
 // The owner's worked examples of questions with rules, each with its whole report.
-import ./report
-import ./review
-import ./subset
-
-fn printed(title: Str, inside: Str) -> Text {
-  attributes = "identifier='q' title='{title}' adaptive='false' timeDependent='false'"
-  start = "<assessmentItem xmlns='{subset.namespace}' {attributes}>"
-  report.for_file("q.xml", review.check("{start}\n{inside}\n</assessmentItem>\n"))
-}
+import ./samples { report_without_key, worked_report }
 
 const score = "<variable identifier='SCORE'/>"
 const one = "<baseValue baseType='integer'>1</baseValue>"
@@ -72,7 +64,7 @@ test "three gaps of three kinds, with operands in either order" {
     {if_answered("CITY")}
     </responseProcessing>
     """
-  expect printed("France", inside) == """
+  expect worked_report("France", [inside]) == """
     q.xml: SOUND
       Question: q, "France"
       Part 1:   CITY
@@ -132,7 +124,7 @@ test "each part keeps its own limits and bounds" {
     {swapped}
     </responseProcessing>
     """
-  expect printed("Elements", inside) == """
+  expect worked_report("Elements", [inside]) == """
     q.xml: FAULTY
     q.xml:8: warning: ticking every choice earns the best score, 1.5 points
     q.xml:11: error: the declared maximum is out of reach: MAXSCORE is 6, but the best possible score is 4.5
@@ -176,7 +168,7 @@ test "a gap that no rule scores puts the maximum out of reach" {
     {if_correct("GAP2")}
     </responseProcessing>
     """
-  expect printed("Verbs", inside) == """
+  expect worked_report("Verbs", [inside]) == """
     q.xml: FAULTY
     q.xml:11: error: the declared maximum is out of reach: normalMaximum is 3, but the best possible score is 2
     q.xml:11: error: the pass mark is out of reach: masteryValue is 2.5, but the best possible score is 2
@@ -229,7 +221,7 @@ test "parts that can only lose points come off the start" {
     {if_answered("TOOL")}
     </responseProcessing>
     """
-  expect printed("Costs", inside) == """
+  expect worked_report("Costs", [inside]) == """
     q.xml: SOUND
       Question: q, "Costs"
       Part 1:   HINT
@@ -268,7 +260,7 @@ test "one part with a rule is laid out as a part, and a start of 0 isn't shown" 
     {if_correct("ORDER", "<baseValue baseType='integer'>2</baseValue>")}
     </responseProcessing>
     """
-  expect printed("Planets", inside) == """
+  expect worked_report("Planets", [inside]) == """
     q.xml: SOUND
       Question: q, "Planets"
       Part 1:   ORDER
@@ -308,7 +300,7 @@ test "two parts share a choice's name" {
     {if_answered("GAP2")}
     </responseProcessing>
     """
-  expect printed("Articles", inside) == """
+  expect worked_report("Articles", [inside]) == """
     q.xml: FAULTY
     q.xml:6: warning: the correct answer earns 1 point, but another earns 2
     q.xml:16: error: another choice already has the identifier A
@@ -349,8 +341,6 @@ fn verbs(declared: Size, second_gap: Str, written: [Text]) -> Text {
     """
 }
 
-const no_key = "  No marking key, because of the findings above.\n"
-
 test "a rule that overwrites, has an else, mixes two responses or comes second is unchecked" {
   first = if_correct("GAP1")
   second = if_correct("GAP2")
@@ -362,14 +352,17 @@ test "a rule that overwrites, has an else, mixes two responses or comes second i
     ([first, rule(matches("GAP2", "GAP1"), "<sum>{score}{one}</sum>")], 20),
     ([first, second, first], 26),
   )
-  finding = "q.xml:{case.1}: unchecked: this response rule is outside the supported subset"
-  expect printed("Verbs", verbs(2, "GAP2", case.0)) == "q.xml: UNCHECKED\n{finding}\n{no_key}"
+  finding = "{case.1}: unchecked: this response rule is outside the supported subset"
+  expect worked_report("Verbs", [verbs(2, "GAP2", case.0)])
+    == report_without_key("UNCHECKED", [finding])
 }
 
 test "a shared response and a rule for an undeclared one are mistakes, with no key" {
-  expect printed("Verbs", verbs(1, "GAP1", [if_correct("GAP1")]))
-    == "q.xml: FAULTY\nq.xml:8: error: another interaction already uses the response GAP1\n{no_key}"
+  expect worked_report("Verbs", [verbs(1, "GAP1", [if_correct("GAP1")])])
+    == report_without_key("FAULTY", [
+      "8: error: another interaction already uses the response GAP1",
+    ])
   three = [if_correct("GAP1"), if_correct("GAP2"), if_correct("GAP3")]
-  expect printed("Verbs", verbs(2, "GAP2", three))
-    == "q.xml: FAULTY\nq.xml:26: error: the response GAP3 isn't declared\n{no_key}"
+  expect worked_report("Verbs", [verbs(2, "GAP2", three)])
+    == report_without_key("FAULTY", ["26: error: the response GAP3 isn't declared"])
 }

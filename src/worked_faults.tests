@@ -1,15 +1,7 @@
 // The owner's worked examples of questions with a mistake or a giveaway, each with its whole
 // report.
-import ./report
-import ./review
-import ./samples { gap, gap_response, match_rule, outcome_xml, text_box }
-import ./subset
-
-// `lines` begin on line 2.
-fn printed(title: Str, lines: [Text]) -> Text {
-  attributes = "identifier='q' title='{title}' adaptive='false' timeDependent='false'"
-  start = "<assessmentItem xmlns='{subset.namespace}' {attributes}>"
-  report.for_file("q.xml", review.check("{start}\n{lines.join("\n")}\n</assessmentItem>\n"))
+import ./samples {
+  gap, gap_response, match_rule, outcome_xml, report_without_key, text_box, worked_report,
 }
 
 fn body(lines: [Text]) -> Text { "<itemBody>\n{lines.join("\n")}\n</itemBody>" }
@@ -27,11 +19,6 @@ fn score(maximum: Int, default: Str = "") -> Text {
   outcome_xml("SCORE", "normalMaximum='{maximum}'", default).replace("<default", "\n<default")
 }
 
-fn faulty_with_no_key(findings: [Text]) -> Text {
-  lines = findings.map(finding => "q.xml:{finding}\n").join("")
-  "q.xml: FAULTY\n{lines}  No marking key, because of the findings above.\n"
-}
-
 test "an outcome's view may be empty, but lists only readers" {
   readers = "author, candidate, proctor, scorer, testConstructor, tutor"
   (view, headlines) = each(
@@ -42,7 +29,7 @@ test "an outcome's view may be empty, but lists only readers" {
     ("scorer tutor", "SOUND"),
     ("", "SOUND"),
   )
-  expect printed("Capital", [
+  expect worked_report("Capital", [
     gap_response("RESPONSE", "Oslo"),
     outcome_xml("SCORE", "normalMaximum='1' view='{view}'"),
     body([text_box]),
@@ -60,13 +47,13 @@ test "an outcome's view may be empty, but lists only readers" {
 }
 
 test "a response can't be named like a built-in variable" {
-  expect printed("Flight", [
+  expect worked_report("Flight", [
     gap_response("duration", "90").replace("string", "integer"),
     score(1),
     body([gap("duration")]),
     rules(["duration"]),
   ])
-    == faulty_with_no_key([
+    == report_without_key("FAULTY", [
       "2: error: duration is a built-in variable, so it can't also name a response",
     ])
 }
@@ -100,7 +87,7 @@ fn choosing(tag: Str, attributes: Str, choices: [Text]) -> Text {
 }
 
 fn noble_gases(penalty: Str, choices: [Text]) -> Text {
-  printed("Gases", [
+  worked_report("Gases", [
     response("RESPONSE", "multiple", "identifier", [
       correct(["He", "Ne", "Ar"]),
       mapping([entry("He", "1"), entry("Ne", "1"), entry("Ar", "1")], penalty),
@@ -155,7 +142,7 @@ test "ticking every choice gets a warning, unless it costs points or is the corr
 }
 
 test "an ordering that a mapping scores gets a warning" {
-  expect printed("Planets", [
+  expect worked_report("Planets", [
     response("RESPONSE", "ordered", "identifier", [
       correct(["M", "V", "E"]),
       mapping([entry("M", "1"), entry("V", "1"), entry("E", "1")]),
@@ -180,7 +167,7 @@ test "an ordering that a mapping scores gets a warning" {
 }
 
 fn mapped_twice(scorer: Str) -> Text {
-  printed("Capital", [
+  worked_report("Capital", [
     response("RESPONSE", "single", "string", [
       correct(["Oslo"]),
       mapping([entry("Oslo", "2"), entry("Oslo", "1")]),
@@ -193,7 +180,7 @@ fn mapped_twice(scorer: Str) -> Text {
 
 test "a key that's mapped twice loses the marking key only if the mapping is used" {
   expect mapped_twice("map_response")
-    == faulty_with_no_key(["6: error: the key \"Oslo\" is mapped twice"])
+    == report_without_key("FAULTY", ["6: error: the key \"Oslo\" is mapped twice"])
   expect mapped_twice("match_correct") == """
     q.xml: FAULTY
     q.xml:4: warning: the match_correct template ignores this mapping
@@ -210,7 +197,7 @@ test "a key that's mapped twice loses the marking key only if the mapping is use
 }
 
 test "three mistakes that map_response never reads leave the key" {
-  expect printed("Gases", [
+  expect worked_report("Gases", [
     response("RESPONSE", "multiple", "identifier", [
       "<correctResponse/>",
       mapping([entry("He", "1", "caseSensitive='False'"), entry("Ne", "1")], "defaultValue='-1'"),
@@ -238,7 +225,7 @@ test "three mistakes that map_response never reads leave the key" {
 }
 
 fn bastille(mappings: [Text], start: Str) -> Text {
-  printed("Bastille", [
+  worked_report("Bastille", [
     response("YEAR", "single", "integer", [correct(["1789"])] + mappings),
     score(2, start),
     body([gap("YEAR")]),
@@ -247,8 +234,9 @@ fn bastille(mappings: [Text], start: Str) -> Text {
 }
 
 test "a rule for the correct answer reads SCORE's default, but not the mapping" {
-  expect bastille([], start: "0,5")
-    == faulty_with_no_key(["6: error: SCORE's default is \"0,5\", but has to be a number"])
+  expect bastille([], start: "0,5") == report_without_key("FAULTY", [
+    "6: error: SCORE's default is \"0,5\", but has to be a number",
+  ])
   expect bastille([mapping([entry("1789", "0,5")])], start: "") == """
     q.xml: FAULTY
     q.xml:4: warning: the rule for YEAR ignores this mapping
@@ -274,23 +262,23 @@ fn france(without: Str) -> Text {
     score(2),
     body([gap("CITY"), gap("YEAR")]),
   ]
-  printed("France", lines.map(line => line.replace(without, "")) + [rules(["CITY", "YEAR"])])
+  worked_report("France", lines.map(line => line.replace(without, "")) + [rules(["CITY", "YEAR"])])
 }
 
 test "a missing name doesn't hide another part's mistake" {
   wrong_year = "3: error: the correct value \"17x9\" isn't a 32-bit integer"
-  expect france(without: " responseIdentifier='CITY'") == faulty_with_no_key([
+  expect france(without: " responseIdentifier='CITY'") == report_without_key("FAULTY", [
     wrong_year,
     "6: error: <textEntryInteraction> needs the attribute responseIdentifier",
   ])
-  expect france(without: " identifier='CITY'") == faulty_with_no_key([
+  expect france(without: " identifier='CITY'") == report_without_key("FAULTY", [
     "2: error: <responseDeclaration> needs the attribute identifier",
     wrong_year,
   ])
 }
 
 test "a blank Braille cell in a typed answer is spelled out, and gets a warning" {
-  expect printed("Bolivia", [
+  expect worked_report("Bolivia", [
     gap_response("RESPONSE", "La&#x2800;Paz"),
     score(1),
     body([text_box]),
@@ -309,7 +297,7 @@ test "a blank Braille cell in a typed answer is spelled out, and gets a warning"
 }
 
 test "an invisible character in a choice's name is spelled out in its row" {
-  expect printed("Gases", [
+  expect worked_report("Gases", [
     response("RESPONSE", "multiple", "identifier", [
       correct(["He"]),
       mapping([entry("He", "3")], "defaultValue='-1'"),

@@ -1,13 +1,5 @@
 // The owner's worked examples of questions with rubrics, each with its whole report.
-import ./report
-import ./review
-import ./subset
-
-fn printed(title: Str, inside: Str) -> Text {
-  attributes = "identifier='q' title='{title}' adaptive='false' timeDependent='false'"
-  start = "<assessmentItem xmlns='{subset.namespace}' {attributes}>"
-  report.for_file("q.xml", review.check("{start}\n{inside}\n</assessmentItem>\n"))
-}
+import ./samples { worked_report }
 
 // The body begins on line 5.
 fn capital(body: Str, maximum: Int = 1) -> Text {
@@ -19,7 +11,7 @@ fn capital(body: Str, maximum: Int = 1) -> Text {
     </itemBody>
     <responseProcessing template='http://www.imsglobal.org/question/qti_v2p1/rptemplates/match_correct'/>
     """
-  printed("Capital", inside)
+  worked_report("Capital", [inside])
 }
 
 const cities = """
@@ -162,7 +154,7 @@ test "a rubric in a question with rules" {
     </responseIf></responseCondition>
     </responseProcessing>
     """
-  expect printed("Bastille", inside) == """
+  expect worked_report("Bastille", [inside]) == """
     q.xml: SOUND
       Question: q, "Bastille"
       Rubric:   1789 2 points
