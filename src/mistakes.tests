@@ -58,7 +58,7 @@ fn Drawn.xml(self) -> Text {
   if @scorer.is_matched { rules.push(match_rule("RESPONSE", "2")) }
   if @scorer.is_mapped { rules.push(mapping_rule("RESPONSE")) }
   Multipart {
-    responses: [sample.xml().lines()[1..5].join(""), gap_response("G1")],
+    responses: [sample.declaration("RESPONSE"), gap_response("G1")],
     outcomes: sample.outcomes,
     body: [sample.body, gap("G1")],
     rules,

@@ -324,16 +324,13 @@ fn DrawnPart.right(self) -> [Id] {
 }
 
 fn DrawnPart.declaration(self, name: Str) -> Text {
-  lines = Sample {
+  Sample {
     ..@marking.sample(),
     cardinality: @shape().name,
     base_type: if @asking is :box { "string" } else { "identifier" },
     correct: @right().map(id => "{name}{id.name}"),
     entries: Id.all.map(id => "mapKey='{name}{id.name}' mappedValue='{decimal(@worth[Int(id)])}'"),
-  }.xml()
-    .lines()
-    .map(line => Text(line))
-  lines[1..5].join("").replace("RESPONSE", name)
+  }.declaration(name)
 }
 
 fn DrawnPart.interaction(self, name: Str) -> Text {

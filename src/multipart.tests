@@ -73,7 +73,7 @@ test "a rule needs what its template does" {
 }
 
 test "with no maximum, a mapping is judged by its own part's best score" {
-  expect changed("<mapping>", "<mapping upperBound='3'>")
+  expect changed("<mapping ", "<mapping upperBound='3'")
     == ["3 warning: upperBound is 3, but the best possible score is 2", "total 3"]
   expect changed("mappedValue='2'", "mappedValue='0'")
     == ["3 warning: no answer gains any points: the best possible score is 0", "total 1"]

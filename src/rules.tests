@@ -1,9 +1,11 @@
-import ./samples { item_xml, listed, mapping_rule, match_rule }
+import ./samples {
+  item_xml, listed, mapping_rule, match_rule, on_lines, processing_xml, score_variable,
+}
 
 // Returns the findings, and then what each supported rule adds. The first rule is on line 3.
 fn outcome(written: [Text]) -> List<Text> {
   var found = Findings {}
-  text = item_xml(["<responseProcessing>\n{written.join("\n")}</responseProcessing>"])
+  text = item_xml([processing_xml(on_lines(written))])
   root = xml.parse(text)
   read = parse(conditions_of(root), edit found)
   expect read.has_unchecked == found.has(:unchecked)
@@ -17,8 +19,6 @@ fn outside(line: Int) -> Text {
   "{line} unchecked: this response rule is outside the supported subset"
 }
 
-const score = "<variable identifier='SCORE'/>"
-
 fn swapped(rule: Str, left: Str, right: Str) -> Text {
   expect rule.contains(left + right)
   rule.replace(left + right, right + left)
@@ -31,8 +31,8 @@ test "both forms are read, with their operands in either order" {
   }
 
   if each(false, true) {
-    first = swapped(first, score, "<baseValue baseType='float'>2.5</baseValue>")
-    second = swapped(second, score, "<mapResponse identifier='B'/>")
+    first = swapped(first, score_variable, "<baseValue baseType='float'>2.5</baseValue>")
+    second = swapped(second, score_variable, "<mapResponse identifier='B'/>")
   }
 
   expect outcome([first, second]) == ["A earns 2.5", "B is mapped"]
@@ -62,12 +62,12 @@ test "the two forms can't be mixed" {
   value = "<baseValue baseType='float'>1</baseValue>"
   mapped = "<mapResponse identifier='A'/>"
   rule = each(
-    match_rule("A").replace(value, each(mapped, score)),
-    match_rule("A").replace(score, value),
+    match_rule("A").replace(value, each(mapped, score_variable)),
+    match_rule("A").replace(score_variable, value),
     match_rule("A").replace("<correct ", "<variable "),
     match_rule("A").replace("<variable identifier='A'", "<correct identifier='A'"),
     mapping_rule("A").replace(mapped, value),
-    mapping_rule("A").replace(score, mapped),
+    mapping_rule("A").replace(score_variable, mapped),
   )
   expect outcome([rule]) == [outside(3)]
 }

@@ -28,6 +28,34 @@ pub fn listed(found: Findings) -> List<Text> {
   found.all.map(finding => "{finding.line} {finding.severity.name}: {finding.message}")
 }
 
+// The builders below write an element on one line, unless what's inside it is laid out by this.
+pub fn on_lines(pieces: [Text]) -> Text { "\n{pieces.join("\n")}\n" }
+
+pub fn response_xml(name: Str, cardinality: Str, base_type: Str, inside: Str) -> Text {
+  attributes = "identifier='{name}' cardinality='{cardinality}' baseType='{base_type}'"
+  "<responseDeclaration {attributes}>{inside}</responseDeclaration>"
+}
+
+pub fn correct_xml(values: [Text]) -> Text {
+  "<correctResponse>{values.map(value => "<value>{value}</value>").join("")}</correctResponse>"
+}
+
+pub fn mapping_xml(entries: Str, attributes: Str = "") -> Text {
+  "<mapping {attributes}>{entries}</mapping>"
+}
+
+pub fn entry_xml(key: Str, worth: Str, attributes: Str = "") -> Text {
+  "<mapEntry mapKey='{key}' mappedValue='{worth}' {attributes}/>"
+}
+
+pub fn body_xml(inside: Str) -> Text { "<itemBody>{inside}</itemBody>" }
+
+pub fn template_xml(name: Str) -> Text {
+  "<responseProcessing template='http://www.imsglobal.org/question/qti_v2p1/rptemplates/{name}'/>"
+}
+
+pub fn processing_xml(rules: Str) -> Text { "<responseProcessing>{rules}</responseProcessing>" }
+
 pub fn outcome_xml(name: Str, attributes: Str = "", default: Str = "") -> Text {
   inside = if default.is_empty() {
     ""
@@ -62,53 +90,60 @@ pub fn rubric_xml(view: Str, markup: Str = "<p>Note.</p>") -> Text {
   "<rubricBlock view='{view}'>{markup}</rubricBlock>"
 }
 
-pub fn Sample.xml(self) -> Text {
-  values = @correct.map(value => "<value>{value}</value>").join("")
+// Returns the response's declaration on one line, for a question that has other parts too.
+pub fn Sample.declaration(self, name: Str) -> Text {
+  response_xml(name, @cardinality, @base_type, @answer_and_mapping().join(""))
+}
+
+fn Sample.answer_and_mapping(self) -> List<Text> {
   entries = @entries.map(entry => "<mapEntry {entry}/>").join("")
+  [
+    if @correct.is_empty() { "" } else { correct_xml(@correct) },
+    if entries.is_empty() { "" } else { mapping_xml(entries, @bounds) },
+  ]
+}
+
+pub fn Sample.xml(self) -> Text {
   item_xml([
-    "<responseDeclaration identifier='RESPONSE' cardinality='{@cardinality}' baseType='{@base_type}'>",
-    if values.is_empty() { "" } else { "<correctResponse>{values}</correctResponse>" },
-    if entries.is_empty() { "" } else { "<mapping {@bounds}>{entries}</mapping>" },
-    "</responseDeclaration>",
+    response_xml("RESPONSE", @cardinality, @base_type, on_lines(@answer_and_mapping())),
     @outcomes,
-    "<itemBody>{@body}</itemBody>",
-    "<responseProcessing template='http://www.imsglobal.org/question/qti_v2p1/rptemplates/{@template}'/>",
+    body_xml(@body),
+    template_xml(@template),
   ])
 }
 
-fn rule_xml(condition: Str, added: Str) -> Text {
-  sum = "<sum><variable identifier='SCORE'/>{added}</sum>"
-  action = "<setOutcomeValue identifier='SCORE'>{sum}</setOutcomeValue>"
+pub const score_variable = "<variable identifier='SCORE'/>"
+
+// Returns a rule that sets SCORE to the value if the condition holds.
+pub fn rule_xml(condition: Str, value: Str) -> Text {
+  action = "<setOutcomeValue identifier='SCORE'>{value}</setOutcomeValue>"
   "<responseCondition><responseIf>{condition}{action}</responseIf></responseCondition>"
 }
 
-pub fn match_rule(response: Str, points: Str = "1") -> Text {
-  rule_xml(
-    "<match><variable identifier='{response}'/><correct identifier='{response}'/></match>",
-    "<baseValue baseType='float'>{points}</baseValue>",
-  )
+pub fn match_xml(given: Str, correct: Str) -> Text {
+  "<match><variable identifier='{given}'/><correct identifier='{correct}'/></match>"
+}
+
+pub fn answered_xml(response: Str) -> Text {
+  "<not><isNull><variable identifier='{response}'/></isNull></not>"
+}
+
+pub fn match_rule(response: Str, points: Str = "1", base_type: Str = "float") -> Text {
+  added = "<baseValue baseType='{base_type}'>{points}</baseValue>"
+  rule_xml(match_xml(response, response), "<sum>{score_variable}{added}</sum>")
 }
 
 pub fn mapping_rule(response: Str) -> Text {
-  rule_xml(
-    "<not><isNull><variable identifier='{response}'/></isNull></not>",
-    "<mapResponse identifier='{response}'/>",
-  )
+  added = "<mapResponse identifier='{response}'/>"
+  rule_xml(answered_xml(response), "<sum>{score_variable}{added}</sum>")
 }
 
 // Declares a string response, with a correct answer and a mapping of it unless they're left empty.
 pub fn gap_response(name: Str, correct: Str = "x", worth: Str = "") -> Text {
   var inside = ""
-  if not correct.is_empty() {
-    inside.add("<correctResponse><value>{correct}</value></correctResponse>")
-  }
-
-  if not worth.is_empty() {
-    inside.add("<mapping><mapEntry mapKey='x' mappedValue='{worth}'/></mapping>")
-  }
-
-  start = "<responseDeclaration identifier='{name}' cardinality='single' baseType='string'>"
-  "{start}{inside}</responseDeclaration>"
+  if not correct.is_empty() { inside.add(correct_xml([correct])) }
+  if not worth.is_empty() { inside.add(mapping_xml(entry_xml("x", worth))) }
+  response_xml(name, "single", "string", inside)
 }
 
 pub fn gap(name: Str) -> Text { text_box.replace("RESPONSE", name) }
@@ -123,11 +158,5 @@ pub data Multipart {
 }
 
 pub fn Multipart.xml(self) -> Text {
-  item_xml(
-    @responses + [
-      @outcomes,
-      "<itemBody>{@body.join("\n")}</itemBody>",
-      "<responseProcessing>{@rules.join("\n")}</responseProcessing>",
-    ]
-  )
+  item_xml(@responses + [@outcomes, body_xml(@body.join("\n")), processing_xml(@rules.join("\n"))])
 }

@@ -1,54 +1,21 @@
 // The owner's worked examples of questions with rules, each with its whole report.
-import ./samples { report_without_key, worked_report }
-
-const score = "<variable identifier='SCORE'/>"
-const one = "<baseValue baseType='integer'>1</baseValue>"
-
-// This takes six lines.
-fn rule(condition: Str, value: Str) -> Text {
-  action = "<setOutcomeValue identifier='SCORE'>{value}</setOutcomeValue>"
-  "<responseCondition>\n<responseIf>\n{condition}\n{action}\n</responseIf>\n</responseCondition>"
-}
-
-fn matches(given: Str, correct: Str) -> Text {
-  "<match><variable identifier='{given}'/><correct identifier='{correct}'/></match>"
-}
-
-fn answered(name: Str) -> Text {
-  "<not><isNull><variable identifier='{name}'/></isNull></not>"
-}
-
-fn if_correct(name: Str, value: Str = one) -> Text {
-  rule(matches(name, name), "<sum>{score}{value}</sum>")
-}
-
-fn if_answered(name: Str) -> Text {
-  rule(answered(name), "<sum>{score}<mapResponse identifier='{name}'/></sum>")
-}
-
-// `kind` is the cardinality, and then any base type other than identifier.
-fn declare(name: Str, kind: Str, correct: Str, mapping: Str = "") -> Text {
-  (cardinality, base_type) = kind.cut(' ')
-  start = "<responseDeclaration identifier='{name}' cardinality='{cardinality}' baseType='{base_type else "identifier"}'>"
-  values = correct.words().map(value => "<value>{value}</value>").join("")
-  var lines: List<Text> = [start]
-  if not correct.is_empty() { lines.push("<correctResponse>{values}</correctResponse>") }
-  if not mapping.is_empty() { lines.push(mapping) }
-  "{lines.join("\n")}\n</responseDeclaration>"
+import ./samples {
+  answered_xml, correct_xml, mapping_rule, match_rule, match_xml, on_lines, report_without_key,
+  response_xml, rule_xml, score_variable, worked_report,
 }
 
 test "three gaps of three kinds, with operands in either order" {
   city_points = """
     <mapping><mapEntry mapKey='Paris' mappedValue='2'/><mapEntry mapKey='paris' mappedValue='1'/></mapping>
     """
-  swapped = rule(
+  swapped = rule_xml(
     "<match><correct identifier='YEAR'/><variable identifier='YEAR'/></match>",
-    "<sum><baseValue baseType='float'>0.5</baseValue>{score}</sum>",
+    "<sum><baseValue baseType='float'>0.5</baseValue>{score_variable}</sum>",
   )
   inside = """
-    {declare("YEAR", "single integer", "1789")}
-    {declare("CITY", "single string", "Paris", city_points)}
-    {declare("RIVER", "single", "S")}
+    {response_xml("YEAR", "single", "integer", on_lines([correct_xml(["1789"])]))}
+    {response_xml("CITY", "single", "string", on_lines([correct_xml(["Paris"]), city_points]))}
+    {response_xml("RIVER", "single", "identifier", on_lines([correct_xml(["S"])]))}
     <outcomeDeclaration identifier='SCORE' cardinality='single' baseType='float' normalMaximum='3.5'/>
     <itemBody>
     <p>The capital is <textEntryInteraction responseIdentifier='CITY'/>.</p>
@@ -59,9 +26,9 @@ test "three gaps of three kinds, with operands in either order" {
     <p>The Bastille fell in <textEntryInteraction responseIdentifier='YEAR'/>.</p>
     </itemBody>
     <responseProcessing>
-    {if_correct("RIVER")}
+    {match_rule("RIVER", "1", "integer")}
     {swapped}
-    {if_answered("CITY")}
+    {mapping_rule("CITY")}
     </responseProcessing>
     """
   expect worked_report("France", [inside]) == """
@@ -100,10 +67,13 @@ test "each part keeps its own limits and bounds" {
   metals_points = """
     <mapping upperBound='1.5'><mapEntry mapKey='Fe' mappedValue='1'/><mapEntry mapKey='Cu' mappedValue='1'/></mapping>
     """
-  swapped = rule(answered("METALS"), "<sum><mapResponse identifier='METALS'/>{score}</sum>")
+  swapped = rule_xml(
+    answered_xml("METALS"),
+    "<sum><mapResponse identifier='METALS'/>{score_variable}</sum>",
+  )
   inside = """
-    {declare("GASES", "multiple", "He Ne", gases_points)}
-    {declare("METALS", "multiple", "Fe Cu", metals_points)}
+    {response_xml("GASES", "multiple", "identifier", on_lines([correct_xml(["He", "Ne"]), gases_points]))}
+    {response_xml("METALS", "multiple", "identifier", on_lines([correct_xml(["Fe", "Cu"]), metals_points]))}
     <outcomeDeclaration identifier='SCORE' cardinality='single' baseType='float' masteryValue='4.5'/>
     <outcomeDeclaration identifier='MAXSCORE' cardinality='single' baseType='float'><defaultValue><value>6</value></defaultValue></outcomeDeclaration>
     <itemBody>
@@ -120,7 +90,7 @@ test "each part keeps its own limits and bounds" {
     </choiceInteraction>
     </itemBody>
     <responseProcessing>
-    {if_answered("GASES")}
+    {mapping_rule("GASES")}
     {swapped}
     </responseProcessing>
     """
@@ -154,9 +124,9 @@ test "each part keeps its own limits and bounds" {
 
 test "a gap that no rule scores puts the maximum out of reach" {
   inside = """
-    {declare("GAP1", "single string", "go")}
-    {declare("GAP2", "single string", "went")}
-    {declare("GAP3", "single string", "gone")}
+    {response_xml("GAP1", "single", "string", on_lines([correct_xml(["go"])]))}
+    {response_xml("GAP2", "single", "string", on_lines([correct_xml(["went"])]))}
+    {response_xml("GAP3", "single", "string", on_lines([correct_xml(["gone"])]))}
     <outcomeDeclaration identifier='SCORE' cardinality='single' baseType='float' normalMaximum='3' masteryValue='2.5'/>
     <itemBody>
     <p>Today I <textEntryInteraction responseIdentifier='GAP1'/>.</p>
@@ -164,8 +134,8 @@ test "a gap that no rule scores puts the maximum out of reach" {
     <p>I have <textEntryInteraction responseIdentifier='GAP3'/>.</p>
     </itemBody>
     <responseProcessing>
-    {if_correct("GAP1")}
-    {if_correct("GAP2")}
+    {match_rule("GAP1", "1", "integer")}
+    {match_rule("GAP2", "1", "integer")}
     </responseProcessing>
     """
   expect worked_report("Verbs", [inside]) == """
@@ -203,8 +173,8 @@ test "parts that can only lose points come off the start" {
     <mapping><mapEntry mapKey='T1' mappedValue='-3'/><mapEntry mapKey='T2' mappedValue='-0.5'/></mapping>
     """
   inside = """
-    {declare("HINT", "single", "", hint_points)}
-    {declare("TOOL", "single", "", tool_points)}
+    {response_xml("HINT", "single", "identifier", on_lines([hint_points]))}
+    {response_xml("TOOL", "single", "identifier", on_lines([tool_points]))}
     <outcomeDeclaration identifier='SCORE' cardinality='single' baseType='float' normalMaximum='4.5'><defaultValue><value>5</value></defaultValue></outcomeDeclaration>
     <itemBody>
     <choiceInteraction responseIdentifier='HINT' shuffle='false'>
@@ -217,8 +187,8 @@ test "parts that can only lose points come off the start" {
     </inlineChoiceInteraction>.</p>
     </itemBody>
     <responseProcessing>
-    {if_answered("HINT")}
-    {if_answered("TOOL")}
+    {mapping_rule("HINT")}
+    {mapping_rule("TOOL")}
     </responseProcessing>
     """
   expect worked_report("Costs", [inside]) == """
@@ -247,7 +217,7 @@ test "parts that can only lose points come off the start" {
 
 test "one part with a rule is laid out as a part, and a start of 0 isn't shown" {
   inside = """
-    {declare("ORDER", "ordered", "Me V E")}
+    {response_xml("ORDER", "ordered", "identifier", on_lines([correct_xml(["Me", "V", "E"])]))}
     <outcomeDeclaration identifier='SCORE' cardinality='single' baseType='float' normalMaximum='2'><defaultValue><value>0</value></defaultValue></outcomeDeclaration>
     <itemBody>
     <orderInteraction responseIdentifier='ORDER' shuffle='false'>
@@ -257,7 +227,7 @@ test "one part with a rule is laid out as a part, and a start of 0 isn't shown" 
     </orderInteraction>
     </itemBody>
     <responseProcessing>
-    {if_correct("ORDER", "<baseValue baseType='integer'>2</baseValue>")}
+    {match_rule("ORDER", "2", "integer")}
     </responseProcessing>
     """
   expect worked_report("Planets", [inside]) == """
@@ -282,8 +252,8 @@ test "two parts share a choice's name" {
     <mapping><mapEntry mapKey='A' mappedValue='1'/><mapEntry mapKey='C' mappedValue='2'/></mapping>
     """
   inside = """
-    {declare("GAP1", "single", "A")}
-    {declare("GAP2", "single", "A", gap2_points)}
+    {response_xml("GAP1", "single", "identifier", on_lines([correct_xml(["A"])]))}
+    {response_xml("GAP2", "single", "identifier", on_lines([correct_xml(["A"]), gap2_points]))}
     <outcomeDeclaration identifier='SCORE' cardinality='single' baseType='float' normalMaximum='3'/>
     <itemBody>
     <p>Before cat comes <inlineChoiceInteraction responseIdentifier='GAP1' shuffle='false'>
@@ -296,8 +266,8 @@ test "two parts share a choice's name" {
     </inlineChoiceInteraction>.</p>
     </itemBody>
     <responseProcessing>
-    {if_correct("GAP1")}
-    {if_answered("GAP2")}
+    {match_rule("GAP1", "1", "integer")}
+    {mapping_rule("GAP2")}
     </responseProcessing>
     """
   expect worked_report("Articles", [inside]) == """
@@ -325,9 +295,19 @@ test "two parts share a choice's name" {
     """
 }
 
+fn on_six_lines(rule: Str) -> Text {
+  rule
+    .replace("<responseIf>", "\n<responseIf>\n")
+    .replace("<setOutcomeValue", "\n<setOutcomeValue")
+    .replace("</responseIf>", "\n</responseIf>\n")
+}
+
 // Two gaps, with the rules from line 14 on if both are declared.
 fn verbs(declared: Size, second_gap: Str, written: [Text]) -> Text {
-  responses = [declare("GAP1", "single string", "go"), declare("GAP2", "single string", "went")]
+  responses = [
+    response_xml("GAP1", "single", "string", on_lines([correct_xml(["go"])])),
+    response_xml("GAP2", "single", "string", on_lines([correct_xml(["went"])])),
+  ]
   """
     {responses[..declared].join("\n")}
     <outcomeDeclaration identifier='SCORE' cardinality='single' baseType='float' normalMaximum='{declared}'/>
@@ -336,20 +316,21 @@ fn verbs(declared: Size, second_gap: Str, written: [Text]) -> Text {
     <p>Yesterday I <textEntryInteraction responseIdentifier='{second_gap}'/>.</p>
     </itemBody>
     <responseProcessing>
-    {written.join("\n")}
+    {written.map(rule => on_six_lines(rule)).join("\n")}
     </responseProcessing>
     """
 }
 
 test "a rule that overwrites, has an else, mixes two responses or comes second is unchecked" {
-  first = if_correct("GAP1")
-  second = if_correct("GAP2")
+  first = match_rule("GAP1", "1", "integer")
+  second = match_rule("GAP2", "1", "integer")
+  one = "<baseValue baseType='integer'>1</baseValue>"
   zero = "<setOutcomeValue identifier='SCORE'>{one.replace("1", "0")}</setOutcomeValue>"
   with_else = first.replace("</responseIf>", "</responseIf>\n<responseElse>{zero}</responseElse>")
   case: (List<Text>, Int) = each(
-    ([first, rule(matches("GAP2", "GAP2"), one)], 20),
+    ([first, rule_xml(match_xml("GAP2", "GAP2"), one)], 20),
     ([with_else, second], 14),
-    ([first, rule(matches("GAP2", "GAP1"), "<sum>{score}{one}</sum>")], 20),
+    ([first, rule_xml(match_xml("GAP2", "GAP1"), "<sum>{score_variable}{one}</sum>")], 20),
     ([first, second, first], 26),
   )
   finding = "{case.1}: unchecked: this response rule is outside the supported subset"
@@ -358,11 +339,15 @@ test "a rule that overwrites, has an else, mixes two responses or comes second i
 }
 
 test "a shared response and a rule for an undeclared one are mistakes, with no key" {
-  expect worked_report("Verbs", [verbs(1, "GAP1", [if_correct("GAP1")])])
+  expect worked_report("Verbs", [verbs(1, "GAP1", [match_rule("GAP1", "1", "integer")])])
     == report_without_key("FAULTY", [
       "8: error: another interaction already uses the response GAP1",
     ])
-  three = [if_correct("GAP1"), if_correct("GAP2"), if_correct("GAP3")]
+  three = [
+    match_rule("GAP1", "1", "integer"),
+    match_rule("GAP2", "1", "integer"),
+    match_rule("GAP3", "1", "integer"),
+  ]
   expect worked_report("Verbs", [verbs(2, "GAP2", three)])
     == report_without_key("FAULTY", ["26: error: the response GAP3 isn't declared"])
 }

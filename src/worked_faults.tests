@@ -1,18 +1,9 @@
 // The owner's worked examples of questions with a mistake or a giveaway, each with its whole
 // report.
 import ./samples {
-  gap, gap_response, match_rule, outcome_xml, report_without_key, text_box, worked_report,
-}
-
-fn body(lines: [Text]) -> Text { "<itemBody>\n{lines.join("\n")}\n</itemBody>" }
-
-fn template(name: Str) -> Text {
-  "<responseProcessing template='http://www.imsglobal.org/question/qti_v2p1/rptemplates/{name}'/>"
-}
-
-fn rules(responses: [Text]) -> Text {
-  written = responses.map(name => match_rule(name).replace("float", "integer"))
-  "<responseProcessing>\n{written.join("\n")}\n</responseProcessing>"
+  body_xml, correct_xml, entry_xml, gap, gap_response, mapping_xml, match_rule, on_lines,
+  outcome_xml, processing_xml, report_without_key, response_xml, template_xml, text_box,
+  worked_report,
 }
 
 fn score(maximum: Int, default: Str = "") -> Text {
@@ -32,8 +23,8 @@ test "an outcome's view may be empty, but lists only readers" {
   expect worked_report("Capital", [
     gap_response("RESPONSE", "Oslo"),
     outcome_xml("SCORE", "normalMaximum='1' view='{view}'"),
-    body([text_box]),
-    template("match_correct"),
+    body_xml(on_lines([text_box])),
+    template_xml("match_correct"),
   ]) == """
     q.xml: {headlines}
       Question: q, "Capital"
@@ -50,30 +41,12 @@ test "a response can't be named like a built-in variable" {
   expect worked_report("Flight", [
     gap_response("duration", "90").replace("string", "integer"),
     score(1),
-    body([gap("duration")]),
-    rules(["duration"]),
+    body_xml(on_lines([gap("duration")])),
+    processing_xml(match_rule("duration", "1", "integer")),
   ])
     == report_without_key("FAULTY", [
       "2: error: duration is a built-in variable, so it can't also name a response",
     ])
-}
-
-// The start tag takes one line, and each of these another.
-fn response(name: Str, cardinality: Str, base_type: Str, lines: [Text]) -> Text {
-  attributes = "identifier='{name}' cardinality='{cardinality}' baseType='{base_type}'"
-  "<responseDeclaration {attributes}>\n{lines.join("\n")}\n</responseDeclaration>"
-}
-
-fn correct(values: [Text]) -> Text {
-  "<correctResponse>{values.map(value => "<value>{value}</value>").join("")}</correctResponse>"
-}
-
-fn entry(key: Str, worth: Str, more: Str = "") -> Text {
-  "<mapEntry mapKey='{key}' mappedValue='{worth}' {more}/>"
-}
-
-fn mapping(entries: [Text], attributes: Str = "") -> Text {
-  "<mapping {attributes}>\n{entries.join("\n")}\n</mapping>"
 }
 
 // Each choice is written as its identifier, a space and its wording.
@@ -88,13 +61,16 @@ fn choosing(tag: Str, attributes: Str, choices: [Text]) -> Text {
 
 fn noble_gases(penalty: Str, choices: [Text]) -> Text {
   worked_report("Gases", [
-    response("RESPONSE", "multiple", "identifier", [
-      correct(["He", "Ne", "Ar"]),
-      mapping([entry("He", "1"), entry("Ne", "1"), entry("Ar", "1")], penalty),
-    ]),
+    response_xml("RESPONSE", "multiple", "identifier", on_lines([
+      correct_xml(["He", "Ne", "Ar"]),
+      mapping_xml(
+        on_lines([entry_xml("He", "1"), entry_xml("Ne", "1"), entry_xml("Ar", "1")]),
+        penalty,
+      ),
+    ])),
     score(3),
-    body([choosing("choiceInteraction", "maxChoices='0'", choices)]),
-    template("map_response"),
+    body_xml(on_lines([choosing("choiceInteraction", "maxChoices='0'", choices)])),
+    template_xml("map_response"),
   ])
 }
 
@@ -143,13 +119,13 @@ test "ticking every choice gets a warning, unless it costs points or is the corr
 
 test "an ordering that a mapping scores gets a warning" {
   expect worked_report("Planets", [
-    response("RESPONSE", "ordered", "identifier", [
-      correct(["M", "V", "E"]),
-      mapping([entry("M", "1"), entry("V", "1"), entry("E", "1")]),
-    ]),
+    response_xml("RESPONSE", "ordered", "identifier", on_lines([
+      correct_xml(["M", "V", "E"]),
+      mapping_xml(on_lines([entry_xml("M", "1"), entry_xml("V", "1"), entry_xml("E", "1")])),
+    ])),
     score(3),
-    body([choosing("orderInteraction", "", ["E Earth", "M Mercury", "V Venus"])]),
-    template("map_response"),
+    body_xml(on_lines([choosing("orderInteraction", "", ["E Earth", "M Mercury", "V Venus"])])),
+    template_xml("map_response"),
   ]) == """
     q.xml: SOUND
     q.xml:4: warning: this mapping gives the same points for any order
@@ -168,13 +144,13 @@ test "an ordering that a mapping scores gets a warning" {
 
 fn mapped_twice(scorer: Str) -> Text {
   worked_report("Capital", [
-    response("RESPONSE", "single", "string", [
-      correct(["Oslo"]),
-      mapping([entry("Oslo", "2"), entry("Oslo", "1")]),
-    ]),
+    response_xml("RESPONSE", "single", "string", on_lines([
+      correct_xml(["Oslo"]),
+      mapping_xml(on_lines([entry_xml("Oslo", "2"), entry_xml("Oslo", "1")])),
+    ])),
     score(2),
-    body([text_box]),
-    template(scorer),
+    body_xml(on_lines([text_box])),
+    template_xml(scorer),
   ])
 }
 
@@ -198,13 +174,18 @@ test "a key that's mapped twice loses the marking key only if the mapping is use
 
 test "three mistakes that map_response never reads leave the key" {
   expect worked_report("Gases", [
-    response("RESPONSE", "multiple", "identifier", [
+    response_xml("RESPONSE", "multiple", "identifier", on_lines([
       "<correctResponse/>",
-      mapping([entry("He", "1", "caseSensitive='False'"), entry("Ne", "1")], "defaultValue='-1'"),
-    ]),
+      mapping_xml(
+        on_lines([entry_xml("He", "1", "caseSensitive='False'"), entry_xml("Ne", "1")]),
+        "defaultValue='-1'",
+      ),
+    ])),
     score(3, default: "0,0"),
-    body([choosing("choiceInteraction", "maxChoices='2'", ["He Helium", "N Nitrogen", "Ne Neon"])]),
-    template("map_response"),
+    body_xml(on_lines([
+      choosing("choiceInteraction", "maxChoices='2'", ["He Helium", "N Nitrogen", "Ne Neon"]),
+    ])),
+    template_xml("map_response"),
   ]) == """
     q.xml: FAULTY
     q.xml:3: error: <correctResponse> needs at least one <value>
@@ -226,10 +207,10 @@ test "three mistakes that map_response never reads leave the key" {
 
 fn bastille(mappings: [Text], start: Str) -> Text {
   worked_report("Bastille", [
-    response("YEAR", "single", "integer", [correct(["1789"])] + mappings),
+    response_xml("YEAR", "single", "integer", on_lines([correct_xml(["1789"])] + mappings)),
     score(2, start),
-    body([gap("YEAR")]),
-    rules(["YEAR"]),
+    body_xml(on_lines([gap("YEAR")])),
+    processing_xml(match_rule("YEAR", "1", "integer")),
   ])
 }
 
@@ -237,7 +218,7 @@ test "a rule for the correct answer reads SCORE's default, but not the mapping" 
   expect bastille([], start: "0,5") == report_without_key("FAULTY", [
     "6: error: SCORE's default is \"0,5\", but has to be a number",
   ])
-  expect bastille([mapping([entry("1789", "0,5")])], start: "") == """
+  expect bastille([mapping_xml(on_lines([entry_xml("1789", "0,5")]))], start: "") == """
     q.xml: FAULTY
     q.xml:4: warning: the rule for YEAR ignores this mapping
     q.xml:5: error: mappedValue is "0,5", but has to be a number
@@ -260,9 +241,13 @@ fn france(without: Str) -> Text {
     gap_response("CITY", "Paris"),
     gap_response("YEAR", "17x9").replace("string", "integer"),
     score(2),
-    body([gap("CITY"), gap("YEAR")]),
+    body_xml(on_lines([gap("CITY"), gap("YEAR")])),
   ]
-  worked_report("France", lines.map(line => line.replace(without, "")) + [rules(["CITY", "YEAR"])])
+  worked_report(
+    "France",
+    lines.map(line => line.replace(without, ""))
+      + [processing_xml(match_rule("CITY", "1", "integer") + match_rule("YEAR", "1", "integer"))],
+  )
 }
 
 test "a missing name doesn't hide another part's mistake" {
@@ -281,8 +266,8 @@ test "a blank Braille cell in a typed answer is spelled out, and gets a warning"
   expect worked_report("Bolivia", [
     gap_response("RESPONSE", "La&#x2800;Paz"),
     score(1),
-    body([text_box]),
-    template("match_correct"),
+    body_xml(on_lines([text_box])),
+    template_xml("match_correct"),
   ]) == """
     q.xml: SOUND
     q.xml:2: warning: "La\\u\{2800}Paz" has an invisible character or an unusual space, which a student has to type too
@@ -298,13 +283,15 @@ test "a blank Braille cell in a typed answer is spelled out, and gets a warning"
 
 test "an invisible character in a choice's name is spelled out in its row" {
   expect worked_report("Gases", [
-    response("RESPONSE", "multiple", "identifier", [
-      correct(["He"]),
-      mapping([entry("He", "3")], "defaultValue='-1'"),
-    ]),
+    response_xml("RESPONSE", "multiple", "identifier", on_lines([
+      correct_xml(["He"]),
+      mapping_xml(on_lines([entry_xml("He", "3")]), "defaultValue='-1'"),
+    ])),
     score(3),
-    body([choosing("choiceInteraction", "maxChoices='1'", ["He Helium", "He&#x200d; Nitrogen"])]),
-    template("map_response"),
+    body_xml(on_lines([
+      choosing("choiceInteraction", "maxChoices='1'", ["He Helium", "He&#x200d; Nitrogen"]),
+    ])),
+    template_xml("map_response"),
   ]) == """
     q.xml: SOUND
       Question: q, "Gases"

@@ -1,17 +1,16 @@
 // The owner's worked examples of questions with rubrics, each with its whole report.
-import ./samples { worked_report }
+import ./samples {
+  body_xml, correct_xml, on_lines, outcome_xml, response_xml, template_xml, worked_report,
+}
 
 // The body begins on line 5.
 fn capital(body: Str, maximum: Int = 1) -> Text {
-  inside = """
-    <responseDeclaration identifier='RESPONSE' cardinality='single' baseType='identifier'><correctResponse><value>A</value></correctResponse></responseDeclaration>
-    <outcomeDeclaration identifier='SCORE' cardinality='single' baseType='float' normalMaximum='{maximum}'/>
-    <itemBody>
-    {body}
-    </itemBody>
-    <responseProcessing template='http://www.imsglobal.org/question/qti_v2p1/rptemplates/match_correct'/>
-    """
-  worked_report("Capital", [inside])
+  worked_report("Capital", [
+    response_xml("RESPONSE", "single", "identifier", correct_xml(["A"])),
+    outcome_xml("SCORE", "normalMaximum='{maximum}'"),
+    body_xml(on_lines([body])),
+    template_xml("match_correct"),
+  ])
 }
 
 const cities = """
