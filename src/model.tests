@@ -106,6 +106,45 @@ fn is_valid(shape: Shape, fewest: Int?, most: Int?, size: Int) -> Bool {
   size >= (fewest else 0) and (limit == 0 or size <= limit) and (shape == :multiple or size <= 1)
 }
 
+type Scorer = by_match(Maximum) | by_mapping | nothing
+
+// match_correct gives one point, which is two halves.
+fn template_scorer(is_mapped: Bool) -> Scorer {
+  if is_mapped { :by_mapping } else { :by_match(2) }
+}
+
+// All that decides what an answer earns. `worth` has the mapping's points for each Id that it
+// lists.
+data Scheme {
+  shape: Shape,
+  scorer: Scorer,
+  correct: List<Id>,
+  worth: List<Halves?>,
+  marking: Marking,
+}
+
+fn Scheme.earned(self, answer: [Id]) -> Int {
+  if answer.is_empty() { return 0 }
+
+  is_right = if @shape == :ordered {
+    answer == @correct
+  } else {
+    answer.size == @correct.size and answer.all(id => @correct.has(id))
+  }
+
+  match @scorer {
+    :by_match(halves) => if is_right { halves } else { 0 }
+    :by_mapping => @marking.bound(answer.sum(id => Int(@worth[Int(id)] else @marking.default)))
+    :nothing => 0
+  }
+}
+
+// Writes an answer as the report would, if each choice's name is its Id after this prefix.
+fn answer_text(shape: Shape, answer: [Id], prefix: Str = "") -> Text {
+  if answer.is_empty() { return "leave it blank" }
+  answer.map(id => "{prefix}{id.name}").join(if shape == :ordered { " then " } else { ", " })
+}
+
 test "choices and orderings agree with trying every answer" (
   shape: Shape,
   fewest: Limit?,
@@ -131,23 +170,10 @@ test "choices and orderings agree with trying every answer" (
     }
   }
 
+  scheme = Scheme { shape, scorer: template_scorer(is_mapped), correct: right, worth, marking }
   var scores = Map<Text, Int>()
-  for answer in arrangements() {
-    if not is_valid(shape, fewest, most, answer.size) { continue }
-    if answer.is_empty() {
-      scores["leave it blank"] = 0
-      continue
-    }
-
-    is_right = if shape == :ordered {
-      answer == right
-    } else {
-      answer.size == right.size and answer.all(id => right.has(id))
-    }
-
-    total = answer.sum(id => Int(worth[Int(id)] else marking.default))
-    written = answer.map(id => Text(id.name)).join(if shape == :ordered { " then " } else { ", " })
-    scores[written] = if is_mapped { marking.bound(total) } else if is_right { 2 } else { 0 }
+  for answer in arrangements().filter(each => is_valid(shape, fewest, most, each.size)) {
+    scores[answer_text(shape, answer)] = scheme.earned(answer)
   }
 
   expect_agreement(sample, scores, marking)
@@ -176,12 +202,12 @@ test "a question gets a warning exactly when it gives its marks away" (
     template: if is_mapped { "map_response" } else { "match_correct" },
   }
 
+  scorer = template_scorer(is_mapped)
+  scheme = Scheme { shape, scorer, correct, worth: worth.map(halves => some(halves)), marking }
   var top = 0, for_ticking_all: Int? = none
   for answer in arrangements().filter(each => each.size > 0 and each.all(id => ids.has(id))) {
     if shape == :ordered or not is_valid(shape, none, most, answer.size) { continue }
-    is_right = answer.size == correct.size and answer.all(id => correct.has(id))
-    total = answer.sum(id => Int(worth[Int(id)]))
-    score = if is_mapped { marking.bound(total) } else if is_right { 2 } else { 0 }
+    score = scheme.earned(answer)
     top = max(top, score)
     if answer.size == offered { for_ticking_all = score }
   }
@@ -302,7 +328,6 @@ test "a typed correct answer earns its point only if it can be typed" (marking: 
 }
 
 type Asking = choose(Shape, fewest: Limit?, most: Limit?) | drop_down(is_required: Bool) | box
-type Scorer = by_match(Maximum) | by_mapping | nothing
 
 // A part whose choices, or whose listed answers, are its name with each Id after it.
 data DrawnPart {
@@ -321,6 +346,11 @@ fn DrawnPart.shape(self) -> Shape {
 
 fn DrawnPart.right(self) -> [Id] {
   @correct.first_items(if @shape() == :single { 1 } else { 4 })
+}
+
+fn DrawnPart.scheme(self) -> Scheme {
+  worth = @worth.map(halves => some(halves))
+  Scheme { shape: @shape(), scorer: @scorer, correct: @right(), worth, marking: @marking }
 }
 
 fn DrawnPart.declaration(self, name: Str) -> Text {
@@ -369,25 +399,11 @@ fn DrawnPart.gains(self, name: Str) -> Map<Text, Int> {
     gains[`"0"`] = if @scorer is :by_mapping { @marking.bound(@marking.default) } else { 0 }
   }
 
+  scheme = @scheme()
   for answer in arrangements().filter(each => is_valid(@shape(), fewest, most, each.size)) {
-    if answer.is_empty() {
-      gains["leave it blank"] = 0
-      continue
-    }
-
-    is_right = if @shape() == :ordered {
-      answer == @right()
-    } else {
-      answer.size == @right().size and answer.all(id => @right().has(id))
-    }
-
-    written =
-      answer.map(id => "{name}{id.name}").join(if @shape() == :ordered { " then " } else { ", " })
-    gains[if @asking is :box { "\"{written}\"" } else { written }] = match @scorer {
-      :by_match(halves) => if is_right { halves } else { 0 }
-      :by_mapping => @marking.bound(answer.sum(id => Int(@worth[Int(id)])))
-      :nothing => 0
-    }
+    written = answer_text(@shape(), answer, name)
+    is_typed = @asking is :box and not answer.is_empty()
+    gains[if is_typed { "\"{written}\"" } else { written }] = scheme.earned(answer)
   }
 
   gains
