@@ -28,7 +28,7 @@ pub fn listed(found: Findings) -> List<Text> {
   found.all.map(finding => "{finding.line} {finding.severity.name}: {finding.message}")
 }
 
-// The builders below write an element on one line, unless what's inside it is laid out by this.
+// Lays out what's inside an element, so that each piece and each of the two tags has its own line.
 pub fn on_lines(pieces: [Text]) -> Text { "\n{pieces.join("\n")}\n" }
 
 pub fn response_xml(name: Str, cardinality: Str, base_type: Str, inside: Str) -> Text {
@@ -67,6 +67,11 @@ pub fn outcome_xml(name: Str, attributes: Str = "", default: Str = "") -> Text {
   "{start} {attributes}>{inside}</outcomeDeclaration>"
 }
 
+// Declares SCORE with a normalMaximum, and with any default on the next line.
+pub fn score_xml(maximum: Int, default: Str = "") -> Text {
+  outcome_xml("SCORE", "normalMaximum='{maximum}'", default).replace("<default", "\n<default")
+}
+
 // The parts of a sound question. Each is on the line that its comment gives.
 pub data Sample {
   cardinality: Text = "multiple",                                                      // 2
@@ -82,6 +87,16 @@ pub data Sample {
 pub fn choices_xml(interaction: Str, attributes: Str, ids: [Text] = ["A", "B", "C"]) -> Text {
   choices = ids.map(id => "<simpleChoice identifier='{id}'>Option {id}</simpleChoice>").join("")
   "<{interaction} responseIdentifier='RESPONSE' {attributes}>{choices}</{interaction}>"
+}
+
+// Each choice is written as its identifier, a space and its wording, and takes a line.
+pub fn worded_choices_xml(tag: Str, attributes: Str, choices: [Text]) -> Text {
+  lines = choices.map(choice => {
+    (id, wording) = choice.cut(' ')
+    "<simpleChoice identifier='{id}'>{wording else ""}</simpleChoice>\n"
+  })
+
+  "<{tag} responseIdentifier='RESPONSE' shuffle='false' {attributes}>\n{lines.join("")}</{tag}>"
 }
 
 pub const text_box = "<p><textEntryInteraction responseIdentifier='RESPONSE'/></p>"
@@ -110,6 +125,17 @@ pub fn Sample.xml(self) -> Text {
     body_xml(@body),
     template_xml(@template),
   ])
+}
+
+// A text box whose only key earns the maximum.
+pub fn typing(key: Str) -> Sample {
+  Sample {
+    cardinality: "single",
+    base_type: "string",
+    correct: [],
+    entries: ["mapKey='{key}' mappedValue='3'"],
+    body: text_box,
+  }
 }
 
 pub const score_variable = "<variable identifier='SCORE'/>"

@@ -2,12 +2,8 @@
 // report.
 import ./samples {
   body_xml, correct_xml, entry_xml, gap, gap_response, mapping_xml, match_rule, on_lines,
-  outcome_xml, processing_xml, report_without_key, response_xml, template_xml, text_box,
-  worked_report,
-}
-
-fn score(maximum: Int, default: Str = "") -> Text {
-  outcome_xml("SCORE", "normalMaximum='{maximum}'", default).replace("<default", "\n<default")
+  outcome_xml, processing_xml, report_without_key, response_xml, score_xml, template_xml, text_box,
+  worded_choices_xml, worked_report,
 }
 
 test "an outcome's view may be empty, but lists only readers" {
@@ -40,23 +36,13 @@ test "an outcome's view may be empty, but lists only readers" {
 test "a response can't be named like a built-in variable" {
   expect worked_report("Flight", [
     gap_response("duration", "90").replace("string", "integer"),
-    score(1),
+    score_xml(1),
     body_xml(on_lines([gap("duration")])),
     processing_xml(match_rule("duration", "1", "integer")),
   ])
     == report_without_key("FAULTY", [
       "2: error: duration is a built-in variable, so it can't also name a response",
     ])
-}
-
-// Each choice is written as its identifier, a space and its wording.
-fn choosing(tag: Str, attributes: Str, choices: [Text]) -> Text {
-  lines = choices.map(choice => {
-    (id, wording) = choice.cut(' ')
-    "<simpleChoice identifier='{id}'>{wording else ""}</simpleChoice>\n"
-  })
-
-  "<{tag} responseIdentifier='RESPONSE' shuffle='false' {attributes}>\n{lines.join("")}</{tag}>"
 }
 
 fn noble_gases(penalty: Str, choices: [Text]) -> Text {
@@ -68,8 +54,8 @@ fn noble_gases(penalty: Str, choices: [Text]) -> Text {
         penalty,
       ),
     ])),
-    score(3),
-    body_xml(on_lines([choosing("choiceInteraction", "maxChoices='0'", choices)])),
+    score_xml(3),
+    body_xml(on_lines([worded_choices_xml("choiceInteraction", "maxChoices='0'", choices)])),
     template_xml("map_response"),
   ])
 }
@@ -123,8 +109,10 @@ test "an ordering that a mapping scores gets a warning" {
       correct_xml(["M", "V", "E"]),
       mapping_xml(on_lines([entry_xml("M", "1"), entry_xml("V", "1"), entry_xml("E", "1")])),
     ])),
-    score(3),
-    body_xml(on_lines([choosing("orderInteraction", "", ["E Earth", "M Mercury", "V Venus"])])),
+    score_xml(3),
+    body_xml(on_lines([
+      worded_choices_xml("orderInteraction", "", ["E Earth", "M Mercury", "V Venus"]),
+    ])),
     template_xml("map_response"),
   ]) == """
     q.xml: SOUND
@@ -148,7 +136,7 @@ fn mapped_twice(scorer: Str) -> Text {
       correct_xml(["Oslo"]),
       mapping_xml(on_lines([entry_xml("Oslo", "2"), entry_xml("Oslo", "1")])),
     ])),
-    score(2),
+    score_xml(2),
     body_xml(on_lines([text_box])),
     template_xml(scorer),
   ])
@@ -181,9 +169,11 @@ test "three mistakes that map_response never reads leave the key" {
         "defaultValue='-1'",
       ),
     ])),
-    score(3, default: "0,0"),
+    score_xml(3, default: "0,0"),
     body_xml(on_lines([
-      choosing("choiceInteraction", "maxChoices='2'", ["He Helium", "N Nitrogen", "Ne Neon"]),
+      worded_choices_xml("choiceInteraction", "maxChoices='2'", [
+        "He Helium", "N Nitrogen", "Ne Neon",
+      ]),
     ])),
     template_xml("map_response"),
   ]) == """
@@ -208,7 +198,7 @@ test "three mistakes that map_response never reads leave the key" {
 fn bastille(mappings: [Text], start: Str) -> Text {
   worked_report("Bastille", [
     response_xml("YEAR", "single", "integer", on_lines([correct_xml(["1789"])] + mappings)),
-    score(2, start),
+    score_xml(2, start),
     body_xml(on_lines([gap("YEAR")])),
     processing_xml(match_rule("YEAR", "1", "integer")),
   ])
@@ -240,7 +230,7 @@ fn france(without: Str) -> Text {
   lines: List<Text> = [
     gap_response("CITY", "Paris"),
     gap_response("YEAR", "17x9").replace("string", "integer"),
-    score(2),
+    score_xml(2),
     body_xml(on_lines([gap("CITY"), gap("YEAR")])),
   ]
   worked_report(
@@ -260,48 +250,4 @@ test "a missing name doesn't hide another part's mistake" {
     "2: error: <responseDeclaration> needs the attribute identifier",
     wrong_year,
   ])
-}
-
-test "a blank Braille cell in a typed answer is spelled out, and gets a warning" {
-  expect worked_report("Bolivia", [
-    gap_response("RESPONSE", "La&#x2800;Paz"),
-    score(1),
-    body_xml(on_lines([text_box])),
-    template_xml("match_correct"),
-  ]) == """
-    q.xml: SOUND
-    q.xml:2: warning: "La\\u\{2800}Paz" has an invisible character or an unusual space, which a student has to type too
-      Question: q, "Bolivia"
-      Task:     Text entry, type a string
-      Scoring:  1 point for the correct answer, and 0 for any other
-      Correct:  "La\\u\{2800}Paz" (1 point)
-      Best:     "La\\u\{2800}Paz" (1 point)
-      Maximum:  1 (normalMaximum)
-
-    """
-}
-
-test "an invisible character in a choice's name is spelled out in its row" {
-  expect worked_report("Gases", [
-    response_xml("RESPONSE", "multiple", "identifier", on_lines([
-      correct_xml(["He"]),
-      mapping_xml(on_lines([entry_xml("He", "3")]), "defaultValue='-1'"),
-    ])),
-    score(3),
-    body_xml(on_lines([
-      choosing("choiceInteraction", "maxChoices='1'", ["He Helium", "He&#x200d; Nitrogen"]),
-    ])),
-    template_xml("map_response"),
-  ]) == """
-    q.xml: SOUND
-      Question: q, "Gases"
-      Task:     Choice, pick up to 1 of 2
-      Scoring:  the points below added up
-        He           3  Helium
-        He\\u\{200d}  -1  Nitrogen
-      Correct:  He (3 points)
-      Best:     He (3 points)
-      Maximum:  3 (normalMaximum)
-
-    """
 }
