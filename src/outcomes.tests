@@ -1,4 +1,4 @@
-import ./samples { item_xml, listed, outcome_xml }
+import ./samples { Sample, headlines, item_xml, listed, one_pointer, outcome_xml, report_of }
 
 // Returns the findings, and then each maximum.
 fn read_outcomes(lines: [Text]) -> List<Text> {
@@ -62,4 +62,49 @@ test "mistakes in the outcomes" {
 test "another outcome is unchecked, since it might be meant as the maximum" {
   expect read_outcomes([outcome_xml("SCORE"), outcome_xml("MAX_SCORE", default: "9")])
     == ["3 unchecked: the outcome MAX_SCORE is outside the supported subset"]
+}
+
+test "a normalMaximum on MAXSCORE is unchecked, and there's no key" {
+  outcomes = outcome_xml("SCORE") + outcome_xml("MAXSCORE", "normalMaximum='5'")
+  expect report_of(one_pointer(outcomes).xml()) == """
+    q.xml: UNCHECKED
+    q.xml:6: unchecked: normalMaximum on MAXSCORE is outside the supported subset
+      No marking key, because of the findings above.
+
+    """
+}
+
+fn on_maxscore(line: Int, attribute: Str) -> Text {
+  "q.xml:{line}: unchecked: {attribute} on MAXSCORE is outside the supported subset"
+}
+
+test "each number on MAXSCORE is reported at its own line, and in a set order on one line" {
+  score = outcome_xml("SCORE", "normalMaximum='1'")
+  default = each("", "1")
+  two = outcome_xml("MAXSCORE", "\nnormalMinimum='0' masteryValue='1'", default)
+  expect headlines(one_pointer(score + two))
+    == ["q.xml: UNCHECKED", on_maxscore(7, "masteryValue"), on_maxscore(7, "normalMinimum")]
+
+  three = outcome_xml("MAXSCORE", "normalMinimum='0'\nmasteryValue='1' normalMaximum='1'", default)
+  expect headlines(one_pointer(three + score)) == [
+    "q.xml: UNCHECKED",
+    on_maxscore(6, "normalMinimum"),
+    on_maxscore(7, "normalMaximum"),
+    on_maxscore(7, "masteryValue"),
+  ]
+}
+
+test "a number on MAXSCORE is reported beside another finding" {
+  score = outcome_xml("SCORE")
+  maxscore = outcome_xml("MAXSCORE", "masteryValue='1'")
+  (sample, verdict) = each(
+    (Sample { outcomes: score + maxscore, correct: ["Z"] }, "FAULTY"),
+    (Sample { outcomes: score + maxscore.replace("'1'", "'one'") }, "FAULTY"),
+    (Sample { outcomes: score + maxscore.replace("float", "string") }, "FAULTY"),
+    (Sample { outcomes: score.replace("float", "string") + maxscore }, "FAULTY"),
+    (Sample { outcomes: score + maxscore, template: "custom" }, "UNCHECKED"),
+  )
+  lines = headlines(sample)
+  expect lines.size == 3 and lines[0] == "q.xml: {verdict}"
+  expect lines.has(on_maxscore(6, "masteryValue"))
 }

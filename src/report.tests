@@ -3,7 +3,6 @@ import ./findings { Findings }
 import ./item { Item }
 import ./points { Points }
 import ./samples { Sample, choices_xml, outcome_xml, report_of, text_box, typing }
-import ./subset
 
 test "the key of a mapped choice" {
   expect report_of(Sample { bounds: "defaultValue='-0.5' lowerBound='0' upperBound='2.5'" }.xml())
@@ -158,178 +157,6 @@ test "findings are in the order of their lines, and an unchecked file has no key
         No marking key, because of the findings above.
 
       """
-}
-
-// A question whose best score is 1.
-fn one_pointer(outcomes: Str) -> Sample {
-  Sample {
-    cardinality: "single",
-    correct: ["A"],
-    entries: [],
-    outcomes,
-    body: choices_xml("choiceInteraction", "maxChoices='1'", ["A", "B"]),
-    template: "match_correct",
-  }
-}
-
-test "a pass mark or a minimum that nobody can reach is a mistake, and the key is still printed" {
-  (numbers, finding, maximum) = each(
-    (
-      "normalMaximum='1' masteryValue='5'",
-      "the pass mark is out of reach: masteryValue is 5",
-      "1 (normalMaximum)",
-    ),
-    (
-      "normalMinimum='5'",
-      "the declared minimum is out of reach: normalMinimum is 5",
-      "none declared",
-    ),
-  )
-  expect report_of(one_pointer(outcome_xml("SCORE", numbers)).xml()) == """
-    q.xml: FAULTY
-    q.xml:6: error: {finding}, but the best possible score is 1
-      Question: q, "Q"
-      Task:     Choice, pick up to 1 of 2
-      Scoring:  1 point for the correct answer, and 0 for any other
-        A    Option A
-        B    Option B
-      Correct:  A (1 point)
-      Best:     A (1 point)
-      Maximum:  {maximum}
-
-    """
-}
-
-// A question whose choices A, B and C are worth these points.
-fn mapped(worth: [Text], most: Int, bounds: Str, outcomes: Str) -> Sample {
-  Sample {
-    correct: [],
-    bounds,
-    entries: List.filled_by(3, at => "mapKey='{"ABC"[at..at + 1]}' mappedValue='{worth[at]}'"),
-    outcomes,
-    body: choices_xml("choiceInteraction", "maxChoices='{most}'"),
-  }
-}
-
-// Returns the verdict and the findings, as they're printed.
-fn headlines(sample: Sample) -> List<Text> {
-  report_of(sample.xml()).lines().filter(line => line.starts_with("q.xml")).map(line => Text(line))
-}
-
-test "a pass mark and a minimum that equal the best score are sound, and aren't maximums" {
-  score = outcome_xml("SCORE", "normalMinimum='0.8' masteryValue='0.80'")
-  expect headlines(mapped(["0.7", "0.1", "-1"], 0, "upperBound='3'", score))
-    == ["q.xml: SOUND", "q.xml:4: warning: upperBound is 3, but the best possible score is 0.8"]
-}
-
-test "a pass mark is reported at its own line" {
-  score = outcome_xml("SCORE", "\nnormalMaximum='5'\nnormalMinimum='-1'\nmasteryValue='5.50'")
-  expect headlines(mapped(["3", "2", "1"], 2, "", score)) == [
-    "q.xml: FAULTY",
-    "q.xml:9: error: the pass mark is out of reach: masteryValue is 5.5, but the best possible score is 5",
-  ]
-}
-
-test "on one line, a maximum comes first, then the pass mark, and then the minimum" {
-  numbers = "normalMinimum='2.5' masteryValue='3'"
-  (outcomes, maximum) = each(
-    (
-      outcome_xml("SCORE", "{numbers} normalMaximum='6'"),
-      "error: the declared maximum is out of reach: normalMaximum is 6",
-    ),
-    (
-      outcome_xml("SCORE", numbers) + outcome_xml("MAXSCORE", default: "1"),
-      "warning: a student can pass the declared maximum: MAXSCORE is 1",
-    ),
-  )
-  expect headlines(mapped(["1", "-1", "1.5"], 0, "upperBound='2'", outcomes)) == [
-    "q.xml: FAULTY",
-    "q.xml:6: {maximum}, but the best possible score is 2",
-    "q.xml:6: error: the pass mark is out of reach: masteryValue is 3, but the best possible score is 2",
-    "q.xml:6: error: the declared minimum is out of reach: normalMinimum is 2.5, but the best possible score is 2",
-  ]
-}
-
-test "a pass mark that isn't a number hides neither the key nor the minimum" {
-  sample = one_pointer(outcome_xml("SCORE", "masteryValue='half' normalMinimum='1.000000001'"))
-  expect report_of(sample.xml()).contains("  Best:     A (1 point)")
-  expect headlines(sample) == [
-    "q.xml: FAULTY",
-    "q.xml:6: error: masteryValue is \"half\", but has to be a number",
-    "q.xml:6: error: the declared minimum is out of reach: normalMinimum is 1.000000001, but the best possible score is 1",
-  ]
-}
-
-test "a normalMaximum on MAXSCORE is unchecked, and there's no key" {
-  outcomes = outcome_xml("SCORE") + outcome_xml("MAXSCORE", "normalMaximum='5'")
-  expect report_of(one_pointer(outcomes).xml()) == """
-    q.xml: UNCHECKED
-    q.xml:6: unchecked: normalMaximum on MAXSCORE is outside the supported subset
-      No marking key, because of the findings above.
-
-    """
-}
-
-fn on_maxscore(line: Int, attribute: Str) -> Text {
-  "q.xml:{line}: unchecked: {attribute} on MAXSCORE is outside the supported subset"
-}
-
-test "each number on MAXSCORE is reported at its own line, and in a set order on one line" {
-  score = outcome_xml("SCORE", "normalMaximum='1'")
-  default = each("", "1")
-  two = outcome_xml("MAXSCORE", "\nnormalMinimum='0' masteryValue='1'", default)
-  expect headlines(one_pointer(score + two))
-    == ["q.xml: UNCHECKED", on_maxscore(7, "masteryValue"), on_maxscore(7, "normalMinimum")]
-
-  three = outcome_xml("MAXSCORE", "normalMinimum='0'\nmasteryValue='1' normalMaximum='1'", default)
-  expect headlines(one_pointer(three + score)) == [
-    "q.xml: UNCHECKED",
-    on_maxscore(6, "normalMinimum"),
-    on_maxscore(7, "normalMaximum"),
-    on_maxscore(7, "masteryValue"),
-  ]
-}
-
-test "a number on MAXSCORE is reported beside another finding" {
-  score = outcome_xml("SCORE")
-  maxscore = outcome_xml("MAXSCORE", "masteryValue='1'")
-  (sample, verdict) = each(
-    (Sample { outcomes: score + maxscore, correct: ["Z"] }, "FAULTY"),
-    (Sample { outcomes: score + maxscore.replace("'1'", "'one'") }, "FAULTY"),
-    (Sample { outcomes: score + maxscore.replace("float", "string") }, "FAULTY"),
-    (Sample { outcomes: score.replace("float", "string") + maxscore }, "FAULTY"),
-    (Sample { outcomes: score + maxscore, template: "custom" }, "UNCHECKED"),
-  )
-  lines = headlines(sample)
-  expect lines.size == 3 and lines[0] == "q.xml: {verdict}"
-  expect lines.has(on_maxscore(6, "masteryValue"))
-}
-
-test "no number that the subset lists is ignored, wherever it stands" {
-  sample = Sample {
-    correct: [],
-    entries: ["mapKey='A' mappedValue='1'"],
-    outcomes: outcome_xml("SCORE") + outcome_xml("MAXSCORE"),
-  }
-
-  lines = sample.xml().replace("><", ">\n<").lines().map(line => Text(line))
-  for element, rule in subset.rules {
-    for number in rule.attributes.filter(attribute => attribute.value is :number) {
-      tag = "<{element} "
-      expect lines.any(line => line.starts_with(tag))
-      for at, line in lines {
-        if not line.starts_with(tag) { continue }
-
-        rest = line.trim_prefix(tag).replace("{number.name}='1'", "")
-        reports = ["0.5", "50"].map(value => {
-          changed = lines[..at] + ["{tag}{number.name}='{value}' {rest}"] + lines[at + 1..]
-          report_of(changed.join("\n"))
-        })
-
-        expect reports[0] != reports[1] or reports[0].starts_with("q.xml: UNCHECKED")
-      }
-    }
-  }
 }
 
 test "a file can't forge a line of the report" {

@@ -13,6 +13,11 @@ pub fn item_xml(lines: [Text]) -> Text {
 
 pub fn report_of(file: Str) -> Text { report.for_file("q.xml", review.check(file)) }
 
+// Returns the verdict and the findings, as they're printed.
+pub fn headlines(sample: Sample) -> List<Text> {
+  report_of(sample.xml()).lines().filter(line => line.starts_with("q.xml")).map(line => Text(line))
+}
+
 // The owner's worked examples each have a title, and say that they aren't adaptive.
 pub fn worked_report(title: Str, lines: [Text]) -> Text {
   report_of(item_xml(lines).replace_first("title='Q'", "title='{title}' adaptive='false'"))
@@ -135,6 +140,18 @@ pub fn typing(key: Str) -> Sample {
     correct: [],
     entries: ["mapKey='{key}' mappedValue='3'"],
     body: text_box,
+  }
+}
+
+// A question whose best score is 1.
+pub fn one_pointer(outcomes: Str) -> Sample {
+  Sample {
+    cardinality: "single",
+    correct: ["A"],
+    entries: [],
+    outcomes,
+    body: choices_xml("choiceInteraction", "maxChoices='1'", ["A", "B"]),
+    template: "match_correct",
   }
 }
 
