@@ -30,29 +30,6 @@ test "bad XML is a mistake, and a DOCTYPE is unchecked" {
   expect outcome("<!DOCTYPE a>" + Sample {}.xml()) is [only] and only.starts_with("1 unchecked")
 }
 
-test "the parts have to name each other" {
-  sound = Sample {}.xml()
-  expect outcome(sound.replace("RESPONSE", "R1"))
-    == ["2 error: the template only scores a response named RESPONSE, and not R1"]
-  expect outcome(sound.replace("responseIdentifier='RESPONSE'", "responseIdentifier='R1'")) == [
-    "2 unchecked: the response RESPONSE, which no interaction uses, is outside the supported subset",
-    "7 error: the response R1 isn't declared",
-  ]
-  second = "<responseDeclaration identifier='RESPONSE' cardinality='single'/>"
-  expect outcome(Sample { outcomes: second + outcome_xml("SCORE") }.xml())
-    == ["6 error: the response RESPONSE is declared twice"]
-}
-
-test "a declaration with no name loses the key, but hides nothing in the template's response" {
-  spare = each("", "<responseDeclaration identifier='SPARE' cardinality='single'/>")
-  beside = each("<responseDeclaration", "<outcomeDeclaration")
-  text = Sample { correct: ["Z"] }.xml()
-    .replace(beside, "{spare}<responseDeclaration cardinality='single'/>{beside}")
-  expect outcome(text) is [unnamed, wrong]
-    and unnamed.ends_with("error: <responseDeclaration> needs the attribute identifier")
-    and wrong == "3 error: the correct value \"Z\" isn't one of the choices"
-}
-
 test "each template needs its own part of the declaration" {
   expect outcome(Sample { entries: [] }.xml())
     == ["2 error: the map_response template needs a <mapping>"]

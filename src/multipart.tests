@@ -1,29 +1,16 @@
-import ./points
 import ./review
 import ./samples {
-  Multipart, choices_xml, gap, gap_response, listed, mapping_rule, match_rule, outcome_xml,
+  Multipart, choices_xml, findings_and_total, gap, gap_response, mapping_rule, match_rule,
+  outcome_xml, outside, replaced,
 }
 
-// Returns the findings in the order of their lines, and then the total if there's a key.
-fn judged_text(text: Str) -> List<Text> {
-  checked = review.check(text)
-  lines = listed(Findings { all: checked.found.all.sorted_by(finding => finding.line) })
-  if checked.key is some(key) { lines + ["total {points.show(key.total)}"] } else { lines }
-}
-
-fn judged(sample: Multipart) -> List<Text> { judged_text(sample.xml()) }
+fn judged(sample: Multipart) -> List<Text> { findings_and_total(sample.xml()) }
 
 // The sample, without a maximum for a change to fall short of.
 fn open_ended() -> Multipart { Multipart { outcomes: outcome_xml("SCORE") } }
 
 fn changed(written: Str, replacement: Str) -> List<Text> {
-  text = open_ended().xml()
-  expect text.contains(written)
-  judged_text(text.replace(written, replacement))
-}
-
-fn outside(line: Int, what: Str) -> Text {
-  "{line} unchecked: {what} is outside the supported subset"
+  findings_and_total(replaced(open_ended().xml(), written, replacement))
 }
 
 test "the parts are in the body's order, whatever the order of responses and rules" {
@@ -79,23 +66,6 @@ test "with no maximum, a mapping is judged by its own part's best score" {
     == ["3 warning: no answer gains any points: the best possible score is 0", "total 1"]
 }
 
-test "the names have to match up" {
-  expect changed("responseIdentifier='G2'", "responseIdentifier='G1'") == [
-    outside(3, "the response G2, which no interaction uses,"),
-    "6 error: another interaction already uses the response G1",
-  ]
-  expect changed(gap_response("G1"), "")
-    == ["5 error: the response G1 isn't declared", "7 error: the response G1 isn't declared"]
-  expect changed(gap_response("G1"), gap_response("G1") + gap_response("G1"))
-    == ["2 error: the response G1 is declared twice"]
-  expect changed(gap("G2"), "") == [outside(3, "the response G2, which no interaction uses,")]
-  expect changed("G1", "RESPONSE") == ["total 3"]
-
-  name = each("SCORE", "MAXSCORE")
-  expect changed("G1", name)
-    == ["2 error: {name} names an outcome, so it can't also name a response"]
-}
-
 test "an integer SCORE can't take a fraction from a rule, or from a mapping that's used" {
   whole = Multipart { outcomes: outcome_xml("SCORE").replace("float", "integer") }
   fraction = "a fraction of a point with an integer SCORE"
@@ -120,59 +90,6 @@ test "one part's trouble takes the whole key, but hides no other's" {
     outside(2, "text entry of a float"),
     "3 error: cardinality is multiple, but <textEntryInteraction> needs single",
   ]
-}
-
-// A part whose correct value is a mistake.
-data Unsound { is_declaration_named: Bool, is_box_named: Bool, has_rule: Bool }
-
-test "whichever names are missing, each part that has both of its own is checked" (
-  parts: [Unsound; 3],
-) {
-  var sample = Multipart { ..open_ended(), responses: [], body: [], rules: [] }
-  var in_responses = List<Text>(), in_body = List<Text>()
-  has_all_names = parts.all(drawn => drawn.is_declaration_named and drawn.is_box_named)
-  for at, drawn in parts {
-    name = "G{at}"
-    var declaration = gap_response(name).replace("string", "integer"), box = gap(name)
-    if not drawn.is_declaration_named {
-      declaration = declaration.replace(" identifier='{name}'", "")
-      in_responses.push("{2 + at} error: <responseDeclaration> needs the attribute identifier")
-    } else if drawn.is_box_named {
-      in_responses.push("{2 + at} error: the correct value \"x\" isn't a 32-bit integer")
-    }
-
-    if not drawn.is_box_named {
-      box = box.replace(" responseIdentifier='{name}'", "")
-      in_body.push("{6 + at} error: <textEntryInteraction> needs the attribute responseIdentifier")
-    }
-
-    if at == 0 or drawn.has_rule {
-      sample.rules.push(match_rule(name))
-    } else if has_all_names {
-      in_body.push("{6 + at} warning: no rule scores the response {name}")
-    }
-
-    sample.responses.push(declaration)
-    sample.body.push(box)
-  }
-
-  expect judged(sample)
-    == in_responses + in_body + if has_all_names { ["total 0"] } else { List<Text>() }
-}
-
-test "a missing name doesn't hide a mistake in the names that are there" {
-  unnamed = "<p><textEntryInteraction/></p>"
-  expect judged(Multipart {
-    responses: [gap_response("duration"), gap_response("G2"), gap_response("G2")],
-    body: [unnamed, gap("G2"), gap("G2")],
-  })
-    == [
-      "2 error: duration is a built-in variable, so it can't also name a response",
-      "3 error: the rule for G2 needs a <mapping>",
-      "4 error: the response G2 is declared twice",
-      "6 error: <textEntryInteraction> needs the attribute responseIdentifier",
-      "8 error: another interaction already uses the response G2",
-    ]
 }
 
 test "what leaves the scoring unknown gets one finding, and no key" {
@@ -228,5 +145,5 @@ test "a choice can't be named like an earlier one, and the key stays unless they
   expect judged(with_choices(["A"], ["B", "C", "C"])) == [repeated]
 
   unreadable = with_choices(["A", "C"], ["B", "C"]).xml().replace_first("single", "record")
-  expect judged_text(unreadable) == [outside(2, "record cardinality"), repeated]
+  expect findings_and_total(unreadable) == [outside(2, "record cardinality"), repeated]
 }

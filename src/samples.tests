@@ -1,5 +1,6 @@
 // Builds question files for tests, and gets their reports.
 import ./findings { Findings }
+import ./points
 import ./report
 import ./review
 import ./subset
@@ -31,6 +32,23 @@ pub fn report_without_key(verdict: Str, findings: [Text]) -> Text {
 
 pub fn listed(found: Findings) -> List<Text> {
   found.all.map(finding => "{finding.line} {finding.severity.name}: {finding.message}")
+}
+
+// Returns the findings in the order of their lines, and then the total if there's a key.
+pub fn findings_and_total(text: Str) -> List<Text> {
+  checked = review.check(text)
+  lines = listed(Findings { all: checked.found.all.sorted_by(finding => finding.line) })
+  if checked.key is some(key) { lines + ["total {points.show(key.total)}"] } else { lines }
+}
+
+pub fn outside(line: Int, what: Str) -> Text {
+  "{line} unchecked: {what} is outside the supported subset"
+}
+
+// Fails the test if there's nothing to replace.
+pub fn replaced(file: Str, written: Str, replacement: Str) -> Text {
+  expect file.contains(written)
+  file.replace(written, replacement)
 }
 
 // Lays out what's inside an element, so that each piece and each of the two tags has its own line.

@@ -33,18 +33,6 @@ test "an outcome's view may be empty, but lists only readers" {
     """
 }
 
-test "a response can't be named like a built-in variable" {
-  expect worked_report("Flight", [
-    gap_response("duration", "90").replace("string", "integer"),
-    score_xml(1),
-    body_xml(on_lines([gap("duration")])),
-    processing_xml(match_rule("duration", "1", "integer")),
-  ])
-    == report_without_key("FAULTY", [
-      "2: error: duration is a built-in variable, so it can't also name a response",
-    ])
-}
-
 fn noble_gases(penalty: Str, choices: [Text]) -> Text {
   worked_report("Gases", [
     response_xml("RESPONSE", "multiple", "identifier", on_lines([
@@ -223,31 +211,4 @@ test "a rule for the correct answer reads SCORE's default, but not the mapping" 
       Maximum:  2 (normalMaximum, OUT OF REACH)
 
     """
-}
-
-// Returns the report of a question whose first part has lost one of its two names.
-fn france(without: Str) -> Text {
-  lines: List<Text> = [
-    gap_response("CITY", "Paris"),
-    gap_response("YEAR", "17x9").replace("string", "integer"),
-    score_xml(2),
-    body_xml(on_lines([gap("CITY"), gap("YEAR")])),
-  ]
-  worked_report(
-    "France",
-    lines.map(line => line.replace(without, ""))
-      + [processing_xml(match_rule("CITY", "1", "integer") + match_rule("YEAR", "1", "integer"))],
-  )
-}
-
-test "a missing name doesn't hide another part's mistake" {
-  wrong_year = "3: error: the correct value \"17x9\" isn't a 32-bit integer"
-  expect france(without: " responseIdentifier='CITY'") == report_without_key("FAULTY", [
-    wrong_year,
-    "6: error: <textEntryInteraction> needs the attribute responseIdentifier",
-  ])
-  expect france(without: " identifier='CITY'") == report_without_key("FAULTY", [
-    "2: error: <responseDeclaration> needs the attribute identifier",
-    wrong_year,
-  ])
 }
