@@ -2,8 +2,9 @@
 // out if the scoring reads one of them, and otherwise has to be as good as it was.
 import ./review
 import ./samples {
-  Multipart, Sample, choices_xml, gap, gap_response, mapping_rule, match_rule, outcome_xml,
-  text_box,
+  Multipart, Sample, body_xml, choices_xml, correct_xml, entry_xml, gap, gap_response, mapping_rule,
+  mapping_xml, match_rule, on_lines, outcome_xml, processing_xml, report_without_key, response_xml,
+  score_xml, template_xml, text_box, worded_choices_xml, worked_report,
 }
 import ./subset
 
@@ -217,4 +218,99 @@ test "what's unchecked loses the key, even behind a mistake that the scoring doe
     checked = review.check(file.replace_first("</mapping>", overlapping))
     expect checked.found.has(:unchecked) and checked.key is none
   }
+}
+
+fn mapped_twice(scorer: Str) -> Text {
+  worked_report("Capital", [
+    response_xml("RESPONSE", "single", "string", on_lines([
+      correct_xml(["Oslo"]),
+      mapping_xml(on_lines([entry_xml("Oslo", "2"), entry_xml("Oslo", "1")])),
+    ])),
+    score_xml(2),
+    body_xml(on_lines([text_box])),
+    template_xml(scorer),
+  ])
+}
+
+test "a key that's mapped twice loses the marking key only if the mapping is used" {
+  expect mapped_twice("map_response")
+    == report_without_key("FAULTY", ["6: error: the key \"Oslo\" is mapped twice"])
+  expect mapped_twice("match_correct") == """
+    q.xml: FAULTY
+    q.xml:4: warning: the match_correct template ignores this mapping
+    q.xml:6: error: the key "Oslo" is mapped twice
+    q.xml:9: error: the declared maximum is out of reach: normalMaximum is 2, but the best possible score is 1
+      Question: q, "Capital"
+      Task:     Text entry, type a string
+      Scoring:  1 point for the correct answer, and 0 for any other
+      Correct:  "Oslo" (1 point)
+      Best:     "Oslo" (1 point)
+      Maximum:  2 (normalMaximum, OUT OF REACH)
+
+    """
+}
+
+test "three mistakes that map_response never reads leave the key" {
+  expect worked_report("Gases", [
+    response_xml("RESPONSE", "multiple", "identifier", on_lines([
+      "<correctResponse/>",
+      mapping_xml(
+        on_lines([entry_xml("He", "1", "caseSensitive='False'"), entry_xml("Ne", "1")]),
+        "defaultValue='-1'",
+      ),
+    ])),
+    score_xml(3, default: "0,0"),
+    body_xml(on_lines([
+      worded_choices_xml("choiceInteraction", "maxChoices='2'", [
+        "He Helium", "N Nitrogen", "Ne Neon",
+      ]),
+    ])),
+    template_xml("map_response"),
+  ]) == """
+    q.xml: FAULTY
+    q.xml:3: error: <correctResponse> needs at least one <value>
+    q.xml:5: error: caseSensitive is "False", but has to be true or false
+    q.xml:9: error: the declared maximum is out of reach: normalMaximum is 3, but the best possible score is 2
+    q.xml:10: error: SCORE's default is "0,0", but has to be a number
+      Question: q, "Gases"
+      Task:     Choice, pick up to 2 of 3
+      Scoring:  the points below added up
+        He   1  Helium
+        N   -1  Nitrogen
+        Ne   1  Neon
+      Correct:  none declared
+      Best:     He, Ne (2 points)
+      Maximum:  3 (normalMaximum, OUT OF REACH)
+
+    """
+}
+
+fn bastille(mappings: [Text], start: Str) -> Text {
+  worked_report("Bastille", [
+    response_xml("YEAR", "single", "integer", on_lines([correct_xml(["1789"])] + mappings)),
+    score_xml(2, start),
+    body_xml(on_lines([gap("YEAR")])),
+    processing_xml(match_rule("YEAR", "1", "integer")),
+  ])
+}
+
+test "a rule for the correct answer reads SCORE's default, but not the mapping" {
+  expect bastille([], start: "0,5") == report_without_key("FAULTY", [
+    "6: error: SCORE's default is \"0,5\", but has to be a number",
+  ])
+  expect bastille([mapping_xml(on_lines([entry_xml("1789", "0,5")]))], start: "") == """
+    q.xml: FAULTY
+    q.xml:4: warning: the rule for YEAR ignores this mapping
+    q.xml:5: error: mappedValue is "0,5", but has to be a number
+    q.xml:8: error: the declared maximum is out of reach: normalMaximum is 2, but the best possible score is 1
+      Question: q, "Bastille"
+      Part 1:   YEAR
+        Task:     Text entry, type an integer
+        Scoring:  1 point for the correct answer, and 0 for any other
+        Correct:  1789 (1 point)
+        Best:     1789 (1 point)
+      Total:    1 point
+      Maximum:  2 (normalMaximum, OUT OF REACH)
+
+    """
 }

@@ -1,4 +1,7 @@
-import ./samples { Sample, headlines, item_xml, listed, one_pointer, outcome_xml, report_of }
+import ./samples {
+  Sample, body_xml, gap_response, headlines, item_xml, listed, on_lines, one_pointer, outcome_xml,
+  report_of, template_xml, text_box, worked_report,
+}
 
 // Returns the findings, and then each maximum.
 fn read_outcomes(lines: [Text]) -> List<Text> {
@@ -107,4 +110,31 @@ test "a number on MAXSCORE is reported beside another finding" {
   lines = headlines(sample)
   expect lines.size == 3 and lines[0] == "q.xml: {verdict}"
   expect lines.has(on_maxscore(6, "masteryValue"))
+}
+
+test "an outcome's view may be empty, but lists only readers" {
+  readers = "author, candidate, proctor, scorer, testConstructor, tutor"
+  (view, headlines) = each(
+    (
+      "marker",
+      "FAULTY\nq.xml:3: error: view is \"marker\", but has to be one or more of {readers}",
+    ),
+    ("scorer tutor", "SOUND"),
+    ("", "SOUND"),
+  )
+  expect worked_report("Capital", [
+    gap_response("RESPONSE", "Oslo"),
+    outcome_xml("SCORE", "normalMaximum='1' view='{view}'"),
+    body_xml(on_lines([text_box])),
+    template_xml("match_correct"),
+  ]) == """
+    q.xml: {headlines}
+      Question: q, "Capital"
+      Task:     Text entry, type a string
+      Scoring:  1 point for the correct answer, and 0 for any other
+      Correct:  "Oslo" (1 point)
+      Best:     "Oslo" (1 point)
+      Maximum:  1 (normalMaximum)
+
+    """
 }
