@@ -2,9 +2,10 @@
 // out if the scoring reads one of them, and otherwise has to be as good as it was.
 import ./review
 import ./samples {
-  Multipart, Sample, body_xml, choices_xml, correct_xml, entry_xml, gap, gap_response, mapping_rule,
-  mapping_xml, match_rule, on_lines, outcome_xml, processing_xml, report_without_key, response_xml,
-  score_xml, template_xml, text_box, worded_choices_xml, worked_report,
+  Multipart, Sample, body_xml, capital_report, choices_xml, correct_xml, entry_xml, gap,
+  gap_response, mapping_rule, mapping_xml, match_rule, on_lines, outcome_xml, processing_xml,
+  report_without_key, response_xml, score_xml, template_xml, text_box, worded_choices_xml,
+  worked_report,
 }
 import ./subset
 
@@ -313,4 +314,74 @@ test "a rule for the correct answer reads SCORE's default, but not the mapping" 
       Maximum:  2 (normalMaximum, OUT OF REACH)
 
     """
+}
+
+// Returns the report of a text box whose response, on line 2, has this inside it.
+fn box_report(template: Str, inside: Str) -> Text {
+  capital_report(
+    [response_xml("RESPONSE", "single", "string", inside), outcome_xml("SCORE")],
+    template,
+  )
+}
+
+test "a correct answer that's missing leaves the key, but one that's unreadable doesn't" {
+  expect box_report("match_correct", "") == """
+    q.xml: FAULTY
+    q.xml:2: error: the match_correct template needs a <correctResponse>
+      Question: q, "Capital"
+      Task:     Text entry, type a string
+      Scoring:  1 point for the correct answer, and 0 for any other
+      Correct:  none declared
+      Best:     leave it blank (0 points)
+      Maximum:  none declared
+
+    """
+  expect box_report("match_correct", "<correctResponse/>")
+    == report_without_key("FAULTY", ["2: error: <correctResponse> needs at least one <value>"])
+}
+
+test "a mapping that's unreadable isn't also called missing" {
+  expect box_report("map_response", "")
+    == report_without_key("FAULTY", ["2: error: the map_response template needs a <mapping>"])
+  crossed = mapping_xml(entry_xml("Oslo", "1"), "lowerBound='2' upperBound='1'")
+  expect box_report("map_response", "\n{crossed}")
+    == report_without_key("FAULTY", ["3: error: lowerBound is 2, which is above upperBound, 1"])
+}
+
+test "an overlap past a mistake in an ignored mapping is reported at its line" {
+  entries = on_lines([
+    entry_xml("Bergen", "none"),
+    entry_xml("oslo", "1", "caseSensitive='false'"),
+    entry_xml("Oslo", "2"),
+  ])
+  expect box_report("match_correct", "{correct_xml(["Oslo"])}\n{mapping_xml(entries)}")
+    == report_without_key("FAULTY", [
+      "3: warning: the match_correct template ignores this mapping",
+      `4: error: mappedValue is "none", but has to be a number`,
+      `6: unchecked: the key "Oslo" also matches "oslo", which ignores case and has different points`,
+    ])
+}
+
+test "past an entry that can't be read, or in a repeated mapping, only overlaps are looked for" {
+  // These have an empty key, a key that ends with a space, a key that's mapped twice and an
+  // overlap.
+  entries = entry_xml("", "1")
+    + entry_xml("a ", "1", "caseSensitive='false'")
+    + entry_xml("a ", "2")
+    + entry_xml("A ", "2")
+  crossed = "lowerBound='2' upperBound='1'"
+  (inside, error) = each(
+    (
+      mapping_xml("<mapEntry mappedValue='1'/>{entries}", crossed),
+      "<mapEntry> needs the attribute mapKey",
+    ),
+    (
+      mapping_xml(entries, crossed) + mapping_xml(entry_xml("b", "1")),
+      "<responseDeclaration> can have only one <mapping>",
+    ),
+  )
+  expect box_report("map_response", inside) == report_without_key("FAULTY", [
+    "2: error: {error}",
+    `2: unchecked: the key "A " also matches "a ", which ignores case and has different points`,
+  ])
 }

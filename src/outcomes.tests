@@ -1,6 +1,6 @@
 import ./samples {
-  Sample, body_xml, gap_response, headlines, item_xml, listed, on_lines, one_pointer, outcome_xml,
-  report_of, template_xml, text_box, worked_report,
+  Sample, capital_report, gap_response, headlines, item_xml, listed, one_pointer, outcome_xml,
+  report_of,
 }
 
 // Returns the findings, and then each maximum.
@@ -112,9 +112,23 @@ test "a number on MAXSCORE is reported beside another finding" {
   expect lines.has(on_maxscore(6, "masteryValue"))
 }
 
+// Returns the report of a question whose best score is 1. The outcomes begin on line 3.
+fn oslo(outcomes: [Text]) -> Text {
+  capital_report([gap_response("RESPONSE", "Oslo")] + outcomes)
+}
+
+// That question's key, without its last line.
+const oslo_key = """
+    Question: q, "Capital"
+    Task:     Text entry, type a string
+    Scoring:  1 point for the correct answer, and 0 for any other
+    Correct:  "Oslo" (1 point)
+    Best:     "Oslo" (1 point)
+  """
+
 test "an outcome's view may be empty, but lists only readers" {
   readers = "author, candidate, proctor, scorer, testConstructor, tutor"
-  (view, headlines) = each(
+  (view, heading) = each(
     (
       "marker",
       "FAULTY\nq.xml:3: error: view is \"marker\", but has to be one or more of {readers}",
@@ -122,19 +136,50 @@ test "an outcome's view may be empty, but lists only readers" {
     ("scorer tutor", "SOUND"),
     ("", "SOUND"),
   )
-  expect worked_report("Capital", [
-    gap_response("RESPONSE", "Oslo"),
-    outcome_xml("SCORE", "normalMaximum='1' view='{view}'"),
-    body_xml(on_lines([text_box])),
-    template_xml("match_correct"),
-  ]) == """
-    q.xml: {headlines}
-      Question: q, "Capital"
-      Task:     Text entry, type a string
-      Scoring:  1 point for the correct answer, and 0 for any other
-      Correct:  "Oslo" (1 point)
-      Best:     "Oslo" (1 point)
+  expect oslo([outcome_xml("SCORE", "normalMaximum='1' view='{view}'")]) == """
+    q.xml: {heading}
+    {oslo_key}
       Maximum:  1 (normalMaximum)
 
     """
+}
+
+test "a maximum that isn't a number is left out of the key" {
+  score = outcome_xml("SCORE", "normalMaximum='1,5'")
+  expect oslo([score]) == """
+    q.xml: FAULTY
+    q.xml:3: error: normalMaximum is "1,5", but has to be a number
+    {oslo_key}
+      Maximum:  none declared
+
+    """
+  expect oslo([score, outcome_xml("MAXSCORE", default: "2")]) == """
+    q.xml: FAULTY
+    q.xml:3: error: normalMaximum is "1,5", but has to be a number
+    q.xml:4: error: the declared maximum is out of reach: MAXSCORE is 2, but the best possible score is 1
+    {oslo_key}
+      Maximum:  2 (MAXSCORE, OUT OF REACH)
+
+    """
+}
+
+test "the first value of each MAXSCORE is a maximum, despite their mistakes" {
+  expect oslo([
+    outcome_xml("SCORE"),
+    outcome_xml("MAXSCORE", default: "3</value><value>1"),
+    outcome_xml("MAXSCORE", default: "1"),
+  ]) == """
+    q.xml: FAULTY
+    q.xml:4: error: MAXSCORE holds only one value
+    q.xml:4: error: the declared maximum is out of reach: MAXSCORE is 3, but the best possible score is 1
+    q.xml:5: error: the outcome MAXSCORE is declared twice
+    {oslo_key}
+      Maximum:  3 (MAXSCORE, OUT OF REACH), 1 (MAXSCORE)
+
+    """
+}
+
+test "under a template, the key has no start" {
+  expect oslo([outcome_xml("SCORE", "normalMaximum='1'", default: "5")])
+    == "q.xml: SOUND\n{oslo_key}\n  Maximum:  1 (normalMaximum)\n"
 }

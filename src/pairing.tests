@@ -1,7 +1,8 @@
 // Tests how interactions, declarations and rules are matched up by their response's name.
 import ./samples {
-  Multipart, Sample, body_xml, findings_and_total, gap, gap_response, match_rule, on_lines,
-  outcome_xml, outside, processing_xml, replaced, report_without_key, score_xml, worked_report,
+  Multipart, Sample, body_xml, capital_report, correct_xml, findings_and_total, gap, gap_response,
+  match_rule, on_lines, outcome_xml, outside, processing_xml, replaced, report_without_key,
+  response_xml, score_xml, worked_report,
 }
 
 test "under a template, the names have to match up" {
@@ -142,4 +143,46 @@ test "a declaration with no name loses the key, but hides nothing in the templat
   unnamed = "error: <responseDeclaration> needs the attribute identifier"
   wrong = "error: the correct value \"Z\" isn't one of the choices"
   expect findings_and_total(text) == ["{line} {unnamed}", "3 {wrong}"].sorted()
+}
+
+test "nor does it hide a bad integer, or get a response beside it called unused" {
+  expect capital_report([
+    response_xml("RESPONSE", "single", "integer", correct_xml(["17x9"])),
+    gap_response("SPARE", ""),
+    "<responseDeclaration cardinality='single' baseType='string'/>",
+    outcome_xml("SCORE"),
+  ])
+    == report_without_key("FAULTY", [
+      "2: error: the correct value \"17x9\" isn't a 32-bit integer",
+      "4: error: <responseDeclaration> needs the attribute identifier",
+    ])
+}
+
+test "under a template, each spare declaration is unused, until the response is declared twice" {
+  declarations = ["SPARE", "RESPONSE", "SPARE", "RESPONSE", "LATE"].map(name => gap_response(name))
+  unused = "the response SPARE, which no interaction uses, is outside the supported subset"
+  expect capital_report(declarations + [outcome_xml("SCORE")]) == report_without_key("FAULTY", [
+    "2: unchecked: {unused}",
+    "4: unchecked: {unused}",
+    "5: error: the response RESPONSE is declared twice",
+  ])
+}
+
+test "on one line, the findings about a part's names come between the other parts' findings" {
+  sample = Multipart {
+    responses: [gap_response("SPARE"), gap_response("G1", ""), gap_response("SCORE", "")],
+    body: [gap("G1"), gap("G2"), gap("G1"), gap("SCORE")],
+    rules: [match_rule("G3"), match_rule("G1"), match_rule("SCORE")],
+  }
+
+  expect findings_and_total(sample.xml().replace("\n", "")) == [
+    "1 error: the rule for G1 needs a <correctResponse>",
+    "1 warning: no rule scores the response G2",
+    "1 error: the response G2 isn't declared",
+    "1 error: another interaction already uses the response G1",
+    "1 error: the rule for SCORE needs a <correctResponse>",
+    outside(1, "the response SPARE, which no interaction uses,"),
+    "1 error: SCORE names an outcome, so it can't also name a response",
+    "1 error: the response G3 isn't declared",
+  ]
 }

@@ -207,6 +207,11 @@ pub fn gap_response(name: Str, correct: Str = "x", worth: Str = "") -> Text {
   response_xml(name, "single", "string", inside)
 }
 
+// Returns the report of a text box that a template scores. The declarations begin on line 2.
+pub fn capital_report(declarations: [Text], template: Str = "match_correct") -> Text {
+  worked_report("Capital", declarations + [body_xml(text_box), template_xml(template)])
+}
+
 pub fn gap(name: Str) -> Text { text_box.replace("RESPONSE", name) }
 
 // A sound question with rules, whose best total is 3. Each comment gives the lines that its field
