@@ -119,10 +119,10 @@ fn bad_values(file: Str) -> List<Mistake> {
   for piece in file.split('<') {
     tag = piece.cut('>').0.trim_suffix("/")
     element = tag.cut(' ').0
-    rule = subset.rules.get(element) else continue
+    definition = subset.definitions.get(element) else continue
     if tag.contains("'G1'") or tag.contains("mapKey='x'") or tag == "mapping" { continue }
 
-    for known in rule.attributes.filter(each => each.value is not :text | :identifier) {
+    for known in definition.attributes.filter(each => each.value is not :text | :identifier) {
       if tag.contains("MAXSCORE") and known.value is :number { continue }  // That's unchecked.
       rest = tag.words().filter(each => not each.starts_with("{known.name}=")).join(" ")
       place = place_of(element, known.name, tag)

@@ -2,7 +2,7 @@
 import ./findings { Findings, quoted }
 import ./points
 import ./valid { is_allowed_in, is_in_subset, is_listed, is_supported }
-import ./subset { Content, Rule, Slot, ValueType }
+import ./subset { Content, Definition, Slot, ValueType }
 import ./xml { Attribute, Element, Node }
 
 const schema_instance = "http://www.w3.org/2001/XMLSchema-instance"
@@ -23,7 +23,7 @@ pub fn check(root: Element, edit found: Findings) {
       "the namespace is {quoted(root.namespace)}, and only QTI 2.1's is supported: {subset.namespace}",
     )
   } else {
-    check_element(root, subset.rules[root.name], false, edit found)
+    check_element(root, subset.definitions[root.name], false, edit found)
   }
 }
 
@@ -45,29 +45,29 @@ pub fn lists_some_of(text: Str, words: [Text]) -> Bool {
 }
 
 // `under_bar` says whether any element around this one bars rubrics.
-fn check_element(element: Element, rule: Rule, under_bar: Bool, edit found: Findings) {
+fn check_element(element: Element, definition: Definition, under_bar: Bool, edit found: Findings) {
   claim found.keeps(old found)
   claim found.has(:unchecked)
-    == ((old found).has(:unchecked) or not is_in_subset(element, rule, under_bar))
-  claim if found.is_clean() { valid.is_well_made(element, rule) }
+    == ((old found).has(:unchecked) or not is_in_subset(element, definition, under_bar))
+  claim if found.is_clean() { valid.is_well_made(element, definition) }
 
-  if rule.content is :logic { return }
+  if definition.content is :logic { return }
 
   for at, attribute in element.attributes {
     invariant found.has(:unchecked)
       == ((old found).has(:unchecked)
-        or any seen in element.attributes[..at] { not is_listed(seen, rule) })
+        or any seen in element.attributes[..at] { not is_listed(seen, definition) })
     invariant if found.is_clean() {
-      every seen in element.attributes[..at] { valid.has_valid_value(seen, rule) }
+      every seen in element.attributes[..at] { valid.has_valid_value(seen, definition) }
     }
 
-    check_attribute(element, attribute, rule, edit found)
+    check_attribute(element, attribute, definition, edit found)
   }
 
   spec was_unchecked = found.has(:unchecked)
-  for at, wanted in rule.attributes {
+  for at, wanted in definition.attributes {
     invariant if found.is_clean() {
-      every seen in rule.attributes[..at] { valid.is_there_if_required(element, seen) }
+      every seen in definition.attributes[..at] { valid.is_there_if_required(element, seen) }
     }
 
     if wanted.is_required and element.attribute(wanted.name) is none {
@@ -75,23 +75,23 @@ fn check_element(element: Element, rule: Rule, under_bar: Bool, edit found: Find
     }
   }
 
-  if rule.content is :sequence(_) | :block { check_no_text(element, edit found) }
+  if definition.content is :sequence(_) | :block { check_no_text(element, edit found) }
 
-  bars_rubrics = under_bar or rule.bars_rubrics
+  bars_rubrics = under_bar or definition.bars_rubrics
   var has_unsupported = false
   for at, node in element.content {
     invariant found.has(:unchecked)
       == (was_unchecked or any seen in element.content[..at] {
-        not is_allowed_in(seen, rule.content, bars_rubrics)
+        not is_allowed_in(seen, definition.content, bars_rubrics)
       })
 
-    invariant if rule.content is :sequence(slots) and not has_unsupported {
+    invariant if definition.content is :sequence(slots) and not has_unsupported {
       every seen in element.content[..at] { has_slot(seen, slots) }
     }
 
     invariant if found.is_clean() {
       not has_unsupported
-        and every seen in element.content[..at] { valid.is_well_placed(seen, rule.content) }
+        and every seen in element.content[..at] { valid.is_well_placed(seen, definition.content) }
     }
 
     :element(child) = node else continue
@@ -101,11 +101,11 @@ fn check_element(element: Element, rule: Rule, under_bar: Bool, edit found: Find
         "<{child.name}> of the namespace {quoted(shortened(child.namespace))}",
       )
       has_unsupported = true
-    } else if subset.rules.get(child.name) is some(child_rule)
-        and has_place(rule.content, child.name, child_rule)
+    } else if subset.definitions.get(child.name) is some(child_definition)
+        and has_place(definition.content, child.name, child_definition)
         and not (bars_rubrics and child.name == "rubricBlock") {
-      check_level(element, rule.content, child, child_rule, edit found)
-      check_element(child, child_rule, bars_rubrics, edit found)
+      check_level(element, definition.content, child, child_definition, edit found)
+      check_element(child, child_definition, bars_rubrics, edit found)
     } else {
       found.unsupported(child.line, "<{child.name}> inside <{element.name}>")
       has_unsupported = true
@@ -113,7 +113,7 @@ fn check_element(element: Element, rule: Rule, under_bar: Bool, edit found: Find
   }
 
   // An unsupported child, such as an XInclude, may stand for one that seems to be missing.
-  if rule.content is :sequence(slots) and not has_unsupported {
+  if definition.content is :sequence(slots) and not has_unsupported {
     check_sequence(element, slots, edit found)
   }
 }
@@ -140,11 +140,11 @@ fn shortened(namespace: Str) -> Text {
   if namespace.size <= 100 { namespace } else { "{namespace.first_bytes(100)}…" }
 }
 
-fn has_place(content: Content, name: Str, rule: Rule) -> Bool {
+fn has_place(content: Content, name: Str, definition: Definition) -> Bool {
   match content {
     :sequence(slots) => slots.any(slot => slot.names.has(name))
     :text | :logic => false
-    :inline | :block | :flow => rule.level is not none
+    :inline | :block | :flow => definition.level is not none
   }
 }
 
@@ -152,12 +152,12 @@ fn check_level(
   parent: Element,
   content: Content,
   child: Element,
-  rule: Rule,
+  definition: Definition,
   edit found: Findings,
 ) {
-  if content is :inline and rule.level == :block {
+  if content is :inline and definition.level == :block {
     found.error(child.line, "<{child.name}> is a block, so it can't be inside <{parent.name}>")
-  } else if content is :block and rule.level == :inline {
+  } else if content is :block and definition.level == :inline {
     found.error(child.line, "<{child.name}> has to be inside a block, such as <p>")
   }
 }
@@ -209,9 +209,15 @@ fn check_sequence(parent: Element, slots: [Slot], edit found: Findings) {
   }
 }
 
-fn check_attribute(element: Element, attribute: Attribute, rule: Rule, edit found: Findings) {
-  claim found.has(:unchecked) == ((old found).has(:unchecked) or not is_listed(attribute, rule))
-  claim if found.is_clean() { valid.has_valid_value(attribute, rule) }
+fn check_attribute(
+  element: Element,
+  attribute: Attribute,
+  definition: Definition,
+  edit found: Findings,
+) {
+  claim found.has(:unchecked)
+    == ((old found).has(:unchecked) or not is_listed(attribute, definition))
+  claim if found.is_clean() { valid.has_valid_value(attribute, definition) }
   claim found.keeps(old found)
 
   name = attribute.name
@@ -219,7 +225,7 @@ fn check_attribute(element: Element, attribute: Attribute, rule: Rule, edit foun
   if attribute.namespace.value == schema_instance and name == "schemaLocation" { return }
 
   if attribute.namespace.is_empty()
-      and rule.attributes.first_where(known => known.name == name) is some(known) {
+      and definition.attributes.first_where(known => known.name == name) is some(known) {
     check_value(attribute, known.value, edit found)
   } else {
     origin = if attribute.namespace.is_empty() {

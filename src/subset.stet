@@ -17,7 +17,7 @@ pub type ValueType =
   | some_of(List<Text>)  // one or more, separated by white space
   | any_of(List<Text>)   // the same, or none
 
-pub data AttributeRule { name: Text, value: ValueType, is_required: Bool }
+pub data AttributeDefinition { name: Text, value: ValueType, is_required: Bool }
 
 pub table Occurs | is_required: Bool | repeats: Bool {
   at_most_once   | false             | false
@@ -39,51 +39,58 @@ pub type Content =
 // Where an element goes in the body of a question.
 pub type Level = inline | block
 
-pub data Rule {
-  attributes: List<AttributeRule>,
+pub data Definition {
+  attributes: List<AttributeDefinition>,
   content: Content,
   level: Level? = none,
   bars_rubrics: Bool = false,  // If so, no rubric may be inside the element, at any depth.
 }
 
-pub const rules: Map<Text, Rule> = Map.of_pairs(
-  item_rules() + barring_rubrics(interaction_rules() + rubric_rules()) + markup_rules()
+pub const definitions: Map<Text, Definition> = Map.of_pairs(
+  item_definitions()
+    + barring_rubrics(interaction_definitions() + rubric_definitions())
+    + markup_definitions()
 )
 
-fn required(name: Str, take value: ValueType = :text) -> AttributeRule {
-  AttributeRule { name, value, is_required: true }
+fn required(name: Str, take value: ValueType = :text) -> AttributeDefinition {
+  AttributeDefinition { name, value, is_required: true }
 }
 
-fn optional(name: Str, take value: ValueType = :text) -> AttributeRule {
-  AttributeRule { name, value, is_required: false }
+fn optional(name: Str, take value: ValueType = :text) -> AttributeDefinition {
+  AttributeDefinition { name, value, is_required: false }
 }
 
 fn words(names: Str) -> List<Text> { names.words().map(name => Text(name)) }
 fn one_of(names: Str) -> ValueType { :one_of(words(names)) }
-fn texts(names: Str) -> List<AttributeRule> { words(names).map(name => optional(name)) }
+fn texts(names: Str) -> List<AttributeDefinition> { words(names).map(name => optional(name)) }
 fn slot(names: Str, occurs: Occurs) -> Slot { Slot { names: words(names), occurs } }
 
-fn rule(name: Str, take attributes: List<AttributeRule>, take slots: List<Slot>) -> (Text, Rule) {
-  (name, Rule { attributes, content: :sequence(slots) })
+fn define(
+  name: Str,
+  take attributes: List<AttributeDefinition>,
+  take slots: List<Slot>,
+) -> (Text, Definition) {
+  (name, Definition { attributes, content: :sequence(slots) })
 }
 
-// Returns the same rule for each of some elements of the body, which all take id, class and label.
+// Returns the same definition for each of some elements of the body, which all take id, class and
+// label.
 fn body(
   names: Str,
   level: Level?,
   content: Content,
-  own: [AttributeRule] = [],
-) -> List<(Text, Rule)> {
+  own: [AttributeDefinition] = [],
+) -> List<(Text, Definition)> {
   attributes = texts("id class label") + own
-  words(names).map(name => (name, Rule { attributes, content, level }))
+  words(names).map(name => (name, Definition { attributes, content, level }))
 }
 
-fn barring_rubrics(named: [(Text, Rule)]) -> List<(Text, Rule)> {
-  named.map(((name, own)) => (name, Rule { ..own, bars_rubrics: true }))
+fn barring_rubrics(named: [(Text, Definition)]) -> List<(Text, Definition)> {
+  named.map(((name, own)) => (name, Definition { ..own, bars_rubrics: true }))
 }
 
-fn item_rules() -> List<(Text, Rule)> {
-  variable: List<AttributeRule> = [
+fn item_definitions() -> List<(Text, Definition)> {
+  variable: List<AttributeDefinition> = [
     required("identifier", :identifier),
     required("cardinality", one_of("single multiple ordered record")),
     optional(
@@ -93,7 +100,7 @@ fn item_rules() -> List<(Text, Rule)> {
   ]
 
   [
-    rule(
+    define(
       "assessmentItem",
       texts("label toolName toolVersion") + [
         required("identifier"),
@@ -109,12 +116,12 @@ fn item_rules() -> List<(Text, Rule)> {
         slot("responseProcessing", :at_most_once),
       ],
     ),
-    rule("responseDeclaration", variable, [
+    define("responseDeclaration", variable, [
       slot("correctResponse", :at_most_once),
       slot("mapping", :at_most_once),
     ]),
-    rule("correctResponse", texts("interpretation"), [slot("value", :at_least_once)]),
-    rule(
+    define("correctResponse", texts("interpretation"), [slot("value", :at_least_once)]),
+    define(
       "mapping",
       [
         optional("defaultValue", :number),
@@ -123,12 +130,12 @@ fn item_rules() -> List<(Text, Rule)> {
       ],
       [slot("mapEntry", :at_least_once)],
     ),
-    rule(
+    define(
       "mapEntry",
       [required("mapKey"), required("mappedValue", :number), optional("caseSensitive", :boolean)],
       [],
     ),
-    rule(
+    define(
       "outcomeDeclaration",
       variable + texts("interpretation longInterpretation") + [
         optional("view", :any_of(views)),
@@ -138,17 +145,17 @@ fn item_rules() -> List<(Text, Rule)> {
       ],
       [slot("defaultValue", :at_most_once)],
     ),
-    rule("defaultValue", texts("interpretation"), [slot("value", :at_least_once)]),
-    ("value", Rule { attributes: [], content: :text }),
-    rule("stylesheet", texts("media title") + [required("href"), required("type")], []),
-    rule("responseProcessing", texts("template templateLocation"), [
+    define("defaultValue", texts("interpretation"), [slot("value", :at_least_once)]),
+    ("value", Definition { attributes: [], content: :text }),
+    define("stylesheet", texts("media title") + [required("href"), required("type")], []),
+    define("responseProcessing", texts("template templateLocation"), [
       slot("responseCondition", :any_number),
     ]),
-    ("responseCondition", Rule { attributes: [], content: :logic }),
+    ("responseCondition", Definition { attributes: [], content: :logic }),
   ]
 }
 
-fn interaction_rules() -> List<(Text, Rule)> {
+fn interaction_definitions() -> List<(Text, Definition)> {
   response = required("responseIdentifier", :identifier)
   shuffle = optional("shuffle", :boolean)
   choice = [
@@ -185,11 +192,11 @@ fn interaction_rules() -> List<(Text, Rule)> {
     + body("inlineChoice", none, :text, choice)
 }
 
-fn rubric_rules() -> List<(Text, Rule)> {
+fn rubric_definitions() -> List<(Text, Definition)> {
   body("rubricBlock", :block, :block, [required("view", :some_of(views))])
 }
 
-fn markup_rules() -> List<(Text, Rule)> {
+fn markup_definitions() -> List<(Text, Definition)> {
   size = texts("width height")
   table_parts: List<Slot> = [
     slot("caption", :at_most_once),

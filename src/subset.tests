@@ -1,14 +1,14 @@
 import ./samples { Sample, outcome_xml, report_of }
 
-test "every child that a rule names has a rule of its own" {
-  for _, parent in rules {
+test "every child that a definition names has a definition of its own" {
+  for _, parent in definitions {
     :sequence(slots) = parent.content else continue
-    expect slots.all(place => place.names.all(name => rules.has(name)))
+    expect slots.all(place => place.names.all(name => definitions.has(name)))
   }
 }
 
-// The claims take these rules as the definition of the subset, so they'd stay true if one of these
-// were added. Each can change what a student may enter or earn, and no code accounts for it.
+// The claims take these definitions as the definition of the subset, so they'd stay true if one of
+// these were added. Each can change what a student may enter or earn, and no code accounts for it.
 test "what README.md leaves out isn't in the subset" {
   elements = words("""
     associateInteraction customInteraction drawingInteraction endAttemptInteraction
@@ -21,18 +21,20 @@ test "what README.md leaves out isn't in the subset" {
     feedbackBlock feedbackInline modalFeedback infoControl math include
     areaMapping matchTable interpolationTable
     """)
-  expect elements.filter(name => rules.has(name)) == []
+  expect elements.filter(name => definitions.has(name)) == []
 
   attributes = words("patternMask templateIdentifier stringIdentifier fieldIdentifier")
-  for _, each_rule in rules {
-    expect each_rule.attributes.all(known => not attributes.has(known.name))
+  for _, definition in definitions {
+    expect definition.attributes.all(known => not attributes.has(known.name))
   }
 
-  expect rules["responseDeclaration"].content is :sequence(slots)
+  expect definitions["responseDeclaration"].content is :sequence(slots)
     and slots.all(place => not place.names.has("defaultValue"))
-  expect rules["responseProcessing"].content == :sequence([slot("responseCondition", :any_number)])
-  expect rules.filter((_, each_rule) => each_rule.content == :logic).keys() == ["responseCondition"]
-  expect rules["value"].content == :text and rules["value"].attributes == []
+  expect definitions["responseProcessing"].content
+    == :sequence([slot("responseCondition", :any_number)])
+  expect definitions.filter((_, definition) => definition.content == :logic).keys()
+    == ["responseCondition"]
+  expect definitions["value"].content == :text and definitions["value"].attributes == []
 }
 
 // Plain text passes with any value, so it's only for what QTI makes a string or an address.
@@ -44,7 +46,7 @@ test "outside the body, every attribute that QTI gives a stricter type has one" 
     stylesheet.href stylesheet.type stylesheet.media stylesheet.title
     responseProcessing.template responseProcessing.templateLocation
     """)
-  for (element, own) in item_rules() {
+  for (element, own) in item_definitions() {
     plain = own.attributes.filter(known => known.value == :text)
     expect plain.map(known => "{element}.{known.name}").filter(name => not free.has(name)) == []
   }
@@ -58,8 +60,8 @@ test "no number that the subset lists is ignored, wherever it stands" {
   }
 
   lines = sample.xml().replace("><", ">\n<").lines().map(line => Text(line))
-  for element, rule in rules {
-    for number in rule.attributes.filter(attribute => attribute.value is :number) {
+  for element, definition in definitions {
+    for number in definition.attributes.filter(attribute => attribute.value is :number) {
       tag = "<{element} "
       expect lines.any(line => line.starts_with(tag))
       for at, line in lines {

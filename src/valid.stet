@@ -1,9 +1,9 @@
-// What it means for a file's tree to keep to the rules in subset.stet. Only claims use this, and
-// it calls nothing of structure.stet's, so that one slip can't change both.
+// What it means for a file's tree to keep to the definitions in subset.stet. Only claims use this,
+// and it calls nothing of structure.stet's, so that one slip can't change both.
 import decimal
 import ./declared
 import ./points
-import ./subset { AttributeRule, Content, Rule, Slot }
+import ./subset { AttributeDefinition, Content, Definition, Slot }
 import ./xml { Attribute, Element, Node }
 
 // Whether the whole file, at every depth, has only what the subset lists. What's inside a response
@@ -11,32 +11,32 @@ import ./xml { Attribute, Element, Node }
 pub spec fn is_supported(root: Element) -> Bool {
   root.namespace == subset.namespace
     and root.name == "assessmentItem"
-    and subset.rules.get(root.name) is some(rule)
-    and is_in_subset(root, rule, false)
+    and subset.definitions.get(root.name) is some(definition)
+    and is_in_subset(root, definition, false)
 }
 
 // `under_bar` says whether any element around this one bars rubrics.
-pub spec fn is_in_subset(element: Element, rule: Rule, under_bar: Bool) -> Bool {
-  if rule.content is :logic { return true }
-  (every attribute in element.attributes { is_listed(attribute, rule) })
+pub spec fn is_in_subset(element: Element, definition: Definition, under_bar: Bool) -> Bool {
+  if definition.content is :logic { return true }
+  (every attribute in element.attributes { is_listed(attribute, definition) })
     and every node in element.content {
-      is_allowed_in(node, rule.content, under_bar or rule.bars_rubrics)
+      is_allowed_in(node, definition.content, under_bar or definition.bars_rubrics)
     }
 }
 
 pub spec fn is_allowed_in(node: Node, content: Content, under_bar: Bool) -> Bool {
   :element(child) = node else return true
   child.namespace == subset.namespace
-    and subset.rules.get(child.name) is some(own)
+    and subset.definitions.get(child.name) is some(own)
     and may_hold(content, child.name, own)
     and not (under_bar and child.name == "rubricBlock")
     and is_in_subset(child, own, under_bar)
 }
 
 // A number that can't be added exactly is outside the subset too.
-pub spec fn is_listed(attribute: Attribute, rule: Rule) -> Bool {
+pub spec fn is_listed(attribute: Attribute, definition: Definition) -> Bool {
   match attribute.namespace {
-    "" => rule.attributes.first_where(known => known.name == attribute.name) is some(known)
+    "" => definition.attributes.first_where(known => known.name == attribute.name) is some(known)
       and not (known.value is :number and points.parse(attribute.value.trim()) fails :not_exact)
     "http://www.w3.org/XML/1998/namespace" => attribute.name is "lang" | "base"
     "http://www.w3.org/2001/XMLSchema-instance" => attribute.name == "schemaLocation"
@@ -44,7 +44,7 @@ pub spec fn is_listed(attribute: Attribute, rule: Rule) -> Bool {
   }
 }
 
-spec fn may_hold(content: Content, name: Str, own: Rule) -> Bool {
+spec fn may_hold(content: Content, name: Str, own: Definition) -> Bool {
   match content {
     :sequence(slots) => any slot in slots { slot.names.has(name) }
     :text | :logic => false
@@ -52,23 +52,23 @@ spec fn may_hold(content: Content, name: Str, own: Rule) -> Bool {
   }
 }
 
-// Whether an element and all that's inside it have the attributes and the children that their rules
-// ask for. It says nothing of what's outside the subset.
-pub spec fn is_well_made(element: Element, rule: Rule) -> Bool {
-  if rule.content is :logic { return true }
-  (every attribute in element.attributes { has_valid_value(attribute, rule) })
-    and (every wanted in rule.attributes { is_there_if_required(element, wanted) })
-    and (every node in element.content { is_well_placed(node, rule.content) })
-    and if rule.content is :sequence(slots) { fills(element.content, slots) } else { true }
+// Whether an element and all that's inside it have the attributes and the children that their
+// definitions ask for. It says nothing of what's outside the subset.
+pub spec fn is_well_made(element: Element, definition: Definition) -> Bool {
+  if definition.content is :logic { return true }
+  (every attribute in element.attributes { has_valid_value(attribute, definition) })
+    and (every wanted in definition.attributes { is_there_if_required(element, wanted) })
+    and (every node in element.content { is_well_placed(node, definition.content) })
+    and if definition.content is :sequence(slots) { fills(element.content, slots) } else { true }
 }
 
-pub spec fn is_there_if_required(element: Element, wanted: AttributeRule) -> Bool {
+pub spec fn is_there_if_required(element: Element, wanted: AttributeDefinition) -> Bool {
   not wanted.is_required or declared.attribute(element, wanted.name) is not none
 }
 
-pub spec fn has_valid_value(attribute: Attribute, rule: Rule) -> Bool {
+pub spec fn has_valid_value(attribute: Attribute, definition: Definition) -> Bool {
   if attribute.namespace != "" { return true }
-  known = rule.attributes.first_where(each => each.name == attribute.name) else return true
+  known = definition.attributes.first_where(each => each.name == attribute.name) else return true
   value = attribute.value.trim()
   match known.value {
     :text => true
@@ -93,7 +93,7 @@ pub spec fn is_well_placed(node: Node, content: Content) -> Bool {
   match node {
     :text(text, _) => content is :text | :inline | :flow or text.trim() == ""
     :element(child) => {
-      own = subset.rules.get(child.name) else return true
+      own = subset.definitions.get(child.name) else return true
       not (content is :inline and own.level == :block)
         and not (content is :block and own.level == :inline)
         and is_well_made(child, own)
@@ -135,11 +135,13 @@ pub spec fn is_valid(root: Element) -> Bool {
     mappings_are_complete(root)
   }
 
-  is_supported(root) and subset.rules.get(root.name) is some(rule) and is_well_made(root, rule)
+  is_supported(root)
+    and subset.definitions.get(root.name) is some(definition)
+    and is_well_made(root, definition)
 }
 
 proof fn mappings_are_complete(root: Element) {
-  require is_well_made(root, subset.rules["assessmentItem"])
+  require is_well_made(root, subset.definitions["assessmentItem"])
   claim every response in declared.children(root, "responseDeclaration") {
     declared.has_complete_mapping(response)
   } by {
@@ -147,16 +149,16 @@ proof fn mappings_are_complete(root: Element) {
   }
 }
 
-proof fn child_is_well_made(parent: Element, rule: Rule, child: Element) {
-  require rule.content is not :logic and is_well_made(parent, rule)
+proof fn child_is_well_made(parent: Element, definition: Definition, child: Element) {
+  require definition.content is not :logic and is_well_made(parent, definition)
   require declared.children(parent, child.name).has(child)
-  claim if subset.rules.get(child.name) is some(own) { is_well_made(child, own) }
+  claim if subset.definitions.get(child.name) is some(own) { is_well_made(child, own) }
 }
 
 proof fn mapping_is_complete(response: Element) {
-  require is_well_made(response, subset.rules["responseDeclaration"])
+  require is_well_made(response, subset.definitions["responseDeclaration"])
   claim declared.children(response, "mapping").size <= 1 by {
-    if subset.rules["responseDeclaration"].content is :sequence(slots) {
+    if subset.definitions["responseDeclaration"].content is :sequence(slots) {
       each_takes_its_place(response, slots, "mapping", 1)
       is_taken_once(places(response.content, slots), slots, 1)
     }
@@ -165,13 +167,13 @@ proof fn mapping_is_complete(response: Element) {
   claim every mapping in declared.children(response, "mapping") {
     declared.has_complete_entries(mapping)
   } by {
-    child_is_well_made(response, subset.rules["responseDeclaration"], mapping)
+    child_is_well_made(response, subset.definitions["responseDeclaration"], mapping)
     entries_are_complete(mapping)
   }
 }
 
 proof fn entries_are_complete(mapping: Element) {
-  require is_well_made(mapping, subset.rules["mapping"])
+  require is_well_made(mapping, subset.definitions["mapping"])
   claim every entry in declared.children(mapping, "mapEntry") {
     declared.is_complete_entry(entry)
   } by {
@@ -180,7 +182,7 @@ proof fn entries_are_complete(mapping: Element) {
 }
 
 proof fn entry_is_complete(entry: Element) {
-  require is_well_made(entry, subset.rules["mapEntry"])
+  require is_well_made(entry, subset.definitions["mapEntry"])
   claim declared.is_complete_entry(entry)
 }
 

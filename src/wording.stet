@@ -38,7 +38,7 @@ fn marks(name: Str) -> (Str, Str) {
     "sup" => ("^(", ")")
     "sub" => ("_(", ")")
     "br" => (" ", " ")
-    else => if subset.rules.get(name)?.level == :inline { ("", "") } else { (" ", " ") }
+    else => if subset.definitions.get(name)?.level == :inline { ("", "") } else { (" ", " ") }
   }
 }
 

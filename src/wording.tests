@@ -75,7 +75,7 @@ test "the marks count toward the 48 columns, and control characters are spelled 
 // Markup that's valid in a choice, in any nesting.
 type Flow =
   | phrase(Phrase)
-  | rule
+  | horizontal_rule
   | paragraph(Paragraph, List<Phrase>)
   | container(Container, List<Flow>)
 
@@ -160,7 +160,7 @@ fn Phrase.quote(self) -> Quote {
 fn Flow.quote(self) -> Quote {
   match self {
     :phrase(phrase) => phrase.quote()
-    :rule => Quote { xml: "<hr/>", reads: " " }
+    :horizontal_rule => Quote { xml: "<hr/>", reads: " " }
     :paragraph(tag, parts) =>
       around(parts.map(part => part.quote()), ("<{tag.name}>", "</{tag.name}>"), (" ", " "))
     :container(kind, parts) =>
@@ -213,7 +213,8 @@ fn runs_together(name: Str) -> Bool {
 // This goes through the subset itself, so it covers an element that's added later, too.
 test "only markup that stays on the line lets text run together" {
   // A choice that holds an interaction is unchecked, and has no key.
-  names = subset.rules.keys().filter(name => interaction.Kind.all.all(kind => kind.element != name))
+  names =
+    subset.definitions.keys().filter(name => interaction.Kind.all.all(kind => kind.element != name))
   on_the_line = Style.all.map(style => Text(style.name)) + ["var"]  // var is a reserved word.
   expect names.filter(name => runs_together(name)).sorted() == on_the_line.sorted()
 }
