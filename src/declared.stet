@@ -89,6 +89,18 @@ pub spec fn thresholds(root: Element) -> List<Int> {
   children(root, "outcomeDeclaration").flat_map(outcome => own_thresholds(outcome))
 }
 
+// Returns the elements that have any of these names, at any depth. It leaves out what's inside a
+// rule, since a supported rule has no interaction and no rubric.
+pub spec fn descendants(parent: Element, names: [Text]) -> List<Element> {
+  parent.content.flat_map(node => descendants_at(node, names))
+}
+
+pub spec fn descendants_at(node: Node, names: [Text]) -> List<Element> {
+  :element(child) = node else return []
+  if child.name == "responseCondition" { return [] }
+  (if names.has(child.name) { [child] } else { [] }) + descendants(child, names)
+}
+
 const interaction_names: List<Text> = [
   "choiceInteraction",
   "orderInteraction",
@@ -96,27 +108,11 @@ const interaction_names: List<Text> = [
   "textEntryInteraction",
 ]
 
-// Returns the interactions inside an element, at any depth. A supported rule has none.
 pub spec fn interactions(parent: Element) -> List<Element> {
-  parent.content.flat_map(node => interactions_at(node))
+  descendants(parent, interaction_names)
 }
 
-pub spec fn interactions_at(node: Node) -> List<Element> {
-  :element(child) = node else return []
-  if child.name == "responseCondition" { return [] }
-  (if interaction_names.has(child.name) { [child] } else { [] }) + interactions(child)
-}
-
-// Returns the rubrics inside an element, at any depth. A supported rule has none.
-pub spec fn rubrics(parent: Element) -> List<Element> {
-  parent.content.flat_map(node => rubrics_at(node))
-}
-
-pub spec fn rubrics_at(node: Node) -> List<Element> {
-  :element(child) = node else return []
-  if child.name == "responseCondition" { return [] }
-  (if child.name == "rubricBlock" { [child] } else { [] }) + rubrics(child)
-}
+pub spec fn rubrics(parent: Element) -> List<Element> { descendants(parent, ["rubricBlock"]) }
 
 pub spec fn has_interaction_in_rubric(root: Element) -> Bool {
   any rubric in rubrics(root) { interactions(rubric).size > 0 }

@@ -76,6 +76,32 @@ pub fn children(parent: Element, name: Str) -> List<Element> {
   })
 }
 
+// Returns the elements that have any of these names, at any depth, in the file's order.
+pub fn descendants(parent: Element, names: [Text]) -> List<read Element> {
+  from parent
+  claim result == declared.descendants(parent, names)
+  claim every each in result { names.has(each.name) }
+
+  var all = List<read Element>()
+  collect(parent, names, edit all)
+  all
+}
+
+fn collect(parent: Element, names: [Text], edit all: List<read Element>) {
+  from parent
+  claim all == old all + declared.descendants(parent, names)
+  claim every each in all[(old all).size..] { names.has(each.name) }
+
+  for node in parent.content {
+    :element(child) = node else continue
+
+    // Whatever is out of place inside a rule, the rule has its one finding already.
+    if child.name == "responseCondition" { continue }
+    if names.has(child.name) { all.push(child) }
+    collect(child, names, edit all)
+  }
+}
+
 // Returns a child that may be left out, but not repeated.
 pub fn child(parent: Element, name: Str) -> Element? {
   claim if succeeds { result == declared.children(parent, name).first() }

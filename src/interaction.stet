@@ -13,6 +13,8 @@ pub table Kind  | element: Str              | title: Str {
   text_entry    | "textEntryInteraction"    | "Text entry"
 }
 
+const element_names: List<Text> = Kind.all.map(kind => Text(kind.element))
+
 table can_bind(kind: Kind, cardinality: Cardinality) -> Bool {
   :choice                       | :single or :multiple => true
   :order                        | :ordered             => true
@@ -52,37 +54,18 @@ pub fn inside(parent: Element) -> List<(Kind, read Element)> {
   claim are_interactions(result, parent)
 
   var all = List<(Kind, read Element)>()
-  collect(parent, edit all)
+  for element in fields.descendants(parent, element_names) {
+    kind =
+      Kind.all.first_where(each => each.element == element.name) else panic("it's an interaction")
+    all.push((kind, element))
+  }
+
   all
 }
 
 pub spec fn are_interactions(all: [(Kind, read Element)], parent: Element) -> Bool {
   all.map(pair => pair.1) == declared.interactions(parent)
     and every (kind, element) in all { kind.element == element.name }
-}
-
-fn collect(parent: Element, edit all: List<(Kind, read Element)>) {
-  from parent
-
-  claim (old all).is_prefix_of(all)
-  claim every (kind, element) in all[(old all).size..] { kind.element == element.name }
-  claim all.map(pair => pair.1) == (old all).map(pair => pair.1) + declared.interactions(parent)
-
-  for at, node in parent.content {
-    invariant all.map(pair => pair.1)
-      == (old all).map(pair => pair.1)
-        + parent.content[..at].flat_map(seen => declared.interactions_at(seen))
-
-    :element(child) = node else continue
-
-    // A rule that holds an interaction has its one finding already.
-    if child.name == "responseCondition" { continue }
-    if Kind.all.first_where(kind => kind.element == child.name) is some(kind) {
-      all.push((kind, child))
-    }
-
-    collect(child, edit all)
-  }
 }
 
 pub fn parse(

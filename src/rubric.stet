@@ -1,5 +1,6 @@
 // Reads a question's rubrics, which `structure` has checked.
 import ./declared
+import ./fields
 import ./findings { Findings }
 import ./interaction
 import ./structure
@@ -49,21 +50,5 @@ pub fn check_no_interactions(root: Element, edit found: Findings) {
 fn inside(parent: Element) -> List<read Element> {
   claim result == declared.rubrics(parent)
 
-  var all = List<read Element>()
-  collect(parent, edit all)
-  all
-}
-
-fn collect(parent: Element, edit all: List<read Element>) {
-  from parent
-  claim all == old all + declared.rubrics(parent)
-
-  for node in parent.content {
-    :element(child) = node else continue
-
-    // A rule that holds a rubric has its one finding already.
-    if child.name == "responseCondition" { continue }
-    if child.name == "rubricBlock" { all.push(child) }
-    collect(child, edit all)
-  }
+  fields.descendants(parent, ["rubricBlock"])
 }
