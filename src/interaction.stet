@@ -107,7 +107,7 @@ pub fn parse(
     else => (if fields.boolean(element, "required") == true { 1 } else { 0 }, 1)
   }
 
-  // allow(slow-guard): it runs once for a file, and the proofs about the best answer rely on it.
+  // allow(slow-guard): it runs once for a part, and the proofs about the best answer rely on it.
   input = Input.choices(Choices { ids: labels.keys(), fewest, most })
   if not question.can_be_answered(cardinality, input) { fail Unusable {} }
   Interaction { kind, cardinality, input, labels }

@@ -2,7 +2,7 @@
 import ./declared
 import ./fields { Unusable }
 import ./findings { Findings, quoted }
-import ./points { Points }
+import ./points { Points, one_point }
 import ./structure
 import ./xml { Element }
 
@@ -73,6 +73,13 @@ pub fn check_maxscore(item: Element, edit found: Findings) {
 fn report_on_maxscore(maxscore: Element, name: Str, edit found: Findings) {
   written = maxscore.attribute(name) else return
   found.unsupported(written.line, "{name} on MAXSCORE")
+}
+
+// Reports the line if an integer SCORE couldn't hold each of its amounts.
+pub fn check_fits_integer(amounts: [Points], line: Int, edit found: Findings) {
+  if amounts.any(amount => amount % one_point != 0) {
+    found.unsupported(line, "a fraction of a point with an integer SCORE")
+  }
 }
 
 // Reads the outcomes of an item that uses one of the standard templates, or else has rules.

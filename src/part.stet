@@ -3,7 +3,7 @@ import ./declared
 import ./fields { Unusable }
 import ./findings { Findings }
 import ./interaction { Interaction, Kind, TakenNames }
-import ./points { one_point }
+import ./outcomes
 import ./question { Award, Input, Mapping, Question, Scoring }
 import ./response
 import ./xml { Element }
@@ -195,14 +195,9 @@ pub fn Part.new(take bound: Response, take scoring: Scoring) -> Part {
 
 // Reports a mapping whose points an integer SCORE couldn't hold.
 pub fn Part.check_whole_points(self, edit found: Findings) {
-  if @question.scoring is :map_response(mapping) and has_fractions(mapping) {
-    found.unsupported(@mapping_line, "a fraction of a point with an integer SCORE")
-  }
-}
-
-fn has_fractions(mapping: Mapping) -> Bool {
-  numbers = mapping.by_key.values()
+  :map_response(mapping) = @question.scoring else return
+  amounts = mapping.by_key.values()
     + [mapping.default]
     + [mapping.lower, mapping.upper].filter_map(bound => bound)
-  numbers.any(number => number % one_point != 0)
+  outcomes.check_fits_integer(amounts, @mapping_line, edit found)
 }

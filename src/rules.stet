@@ -3,7 +3,8 @@
 import ./declared
 import ./fields { elements }
 import ./findings { Findings }
-import ./points { one_point }
+import ./outcomes
+import ./points
 import ./question { Award }
 import ./subset
 import ./xml { Element }
@@ -85,8 +86,8 @@ pub fn check_no_template(item: Element, edit found: Findings) {
 // Reports each rule whose points an integer SCORE couldn't hold.
 pub fn Rules.check_whole_points(self, edit found: Findings) {
   for _, rule in @by_response {
-    if rule.gain is :if_correct(amount, line) and amount % one_point != 0 {
-      found.unsupported(line, "a fraction of a point with an integer SCORE")
+    if rule.gain is :if_correct(amount, line) {
+      outcomes.check_fits_integer([amount], line, edit found)
     }
   }
 }
