@@ -8,6 +8,12 @@ import ./xml { Element }
 // This part of the file can't be given a meaning, and a finding already says why.
 pub data Unusable {}
 
+// What came of reading an element that may be left out.
+pub type Reading<T> =
+  | missing
+  | unreadable  // A finding already says why.
+  | read(T)
+
 // Returns a required attribute, without the spaces around it.
 pub fn word(element: Element, name: Str) -> Text {
   claim if succeeds { declared.word(element, name) == result }

@@ -1,10 +1,10 @@
 // Reads one part of a question, which is an interaction and the response that it's bound to.
 import ./declared
-import ./fields { Unusable }
+import ./fields { Reading, Unusable }
 import ./findings { Findings }
 import ./interaction { Interaction, Kind, TakenNames }
 import ./outcomes
-import ./question { Award, Input, Mapping, Question, Scoring }
+import ./question { Award, Mapping, Question, Scoring }
 import ./response
 import ./xml { Element }
 
@@ -39,19 +39,19 @@ pub data Response {
   line: Int,
   identifier: Text,
   interaction: Interaction,
-  correct: List<Text>?,  // This is empty if none is declared, and none if it can't be read.
+  correct: Reading<List<Text>>,
   correct_line: Int,
-  mapping: Mapping?,   // This is none if there's no <mapping>, or if it can't be read.
-  mapping_line: Int?,  // This is none only if there's no <mapping>.
+  mapping: Reading<Mapping>,
+  mapping_line: Int,
 }
 
 pub spec fn Response.is_read_from(self, asking: Element, declaration: Element) -> Bool {
   declared.word(declaration, "identifier") == @identifier
     and declared.is_cardinality(@interaction.cardinality, declaration)
     and declared.is_input(@interaction.input, asking, declaration)
-    and declared.has_correct_answer(declaration, @correct else [], @interaction.input)
-    and (@correct is none or not declared.has_unreadable_answer(declaration))
-    and if @mapping is some(mapping) {
+    and declared.has_correct_answer(declaration, response.values_of(@correct), @interaction.input)
+    and (@correct is :unreadable or not declared.has_unreadable_answer(declaration))
+    and if @mapping is :read(mapping) {
       declared.has_mapping(declaration, mapping, @interaction.input)
     } else {
       true
@@ -59,14 +59,15 @@ pub spec fn Response.is_read_from(self, asking: Element, declaration: Element) -
 }
 
 pub spec fn Response.has_usable_values(self, declaration: Element) -> Bool {
-  declared.can_enter_all(@interaction.input, @correct else [])
+  declared.can_enter_all(@interaction.input, response.values_of(@correct))
+    and @correct is not :read([])
     and declared.has_usable_keys(declaration, @interaction.input)
 }
 
 // Whether it meets the conditions on a Question.
 pub spec fn Response.is_consistent(self) -> Bool {
   question.can_be_answered(@interaction.cardinality, @interaction.input)
-    and if @mapping is some(mapping) {
+    and if @mapping is :read(mapping) {
       every key, _ in mapping.by_key { declared.can_enter(@interaction.input, key) }
     } else {
       true
@@ -92,59 +93,28 @@ pub fn bind(
     line: declaration.line,
     identifier: fields.word(declaration, "identifier"),
     interaction: asked,
-    correct: read_correct(declaration, asked.input, edit found),
+    correct: response.correct_answer(declaration, asked.input, edit found),
     correct_line: fields.child_line(declaration, "correctResponse") else declaration.line,
-    mapping: read_mapping(declaration, asked.input, edit found),
-    mapping_line: fields.child_line(declaration, "mapping"),
-  }
-}
-
-fn read_correct(declaration: Element, input: Input, edit found: Findings) -> List<Text>? {
-  claim found.keeps(old found)
-  claim declared.has_correct_answer(declaration, result else [], input)
-  claim (result is none) == declared.has_unreadable_answer(declaration)
-  claim if found.is_clean() { declared.can_enter_all(input, result else []) }
-
-  {
-    correct = fields.child(declaration, "correctResponse") else return some([])
-    response.correct_values(correct, input, edit found)
-  } catch Unusable(_) {
-    none
-  }
-}
-
-fn read_mapping(declaration: Element, input: Input, edit found: Findings) -> Mapping? {
-  claim found.keeps(old found)
-  claim if found.is_clean() { declared.has_usable_keys(declaration, input) }
-  claim if result is some(mapping) {
-    (every key, _ in mapping.by_key { declared.can_enter(input, key) })
-      and (found.has(:unchecked) or declared.has_mapping(declaration, mapping, input))
-  }
-
-  {
-    response.mapping(try fields.child(declaration, "mapping"), input, edit found)
-  } catch Unusable(_) {
-    for each in fields.children(declaration, "mapping") {
-      response.check_overlaps_past_mistakes(each, input, edit found)
-    }
-
-    none
+    mapping: response.mapping(declaration, asked.input, edit found),
+    mapping_line: fields.child_line(declaration, "mapping") else declaration.line,
   }
 }
 
 // Returns the scoring by the correct answer. `scorer` names the template or the rule.
 pub fn Response.matched(self, award: Award, scorer: Str, edit found: Findings) -> Scoring {
-  correct = @correct else fail Unusable {}
-  if correct.is_empty() { found.error(@line, "{scorer} needs a <correctResponse>") }
-  if @mapping_line is some(line) { found.warning(line, "{scorer} ignores this mapping") }
+  if @correct is :unreadable { fail Unusable {} }
+  if @correct is :missing { found.error(@line, "{scorer} needs a <correctResponse>") }
+  if @mapping is not :missing {
+    found.warning(@mapping_line, "{scorer} ignores this mapping")
+  }
 
   :match_correct(award)
 }
 
 // Returns the scoring by the mapping.
 pub fn Response.mapped(self, scorer: Str, edit found: Findings) -> Scoring {
-  if @mapping is some(mapping) { return :map_response(mapping) }
-  if @mapping_line is none { found.error(@line, "{scorer} needs a <mapping>") }
+  if @mapping is :read(mapping) { return :map_response(mapping) }
+  if @mapping is :missing { found.error(@line, "{scorer} needs a <mapping>") }
   fail Unusable {}
 }
 
@@ -185,11 +155,11 @@ pub fn Part.new(take bound: Response, take scoring: Scoring) -> Part {
     question: Question {
       cardinality: bound.interaction.cardinality,
       input: bound.interaction.input,
-      correct: bound.correct else [],
+      correct: response.values_of(bound.correct),
       scoring,
     },
     correct_line: bound.correct_line,
-    mapping_line: bound.mapping_line else bound.line,
+    mapping_line: bound.mapping_line,
   }
 }
 

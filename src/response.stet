@@ -1,27 +1,29 @@
 // Reads the correct answer and the mapping of a response declaration.
 import unicode
 import ./declared
-import ./fields { Unusable }
+import ./fields { Reading, Unusable }
 import ./findings { Findings, is_hidden, quoted }
 import ./points { Points }
-import ./question { BoxType, Input, Mapping }
+import ./question { Input, Mapping }
 import ./xml { Element }
 
 // Returns the values as they're declared, even those that no student could give.
-pub fn correct_values(correct: Element, input: Input, edit found: Findings) -> List<Text> {
+pub fn correct_answer(
+  declaration: Element,
+  input: Input,
+  edit found: Findings,
+) -> Reading<List<Text>> {
   claim found.keeps(old found)
-  claim if succeeds and found.is_clean() {
-    result.size > 0 and declared.can_enter_all(input, result)
-  }
+  claim declared.has_correct_answer(declaration, values_of(result), input)
+  claim (result is :unreadable) == declared.has_unreadable_answer(declaration)
+  claim if result is :read(values) { values.size > 0 }
+  claim if found.is_clean() { declared.can_enter_all(input, values_of(result)) }
 
-  claim if succeeds {
-    declared.are_values(result, declared.children(correct, "value"), input)
-  }
-
-  claim fails == declared.children(correct, "value").is_empty()
-
+  answers = fields.children(declaration, "correctResponse")
+  if answers.is_empty() { return :missing }
+  [correct] = answers else return :unreadable
   elements = fields.children(correct, "value")
-  if elements.is_empty() { fail Unusable {} }
+  if elements.is_empty() { return :unreadable }
 
   offered = offered_ids(input)
   var values = List<Text>(), seen = Set<Text>()
@@ -41,22 +43,45 @@ pub fn correct_values(correct: Element, input: Input, edit found: Findings) -> L
     values.push(value)
   }
 
-  values
+  :read(values)
 }
+
+// A correct answer that's missing or unreadable has no values.
+pub fn values_of(take correct: Reading<List<Text>>) -> List<Text> {
+  match take correct {
+    :read(values) => values
+    :missing | :unreadable => []
+  }
+}
+
+// What one <mapEntry> says.
+type MapEntry =
+  | usable(Entry)
+  | impossible(key: Text, reason: Text, line: Int)  // No student could give its key.
+  | incomplete  // An attribute is missing or invalid, which `structure` has reported.
 
 type Entry { key: Text, points: Points, ignores_case: Bool, line: Int }
 
-fn Entry.add_to(self, edit built: Mapping) {
-  built.by_key[@key] = @points
-  if @ignores_case {
-    _ = built.any_case.get_or_insert(unicode.fold_simple(@key), @key)
-  }
+// A mapping's usable entries. `firsts` has the first for each key, and `lookup` has their points,
+// with no default and no bounds.
+type Keys {
+  firsts: List<read Entry> = [],
+  repeats: List<read Entry> = [],
+  lookup: Mapping = Mapping {},
 }
 
 spec fn Entry.is_read_from(self, element: Element, input: Input) -> Bool {
   declared.key(element, input) == @key
     and declared.number(element, "mappedValue") == @points
     and declared.ignores_case(element, input) == @ignores_case
+}
+
+spec fn MapEntry.is_read_from(self, element: Element, input: Input) -> Bool {
+  match self {
+    :usable(entry) => entry.is_read_from(element, input)
+    :impossible(_, _, _) => declared.key(element, input) is none
+    :incomplete => not declared.is_complete_entry(element)
+  }
 }
 
 // Whether there's an entry for each element whose key a student could give, and for no other.
@@ -106,134 +131,183 @@ proof fn entries_give_worth(
 }
 
 // Returns the mapping without the keys that no student could give.
-pub fn mapping(element: Element, input: Input, edit found: Findings) -> Mapping {
+pub fn mapping(declaration: Element, input: Input, edit found: Findings) -> Reading<Mapping> {
+  claim found.keeps(old found)
+  claim if found.is_clean() { declared.has_usable_keys(declaration, input) }
+  claim if result is :read(built) {
+    (every key, _ in built.by_key { declared.can_enter(input, key) })
+      and (found.has(:unchecked) or declared.has_mapping(declaration, built, input))
+  }
+
+  elements = fields.children(declaration, "mapping")
+  if elements.is_empty() { return :missing }
+  if elements is [only] { return read_mapping(only, input, edit found) }
+
+  // Only strings can overlap, and it would be slow to gather the choices again for each mapping.
+  if input is :box(:string) {
+    for each in elements {
+      entries = read_entries(each, input)
+      Keys.new(entries).check_overlaps(edit found)
+    }
+  }
+
+  :unreadable
+}
+
+fn read_mapping(element: Element, input: Input, edit found: Findings) -> Reading<Mapping> {
   claim found.keeps(old found)
   claim if declared.has_complete_entries(element) and found.is_clean() {
     every entry in declared.children(element, "mapEntry") { declared.key(entry, input) is not none }
   }
 
-  claim if succeeds {
-    every key, _ in result.by_key { declared.can_enter(input, key) }
+  claim if result is :read(built) {
+    every key, _ in built.by_key { declared.can_enter(input, key) }
   }
 
-  claim if succeeds and not found.has(:unchecked) { declared.is_mapping(result, element, input) }
-
-  entries = read_entries(element, input, edit found)
-  var built = Mapping {
-    default: fields.number(element, "defaultValue") else 0,
-    lower: fields.number(element, "lowerBound"),
-    upper: fields.number(element, "upperBound"),
+  claim if result is :read(built) and not found.has(:unchecked) {
+    declared.is_mapping(built, element, input)
   }
 
-  var is_ambiguous = false
-  if built.lower is some(lower) and built.upper is some(upper) and lower > upper {
-    found.error(
-      fields.line_of(element, "lowerBound"),
-      "lowerBound is {points.show(lower)}, which is above upperBound, {points.show(upper)}",
-    )
-    is_ambiguous = true
+  entries = read_entries(element, input)
+  keys = Keys.new(entries)
+  maybe_numbers: Mapping? = {
+    check_entries(entries, input, edit found)
+    read = read_numbers(element)
+    check_consistent(read, keys.repeats, element, edit found)
+    read
+  } catch Unusable(_) {
+    none
   }
 
-  for at, entry in entries {
-    invariant is_ambiguous or has_entries(built, entries[..at])
+  keys.check_overlaps(edit found)
+  numbers = maybe_numbers else return :unreadable
+  spec firsts = keys.firsts
+  built = Mapping { ..numbers, by_key: keys.lookup.by_key, any_case: keys.lookup.any_case }
 
-    if built.by_key.has(entry.key) {
-      found.error(entry.line, "the key {quoted(entry.key)} is mapped twice")
-      is_ambiguous = true
-    }
-
-    entry.add_to(edit built)
-  }
-
-  if is_ambiguous { fail Unusable {} }
-
-  check_overlaps(entries, built, edit found)
   spec elements = declared.children(element, "mapEntry")
   prove every value: Text {
     if not found.has(:unchecked) { declared.is_worth(built, elements, input, value) }
   } by {
-    entries_give_worth(built, entries, elements, input, value)
+    entries_give_worth(built, firsts, elements, input, value)
   }
 
-  built
+  :read(built)
 }
 
-fn read_entries(mapping: Element, input: Input, edit found: Findings) -> List<Entry> {
-  claim found.keeps(old found)
-  claim if declared.has_complete_entries(mapping) { succeeds }
-  claim if succeeds and found.is_clean() {
-    every entry in declared.children(mapping, "mapEntry") { declared.key(entry, input) is not none }
-  }
+fn read_entries(mapping: Element, input: Input) -> List<MapEntry> {
+  spec elements = declared.children(mapping, "mapEntry")
 
-  claim if succeeds {
-    are_read_from(result, declared.children(mapping, "mapEntry"), input)
-  }
+  claim result.size == elements.size
+  claim every at, each in result { each.is_read_from(elements[at], input) }
 
   offered = offered_ids(input)
-  var entries = List<Entry>()
-  elements = fields.children(mapping, "mapEntry")
-  for at, element in elements {
-    invariant are_read_from(entries, elements[..at], input)
-    invariant if found.is_clean() {
-      every seen in elements[..at] { declared.key(seen, input) is not none }
-    }
-
-    written = element.attribute("mapKey") else fail Unusable {}
-    key = spelled_as_answer(written.value, input)
-    if obstacle(key, input, offered) is some(reason) {
-      found.error(written.line, "the key {quoted(key)} {reason}")
-    } else {
-      entries.push(read_entry(element, key, input))
-      check_looks(key, input, written.line, edit found)
-    }
-  }
-
-  entries
+  fields.children(mapping, "mapEntry").map(element => read_entry(element, input, offered))
 }
 
-// Reads the rest of an entry whose key a student could give.
-fn read_entry(element: Element, key: Str, input: Input) -> Entry {
-  claim if declared.is_complete_entry(element) { succeeds }
+fn read_entry(element: Element, input: Input, offered: Set<Text>) -> MapEntry {
+  written = element.attribute("mapKey") else return :incomplete
+  key = spelled_as_answer(written.value, input)
+  if obstacle(key, input, offered) is some(reason) { return :impossible(key, reason, written.line) }
 
-  Entry {
-    key,
-    points: fields.number(element, "mappedValue") else fail Unusable {},
-    ignores_case: input is :box(:string) and fields.boolean(element, "caseSensitive") == false,
-    line: fields.line_of(element, "mapKey"),
+  {
+    worth = fields.number(element, "mappedValue") else return :incomplete
+    ignores_case = input is :box(:string) and fields.boolean(element, "caseSensitive") == false
+    :usable(Entry { key, points: worth, ignores_case, line: written.line })
+  } catch Unusable(_) {
+    :incomplete
   }
 }
 
-// Looks for overlaps among the good entries of a mapping that can't be read. Its mistake may leave
-// the file with a marking key, but an overlap is unchecked, and so mustn't.
-pub fn check_overlaps_past_mistakes(element: Element, input: Input, edit found: Findings) {
+fn Keys.new(entries: [MapEntry]) -> Keys {
+  claim has_entries(result.lookup, result.firsts)
+  claim every entry in result.firsts { entries.has(:usable(entry)) }
+  claim if result.repeats.is_empty() {
+    every each in entries {
+      if each is :usable(entry) { result.firsts.has(entry) }
+    }
+  }
+
+  var keys = Keys {}
+  for each in entries {
+    :usable(entry) = each else continue
+    if keys.lookup.by_key.has(entry.key) {
+      keys.repeats.push(entry)
+      continue
+    }
+
+    keys.firsts.push(entry)
+    keys.lookup.by_key[entry.key] = entry.points
+    if entry.ignores_case {
+      _ = keys.lookup.any_case.get_or_insert(unicode.fold_simple(entry.key), entry.key)
+    }
+  }
+
+  keys
+}
+
+// Reports what's wrong with each key by itself, and fails at the first entry that's incomplete.
+fn check_entries(entries: [MapEntry], input: Input, edit found: Findings) {
   claim found.keeps(old found)
-
-  if input is not :box(:string) { return }
-
-  var built = Mapping {}, entries = List<Entry>()
-  for each in fields.children(element, "mapEntry") {
-    invariant every _, key in built.any_case { built.by_key.has(key) }
-
-    written = each.attribute("mapKey") else continue
-    if not BoxType.string.accepts(written.value) or built.by_key.has(written.value) { continue }
-    entry = read_entry(each, written.value, input) catch Unusable(_) { continue }
-    entry.add_to(edit built)
-    entries.push(entry)
+  claim fails == any each in entries { each is :incomplete }
+  claim if succeeds and found.is_clean() {
+    every each in entries { each is :usable(_) }
   }
 
-  check_overlaps(entries, built, edit found)
+  for each in entries {
+    match each {
+      :usable(entry) => check_looks(entry.key, input, entry.line, edit found)
+      :impossible(key, reason, line) => found.error(line, "the key {quoted(key)} {reason}")
+      :incomplete => fail Unusable {}
+    }
+  }
 }
 
-// QTI doesn't say which entry wins when two match one answer.
-fn check_overlaps(entries: [Entry], mapping: Mapping, edit found: Findings) {
+// Returns the mapping's default and bounds, with no keys.
+fn read_numbers(mapping: Element) -> Mapping {
+  Mapping {
+    default: fields.number(mapping, "defaultValue") else 0,
+    lower: fields.number(mapping, "lowerBound"),
+    upper: fields.number(mapping, "upperBound"),
+  }
+}
+
+// Fails if the bounds cross, or a key is mapped twice.
+fn check_consistent(
+  numbers: Mapping,
+  repeats: [read Entry],
+  mapping: Element,
+  edit found: Findings,
+) {
+  claim found.keeps(old found)
+  claim if succeeds { repeats.is_empty() }
+
+  var are_crossed = false
+  if numbers.lower is some(lower) and numbers.upper is some(upper) and lower > upper {
+    found.error(
+      fields.line_of(mapping, "lowerBound"),
+      "lowerBound is {points.show(lower)}, which is above upperBound, {points.show(upper)}",
+    )
+    are_crossed = true
+  }
+
+  for entry in repeats {
+    found.error(entry.line, "the key {quoted(entry.key)} is mapped twice")
+  }
+
+  if are_crossed or not repeats.is_empty() { fail Unusable {} }
+}
+
+// QTI doesn't say which entry wins when two match one answer. That's unchecked even in a mapping
+// that's unreadable, since its mistake alone might leave the file with a marking key.
+fn Keys.check_overlaps(self, edit found: Findings) {
   claim found.keeps(old found)
   claim if not found.has(:unchecked) {
-    every entry in entries { entry.agrees_with(mapping) }
+    every entry in @firsts { entry.agrees_with(@lookup) }
   }
 
-  for entry in entries {
-    other = mapping.any_case.get(unicode.fold_simple(entry.key)) else continue
-    if mapping.by_key[other] != entry.points {
+  for entry in @firsts {
+    other = @lookup.any_case.get(unicode.fold_simple(entry.key)) else continue
+    if @lookup.by_key[other] != entry.points {
       found.unchecked(
         entry.line,
         "the key {quoted(entry.key)} also matches {quoted(other)}, which ignores case and has different points",
