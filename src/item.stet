@@ -189,7 +189,7 @@ fn Item.new(root: Element, has_rules: Bool, take parts: List<Part>, take scored:
     rubrics: rubric.for_scorer(root),
     has_rules,
     parts,
-    start: if has_rules { scored.start } else { 0 },
+    start: scored.start,
     maximums: scored.maximums,
     thresholds: scored.thresholds,
   }

@@ -1,6 +1,6 @@
 // Reads how an item is scored: its template, its SCORE outcome and the scores it declares.
 import ./declared
-import ./fields { Unusable }
+import ./fields { Reading, Unusable }
 import ./findings { Findings, quoted }
 import ./points { Points, one_point }
 import ./structure
@@ -21,7 +21,7 @@ pub table ThresholdKind | attribute: Str  | title: Str {
 
 pub data Outcomes {
   is_integer: Bool = false,
-  start: Points = 0,  // This is SCORE's default. Rules add to it, but both templates replace it.
+  start: Points = 0,  // This is what the parts' points are added to.
   maximums: List<Maximum> = [],
   thresholds: List<Threshold> = [],
 }
@@ -86,6 +86,7 @@ pub fn check_fits_integer(amounts: [Points], line: Int, edit found: Findings) {
 pub fn parse(item: Element, edit found: Findings, has_rules: Bool = false) -> Outcomes {
   claim found.keeps(old found)
   claim if succeeds and has_rules { declared.starts_at(item, result.start) }
+  claim if succeeds and not has_rules { result.start == 0 }
   claim if succeeds and not found.has(:unchecked) {
     every outcome in declared.children(item, "outcomeDeclaration") {
       declared.is_known_outcome(outcome)
@@ -119,37 +120,19 @@ pub fn parse(item: Element, edit found: Findings, has_rules: Bool = false) -> Ou
       or every outcome in declarations[..at] { declared.is_known_outcome(outcome) }
 
     name = fields.word(declaration, "identifier")
-    if seen.has(name) {
+    is_repeat = seen.has(name)
+    if is_repeat {
       found.error(declaration.line, "the outcome {name} is declared twice")
-      if name != "MAXSCORE" { fail Unusable {} }
+    }
+
+    match name {
+      "MAXSCORE" => outcomes.add_maxscore(declaration, edit found)
+      _ if is_repeat => fail Unusable {}
+      "SCORE" => outcomes.add_score(declaration, has_rules, edit found)
+      else => found.unsupported(declaration.line, "the outcome {name}")
     }
 
     seen.add(name)
-
-    if name is not "SCORE" | "MAXSCORE" {
-      found.unsupported(declaration.line, "the outcome {name}")
-      continue
-    }
-
-    // No scoring reads MAXSCORE, and only rules read SCORE's default.
-    is_integer = read_is_integer(declaration, name, edit found) catch Unusable(unusable) {
-      if name == "SCORE" { fail unusable }
-      false
-    }
-
-    is_readable = check_default(declaration, name, is_integer, edit found)
-    if not is_readable and name == "SCORE" and has_rules { fail Unusable {} }
-
-    default = read_default(declaration, name)
-    if name == "SCORE" {
-      outcomes.is_integer = is_integer
-      outcomes.start = default?.points else 0
-      outcomes.thresholds.append(read_thresholds(declaration))
-    }
-
-    maximum = if name == "SCORE" { read_normal_maximum(declaration, edit found) } else { default }
-    prove maximum?.points == declared.maximum(declaration)
-    if maximum is some(known) { outcomes.maximums.push(known) }
   }
 
   if not seen.has("SCORE") {
@@ -159,6 +142,32 @@ pub fn parse(item: Element, edit found: Findings, has_rules: Bool = false) -> Ou
   }
 
   outcomes
+}
+
+fn Outcomes.add_score(edit self, score: Element, has_rules: Bool, edit found: Findings) {
+  @is_integer = read_is_integer(score, "SCORE", edit found)
+  default = read_default(score, "SCORE", @is_integer, edit found)
+
+  // Rules add to SCORE's default, but both templates replace it.
+  @start = if has_rules { start_from(default) } else { 0 }
+  @thresholds.append(read_thresholds(score))
+  if read_normal_maximum(score, edit found) is some(maximum) { @maximums.push(maximum) }
+}
+
+fn start_from(default: Reading<DefaultValue>) -> Points {
+  match default {
+    :missing => 0
+    :read(value) if value.is_valid => value.points
+    :read(_) | :unreadable => fail Unusable {}
+  }
+}
+
+// No scoring reads MAXSCORE, so its first value is a maximum despite any mistake.
+fn Outcomes.add_maxscore(edit self, maxscore: Element, edit found: Findings) {
+  is_integer = read_is_integer(maxscore, "MAXSCORE", edit found) catch Unusable(_) { false }
+  if read_default(maxscore, "MAXSCORE", is_integer, edit found) is :read(value) {
+    @maximums.push(Maximum { source: "MAXSCORE", points: value.points, line: value.line })
+  }
 }
 
 fn read_is_integer(declaration: Element, name: Str, edit found: Findings) -> Bool {
@@ -192,40 +201,54 @@ fn read_threshold(score: Element, kind: ThresholdKind) -> Threshold? {
   Threshold { kind, points: amount, line: written.line }
 }
 
-// Returns false if the default has a mistake, and fails if it's outside the subset.
-fn check_default(declaration: Element, name: Str, is_integer: Bool, edit found: Findings) -> Bool {
+// The first value of an outcome's default. It's valid if it's the only one, and fits its type.
+type DefaultValue { points: Points, line: Int, is_valid: Bool }
+
+// Fails if the value is outside the subset. Only a default's first mistake is reported.
+fn read_default(
+  declaration: Element,
+  name: Str,
+  is_integer: Bool,
+  edit found: Findings,
+) -> Reading<DefaultValue> {
   claim found.keeps(old found)
-  claim if succeeds and result { declared.has_readable_default(declaration) }
+  claim if succeeds {
+    match result {
+      :missing => declared.children(declaration, "defaultValue").is_empty()
+      :unreadable => declared.default_number(declaration) is none
+      :read(value) => declared.default_number(declaration) == value.points
+        and (not value.is_valid or declared.has_readable_default(declaration))
+    }
+  }
 
+  // `structure` has reported a default that's empty or repeated.
   defaults = fields.children(declaration, "defaultValue")
-  [default] = defaults else return defaults.is_empty()
+  default = defaults.first() else return :missing
   values = fields.children(default, "value")
-  if values.size > 1 { found.error(values[1].line, "{name} holds only one value") }
-  [value] = values else return false
-
+  value = values.first() else return :unreadable
   written = value.text()
   text = written.trim()
-  if is_integer and not points.is_integer(text) {
+
+  is_valid = if defaults.size > 1 {
+    false
+  } else if values.size > 1 {
+    found.error(values[1].line, "{name} holds only one value")
+    false
+  } else if is_integer and not points.is_integer(text) {
     found.error(value.line, "{name}'s default is {quoted(text)}, but has to be an integer")
-    return false
+    false
+  } else {
+    true
   }
 
-  structure.check_number("{name}'s default", text, value.line, edit found)
-  _ = points.parse(text) catch problem {
-    if problem == :not_exact { fail Unusable {} }
-    return false
+  amount = points.parse(text) catch problem {
+    if is_valid {
+      structure.report_bad_number("{name}'s default", text, problem, value.line, edit found)
+      if problem == :not_exact { fail Unusable {} }
+    }
+
+    return :unreadable
   }
 
-  true
-}
-
-// Returns the default's first value, if that's a number. MAXSCORE's is a maximum, and of SCORE's,
-// only the points are used.
-fn read_default(declaration: Element, name: Str) -> Maximum? {
-  claim result?.points == declared.default_number(declaration)
-
-  default = try fields.children(declaration, "defaultValue").first()
-  value = try fields.children(default, "value").first()
-  amount = points.parse(value.text().trim()) catch _ { return none }
-  Maximum { source: name, points: amount, line: value.line }
+  :read(DefaultValue { points: amount, line: value.line, is_valid })
 }

@@ -1,6 +1,6 @@
 // Checks each element, attribute and child of a file against the supported subset.
 import ./findings { Findings, quoted }
-import ./points
+import ./points { NumberError }
 import ./valid { is_allowed_in, is_in_subset, is_listed, is_supported }
 import ./subset { Content, Definition, Slot, ValueType }
 import ./xml { Attribute, Element, Node }
@@ -262,14 +262,24 @@ fn check_value(attribute: Attribute, wanted: ValueType, edit found: Findings) {
   found.error(attribute.line, "{attribute.name} is {quoted(value)}, but has to be {expected}")
 }
 
-pub fn check_number(name: Str, value: Str, line: Int, edit found: Findings) {
+fn check_number(name: Str, value: Str, line: Int, edit found: Findings) {
   _ = points.parse(value) catch problem {
-    match problem {
-      :not_a_number => found.error(line, "{name} is {quoted(value)}, but has to be a number")
-      :not_exact => found.unchecked(
-        line,
-        "{name} is {value}, and only numbers up to 9 billion with up to 9 decimal places are supported",
-      )
-    }
+    report_bad_number(name, value, problem, line, edit found)
+  }
+}
+
+pub fn report_bad_number(
+  name: Str,
+  value: Str,
+  problem: NumberError,
+  line: Int,
+  edit found: Findings,
+) {
+  match problem {
+    :not_a_number => found.error(line, "{name} is {quoted(value)}, but has to be a number")
+    :not_exact => found.unchecked(
+      line,
+      "{name} is {value}, and only numbers up to 9 billion with up to 9 decimal places are supported",
+    )
   }
 }
