@@ -37,14 +37,9 @@ pub fn TakenNames.add_choices(edit self, element: Element) {
   }
 }
 
-// Returns the item's interactions, of which it has to have at least one.
-pub fn all_in(item: Element, edit found: Findings) -> List<(Kind, read Element)> {
-  from item
-  claim found.keeps(old found)
-  claim if succeeds { result.size > 0 and are_interactions(result, item) }
-
-  all = inside(item)
-  if not all.is_empty() { return all }
+// An item has to have at least one interaction.
+pub fn check_some(all: [(Kind, read Element)], item: Element, edit found: Findings) {
+  if not all.is_empty() { return }
   found.unsupported(item.line, "a question with no interaction")
   fail Unusable {}
 }

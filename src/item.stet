@@ -3,9 +3,10 @@ import ./declared
 import ./encoding
 import ./fields { Unusable }
 import ./findings { Findings }
-import ./interaction { Kind }
+import ./interaction
 import ./multipart
 import ./outcomes { Maximum, Outcomes, Template, Threshold }
+import ./pairing { Pairing }
 import ./part { Part, Response }
 import ./points { Points, one_point }
 import ./question { Scoring }
@@ -132,15 +133,17 @@ fn read_with_template(root: Element, edit found: Findings) -> Item {
   claim if succeeds and not found.has(:unchecked) { result.is_read_from(root) }
   claim if declared.has_number_on_maxscore(root) { found.has(:unchecked) }
 
+  paired = Pairing.new(root)
+
   // A mistake in the response shouldn't hide one in the outcomes, so both are read before failing.
-  maybe_response: Response? = read_response(root, edit found) catch Unusable(_) { none }
+  maybe_response: Response? = read_response(root, paired, edit found) catch Unusable(_) { none }
   outcomes.check_maxscore(root, edit found)
   template = outcomes.template(root, edit found)
   scored = outcomes.parse(root, edit found)
   bound = maybe_response else fail Unusable {}
 
   scoring = read_scoring(template, bound, edit found)
-  if not part.has_all_names(root) { fail Unusable {} }
+  paired.check_all_named()
   only = Part.new(bound, scoring)
   if scored.is_integer { only.check_whole_points(edit found) }
 
@@ -202,15 +205,16 @@ fn check_not_adaptive(root: Element, edit found: Findings) {
   }
 }
 
-fn read_response(root: Element, edit found: Findings) -> Response {
+fn read_response(root: Element, paired: Pairing, edit found: Findings) -> Response {
+  proved require paired.is_read_from(root)
   claim found.keeps(old found)
   claim if succeeds { result.is_consistent() }
-  claim if succeeds and part.has_all_names(root) and found.is_clean() {
+  claim if succeeds and paired.has_all_names and found.is_clean() {
     declared.children(root, "responseDeclaration") is [declaration]
       and result.has_usable_values(declaration)
   }
 
-  claim if succeeds and part.has_all_names(root) and not found.has(:unchecked) {
+  claim if succeeds and paired.has_all_names and not found.has(:unchecked) {
     declared.flag(root, "adaptive") != true
       and declared.interactions(root) is [asking]
       and declared.children(root, "responseDeclaration") is [declaration]
@@ -219,53 +223,17 @@ fn read_response(root: Element, edit found: Findings) -> Response {
   }
 
   check_not_adaptive(root, edit found)
-  (kind, element) = only_interaction(root, edit found)
-  identifier = fields.word(element, "responseIdentifier")
-  declaration = only_declaration(root, identifier, element.line, edit found)
-  part.bind(kind, element, declaration, interaction.taken_by_template, edit found)
-}
-
-fn only_interaction(root: Element, edit found: Findings) -> (Kind, read Element) {
-  from root
-  claim if succeeds {
-    declared.interactions(root) == [result.1] and result.1.name == result.0.element
+  interaction.check_some(paired.interactions, root, edit found)
+  if paired.interactions.get(1) is some((_, second)) {
+    found.unsupported(second.line, "a second interaction")
+    fail Unusable {}
   }
 
-  all = interaction.all_in(root, edit found)
-  if all.size == 1 { return all[0] }
-  found.unsupported(all[1].1.line, "a second interaction")
-  fail Unusable {}
-}
-
-fn only_declaration(root: Element, identifier: Str, used_at: Int, edit found: Findings) -> Element {
-  claim found.keeps(old found)
-  claim if succeeds { declared.word(result, "identifier") == identifier }
-  claim if succeeds and part.has_all_names(root) and not found.has(:unchecked) {
-    declared.children(root, "responseDeclaration") == [result]
-  }
-
-  has_all_names = part.has_all_names(root)
-  var wanted: Element? = none
-  declarations = fields.children(root, "responseDeclaration")
-  for at, declaration in declarations {
-    invariant if has_all_names and not found.has(:unchecked) {
-      if wanted is some(first) { at == 1 and first == declarations[0] } else { at == 0 }
-    }
-
-    name = fields.word_if_there(declaration, "identifier") else continue
-    if name != identifier {
-      if has_all_names { part.report_unused(name, declaration.line, edit found) }
-    } else if wanted is none {
-      wanted = declaration
-    } else {
-      part.report_declared_twice(name, declaration.line, edit found)
-      fail Unusable {}
-    }
-  }
-
-  if wanted is some(declaration) { return declaration }
-  if has_all_names { part.report_undeclared(identifier, used_at, edit found) }
-  fail Unusable {}
+  (kind, asking) = paired.interactions[0]
+  name = paired.response_at(0, edit found) else fail Unusable {}
+  paired.check_only_response(edit found)
+  declaration = paired.declaration_of(name, asking.line, edit found) else fail Unusable {}
+  part.bind(kind, asking, declaration, interaction.taken_by_template, edit found)
 }
 
 fn read_scoring(template: Template, bound: Response, edit found: Findings) -> Scoring {

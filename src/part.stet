@@ -118,34 +118,6 @@ pub fn Response.mapped(self, scorer: Str, edit found: Findings) -> Scoring {
   fail Unusable {}
 }
 
-// Whether every interaction and every response declaration gives its name. If one doesn't, that
-// has been reported, and it might be the partner of any response that seems to have none.
-pub fn has_all_names(root: Element) -> Bool {
-  claim if result {
-    every each in declared.children(root, "responseDeclaration") {
-      declared.attribute(each, "identifier") is not none
-    }
-  }
-
-  interaction.inside(root).all(((_, asking)) => asking.attribute("responseIdentifier") is not none)
-    and root.content.all(node => {
-      :element(child) = node else return true
-      child.name != "responseDeclaration" or child.attribute("identifier") is not none
-    })
-}
-
-pub fn report_undeclared(name: Str, used_at: Int, edit found: Findings) {
-  found.error(used_at, "the response {name} isn't declared")
-}
-
-pub fn report_declared_twice(name: Str, line: Int, edit found: Findings) {
-  found.error(line, "the response {name} is declared twice")
-}
-
-pub fn report_unused(name: Str, line: Int, edit found: Findings) {
-  found.unsupported(line, "the response {name}, which no interaction uses,")
-}
-
 pub fn Part.new(take bound: Response, take scoring: Scoring) -> Part {
   Part {
     response: bound.identifier,
