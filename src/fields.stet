@@ -82,6 +82,19 @@ pub fn children(parent: Element, name: Str) -> List<Element> {
   })
 }
 
+// The same, for a caller that keeps them while it reads the rest of the file.
+pub fn borrowed_children(parent: Element, name: Str) -> List<read Element> {
+  from parent
+  claim result == declared.children(parent, name)
+
+  var all = List<read Element>()
+  for node in parent.content {
+    if node is :element(child) and child.name == name { all.push(child) }
+  }
+
+  all
+}
+
 // Returns the elements that have any of these names, at any depth, in the file's order.
 pub fn descendants(parent: Element, names: [Text]) -> List<read Element> {
   from parent

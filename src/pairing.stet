@@ -13,11 +13,24 @@ type Names { all: List<Text?>, first_at: Map<Text, Size> }
     if each is some(name) { @first_at.has(name) }
   }
 
+  claim @first_at.size == @all.size or any at in 0..@all.size { not is_first(@all, @first_at, at) }
+
+spec fn is_first(all: [Text?], first_at: Map<Text, Size>, at: Int) -> Bool {
+  0 <= at < all.size and all[at] is some(name) and first_at.get(name) == at
+}
+
 fn Names.new(take all: List<Text?>) -> Names {
   claim result.all == all
 
   var first_at = Map<Text, Size>()
   for at, each in all {
+    invariant every name, seen in first_at { seen < at and all[seen] == name }
+    invariant every seen in all[..at] {
+      if seen is some(name) { first_at.has(name) }
+    }
+
+    invariant first_at.size == at or any seen in 0..at { not is_first(all, first_at, seen) }
+
     if each is some(name) { _ = first_at.get_or_insert(name, at) }
   }
 
@@ -54,7 +67,7 @@ pub fn Pairing.new(root: Element) -> Pairing {
   claim result.is_read_from(root)
 
   interactions = interaction.inside(root)
-  declarations = fields.elements(root).filter(child => child.name == "responseDeclaration")
+  declarations = fields.borrowed_children(root, "responseDeclaration")
   used_names =
     Names.new(interactions.map(((_, asking)) => fields.word_if_there(asking, "responseIdentifier")))
   declared_names = Names.new(declarations.map(each => fields.word_if_there(each, "identifier")))
@@ -62,7 +75,7 @@ pub fn Pairing.new(root: Element) -> Pairing {
   Pairing { interactions, declarations, used_names, declared_names, has_all_names }
 }
 
-// What a response's name can fail to lead to.
+// What a response needs under its name.
 pub type Partner = declaration | interaction | rule
 
 // An element whose name is missing has been reported by `structure`, and might be the partner of
@@ -85,6 +98,10 @@ pub fn Pairing.check_all_named(self) {
 // Returns the response of the interaction at this position, if it names one that's its own.
 pub fn Pairing.response_at(self, at: Size, edit found: Findings) -> Text? {
   proved require at < @interactions.size
+  claim found.keeps(old found)
+  claim if result is some(name) {
+    @has_own_response(at) and declared.word(@interactions[at].1, "responseIdentifier") == name
+  }
 
   name = try @used_names.all[at]
   if not @used_names.is_repeat(name, at) { return name }
@@ -100,6 +117,10 @@ pub fn Pairing.declaration_of(
   edit found: Findings,
 ) -> read Element? {
   from self
+  claim found.keeps(old found)
+  claim if result is some(declaration) {
+    @declarations.has(declaration) and declared.word(declaration, "identifier") == name
+  }
 
   if @declared_names.first_at.get(name) is some(at) { return @declarations[at] }
   @report_lack(:declaration, name, used_at, edit found)
@@ -111,7 +132,20 @@ pub fn Pairing.responses(self) -> Set<Text> { Set.of(@declared_names.first_at.ke
 // Checks the declarations beside a template. Every spare one is unused, even if it's a repeat, and
 // the check fails as soon as the response that's used is declared again.
 pub fn Pairing.check_only_response(self, edit found: Findings) {
+  claim found.keeps(old found)
+  claim if succeeds and @has_all_names and @interactions.size == 1 and not found.has(:unchecked) {
+    @declarations.size <= 1
+  }
+
   for at, declaration in @declarations {
+    invariant if @has_all_names and not found.has(:unchecked) {
+      every seen in 0..at {
+        @declared_names.all[seen] is some(own)
+          and @used_names.first_at.has(own)
+          and not @declared_names.is_repeat(own, seen)
+      }
+    }
+
     name = @declared_names.all[at] else continue
     if not @used_names.first_at.has(name) {
       @report_lack(:interaction, name, declaration.line, edit found)
@@ -124,6 +158,11 @@ pub fn Pairing.check_only_response(self, edit found: Findings) {
 
 // Reports each declaration that repeats an earlier one's name, and returns false if any does.
 pub fn Pairing.check_declared_once(self, edit found: Findings) -> Bool {
+  claim found.keeps(old found)
+  claim if result and @has_all_names {
+    @declarations.all_distinct(each => declared.word(each, "identifier"))
+  }
+
   var has_repeat = false
   for at, declaration in @declarations {
     if @declared_names.all[at] is some(name) and @declared_names.is_repeat(name, at) {
@@ -135,10 +174,20 @@ pub fn Pairing.check_declared_once(self, edit found: Findings) -> Bool {
   not has_repeat
 }
 
-// Reports each response that's unused or has a reserved name, and returns false if any has one.
+// Reports each response that's unused or has a reserved name. Returns false if a name is reserved.
 pub fn Pairing.check_responses(self, edit found: Findings) -> Bool {
+  claim found.keeps(old found)
+  claim if result and @has_all_names and not found.has(:unchecked) { @has_free_and_used_names() }
+
   var has_reserved = false
   for name, at in @declared_names.first_at {
+    invariant has_reserved
+      or not @has_all_names
+      or found.has(:unchecked)
+      or every seen, _ in @declared_names.first_at {
+        _rest.has(seen) or (declared.is_free_name(seen) and @used_names.first_at.has(seen))
+      }
+
     line = @declarations[at].line
     if why_reserved(name) is some(reason) {
       found.error(line, "{name} {reason}, so it can't also name a response")
@@ -161,4 +210,37 @@ fn why_reserved(name: Str) -> Text? {
 
 fn report_declared_twice(name: Str, line: Int, edit found: Findings) {
   found.error(line, "the response {name} is declared twice")
+}
+
+// Whether the interaction at this position names a response that no earlier one does.
+pub spec fn Pairing.has_own_response(self, at: Int) -> Bool {
+  is_first(@used_names.all, @used_names.first_at, at)
+}
+
+pub spec fn Pairing.has_free_and_used_names(self) -> Bool {
+  every name, _ in @declared_names.first_at {
+    declared.is_free_name(name) and @used_names.first_at.has(name)
+  }
+}
+
+pub spec fn Pairing.declares(self, name: Str) -> Bool {
+  any each in @declarations { declared.word(each, "identifier") == name }
+}
+
+pub proof fn is_one_to_one(paired: Pairing, root: Element) {
+  require paired.is_read_from(root) and paired.has_all_names and paired.has_free_and_used_names()
+  require every at in 0..paired.interactions.size { paired.has_own_response(at) }
+
+  claim declared.interactions(root).all_distinct(each => declared.word(each, "responseIdentifier"))
+  claim every each in declared.children(root, "responseDeclaration") {
+    declared.word(each, "identifier") is some(name)
+      and declared.is_free_name(name)
+      and declared.is_asked_for(name, declared.interactions(root))
+  }
+}
+
+// Each interaction then has its own entry in a Map, which holds fewer than 2^32.
+pub proof fn has_few_interactions(paired: Pairing) {
+  require every at in 0..paired.interactions.size { paired.has_own_response(at) }
+  claim paired.interactions.size < 1 << 32
 }
