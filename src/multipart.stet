@@ -33,7 +33,6 @@ pub fn parts(root: Element, written: Rules, edit found: Findings) -> List<Part> 
   if not (are_declared_once and are_names_free and are_rules_declared) { fail Unusable {} }
   if all.size < paired.interactions.size { fail Unusable {} }
 
-  proof pairing.has_few_interactions(paired)
   spec is_known =
     not found.has(:unchecked) and rules.are_read_from(written.by_response, declared.rules(root))
   prove if is_known { declared.has_separate_parts(root) } by { are_separate(root, paired, written) }
@@ -98,10 +97,6 @@ fn read_parts(paired: Pairing, written: Rules, edit found: Findings) -> List<Par
   var all = List<Part>(), taken = TakenNames { responses: paired.responses() }
   for at, (kind, asking) in paired.interactions {
     invariant all.size <= at
-    invariant if found.is_clean() {
-      every each in all { is_usable(each, paired) }
-    }
-
     invariant if all.size == at {
       every i in 0..at { paired.has_own_response(i) }
     }

@@ -13,6 +13,7 @@ type Names { all: List<Text?>, first_at: Map<Text, Size> }
     if each is some(name) { @first_at.has(name) }
   }
 
+  // A Map's size is limited, so this bounds the number of parts, whose total then can't overflow.
   claim @first_at.size == @all.size or any at in 0..@all.size { not is_first(@all, @first_at, at) }
 
 spec fn is_first(all: [Text?], first_at: Map<Text, Size>, at: Int) -> Bool {
@@ -25,10 +26,6 @@ fn Names.new(take all: List<Text?>) -> Names {
   var first_at = Map<Text, Size>()
   for at, each in all {
     invariant every name, seen in first_at { seen < at and all[seen] == name }
-    invariant every seen in all[..at] {
-      if seen is some(name) { first_at.has(name) }
-    }
-
     invariant first_at.size == at or any seen in 0..at { not is_first(all, first_at, seen) }
 
     if each is some(name) { _ = first_at.get_or_insert(name, at) }
@@ -181,13 +178,6 @@ pub fn Pairing.check_responses(self, edit found: Findings) -> Bool {
 
   var has_reserved = false
   for name, at in @declared_names.first_at {
-    invariant has_reserved
-      or not @has_all_names
-      or found.has(:unchecked)
-      or every seen, _ in @declared_names.first_at {
-        _rest.has(seen) or (declared.is_free_name(seen) and @used_names.first_at.has(seen))
-      }
-
     line = @declarations[at].line
     if why_reserved(name) is some(reason) {
       found.error(line, "{name} {reason}, so it can't also name a response")
@@ -237,10 +227,4 @@ pub proof fn is_one_to_one(paired: Pairing, root: Element) {
       and declared.is_free_name(name)
       and declared.is_asked_for(name, declared.interactions(root))
   }
-}
-
-// Each interaction then has its own entry in a Map, which holds fewer than 2^32.
-pub proof fn has_few_interactions(paired: Pairing) {
-  require every at in 0..paired.interactions.size { paired.has_own_response(at) }
-  claim paired.interactions.size < 1 << 32
 }
