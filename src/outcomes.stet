@@ -144,7 +144,17 @@ pub fn parse(item: Element, edit found: Findings, has_rules: Bool = false) -> Ou
   outcomes
 }
 
+// Whether the maximums are those from before, and then this one if there is one.
+spec fn Outcomes.adds_maximum(self, before: Outcomes, added: Int?) -> Bool {
+  @maximums.map(each => each.points)
+    == before.maximums.map(each => each.points) + if added is some(amount) { [amount] } else { [] }
+}
+
 fn Outcomes.add_score(edit self, score: Element, has_rules: Bool, edit found: Findings) {
+  claim if succeeds {
+    @adds_maximum(old self, declared.number(score, "normalMaximum"))
+  }
+
   @is_integer = read_is_integer(score, "SCORE", edit found)
   default = read_default(score, "SCORE", @is_integer, edit found)
 
@@ -164,6 +174,8 @@ fn start_from(default: Reading<DefaultValue>) -> Points {
 
 // No scoring reads MAXSCORE, so its first value is a maximum despite any mistake.
 fn Outcomes.add_maxscore(edit self, maxscore: Element, edit found: Findings) {
+  claim if succeeds { @adds_maximum(old self, declared.default_number(maxscore)) }
+
   is_integer = read_is_integer(maxscore, "MAXSCORE", edit found) catch Unusable(_) { false }
   if read_default(maxscore, "MAXSCORE", is_integer, edit found) is :read(value) {
     @maximums.push(Maximum { source: "MAXSCORE", points: value.points, line: value.line })
