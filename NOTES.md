@@ -25,20 +25,23 @@
 ### Declared scores
 - If a question declares its maximum in both ways, each is checked. A mapping's `upperBound` is only a cap.
 - A question that declares no maximum can be sound. Its key says `none declared`, as it does if the only maximum isn't a number.
+- A pass mark or a minimum is reported at its own line. Neither counts as a declared maximum or changes the key, and it's no mistake that a student can score under one.
 - If MAXSCORE has a mistake, such as a wrong type or several values, its first value still counts as a maximum if it's a number. If it's declared twice, each counts.
 - An integer SCORE, MAXSCORE or `baseValue` isn't held to QTI's 32 bits, as a typed integer is.
 - On one line, a finding about a maximum comes first, then the pass mark's, and then the minimum's. The three numbers on MAXSCORE are each reported at their own line, and in that order too.
 
 ### Warnings
-- These are warnings: a best score above the declared maximum, even if no answer earns that maximum exactly, a correct answer that another beats, a mapping that `match_correct` ignores, an ordering's `maxChoices` without `minChoices`, and a typed answer that begins or ends with a space or isn't in Unicode's form NFC.
+- These are warnings: a best score above the declared maximum, even if no answer earns that maximum exactly, a correct answer that another beats, a mapping that `match_correct` or a rule of the first form ignores, an ordering's `maxChoices` without `minChoices`, and a typed answer that begins or ends with a space or isn't in Unicode's form NFC.
 - With no declared maximum, it's also a warning if a mapping's `upperBound` can't be reached, or if no answer gains points from it. Each part is judged by its own best score.
 - An ordering's "two or more choices" are those that it offers, even if its limits let a student place only one. On one line, a part's warning about a giveaway comes after its other findings.
 
 ### Names, parts and response rules
-- A choice can't be named SCORE or MAXSCORE, or like a response. In a question with rules, RESPONSE is a name like any other.
-- Under a template too, no response is called undeclared or unused while a name is missing. A part is only checked by itself once it has both of its names.
+- It's an error, which leaves the key, for a choice to be named SCORE or MAXSCORE, or like a response or an earlier part's choice. In a question with rules, RESPONSE is a name like any other.
+- These are errors that lose the key: a second interaction on one response, a rule for an undeclared response, and a response named SCORE, MAXSCORE, `duration`, `numAttempts` or `completionStatus`. The last three are QTI's built-in variables, though a choice may have such a name.
+- An interaction with no `responseIdentifier`, or a declaration with no `identifier`, is an error that loses the key, with a template or with rules. Each part that has both of its names is still checked, but no response is called undeclared, unused or unscored, since that might be false.
+- Scoring by a correct answer that's missing is an error that leaves the key. Scoring by a mapping that's missing loses it.
 - A part that no rule scores needs no correct answer, and its mapping is checked but not used.
-- Whatever is wrong inside a `responseCondition`, it gets just the one unchecked finding. That includes stray text, a missing attribute, an extra one such as `xml:lang`, and a `baseValue` that doesn't fit its type or can't be held exactly. Such a rule doesn't count as its response's first.
+- Whatever is wrong inside a `responseCondition`, it gets just one unchecked finding, at its first line. That includes stray text, a missing attribute, an extra one such as `xml:lang`, and a `baseValue` that doesn't fit its type or can't be held exactly. A second rule for a response gets the same finding, but only a rule in one of the two forms counts as the first.
 - A `templateLocation` beside rules counts as a template.
 - A fraction of a point with an integer SCORE is reported at its `baseValue` or its mapping. A float such as 2.0 is no fraction. The rule itself isn't unchecked, so a part that no rule scores still gets its warning.
 
@@ -48,12 +51,15 @@
 - An element or an attribute with an unknown name is unchecked, even if it's only misspelled. So is an unknown encoding, even if the file has a byte-order mark.
 - Two keys that overlap are unchecked even in a mapping that's ignored, or that has a mistake too. If an ignored mapping is repeated, only the first gets the warning.
 - Once an unsupported element or attribute is found, only the file's structure and the form of its rules are checked, since any other finding might be false. The same goes for rules beside a template. A number on MAXSCORE, an unchecked `responseCondition` or an unusable part doesn't stop the rest from being read. But with no key, nothing is compared with a best score, and no correct answer with its limits.
-- An interaction inside another is reported once, and each one inside a rubric, at any depth, gets a finding of its own. Either way, no part is then read.
+- An interaction inside another is reported once, and each one inside a rubric, at any depth and whatever its `view`, gets a finding of its own. Either way, no part is then read.
 - A rubric inside an interaction or another rubric is unchecked at any depth. Its finding names its own parent, such as a `div`, and what it holds isn't looked at.
+- A rubric's `view` that's missing, empty or has an unknown word is one error, and the key stays but leaves that rubric out. An outcome's `view` takes the same words, and gets the same error, but may be missing or empty.
 - A `view` may repeat a word. Its words are case-sensitive, and only spaces, tabs and line ends separate them.
 
 ### Wording and printing
-- Control characters from a file are printed as `\u{1b}`. In a finding, as in an answer, so are invisible characters and every space but the ordinary one.
+- Control characters from a file, U+2028 and U+2029 are spelled out, as in `\u{1b}`. In a finding, as in an answer, so are just these:
+  - **Invisible:** the blank Braille cell U+2800, the annotation and object marks U+FFF9 to U+FFFC, and Unicode's default ignorable code points. Those are U+00AD, U+034F, U+061C, U+115F, U+1160, U+17B4, U+17B5, U+180B to U+180F, U+200B to U+200F, U+202A to U+202E, U+2060 to U+206F, U+3164, U+FE00 to U+FE0F, U+FEFF, U+FFA0, U+FFF0 to U+FFF8, U+1BCA0 to U+1BCA3, U+1D173 to U+1D17A and U+E0000 to U+E0FFF.
+  - **Unusual spaces:** U+00A0, U+1680, U+2000 to U+200A, U+202F, U+205F and U+3000.
 - A finding about an element or an attribute from another namespace shows only the first 100 bytes of that namespace's name.
 - A choice's wording keeps its no-break spaces, which aren't trimmed or merged. A rubric whose wording is just a no-break or a zero-width space isn't empty, so it gets a line.
 - White space just inside a superscript, a subscript or a description shrinks to one space, but isn't trimmed, so `<sup> 3 </sup>` is `^( 3 )`.

@@ -1,5 +1,5 @@
-// What a file's tree declares, by QTI's rules and those in README.md. Only claims use this, and it
-// calls nothing of the code that reads a question, so that one slip can't change both.
+// What a file's tree declares, by QTI's rules and those in README.md and NOTES.md. Only claims use
+// this, and it calls nothing of the code that reads a question, so that one slip can't change both.
 import decimal
 import unicode
 import ./points

@@ -37,7 +37,7 @@ pub spec fn Findings.keeps(self, before: Findings) -> Bool { before.all.is_prefi
 // Whether there's nothing but warnings.
 pub spec fn Findings.is_clean(self) -> Bool { not @has(:error) and not @has(:unchecked) }
 
-// Whether a reader would miss the character, or take it for an ordinary space. README.md lists
+// Whether a reader would miss the character, or take it for an ordinary space. NOTES.md lists
 // them.
 pub fn is_hidden(char: Char) -> Bool {
   unicode.is_default_ignorable(char)

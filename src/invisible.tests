@@ -85,7 +85,7 @@ fn chars_that_are(property: Str) -> List<Char> {
   chars
 }
 
-// README.md's list of the characters that don't show.
+// NOTES.md's list of the characters that don't show.
 fn is_invisible(char: Char) -> Bool {
   Int(char) is 0xAD | 0x34F | 0x61C | 0x115F..=0x1160 | 0x17B4..=0x17B5 | 0x180B..=0x180F
     or Int(char) is 0x200B..=0x200F | 0x202A..=0x202E | 0x2060..=0x206F | 0x2800 | 0x3164
@@ -97,7 +97,7 @@ fn is_unusual_space(char: Char) -> Bool {
   Int(char) is 0xA0 | 0x1680 | 0x2000..=0x200A | 0x202F | 0x205F | 0x3000
 }
 
-test "of all that can be typed, just the characters that README.md lists count as hidden" {
+test "of all that can be typed, just the characters that NOTES.md lists count as hidden" {
   var misjudged = List<Text>()
   for code in 0..=0x10FFFF {
     char = Char.of(u32(code)) else continue

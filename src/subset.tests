@@ -7,7 +7,7 @@ test "every child that a definition names has a definition of its own" {
   }
 }
 
-// The claims take these definitions as the definition of the subset, so they'd stay true if one of
+// The claims take the subset as given, so they'd stay true if one of
 // these were added. Each can change what a student may enter or earn, and no code accounts for it.
 test "what README.md leaves out isn't in the subset" {
   elements = words("""
