@@ -125,12 +125,18 @@ pub fn parse(item: Element, edit found: Findings, has_rules: Bool = false) -> Ou
       found.error(declaration.line, "the outcome {name} is declared twice")
     }
 
+    spec before = outcomes
     match name {
       "MAXSCORE" => outcomes.add_maxscore(declaration, edit found)
       _ if is_repeat => fail Unusable {}
       "SCORE" => outcomes.add_score(declaration, has_rules, edit found)
       else => found.unsupported(declaration.line, "the outcome {name}")
     }
+
+    // Without these steps, the first two invariants take a long search.
+    prove outcomes.adds_maximum(before, declared.maximum(declaration))
+    prove outcomes.thresholds.map(each => each.points)
+      == before.thresholds.map(each => each.points) + declared.own_thresholds(declaration)
 
     seen.add(name)
   }
